@@ -1,0 +1,16 @@
+import keys
+import server/scenarios { anonymous }
+import ./scene { add_collector, restorer, with_server }
+
+with scenarios
+with Keys, keys.KeyChecks = scene.fake_keys()
+
+test "only the restorer hands out tokens, and a new token ends the last one" {
+  with_server(() => {
+    ann = add_collector("ann")
+    expect anonymous().post("/accounts/2/token", "").status() == 401
+    expect ann.post("/accounts/2/token", "").status() == 403
+    expect restorer().post("/accounts/2/token", "").status() == 201
+    expect ann.post("/accounts/2/token", "").status() == 401
+  })
+}
