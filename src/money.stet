@@ -1,0 +1,6 @@
+// Amounts of money, which are exact to the cent.
+
+pub type Money = Decimal(2)
+
+// The price of one piece.
+pub type Price = Money where 0.01 <= it <= 100_000
