@@ -6,7 +6,7 @@
 // nobody who was left out could have come back, and the order of the pledges makes no difference.
 import sql { Row }
 import ./money { Price }
-import ./quote { Tier, earns }
+import ./quote { Tier, allows, earns }
 
 pub type Quantity = Int where 1 <= it <= 1000
 
@@ -27,6 +27,12 @@ pub data Terms { quantity: Int, unit_price: Price }
 
 // What's committed or left out as one.
 type Bundle = set(pledge_id: Int, number: Int) | single(pledge_id: Int, part_id: Int)
+
+// Nothing ties two lines together but being in one collector's set.
+pub proof fn only_sets_are_tied(a: Line, b: Line) {
+  require a.bundle() == b.bundle(), a.pledge_id != b.pledge_id or a.part_id != b.part_id
+  claim a.pledge_id == b.pledge_id and a.set_number is not none and a.set_number == b.set_number
+}
 
 fn Line.bundle(self) -> Bundle {
   if @set_number is some(number) { :set(@pledge_id, number) } else { :single(@pledge_id, @part_id) }
@@ -60,13 +66,86 @@ pub fn decide(quotes: Quotes, lines: [Line]) -> Decision {
       and earns(tiers, terms.quantity, terms.unit_price)
   }
 
+  // Nobody is left out of a run that could have included them, whoever else it left out.
+  claim every others: Set<Bundle> {
+    if could_run(quotes, lines, others) { keeps_as_many(lines, result.left_out, others) }
+  }
+
+  claim result.is_viable() == any line in lines { result.includes(line) }
+  claim terminates
+
   var left_out = Set<Bundle>()
   loop {
+    invariant every others: Set<Bundle> {
+      if could_run(quotes, lines, others) { keeps_as_many(lines, left_out, others) }
+    }
+
+    decreases remaining(lines, left_out)
+
     terms = terms_without(quotes, lines, left_out)
+    prove every others: Set<Bundle> {
+      if could_run(quotes, lines, others) {
+        every line in lines { others.has(line.bundle()) or accepts(line, terms) }
+      }
+    } by {
+      larger_runs_cost_no_more(quotes, lines, left_out, others)
+    }
+
     refused = lines.filter(line => not left_out.has(line.bundle()) and not accepts(line, terms))
     if refused.is_empty() { return Decision { left_out, terms } }
+
+    spec before = left_out
     for line in refused { left_out.add(line.bundle()) }
+    prove left_out.has(refused[0].bundle())
+    proof fewer_remain(lines, before, left_out, refused[0])
   }
+}
+
+// Whether all who aren't left out can have their pieces within their top prices.
+spec fn could_run(quotes: Quotes, lines: [Line], left_out: Set<Bundle>) -> Bool {
+  every line in lines {
+    left_out.has(line.bundle()) or can_afford(quotes, lines, left_out, line)
+  }
+}
+
+spec fn can_afford(quotes: Quotes, lines: [Line], left_out: Set<Bundle>, line: Line) -> Bool {
+  quotes.get(line.part_id) is some(tiers)
+    and allows(tiers, demand(lines, left_out, line.part_id), line.top_price)
+}
+
+// Whether `left_out` keeps every line that `others` keeps.
+spec fn keeps_as_many(lines: [Line], left_out: Set<Bundle>, others: Set<Bundle>) -> Bool {
+  every line in lines {
+    if left_out.has(line.bundle()) { others.has(line.bundle()) }
+  }
+}
+
+proof fn larger_runs_cost_no_more(
+  quotes: Quotes,
+  lines: [Line],
+  left_out: Set<Bundle>,
+  others: Set<Bundle>,
+) {
+  require could_run(quotes, lines, others), keeps_as_many(lines, left_out, others)
+  claim every line in lines {
+    others.has(line.bundle()) or can_afford(quotes, lines, left_out, line)
+  }
+
+  prove every part_id: Int {
+    demand(lines, others, part_id) <= demand(lines, left_out, part_id)
+  } by {
+    sum_le(lines, line => pieces(line, others, part_id), line => pieces(line, left_out, part_id))
+  }
+}
+
+spec fn remaining(lines: [Line], left_out: Set<Bundle>) -> Int {
+  lines.count(line => not left_out.has(line.bundle()))
+}
+
+proof fn fewer_remain(lines: [Line], before: Set<Bundle>, after: Set<Bundle>, gone: Line) {
+  require keeps_as_many(lines, before, after)
+  require lines.has(gone), after.has(gone.bundle()), not before.has(gone.bundle())
+  claim remaining(lines, after) < remaining(lines, before)
 }
 
 // How many pieces of a part are wanted by those who aren't left out.
@@ -89,8 +168,23 @@ fn terms_without(quotes: Quotes, lines: [Line], left_out: Set<Bundle>) -> Map<In
       and earns(tiers, terms.quantity, terms.unit_price)
   }
 
+  claim every line in lines {
+    if can_afford(quotes, lines, left_out, line) { accepts(line, result) }
+  }
+
+  claim every _, terms in result { terms.quantity > 0 }
+
   var terms = Map<Int, Terms>()
-  for part_id, quantity in count_pieces(lines, left_out) {
+  counts = count_pieces(lines, left_out)
+  for part_id, quantity in counts {
+    invariant every line in lines {
+      if counts.has(line.part_id)
+          and not _rest.has(line.part_id)
+          and can_afford(quotes, lines, left_out, line) {
+        accepts(line, terms)
+      }
+    }
+
     tiers = quotes.get(part_id) else panic("every line is for one of the run's parts")
     if quote.price_for(tiers, quantity) is some(unit_price) {
       terms[part_id] = Terms { quantity, unit_price }
