@@ -23,5 +23,25 @@ pub Migrations is db.Schema {
         insert into account (name, role) values ('admin', 'restorer')
         """,
     ),
+    db.step(
+      "create_run",
+      """
+        create table run (
+          id bigserial primary key,
+          title text not null,
+          deposit_percent integer not null check (deposit_percent between 0 and 100),
+          status text not null default 'open');
+        create table part (
+          id bigserial primary key,
+          run_id bigint not null references run,
+          name text not null,
+          unique (run_id, name));
+        create table tier (
+          part_id bigint not null references part,
+          min_quantity integer not null check (min_quantity > 0),
+          unit_price numeric(14, 2) not null check (unit_price > 0),
+          primary key (part_id, min_quantity))
+        """,
+    ),
   ]
 }

@@ -4,3 +4,5 @@ pub type Money = Decimal(2)
 
 // The price of one piece.
 pub type Price = Money where 0.01 <= it <= 100_000
+
+pub type Percent = Int where 0 <= it <= 100

@@ -2,7 +2,7 @@
 import json
 import keys { FakeKeys }
 import server/db { Schema }
-import server/scenarios { TestClient, as_user }
+import server/scenarios { Reply, TestClient, as_user }
 import server/test_db
 import ./database
 import ./main
@@ -26,4 +26,15 @@ pub fn add_collector(name: Str) -> TestClient {
   body = json.object().text("name", name).text("role", "collector").finish()
   id = restorer().post("/accounts", body).int_at("id")
   with_token(name, restorer().post("/accounts/{id}/token", "").text_at("token"))
+}
+
+// Adds a run of a ramp and a flap. On a new server, it's run 1, and they're parts 1 and 2.
+pub fn add_run(deposit_percent: Int = 20, title: Str = "Fathom") -> Reply {
+  ramp = `{"name":"Ramp","tiers":[{"min_quantity":3,"unit_price":90},{"min_quantity":5,"unit_price":70}]}`
+  flap = `{"name":"Flap","tiers":[{"min_quantity":2,"unit_price":12.50}]}`
+  body = `{"title":"TITLE","deposit_percent":PERCENT,"parts":[` + ramp + "," + flap + "]}"
+  added =
+    restorer().post("/runs", body.replace("TITLE", title).replace("PERCENT", "{deposit_percent}"))
+  expect added.status() == 201
+  added
 }
