@@ -6,3 +6,6 @@ pub type Money = Decimal(2)
 pub type Price = Money where 0.01 <= it <= 100_000
 
 pub type Percent = Int where 0 <= it <= 100
+
+// An amount on one pledge. The largest is for 1,000 each of 20 parts at the highest price.
+pub type Amount = Money where 0 <= it <= 2_000_000_000

@@ -1,0 +1,134 @@
+// The money on one pledge. It changes hands outside the service, and the restorer records it here.
+import error
+import json { Json }
+import sql { Row }
+import ./money { Amount, Money, Percent }
+
+// `total` is what the collector has to pay in all. It's none while the pledge waits for its run,
+// and zero if nothing came of it. `payments` are those after the deposit.
+pub type Funds {
+  pub readonly deposit_asked: Amount,
+  pub readonly deposit: Amount = 0,
+  pub readonly total: Amount? = none,
+  pub readonly payments: Amount = 0,
+  pub readonly refunded: Amount = 0,
+}
+  claim @deposit == 0 or @deposit == @deposit_asked
+  claim if @total is none { @payments == 0 and @refunded == 0 }
+
+  // Nothing is refunded twice, or refunded when it was needed for the order.
+  claim @refunded == 0 or @refunded <= @deposit + @payments - (@total else 0)
+
+pub Funds is Row
+
+// `most` is what the pledge would cost at its top prices.
+pub fn Funds.new(most: Amount, deposit_percent: Percent) -> Funds {
+  deposit_asked = most.mul_div(deposit_percent, 100, :up) else panic("a share is at most the whole")
+  Funds { deposit_asked }
+}
+
+pub fn Funds.has_deposit(self) -> Bool { @deposit == @deposit_asked }
+
+// Where a pledge's money stands. `received` is split among the four fields that follow it.
+pub data Statement is Json {
+  deposit_due: Money,
+  received: Money,
+  held: Money,
+  applied: Money,
+  refund_due: Money,
+  refunded: Money,
+  total: Money,
+  balance_due: Money,
+}
+
+pub fn Funds.statement(self) -> Statement {
+  // Every cent is accounted for, and none is held once the pledge has been decided.
+  claim result.received == @deposit + @payments and result.refunded == @refunded
+  claim result.received == result.held + result.applied + result.refund_due + result.refunded
+  claim result.held == if @total is none { @deposit } else { 0 }
+
+  // What's applied comes off the collector's bill, and the restorer never keeps more than that.
+  claim result.total == (@total else 0) and result.applied + result.balance_due == result.total
+  claim result.applied >= 0 and result.refund_due >= 0 and result.balance_due >= 0
+
+  // Nobody is billed while they're owed money.
+  claim result.refund_due == 0 or result.balance_due == 0
+
+  received: Money = @deposit + @payments
+  total: Money = @total else 0
+  held: Money = if @total is none { received } else { 0 }
+  applied = min(received, total)
+  Statement {
+    deposit_due: if @total is none { @deposit_asked - @deposit } else { 0 },
+    received,
+    held,
+    applied,
+    refund_due: received - held - applied - @refunded,
+    refunded: @refunded,
+    total,
+    balance_due: total - applied,
+  }
+}
+
+// A deposit that arrives after the pledge has ended is still taken, so that it's owed back.
+pub fn Funds.receive_deposit(edit self, amount: Amount) {
+  claim succeeds == (old @deposit == 0 and 0 < amount == @deposit_asked)
+  claim self == if succeeds { Funds { ..old self, deposit: amount } } else { old self }
+
+  if @has_deposit() {
+    fail error.conflict("No deposit is due.", code: "no_deposit_due")
+  }
+
+  if amount != @deposit_asked {
+    fail error.conflict("That isn't the deposit that was asked for.", code: "wrong_amount")
+  }
+
+  @deposit = amount
+}
+
+// The pledge has become an order.
+pub fn Funds.charge(edit self, total: Amount) {
+  require @total is none
+  claim self == Funds { ..old self, total }
+
+  @total = total
+}
+
+// Nothing will be made for this pledge, so all that it brought in is owed back.
+pub fn Funds.release(edit self) {
+  claim self == Funds { ..old self, total: 0 }
+  claim @statement().refund_due + @refunded == @deposit + @payments
+
+  @total = 0
+}
+
+pub fn Funds.receive_payment(edit self, amount: Amount) {
+  claim succeeds == (0 < amount <= (old self).statement().balance_due)
+  claim self == Funds { ..old self, payments: @payments }
+  claim @payments == old @payments + if succeeds { amount } else { 0 }
+
+  if not (0 < amount <= @statement().balance_due) {
+    fail error.conflict("That's more than the balance that's due.", code: "wrong_amount")
+  }
+
+  @payments += amount
+}
+
+// A refund is always for all that's owed.
+pub fn Funds.refund(edit self, amount: Amount) {
+  claim succeeds == (0 < amount == (old self).statement().refund_due)
+  claim self == Funds { ..old self, refunded: @refunded }
+  claim @refunded == old @refunded + if succeeds { amount } else { 0 }
+  claim if succeeds { @statement().refund_due == 0 }
+
+  due = @statement().refund_due
+  if due == 0 {
+    fail error.conflict("No refund is due.", code: "no_refund_due")
+  }
+
+  if amount != due {
+    fail error.conflict("That isn't the refund that's due.", code: "wrong_amount")
+  }
+
+  @refunded += amount
+}
