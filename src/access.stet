@@ -5,7 +5,9 @@ import json { Json }
 import keys
 import sql { Row }
 import server/auth
-import server/http { Staff }
+import server/db { Tx }
+import server/http { MaybeStaff, SignedIn, Staff }
+import server/row
 import server/row_ids { Id }
 import server/tables
 import ./money { Percent }
@@ -108,4 +110,58 @@ pub fn parts_for_staff(staff: Staff<Text>) -> sql.Writable<Parts, sql.Everyone> 
 
 pub fn tiers_for_staff(staff: Staff<Text>) -> sql.Writable<Tiers, sql.Everyone> {
   Tiers.whole().for_staff(staff)
+}
+
+// ## Pledges
+// A collector reaches their own, and the restorer everyone's.
+
+pub type Pledges {}
+
+Pledges is tables.OfMember {
+  name = "pledge"
+  member_column = "collector_id"
+  fixed = ["run_id"]
+}
+
+pub type Lines {}
+
+Lines is tables.OfParent {
+  Parent = Pledges
+  name = "line"
+  parent_column = "pledge_id"
+  fixed = ["part_id", "quantity", "top_price", "set_number"]
+}
+
+pub fn own_pledges(collector: SignedIn<Text>) -> sql.Writable<Pledges> {
+  Pledges.writable(collector.owner())
+}
+
+pub fn own_lines(collector: SignedIn<Text>, pledge_id: Int) -> sql.Writable<Lines> {
+  Lines.under(own_pledges(collector).as_parents()).writable().under_parent(pledge_id)
+}
+
+pub fn pledges_for_staff(staff: Staff<Text>) -> sql.Writable<Pledges, sql.Everyone> {
+  Pledges.whole().for_staff(staff)
+}
+
+pub fn lines_for_staff(staff: Staff<Text>) -> sql.Writable<Lines, sql.Everyone> {
+  Lines.whole(Pledges.whole()).for_staff(staff)
+}
+
+pub fn visible_pledges(user: MaybeStaff<Text>) -> sql.Rows<Pledges> {
+  if user.staff is some(staff) { return pledges_for_staff(staff).read_only() }
+  own_pledges(user.caller).read_only()
+}
+
+pub fn visible_lines(user: MaybeStaff<Text>) -> sql.Rows<Lines> {
+  if user.staff is some(staff) { return lines_for_staff(staff).read_only() }
+  Lines.under(own_pledges(user.caller).as_parents()).readable()
+}
+
+data PledgeId is Row { id: Int }
+
+// This counts everyone's.
+pub fn count_waiting_pledges(edit tx: Tx, run_id: Int) -> Int {
+  waiting = Pledges.whole().any_owner_read<PledgeId>("run_id = {run_id} and status = 'pledged'")
+  row.required(tx.one<Int>("select count(*) from {waiting}"))
 }

@@ -43,5 +43,36 @@ pub Migrations is db.Schema {
           primary key (part_id, min_quantity))
         """,
     ),
+    db.step(
+      "create_pledge",
+      """
+        create table pledge (
+          id bigserial primary key,
+          run_id bigint not null references run,
+          collector_id bigint not null references account,
+          status text not null,
+          deposit_asked numeric(14, 2) not null check (deposit_asked >= 0),
+          deposit numeric(14, 2) not null,
+          total numeric(14, 2) check (total >= 0),
+          payments numeric(14, 2) not null check (payments >= 0),
+          refunded numeric(14, 2) not null check (refunded >= 0),
+          constraint deposit_is_whole check (deposit in (0, deposit_asked)),
+          constraint held_only_while_pledged check ((status = 'pledged') = (total is null)),
+          constraint only_orders_are_charged check ((status = 'ordered') = (coalesce(total, 0) > 0)),
+          constraint refunds_were_owed check (
+            refunded = 0 or (total is not null and refunded <= deposit + payments - total)));
+        create index pledge_by_run on pledge (run_id, id);
+        create index pledge_by_collector on pledge (collector_id, id);
+        create unique index one_pledge_each on pledge (run_id, collector_id) where status = 'pledged';
+        create table line (
+          pledge_id bigint not null references pledge,
+          part_id bigint not null references part,
+          quantity integer not null check (quantity > 0),
+          top_price numeric(14, 2) not null,
+          set_number integer,
+          primary key (pledge_id, part_id));
+        create index line_by_part on line (part_id, pledge_id)
+        """,
+    ),
   ]
 }

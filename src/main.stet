@@ -11,11 +11,13 @@ import server/http
 import ./access { Role }
 import ./accounts
 import ./database
+import ./pledges
 import ./runs
 
 fn add_routes(edit router: http.Router<Text>) {
   accounts.add_routes(edit router)
   runs.add_routes(edit router)
+  pledges.add_routes(edit router)
   router.health("/healthz", () => true)
 }
 

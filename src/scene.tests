@@ -6,6 +6,7 @@ import server/scenarios { Reply, TestClient, as_user }
 import server/test_db
 import ./database
 import ./main
+import ./money { Money }
 
 const restorer_token: Str = "the restorer's token for tests"
 
@@ -30,11 +31,34 @@ pub fn add_collector(name: Str) -> TestClient {
 
 // Adds a run of a ramp and a flap. On a new server, it's run 1, and they're parts 1 and 2.
 pub fn add_run(deposit_percent: Int = 20, title: Str = "Fathom") -> Reply {
-  ramp = `{"name":"Ramp","tiers":[{"min_quantity":3,"unit_price":90},{"min_quantity":5,"unit_price":70}]}`
-  flap = `{"name":"Flap","tiers":[{"min_quantity":2,"unit_price":12.50}]}`
-  body = `{"title":"TITLE","deposit_percent":PERCENT,"parts":[` + ramp + "," + flap + "]}"
+  ramps = `{"name":"Ramp","tiers":[{"min_quantity":3,"unit_price":90},{"min_quantity":5,"unit_price":70}]}`
+  flaps = `{"name":"Flap","tiers":[{"min_quantity":2,"unit_price":12.50}]}`
+  body = `{"title":"TITLE","deposit_percent":PERCENT,"parts":[` + ramps + "," + flaps + "]}"
   added =
     restorer().post("/runs", body.replace("TITLE", title).replace("PERCENT", "{deposit_percent}"))
   expect added.status() == 201
   added
+}
+
+pub const ramp = 1
+pub const flap = 2
+
+// One line of a pledge.
+pub data Want is json.Json {
+  part_id: Int,
+  quantity: Int,
+  top_price: Money,
+  set_number: Int? = none,
+}
+
+pub fn want(part_id: Int, quantity: Int, top_price: Money, set_number: Int? = none) -> Want {
+  Want { part_id, quantity, top_price, set_number }
+}
+
+pub fn pledge(collector: TestClient, lines: [Want], run_id: Int = 1) -> Reply {
+  collector.post("/runs/{run_id}/pledges", json.object().put("lines", lines).finish())
+}
+
+pub fn is_refused(reply: Reply, code: Str) -> Bool {
+  reply.status() == 409 and reply.text_at("code") == code
 }

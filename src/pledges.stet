@@ -1,0 +1,152 @@
+// A collector's conditional order. Pledges stand in line in the order of their ids.
+import error
+import format
+import json { Json }
+import sql { Row }
+import server/db { Page, Tx }
+import server/http { Created, MaybeStaff, SignedIn }
+import server/row
+import server/verbs { Verbs }
+import ./decision { Quantity }
+import ./funds { Funds, Statement }
+import ./money { Price }
+import ./access
+import ./runs { Paging, max_parts }
+
+pub fn add_routes(edit router: http.Router<Text>) {
+  router.change("POST /runs/:run_id/pledges", add_pledge)
+  router.read("GET /pledges", list_pledges)
+  router.query("GET /pledges/:id", show_pledge)
+  router.change("POST /pledges/:id/withdraw", withdraw)
+}
+
+const max_waiting_pledges = 2000  // in one run
+const max_pledges_each = 20       // in one run, counting those that were withdrawn
+
+pub type Status = pledged | withdrawn
+pub Status is Json
+pub Status is Row
+
+pub data Pledge is Row { id: Int, run_id: Int, collector_id: Int, status: Status, funds: Funds }
+
+// Ends a pledge with nothing ordered.
+pub fn Pledge.ended(self, status: Status) -> Pledge {
+  var ended = Pledge { ..self, status }
+  ended.funds.release()
+  ended
+}
+
+type SetNumber = Int where 1 <= it <= max_parts
+
+data NewLine is Row {
+  part_id: Int,
+  quantity: Quantity,
+  top_price: Price,
+  set_number: SetNumber? = none,
+}
+
+type NewLines = List<NewLine>
+  where 1 <= it.size <= max_parts and Set.of(it.map(line => line.part_id)).size == it.size,
+    "must have 1 to 20 lines, for different parts"
+
+data NewPledge is Json { lines: NewLines }
+data PledgeToAdd is Row { run_id: Int, status: Status, funds: Funds }
+
+fn add_pledge(
+  user: MaybeStaff<Text>,
+  edit tx: Tx,
+  run_id: Int,
+  new: NewPledge,
+) -> Created<PledgeView> {
+  run = runs.find(edit tx, run_id)
+  part_ids = runs.parts_of(edit tx, run_id).map(part => part.id.value)
+  if not new.lines.all(line => part_ids.has(line.part_id)) {
+    fail error.bad_request("Each line has to be for one of this run's parts.", code: "unknown_part")
+  }
+
+  check_room(edit tx, user.caller, run_id)
+  most = new.lines.sum(line => line.top_price * line.quantity)
+  pledges = access.own_pledges(user.caller)
+  tx.insert(pledges, PledgeToAdd {
+    run_id,
+    status: :pledged,
+    funds: Funds(most, run.deposit_percent),
+  })
+
+  pledge = row.required(
+    tx.one<Pledge>("select * from {pledges} where run_id = {run_id} and status = 'pledged'")
+  )
+  _ = tx.insert_all(access.own_lines(user.caller, pledge.id), new.lines)
+  Created(view(edit tx, user, pledge))
+}
+
+fn check_room(edit tx: Tx, collector: SignedIn<Text>, run_id: Int) {
+  earlier =
+    tx.all<Status>("select status from {access.own_pledges(collector)} where run_id = {run_id}")
+  if earlier.has(:pledged) {
+    fail error.conflict("You already have a pledge for this run.", code: "already_pledged")
+  }
+
+  if earlier.size >= max_pledges_each {
+    fail error.conflict("You've withdrawn from this run too often.", code: "too_many_pledges")
+  }
+
+  if access.count_waiting_pledges(edit tx, run_id) >= max_waiting_pledges {
+    fail error.conflict("This run has no room for more pledges.", code: "run_full")
+  }
+}
+
+fn withdraw(collector: SignedIn<Text>, edit tx: Tx, id: Int) -> Summary {
+  pledges = access.own_pledges(collector)
+  pledge = error.found(tx.find<Pledge>(pledges, id))
+  if pledge.status != :pledged {
+    fail error.conflict("This pledge is no longer waiting for its run.", code: "not_pledged")
+  }
+
+  withdrawn = pledge.ended(:withdrawn)
+  tx.save(pledges, pledge, withdrawn)
+  withdrawn.summary()
+}
+
+// ## What a caller is shown
+
+pub data Summary is Json {
+  id: Int,
+  run_id: Int,
+  collector_id: Int,
+  status: Status,
+  money: Statement,
+}
+
+pub fn Pledge.summary(self) -> Summary {
+  Summary {
+    id: @id,
+    run_id: @run_id,
+    collector_id: @collector_id,
+    status: @status,
+    money: @funds.statement(),
+  }
+}
+
+data Filter is http.Query { run_id: Int? = none }
+
+fn list_pledges(user: MaybeStaff<Text>, filter: Filter, paging: Paging) -> Page<Summary> {
+  var rows = access.visible_pledges(user)
+  if filter.run_id is some(run_id) { rows = rows.where("run_id = {run_id}") }
+  page = db.page<Pledge>(rows, "id", paging.page())
+  Page { items: page.items.map(pledge => pledge.summary()), next: page.next }
+}
+
+data LineView is Row { part_id: Int, quantity: Quantity, top_price: Price, set_number: Int? }
+data PledgeView is Json { summary: format.Flat<Summary>, lines: List<LineView> }
+
+fn show_pledge(user: MaybeStaff<Text>, edit tx: Tx, id: Int) -> PledgeView {
+  view(edit tx, user, error.found(tx.find<Pledge>(access.visible_pledges(user), id)))
+}
+
+fn view(edit tx: Tx, user: MaybeStaff<Text>, pledge: Pledge) -> PledgeView {
+  lines = tx.all<LineView>(
+    "select * from {access.visible_lines(user)} where pledge_id = {pledge.id} order by part_id"
+  )
+  PledgeView { summary: format.Flat(pledge.summary()), lines }
+}

@@ -1,0 +1,67 @@
+import keys
+import tasks
+import server/scenarios
+import ./scene {
+  add_collector, add_run, flap, is_refused, pledge, ramp, restorer, want, with_server,
+}
+
+with scenarios
+with Keys, KeyChecks = scene.fake_keys()
+
+test "a pledge asks for a share of its top prices, and only its collector and the restorer see it" {
+  with_server(() => {
+    (ann, bo, _) = (add_collector("ann"), add_collector("bo"), add_run())
+    added = pledge(ann, [want(ramp, 2, 80, set_number: 1), want(flap, 1, 15.01, set_number: 1)])
+    expect added.status() == 201 and added.text_at("status") == "pledged"
+    expect added.json_at("money.deposit_due") == "35.01" and added.int_at("lines.1.set_number") == 1
+
+    expect ann.get("/pledges/1").body == added.body
+      and restorer().get("/pledges/1").body == added.body
+    expect bo.get("/pledges/1").status() == 404 and bo.get("/pledges").int_at("items.size") == 0
+    expect bo.post("/pledges/1/withdraw", "").status() == 404
+    expect restorer().get("/pledges?run_id=1").int_at("items.size") == 1
+    expect restorer().get("/pledges?run_id=2").int_at("items.size") == 0
+  })
+}
+
+test "a pledge that makes no sense is refused" {
+  with_server(() => {
+    (ann, _, _) = (add_collector("ann"), add_run(), add_run())
+    expect pledge(ann, []).status() == 400
+    expect pledge(ann, [want(ramp, 1, 80), want(ramp, 1, 90)]).status() == 400
+    another_runs_part = 3
+    for line in [
+      want(ramp, 0, 80),
+      want(ramp, 1001, 80),
+      want(ramp, 1, 0),
+      want(another_runs_part, 1, 80),
+    ] {
+      expect pledge(ann, [line]).status() == 400
+    }
+
+    expect pledge(ann, [want(ramp, 1, 80)], run_id: 3).status() == 404
+    expect ann.get("/pledges").int_at("items.size") == 0
+  })
+}
+
+test "a collector has one pledge at a time in a run, even if they send two at once" {
+  with_server(() => {
+    (ann, _) = (add_collector("ann"), add_run())
+    replies = tasks.map_index(2, _ => pledge(ann, [want(ramp, 1, 80)]))
+    expect replies.map(reply => reply.status()).sorted() == [201, 409]
+  })
+}
+
+test "a collector can withdraw and pledge again, but not without end" {
+  with_server(() => {
+    (ann, _) = (add_collector("ann"), add_run())
+    for id in 1..=max_pledges_each {
+      expect pledge(ann, [want(ramp, 1, 80)]).int_at("id") == id
+      expect is_refused(pledge(ann, [want(flap, 1, 20)]), "already_pledged")
+      expect ann.post("/pledges/{id}/withdraw", "").text_at("status") == "withdrawn"
+    }
+
+    expect is_refused(ann.post("/pledges/1/withdraw", ""), "not_pledged")
+    expect is_refused(pledge(ann, [want(ramp, 1, 80)]), "too_many_pledges")
+  })
+}
