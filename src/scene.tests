@@ -62,3 +62,14 @@ pub fn pledge(collector: TestClient, lines: [Want], run_id: Int = 1) -> Reply {
 pub fn is_refused(reply: Reply, code: Str) -> Bool {
   reply.status() == 409 and reply.text_at("code") == code
 }
+
+// `kind` is "deposit", "payments" or "refunds".
+pub fn record(kind: Str, pledge_id: Int, amount: Money) -> Reply {
+  restorer().post("/pledges/{pledge_id}/{kind}", json.object().put("amount", amount).finish())
+}
+
+// Returns one of the amounts on a pledge's statement.
+pub fn amount(pledge_id: Int, field: Str) -> Money {
+  text = restorer().get("/pledges/{pledge_id}").json_at("money.{field}")
+  Money.read(text) else panic("it's an amount")
+}

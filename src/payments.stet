@@ -1,0 +1,41 @@
+// The restorer records money that has changed hands. Each call names its amount, so that one which
+// rests on a stale balance is refused.
+import error
+import json { Json }
+import server/db { Tx }
+import server/http { Staff }
+import server/verbs { Verbs }
+import ./access
+import ./funds { Funds }
+import ./money { Amount }
+import ./pledges { Pledge, Summary }
+
+pub fn add_routes(edit router: http.Router<Text>) {
+  router.change("POST /pledges/:id/deposit", record_deposit)
+  router.change("POST /pledges/:id/refunds", record_refund)
+}
+
+type Positive = Amount where it > 0, "must be more than zero"
+data Transfer is Json { amount: Positive }
+
+fn record_deposit(staff: Staff<Text>, edit tx: Tx, id: Int, transfer: Transfer) -> Summary {
+  change_funds(staff, edit tx, id, funds => funds.receive_deposit(transfer.amount))
+}
+
+fn record_refund(staff: Staff<Text>, edit tx: Tx, id: Int, transfer: Transfer) -> Summary {
+  change_funds(staff, edit tx, id, funds => funds.refund(transfer.amount))
+}
+
+fn change_funds(
+  staff: Staff<Text>,
+  edit tx: Tx,
+  id: Int,
+  change: fn(edit Funds) fails error.Error,
+) -> Summary {
+  rows = access.pledges_for_staff(staff)
+  before = error.found(tx.find<Pledge>(rows, id))
+  var after = copy before
+  change(edit after.funds)
+  tx.save(rows, before, after)
+  after.summary()
+}
