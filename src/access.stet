@@ -10,7 +10,7 @@ import server/http { MaybeStaff, SignedIn, Staff }
 import server/row
 import server/row_ids { Id }
 import server/tables
-import ./money { Percent }
+import ./money { Percent, Price }
 import ./quote { Tier }
 
 // ## Callers
@@ -58,7 +58,7 @@ pub fn accounts_for_staff(staff: Staff<Text>) -> sql.Writable<Accounts, sql.Ever
 // Anyone who's signed in may read these, and only the restorer writes them. A table's line for
 // `row_ids.Table` allows an Id, which a change needs in order to reply with a row's text.
 
-pub type RunStatus = open
+pub type RunStatus = open | started
 pub RunStatus is Json
 pub RunStatus is Row
 
@@ -76,7 +76,7 @@ pub Runs is row_ids.Table {
 }
 
 pub type Parts {}
-pub data Part is Row { id: Id<Parts>, run_id: Int, name: Text }
+pub data Part is Row { id: Id<Parts>, run_id: Int, name: Text, run_size: Int, unit_price: Price? }
 
 Parts is tables.Unowned {
   name = "part"

@@ -1,5 +1,6 @@
 // The tables, and the rules that the database keeps whichever route writes to them.
 import server/db
+import server/db_rules
 import server/idempotency_sql
 
 pub type Migrations {}
@@ -72,6 +73,55 @@ pub Migrations is db.Schema {
           set_number integer,
           primary key (pledge_id, part_id));
         create index line_by_part on line (part_id, pledge_id)
+        """,
+    ),
+    db.step(
+      "add_orders",
+      """
+        alter table part
+          add run_size integer not null default 0,
+          add unit_price numeric(14, 2),
+          add constraint made_parts_have_a_price check ((run_size > 0) = (unit_price is not null)),
+          add constraint part_price unique (id, unit_price);
+        alter table line
+          add unit_price numeric(14, 2),
+          add constraint within_top_price check (unit_price <= top_price),
+          add constraint one_price_for_all foreign key (part_id, unit_price) references part (id, unit_price);
+        create index ordered_line on line (part_id, pledge_id) where unit_price is not null
+        """,
+    ),
+    db_rules.always(
+      "price_is_earned",
+      "part",
+      """
+        run_size = (select coalesce(sum(quantity), 0) from line
+          where part_id = part.id and unit_price is not null)
+        and unit_price is not distinct from (select min(unit_price) from tier
+          where part_id = part.id and min_quantity <= part.run_size)
+        """,
+    ),
+    db_rules.always(
+      "sets_stay_together",
+      "pledge",
+      """
+        not exists (select 1 from line where pledge_id = pledge.id and set_number is not null
+          group by set_number having count(unit_price) not in (0, count(*)))
+        """,
+    ),
+    db_rules.always(
+      "total_adds_up",
+      "pledge",
+      """
+        coalesce(total, 0) = (select coalesce(sum(quantity * unit_price), 0) from line
+          where pledge_id = pledge.id)
+        """,
+    ),
+    db_rules.always(
+      "no_deposit_is_stranded",
+      "run",
+      """
+        status = 'open'
+        or not exists (select 1 from pledge where run_id = run.id and status = 'pledged')
         """,
     ),
   ]

@@ -5,7 +5,7 @@
 // those who refuse the price until all who remain accept it. Prices only rise along the way, so
 // nobody who was left out could have come back, and the order of the pledges makes no difference.
 import sql { Row }
-import ./money { Price }
+import ./money { Money, Price }
 import ./quote { Tier, allows, earns }
 
 pub type Quantity = Int where 1 <= it <= 1000
@@ -47,6 +47,11 @@ pub fn Decision.includes(self, line: Line) -> Bool { not @left_out.has(line.bund
 pub proof fn sets_stay_together(decision: Decision, a: Line, b: Line) {
   require a.pledge_id == b.pledge_id, a.set_number is not none, a.set_number == b.set_number
   claim decision.includes(a) == decision.includes(b)
+}
+
+// What the line's collector has to pay for it, which is nothing if it's left out.
+pub fn Decision.cost_of(self, line: Line) -> Money {
+  if @includes(line) { @terms[line.part_id].unit_price * line.quantity } else { 0 }
 }
 
 pub fn Decision.is_viable(self) -> Bool { not @terms.is_empty() }

@@ -11,6 +11,7 @@ import server/http
 import ./access { Role }
 import ./accounts
 import ./database
+import ./closing
 import ./payments
 import ./pledges
 import ./runs
@@ -20,6 +21,7 @@ fn add_routes(edit router: http.Router<Text>) {
   runs.add_routes(edit router)
   pledges.add_routes(edit router)
   payments.add_routes(edit router)
+  closing.add_routes(edit router)
   router.health("/healthz", () => true)
 }
 

@@ -9,7 +9,7 @@ import server/row
 import server/verbs { Verbs }
 import ./decision { Quantity }
 import ./funds { Funds, Statement }
-import ./money { Price }
+import ./money { Amount, Price }
 import ./access
 import ./runs { Paging, max_parts }
 
@@ -23,7 +23,9 @@ pub fn add_routes(edit router: http.Router<Text>) {
 const max_waiting_pledges = 2000  // in one run
 const max_pledges_each = 20       // in one run, counting those that were withdrawn
 
-pub type Status = pledged | withdrawn
+// When its run starts, a pledge is `ordered` if any of its lines is committed, `left_out` if none
+// is, and `lapsed` if its deposit never came.
+pub type Status = pledged | withdrawn | ordered | left_out | lapsed
 pub Status is Json
 pub Status is Row
 
@@ -34,6 +36,14 @@ pub fn Pledge.ended(self, status: Status) -> Pledge {
   var ended = Pledge { ..self, status }
   ended.funds.release()
   ended
+}
+
+// Makes a pledge an order, unless nothing in it was committed.
+pub fn Pledge.billed(self, total: Amount) -> Pledge {
+  if total == 0 { return @ended(:left_out) }
+  var order = Pledge { ..self, status: :ordered }
+  order.funds.charge(total)
+  order
 }
 
 type SetNumber = Int where 1 <= it <= max_parts
@@ -58,7 +68,7 @@ fn add_pledge(
   run_id: Int,
   new: NewPledge,
 ) -> Created<PledgeView> {
-  run = runs.find(edit tx, run_id)
+  run = runs.find_open(edit tx, run_id)
   part_ids = runs.parts_of(edit tx, run_id).map(part => part.id.value)
   if not new.lines.all(line => part_ids.has(line.part_id)) {
     fail error.bad_request("Each line has to be for one of this run's parts.", code: "unknown_part")
@@ -137,7 +147,15 @@ fn list_pledges(user: MaybeStaff<Text>, filter: Filter, paging: Paging) -> Page<
   Page { items: page.items.map(pledge => pledge.summary()), next: page.next }
 }
 
-data LineView is Row { part_id: Int, quantity: Quantity, top_price: Price, set_number: Int? }
+// A line has a `unit_price` if it's committed.
+data LineView is Row {
+  part_id: Int,
+  quantity: Quantity,
+  top_price: Price,
+  set_number: Int?,
+  unit_price: Price?,
+}
+
 data PledgeView is Json { summary: format.Flat<Summary>, lines: List<LineView> }
 
 fn show_pledge(user: MaybeStaff<Text>, edit tx: Tx, id: Int) -> PledgeView {

@@ -10,7 +10,7 @@ import server/row_ids { Id }
 import server/verbs { Verbs }
 import ./access { Part, PartTier, Parts, Run, RunStatus, Runs }
 import ./decision { Quotes }
-import ./money { Percent }
+import ./money { Percent, Price }
 import ./quote { Quote, Tier }
 
 pub fn add_routes(edit router: http.Router<Text>) {
@@ -62,7 +62,14 @@ fn list_runs(_: SignedIn<Text>, paging: Paging) -> Page<Run> {
 
 fn show_run(_: SignedIn<Text>, edit tx: Tx, id: Int) -> RunView { view(edit tx, id) }
 
-pub data PartView { id: Id<Parts>, name: Text, tiers: List<Tier> }
+// Until the run starts, or if the part isn't made, its size is 0 and it has no price.
+pub data PartView {
+  id: Id<Parts>,
+  name: Text,
+  tiers: List<Tier>,
+  run_size: Int,
+  unit_price: Price?,
+}
 
 pub data RunView is Json {
   id: Id<Runs>,
@@ -75,8 +82,14 @@ pub data RunView is Json {
 pub fn view(edit tx: Tx, id: Int) -> RunView {
   run = find(edit tx, id)
   quotes = quotes_of(edit tx, id)
-  parts = parts_of(edit tx, id)
-    .map(part => PartView { id: part.id, name: part.name, tiers: quotes[part.id.value] })
+  parts = parts_of(edit tx, id).map(part => PartView {
+    id: part.id,
+    name: part.name,
+    tiers: quotes[part.id.value],
+    run_size: part.run_size,
+    unit_price: part.unit_price,
+  })
+
   RunView {
     id: run.id,
     title: run.title,
@@ -87,6 +100,15 @@ pub fn view(edit tx: Tx, id: Int) -> RunView {
 }
 
 pub fn find(edit tx: Tx, id: Int) -> Run { error.found(tx.find<Run>(access.runs(), id)) }
+
+pub fn find_open(edit tx: Tx, id: Int) -> Run {
+  run = find(edit tx, id)
+  if run.status != :open {
+    fail error.conflict("This run is no longer open.", code: "not_open")
+  }
+
+  run
+}
 
 pub fn parts_of(edit tx: Tx, run_id: Int) -> List<Part> {
   tx.all<Part>("select * from {access.parts()} where run_id = {run_id} order by id")

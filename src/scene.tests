@@ -73,3 +73,13 @@ pub fn amount(pledge_id: Int, field: Str) -> Money {
   text = restorer().get("/pledges/{pledge_id}").json_at("money.{field}")
   Money.read(text) else panic("it's an amount")
 }
+
+// Adds a collector who pledges and pays the deposit.
+pub fn add_backer(name: Str, lines: [Want]) -> TestClient {
+  collector = add_collector(name)
+  id = pledge(collector, lines).int_at("id")
+  expect record("deposit", id, amount(id, "deposit_due")).status() == 200
+  collector
+}
+
+pub fn start_run(id: Int = 1) -> Reply { restorer().post("/runs/{id}/start", "") }

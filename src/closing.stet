@@ -1,0 +1,95 @@
+// How a run stops taking pledges. The restorer watches its forecast, and starts it once it's
+// viable.
+import error
+import json { Json }
+import server/db { Tx }
+import server/http { Staff }
+import server/verbs { Verbs }
+import ./access
+import ./decision { Decision, Line }
+import ./money { Price }
+import ./pledges { Pledge }
+import ./runs { RunView }
+
+pub fn add_routes(edit router: http.Router<Text>) {
+  router.query("GET /runs/:id/forecast", show_forecast)
+  router.change("POST /runs/:id/start", commit_run)
+}
+
+// What would happen if an open run started now. `lines` are those whose deposits have come.
+data Plan { waiting: List<Pledge>, lines: List<Line>, decision: Decision }
+
+fn plan_for(staff: Staff<Text>, edit tx: Tx, run_id: Int) -> Plan {
+  _ = runs.find_open(edit tx, run_id)
+  waiting = tx.all<Pledge>("""
+    select * from {access.pledges_for_staff(staff)} where run_id = {run_id} and status = 'pledged'
+    order by id
+    """)
+
+  backed = waiting.filter(pledge => pledge.funds.has_deposit()).map(pledge => pledge.id)
+  lines =
+    tx.all<Line>("select * from {access.lines_for_staff(staff)} where pledge_id = any({backed})")
+  decided = decision.decide(runs.quotes_of(edit tx, run_id), lines)
+  Plan { waiting, lines, decision: decided }
+}
+
+// `pledged` counts the pieces whose deposits have come, at any price.
+data PartForecast { part_id: Int, pledged: Int, run_size: Int, unit_price: Price? }
+data Forecast is Json { is_viable: Bool, awaiting_deposit: Int, parts: List<PartForecast> }
+
+fn show_forecast(staff: Staff<Text>, edit tx: Tx, id: Int) -> Forecast {
+  plan = plan_for(staff, edit tx, id)
+  Forecast {
+    is_viable: plan.decision.is_viable(),
+    awaiting_deposit: plan.waiting.count(pledge => not pledge.funds.has_deposit()),
+    parts: runs.parts_of(edit tx, id).map(part => plan.forecast_of(part.id.value)),
+  }
+}
+
+fn Plan.forecast_of(self, part_id: Int) -> PartForecast {
+  terms = @decision.terms.get(part_id)
+  PartForecast {
+    part_id,
+    pledged: @lines.filter(line => line.part_id == part_id).sum(line => line.quantity),
+    run_size: terms?.quantity else 0,
+    unit_price: terms?.unit_price,
+  }
+}
+
+fn commit_run(staff: Staff<Text>, edit tx: Tx, id: Int) -> RunView {
+  plan = plan_for(staff, edit tx, id)
+  if not plan.decision.is_viable() {
+    fail error.conflict(
+      "No part has enough buyers at a price that they accept.",
+      code: "not_viable",
+    )
+  }
+
+  for part_id, terms in plan.decision.terms {
+    buyers = plan.lines
+      .filter(line => line.part_id == part_id and plan.decision.includes(line))
+      .map(line => line.pledge_id)
+    tx.must_change("""
+      update {access.parts_for_staff(staff)}
+      set run_size = {terms.quantity}, unit_price = {terms.unit_price} where id = {part_id}
+      """)
+    tx.must_change("""
+      update {access.lines_for_staff(staff)} set unit_price = {terms.unit_price}
+      where part_id = {part_id} and pledge_id = any({buyers})
+      """)
+  }
+
+  lines_by_pledge = plan.lines.group_by(line => line.pledge_id)
+  for pledge in plan.waiting {
+    decided = if pledge.funds.has_deposit() {
+      pledge.billed(lines_by_pledge[pledge.id].sum(line => plan.decision.cost_of(line)))
+    } else {
+      pledge.ended(:lapsed)
+    }
+
+    tx.save(access.pledges_for_staff(staff), pledge, decided)
+  }
+
+  tx.must_change("update {access.runs_for_staff(staff)} set status = 'started' where id = {id}")
+  runs.view(edit tx, id)
+}

@@ -1,0 +1,93 @@
+import keys
+import tasks
+import server/scenarios
+import ./scene {
+  add_backer, add_collector, add_run, amount, flap, is_refused, pledge, ramp, record, restorer,
+  start_run, want, with_server,
+}
+
+with scenarios
+with Keys, KeyChecks = scene.fake_keys()
+
+fn status_of(pledge_id: Int) -> Text { restorer().get("/pledges/{pledge_id}").text_at("status") }
+
+test "a run stays open until enough deposits have come" {
+  with_server(() => {
+    (ann, _) = (add_collector("ann"), add_run())
+    _ = pledge(ann, [want(ramp, 3, 100)])
+    expect restorer().get("/runs/1/forecast").int_at("awaiting_deposit") == 1
+    expect restorer().get("/runs/1/forecast").json_at("is_viable") == "false"
+    expect is_refused(start_run(), "not_viable") and status_of(1) == "pledged"
+
+    _ = record("deposit", 1, 60)
+    expect restorer().get("/runs/1/forecast").json_at("is_viable") == "true"
+    expect start_run().text_at("status") == "started"
+
+    expect is_refused(start_run(), "not_open")
+      and is_refused(restorer().get("/runs/1/forecast"), "not_open")
+    expect is_refused(pledge(ann, [want(ramp, 1, 100)]), "not_open")
+    expect is_refused(ann.post("/pledges/1/withdraw", ""), "not_pledged")
+  })
+}
+
+test "starting a run makes orders of the pledges that accept its price, and frees the rest" {
+  with_server(() => {
+    _ = add_run()
+    ann = add_backer("ann", [want(ramp, 3, 95)])
+    _ = add_backer("bo", [want(ramp, 1, 60, set_number: 1), want(flap, 1, 20, set_number: 1)])
+    cy = add_backer("cy", [want(ramp, 1, 80), want(flap, 2, 12.50)])
+    _ = add_backer("di", [want(ramp, 10, 69), want(flap, 1, 15)])
+    _ = pledge(add_collector("ed"), [want(ramp, 5, 100)])
+
+    // Bo and Di refuse 70. Without their ramps it's 90, which Cy refuses.
+    expect restorer().get("/runs/1/forecast").json_at("parts.0")
+      == `{"part_id":1,"pledged":15,"run_size":3,"unit_price":90.00}`
+    started = start_run()
+    expect started.int_at("parts.0.run_size") == 3
+      and started.json_at("parts.0.unit_price") == "90.00"
+    expect started.int_at("parts.1.run_size") == 3
+      and started.json_at("parts.1.unit_price") == "12.50"
+
+    expect [1, 2, 3, 4, 5].map(id => status_of(id))
+      == ["ordered", "left_out", "ordered", "ordered", "lapsed"]
+    expect ann.get("/pledges/1").json_at("lines.0.unit_price") == "90.00"
+    expect cy.get("/pledges/3").json_at("lines.0") == `{"part_id":1,"quantity":1,"top_price":80.00}`
+
+    expect amount(1, "applied") == 57 and amount(1, "balance_due") == 213
+    expect amount(2, "applied") == 0 and amount(2, "refund_due") == 16
+    expect amount(3, "applied") == 21 and amount(3, "balance_due") == 4
+    expect amount(4, "applied") == 12.50 and amount(4, "refund_due") == 128.50
+    expect record("deposit", 5, 100).json_at("money.refund_due") == "100.00"
+  })
+}
+
+test "a run that asks for no deposit counts every pledge, and only its own" {
+  with_server(() => {
+    (ann, _, _) = (add_collector("ann"), add_run(deposit_percent: 0), add_run(deposit_percent: 0))
+    _ = pledge(ann, [want(ramp, 5, 100)])
+    _ = pledge(ann, [want(3, 5, 100)], run_id: 2)
+    expect start_run().int_at("parts.1.run_size") == 0
+    expect amount(1, "balance_due") == 350 and status_of(2) == "pledged"
+  })
+}
+
+test "a withdrawal and a pledge that race the start are each wholly before it or refused" {
+  with_server(() => {
+    (ann, bo, cy) = (add_collector("ann"), add_collector("bo"), add_collector("cy"))
+    _ = add_run(deposit_percent: 0)
+    _ = (pledge(ann, [want(ramp, 3, 90)]), pledge(bo, [want(ramp, 2, 90)]))
+    replies = simulate(only: [], () => tasks.map_index(3, i => match i {
+      0 => start_run()
+      1 => bo.post("/pledges/2/withdraw", "")
+      else => pledge(cy, [want(ramp, 1, 90)])
+    }))
+
+    (has_left, has_joined) =
+      (not is_refused(replies[1], "not_pledged"), not is_refused(replies[2], "not_open"))
+    size = 3 + (if has_left { 0 } else { 2 }) + (if has_joined { 1 } else { 0 })
+    expect replies[0].int_at("parts.0.run_size") == size
+    expect amount(1, "total") == if size >= 5 { 210 } else { 270 }
+    expect status_of(2) == if has_left { "withdrawn" } else { "ordered" }
+    if has_joined { expect status_of(replies[2].int_at("id")) == "ordered" }
+  })
+}
