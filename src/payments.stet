@@ -13,6 +13,9 @@ import ./pledges { Pledge, Summary }
 pub fn add_routes(edit router: http.Router<Text>) {
   router.change("POST /pledges/:id/deposit", record_deposit)
   router.change("POST /pledges/:id/refunds", record_refund)
+
+  // Two payments may be for the same amount, so only a key can tell a retry from a second one.
+  router.change("POST /pledges/:id/payments", record_payment, key: :required)
 }
 
 type Positive = Amount where it > 0, "must be more than zero"
@@ -20,6 +23,10 @@ data Transfer is Json { amount: Positive }
 
 fn record_deposit(staff: Staff<Text>, edit tx: Tx, id: Int, transfer: Transfer) -> Summary {
   change_funds(staff, edit tx, id, funds => funds.receive_deposit(transfer.amount))
+}
+
+fn record_payment(staff: Staff<Text>, edit tx: Tx, id: Int, transfer: Transfer) -> Summary {
+  change_funds(staff, edit tx, id, funds => funds.receive_payment(transfer.amount))
 }
 
 fn record_refund(staff: Staff<Text>, edit tx: Tx, id: Int, transfer: Transfer) -> Summary {

@@ -2,7 +2,8 @@ import keys
 import tasks
 import server/scenarios
 import ./scene {
-  add_collector, add_run, amount, is_refused, pledge, ramp, record, want, with_server,
+  add_backer, add_collector, pay, start_run, add_run, amount, is_refused, pledge, ramp, record,
+  want, with_server,
 }
 
 with scenarios
@@ -36,5 +37,29 @@ test "a deposit that crosses a withdrawal is owed back, whichever comes first" {
     })
 
     expect replies.all(reply => reply.status() == 200) and amount(1, "refund_due") == 40
+  })
+}
+
+test "a balance is paid in parts once the run has started, and never overpaid" {
+  with_server(() => {
+    _ = (add_run(), add_backer("ann", [want(ramp, 3, 100)]))
+    expect is_refused(pay(1, 10, key: "early"), "wrong_amount")
+    _ = start_run()
+    expect record("payments", 1, 10).status() == 400  // It has no key.
+    expect pay(1, 10, key: "a").json_at("money.balance_due") == "200.00"
+
+    statuses = tasks.map_index(2, i => pay(1, 150, key: "racing {i}").status())
+    expect statuses.sorted() == [200, 409]
+    expect pay(1, 50, key: "b").json_at("money.balance_due") == "0.00"
+    expect amount(1, "received") == 270 and amount(1, "applied") == 270
+  })
+}
+
+test "whatever fails, a payment that's sent again is counted once" {
+  with_server(() => {
+    _ = (add_run(), add_backer("ann", [want(ramp, 3, 100)]), start_run())
+    _ = simulate(() => pay(1, 10, key: "a"))
+    expect pay(1, 10, key: "a").status() == 200
+    expect amount(1, "balance_due") == 200
   })
 }

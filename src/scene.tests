@@ -63,9 +63,14 @@ pub fn is_refused(reply: Reply, code: Str) -> Bool {
   reply.status() == 409 and reply.text_at("code") == code
 }
 
-// `kind` is "deposit", "payments" or "refunds".
+// `kind` is "deposit" or "refunds".
 pub fn record(kind: Str, pledge_id: Int, amount: Money) -> Reply {
   restorer().post("/pledges/{pledge_id}/{kind}", json.object().put("amount", amount).finish())
+}
+
+pub fn pay(pledge_id: Int, amount: Money, key: Str) -> Reply {
+  body = json.object().put("amount", amount).finish()
+  restorer().with_header("idempotency-key", key).post("/pledges/{pledge_id}/payments", body)
 }
 
 // Returns one of the amounts on a pledge's statement.
