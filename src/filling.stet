@@ -1,0 +1,59 @@
+// What a batch from the maker does: who gets its good pieces, and what has to be made again.
+import json { Json }
+import sql { Row }
+
+pub type Pieces = Int where 0 <= it <= 1_000_000_000
+
+// `needs` has what each order still lacks, from the front of the line. Returns how many of the
+// good pieces each gets.
+pub fn share_out(needs: [Pieces], good: Pieces) -> List<Int> {
+  claim result.size == needs.size
+
+  // Nobody gets more than they ordered.
+  claim every i in 0..needs.size { 0 <= result[i] <= needs[i] }
+
+  // No piece is promised twice, and none is spare while someone waits.
+  claim result.sum() == min(good, needs.sum())
+
+  // Nobody gets a piece until everyone ahead of them has all of theirs.
+  claim every i in 0..needs.size {
+    every ahead in 0..i {
+      if result[i] > 0 { result[ahead] == needs[ahead] }
+    }
+  }
+
+  var shares = List<Int>(), left: Int = good
+  for need in needs {
+    share = min(need, left)
+    shares.push(share)
+    left -= share
+  }
+
+  shares
+}
+
+// A remake replaces pieces that were rejected earlier.
+pub data Batch is Json, Row { good: Pieces, rejected: Pieces = 0, is_remake: Bool = false }
+
+// How far the making of one part has come. `remakes` are the rejected pieces that the maker has yet
+// to replace.
+pub data Progress is Row { run_size: Pieces, good: Pieces, rejected: Pieces, remakes: Pieces }
+
+// The good pieces that buyers are still waiting for, including the remakes.
+pub fn Progress.to_come(self) -> Int { max(@run_size - @good, 0) }
+
+pub fn Progress.spare(self) -> Int { max(@good - @run_size, 0) }
+
+// Returns none if the batch would take a count past what `Pieces` holds.
+pub fn Progress.after(self, batch: Batch) -> Progress? {
+  // The maker is never asked to remake a piece that nobody is waiting for.
+  claim if result is some(next) { next.remakes == 0 or next.good + next.remakes <= @run_size }
+
+  good = try Pieces.of(@good + batch.good)
+  rejected = try Pieces.of(@rejected + batch.rejected)
+  next = Progress { ..self, good, rejected }
+
+  // A remake that's rejected leaves the same piece owed, and doesn't add another.
+  owed = if batch.is_remake { max(@remakes - batch.good, 0) } else { @remakes + batch.rejected }
+  Progress { ..next, remakes: min(owed, next.to_come()) }
+}

@@ -1,0 +1,32 @@
+expect share_out([2, 3, 1], 4) == [2, 2, 0]
+expect share_out([2, 3, 1], 0) == [0, 0, 0]
+expect share_out([2, 3, 1], 9) == [2, 3, 1]
+expect share_out([], 9) == []
+
+fn run_of_50(batches: [Batch]) -> Progress {
+  var progress = Progress { run_size: 50, good: 0, rejected: 0, remakes: 0 }
+  for batch in batches {
+    progress = progress.after(batch) else panic("these are small")
+  }
+
+  progress
+}
+
+const first = Batch { good: 17, rejected: 3 }
+
+test "rejected pieces are owed until they're remade" {
+  expect run_of_50([first]).remakes == 3 and run_of_50([first]).to_come() == 33
+  expect run_of_50([first, Batch { good: 28, rejected: 2 }]).remakes == 5
+  expect run_of_50([first, Batch { good: 2, rejected: 1, is_remake: true }]).remakes == 1
+  expect run_of_50([first, Batch { good: 4, is_remake: true }]).remakes == 0
+}
+
+test "extra good pieces stand in for remakes, and then are spare" {
+  expect run_of_50([first, Batch { good: 32 }]).remakes == 1
+  over = run_of_50([first, Batch { good: 35, rejected: 4 }])
+  expect over.remakes == 0 and over.to_come() == 0 and over.spare() == 2
+}
+
+test "a batch that would overflow a count is refused" {
+  expect run_of_50([first]).after(Batch { good: 1_000_000_000 }) is none
+}
