@@ -10,6 +10,7 @@ import server/http { MaybeStaff, SignedIn, Staff }
 import server/row
 import server/row_ids { Id }
 import server/tables
+import ./filling { Progress }
 import ./money { Percent, Price }
 import ./quote { Tier }
 
@@ -76,7 +77,14 @@ pub Runs is row_ids.Table {
 }
 
 pub type Parts {}
-pub data Part is Row { id: Id<Parts>, run_id: Int, name: Text, run_size: Int, unit_price: Price? }
+
+pub data Part is Row {
+  id: Id<Parts>,
+  run_id: Int,
+  name: Text,
+  unit_price: Price?,
+  progress: Progress,
+}
 
 Parts is tables.Unowned {
   name = "part"
@@ -164,4 +172,15 @@ data PledgeId is Row { id: Int }
 pub fn count_waiting_pledges(edit tx: Tx, run_id: Int) -> Int {
   waiting = Pledges.whole().any_owner_read<PledgeId>("run_id = {run_id} and status = 'pledged'")
   row.required(tx.one<Int>("select count(*) from {waiting}"))
+}
+
+// ## Batches
+// Only the restorer reaches these.
+
+pub type Batches {}
+
+Batches is tables.Unowned { name = "batch" }
+
+pub fn batches_for_staff(staff: Staff<Text>) -> sql.Writable<Batches, sql.Everyone> {
+  Batches.whole().for_staff(staff)
 }

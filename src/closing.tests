@@ -51,7 +51,8 @@ test "starting a run makes orders of the pledges that accept its price, and free
     expect [1, 2, 3, 4, 5].map(id => status_of(id))
       == ["ordered", "left_out", "ordered", "ordered", "lapsed"]
     expect ann.get("/pledges/1").json_at("lines.0.unit_price") == "90.00"
-    expect cy.get("/pledges/3").json_at("lines.0") == `{"part_id":1,"quantity":1,"top_price":80.00}`
+    expect cy.get("/pledges/3").json_at("lines.0")
+      == `{"part_id":1,"quantity":1,"top_price":80.00,"filled":0}`
 
     expect amount(1, "applied") == 57 and amount(1, "balance_due") == 213
     expect amount(2, "applied") == 0 and amount(2, "refund_due") == 16

@@ -124,5 +124,44 @@ pub Migrations is db.Schema {
         or not exists (select 1 from pledge where run_id = run.id and status = 'pledged')
         """,
     ),
+    db.step(
+      "create_batch",
+      """
+        create table batch (
+          id bigserial primary key,
+          part_id bigint not null references part,
+          good integer not null check (good >= 0),
+          rejected integer not null check (rejected >= 0),
+          is_remake boolean not null,
+          received_at timestamptz not null default now());
+        create index batch_by_part on batch (part_id, id);
+        alter table part
+          add good integer not null default 0,
+          add rejected integer not null default 0,
+          add remakes integer not null default 0;
+        alter table line
+          add filled integer not null default 0,
+          add constraint filled_as_ordered check (
+            filled = 0 or (unit_price is not null and filled between 0 and quantity))
+        """,
+    ),
+    db_rules.always(
+      "good_pieces_are_given_out",
+      "part",
+      """
+        least(good, run_size) = (select coalesce(sum(filled), 0) from line
+          where part_id = part.id and unit_price is not null)
+        """,
+    ),
+    db_rules.always(
+      "nobody_jumps_the_line",
+      "part",
+      """
+        (select coalesce(
+            max(pledge_id) filter (where filled > 0) <= min(pledge_id) filter (where filled < quantity),
+            true)
+          from line where part_id = part.id and unit_price is not null)
+        """,
+    ),
   ]
 }

@@ -11,6 +11,7 @@ import server/http
 import ./access { Role }
 import ./accounts
 import ./database
+import ./batches
 import ./closing
 import ./payments
 import ./pledges
@@ -22,6 +23,7 @@ fn add_routes(edit router: http.Router<Text>) {
   pledges.add_routes(edit router)
   payments.add_routes(edit router)
   closing.add_routes(edit router)
+  batches.add_routes(edit router)
   router.health("/healthz", () => true)
 }
 

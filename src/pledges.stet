@@ -154,6 +154,7 @@ data LineView is Row {
   top_price: Price,
   set_number: Int?,
   unit_price: Price?,
+  filled: Int,
 }
 
 data PledgeView is Json { summary: format.Flat<Summary>, lines: List<LineView> }

@@ -86,7 +86,7 @@ pub fn view(edit tx: Tx, id: Int) -> RunView {
     id: part.id,
     name: part.name,
     tiers: quotes[part.id.value],
-    run_size: part.run_size,
+    run_size: part.progress.run_size,
     unit_price: part.unit_price,
   })
 

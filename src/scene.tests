@@ -5,6 +5,7 @@ import server/db { Schema }
 import server/scenarios { Reply, TestClient, as_user }
 import server/test_db
 import ./database
+import ./filling { Batch }
 import ./main
 import ./money { Money }
 
@@ -88,3 +89,9 @@ pub fn add_backer(name: Str, lines: [Want]) -> TestClient {
 }
 
 pub fn start_run(id: Int = 1) -> Reply { restorer().post("/runs/{id}/start", "") }
+
+pub fn deliver(part_id: Int, batch: Batch, key: Str) -> Reply {
+  restorer()
+    .with_header("idempotency-key", key)
+    .post("/parts/{part_id}/batches", json.encode(batch))
+}

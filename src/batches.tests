@@ -1,0 +1,73 @@
+import keys
+import tasks
+import server/scenarios
+import ./scene {
+  add_backer, add_collector, pledge, add_run, deliver, flap, is_refused, ramp, restorer, start_run,
+  want, with_server,
+}
+
+with scenarios
+with Keys, KeyChecks = scene.fake_keys()
+
+// Pledges 1, 3 and 4 order 2, 3 and 1 ramps. Pledge 2 is left out, and no flaps are made.
+fn start_six_ramps() {
+  _ = add_run()
+  _ = add_backer("ann", [want(ramp, 2, 90)])
+  _ = add_backer("bo", [want(ramp, 1, 50)])
+  _ = add_backer("cy", [want(ramp, 3, 500)])
+  _ = add_backer("di", [want(ramp, 1, 70)])
+  expect start_run().int_at("parts.0.run_size") == 6
+}
+
+fn filled() -> List<Int> {
+  [1, 2, 3, 4].map(id => restorer().get("/pledges/{id}").int_at("lines.0.filled"))
+}
+
+test "uneven batches fill the orders in the order of their pledges" {
+  with_server(() => {
+    start_six_ramps()
+    expect deliver(ramp, Batch { good: 3, rejected: 2 }, key: "a").body
+      == `{"fills":[{"pledge_id":1,"pieces":2},{"pledge_id":3,"pieces":1}],"to_come":3,"remakes":2,"spare":0}`
+    expect filled() == [2, 0, 1, 0]
+
+    expect deliver(ramp, Batch { good: 1, rejected: 1, is_remake: true }, key: "b").body
+      == `{"fills":[{"pledge_id":3,"pieces":1}],"to_come":2,"remakes":1,"spare":0}`
+    expect deliver(ramp, Batch { good: 0, rejected: 1 }, key: "c").body
+      == `{"fills":[],"to_come":2,"remakes":2,"spare":0}`
+
+    last = deliver(ramp, Batch { good: 5 }, key: "d")
+    expect last.int_at("spare") == 3 and last.int_at("remakes") == 0 and filled() == [2, 0, 3, 1]
+    expect deliver(ramp, Batch { good: 1 }, key: "e").int_at("spare") == 4
+
+    listed = restorer().get("/parts/1/batches")
+    expect listed.int_at("items.size") == 5 and listed.int_at("items.0.rejected") == 2
+    expect restorer().get("/parts/2/batches").int_at("items.size") == 0
+  })
+}
+
+test "a batch that makes no sense is refused" {
+  with_server(() => {
+    start_six_ramps()
+    expect deliver(ramp, Batch { good: 0 }, key: "a").status() == 400
+    expect deliver(9, Batch { good: 1 }, key: "b").status() == 404
+    expect is_refused(deliver(flap, Batch { good: 1 }, key: "c"), "not_being_made")
+    expect restorer().post("/parts/1/batches", `{"good":1}`).status() == 400  // It has no key.
+    expect deliver(ramp, Batch { good: 0, rejected: 1_000_000_000 }, key: "d").status() == 201
+    expect is_refused(deliver(ramp, Batch { good: 1, rejected: 1 }, key: "e"), "too_many_pieces")
+    expect filled() == [0, 0, 0, 0]
+  })
+}
+
+test "whatever fails, two batches that come at once are each counted once" {
+  set_time_limit(120s)
+  with_server(() => {
+    (ann, _) = (add_collector("ann"), add_run(deposit_percent: 0))
+    _ = (pledge(ann, [want(ramp, 9, 90)]), start_run())
+    _ = simulate(() => tasks.map_index(2, i => deliver(ramp, Batch { good: 2 }, key: "{i}")))
+    for i in 0..2 {
+      expect deliver(ramp, Batch { good: 2 }, key: "{i}").status() == 201
+    }
+
+    expect ann.get("/pledges/1").int_at("lines.0.filled") == 4
+  })
+}
