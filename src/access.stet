@@ -166,12 +166,35 @@ pub fn visible_lines(user: MaybeStaff<Text>) -> sql.Rows<Lines> {
   Lines.under(own_pledges(user.caller).as_parents()).readable()
 }
 
-data PledgeId is Row { id: Int }
+data PledgeStatus is Row { id: Int, status: Text }
 
 // This counts everyone's.
 pub fn count_waiting_pledges(edit tx: Tx, run_id: Int) -> Int {
-  waiting = Pledges.whole().any_owner_read<PledgeId>("run_id = {run_id} and status = 'pledged'")
+  waiting = Pledges.whole().any_owner_read<PledgeStatus>("run_id = {run_id} and status = 'pledged'")
   row.required(tx.one<Int>("select count(*) from {waiting}"))
+}
+
+data QueuedLine is Row {
+  pledge_id: Int,
+  part_id: Int,
+  quantity: Int,
+  filled: Int,
+  unit_price: Price?,
+}
+
+pub data Ahead is Row { part_id: Int, collectors: Int, pieces: Int }
+
+// Returns who is still waiting ahead of a pledge, for each of its run's parts that has anyone. It
+// reads other collectors' lines, so it only gives totals.
+pub fn ahead_of(edit tx: Tx, run_id: Int, pledge_id: Int) -> List<Ahead> {
+  earlier = Pledges.whole().any_owner_read<PledgeStatus>("run_id = {run_id} and id < {pledge_id}")
+  lines = Lines.whole(Pledges.whole()).any_owner_read<QueuedLine>("filled < quantity")
+  tx.all<Ahead>("""
+    select line.part_id, count(*) as collectors, sum(line.quantity - line.filled) as pieces
+    from {lines} join {earlier} on pledge.id = line.pledge_id
+    where pledge.status = 'pledged' or line.unit_price is not null
+    group by line.part_id
+    """)
 }
 
 // ## Batches

@@ -10,7 +10,7 @@ import server/verbs { Verbs }
 import ./decision { Quantity }
 import ./funds { Funds, Statement }
 import ./money { Amount, Price }
-import ./access
+import ./access { Ahead }
 import ./runs { Paging, max_parts }
 
 pub fn add_routes(edit router: http.Router<Text>) {
@@ -148,7 +148,7 @@ fn list_pledges(user: MaybeStaff<Text>, filter: Filter, paging: Paging) -> Page<
 }
 
 // A line has a `unit_price` if it's committed.
-data LineView is Row {
+data SavedLine is Row {
   part_id: Int,
   quantity: Quantity,
   top_price: Price,
@@ -157,6 +157,12 @@ data LineView is Row {
   filled: Int,
 }
 
+// `number` is 1 for whoever gets the part's next good piece.
+data Place { number: Int, pieces_ahead: Int }
+
+// A line has a place for as long as it's waiting, whether for its run or for its pieces.
+data LineView { line: format.Flat<SavedLine>, place: Place? }
+
 data PledgeView is Json { summary: format.Flat<Summary>, lines: List<LineView> }
 
 fn show_pledge(user: MaybeStaff<Text>, edit tx: Tx, id: Int) -> PledgeView {
@@ -164,8 +170,19 @@ fn show_pledge(user: MaybeStaff<Text>, edit tx: Tx, id: Int) -> PledgeView {
 }
 
 fn view(edit tx: Tx, user: MaybeStaff<Text>, pledge: Pledge) -> PledgeView {
-  lines = tx.all<LineView>(
+  saved = tx.all<SavedLine>(
     "select * from {access.visible_lines(user)} where pledge_id = {pledge.id} order by part_id"
   )
+  ahead = access.ahead_of(edit tx, pledge.run_id, pledge.id)
+  lines =
+    saved.map(line => LineView { line: format.Flat(line), place: line.place(pledge.status, ahead) })
   PledgeView { summary: format.Flat(pledge.summary()), lines }
+}
+
+fn SavedLine.place(self, status: Status, ahead: [Ahead]) -> Place? {
+  is_waiting = status == :pledged or (@unit_price is not none and @filled < @quantity)
+  if not is_waiting { return none }
+  others = ahead.first_where(part => part.part_id == @part_id)
+    else return Place { number: 1, pieces_ahead: 0 }
+  Place { number: others.collectors + 1, pieces_ahead: others.pieces }
 }

@@ -1,8 +1,10 @@
 import keys
 import tasks
 import server/scenarios
+import ./filling { Batch }
 import ./scene {
-  add_collector, add_run, flap, is_refused, pledge, ramp, restorer, want, with_server,
+  add_backer, add_collector, deliver, start_run, add_run, flap, is_refused, pledge, ramp, restorer,
+  want, with_server,
 }
 
 with scenarios
@@ -63,5 +65,37 @@ test "a collector can withdraw and pledge again, but not without end" {
 
     expect is_refused(ann.post("/pledges/1/withdraw", ""), "not_pledged")
     expect is_refused(pledge(ann, [want(ramp, 1, 80)]), "too_many_pledges")
+  })
+}
+
+// Returns the place of a pledge's line, and the pieces ahead of it.
+fn place_of(collector: scenarios.TestClient, pledge_id: Int, line: Int = 0) -> (Int, Int)? {
+  shown = collector.get("/pledges/{pledge_id}")
+  if not shown.json_at("lines.{line}").contains("place") { return none }
+  (shown.int_at("lines.{line}.place.number"), shown.int_at("lines.{line}.place.pieces_ahead"))
+}
+
+test "a collector moves up as those ahead withdraw, are left out and are filled" {
+  with_server(() => {
+    _ = add_run()
+    ann = add_backer("ann", [want(ramp, 1, 90)])
+    bo = add_backer("bo", [want(ramp, 2, 50), want(flap, 2, 20)])
+    cy = add_backer("cy", [want(ramp, 4, 90)])
+    di = add_backer("di", [want(ramp, 1, 90), want(flap, 1, 20)])
+    expect place_of(ann, 1) == some((1, 0)) and place_of(di, 4) == some((4, 7))
+    expect place_of(di, 4, line: 1) == some((2, 2))
+
+    _ = ann.post("/pledges/1/withdraw", "")
+    expect place_of(ann, 1) is none and place_of(di, 4) == some((3, 6))
+
+    _ = start_run()
+    expect place_of(bo, 2) is none and place_of(di, 4) == some((2, 4))
+
+    _ = deliver(ramp, Batch { good: 3, rejected: 1 }, key: "a")
+    expect place_of(cy, 3) == some((1, 0)) and place_of(di, 4) == some((2, 1))
+
+    _ = deliver(ramp, Batch { good: 1 }, key: "b")
+    expect place_of(cy, 3) is none and place_of(di, 4) == some((1, 0))
+    expect place_of(di, 4, line: 1) == some((2, 2))
   })
 }
