@@ -13,6 +13,9 @@ SPEC.md is a brief, so these were decided here. Each says what the service does 
   There's no deadline, since a collector can withdraw until then.
 - **Does a set have to be filled together too?** No, only committed together. Each part has its own
   line, so one part of a set may be filled before another.
+- **What if the maker gives up partway?** A run can be canceled, with everything refunded, until
+  its first good piece arrives. After that the remaining orders wait, since the brief doesn't say
+  what someone with half a set should pay.
 
 ## Rules that must always hold
 1. Nobody is committed above their top price.

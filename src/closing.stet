@@ -1,5 +1,5 @@
 // How a run stops taking pledges. The restorer watches its forecast, and starts it once it's
-// viable.
+// viable, or else cancels it.
 import error
 import json { Json }
 import server/db { Tx }
@@ -14,6 +14,7 @@ import ./runs { RunView }
 pub fn add_routes(edit router: http.Router<Text>) {
   router.query("GET /runs/:id/forecast", show_forecast)
   router.change("POST /runs/:id/start", commit_run)
+  router.change("POST /runs/:id/cancel", cancel_run)
 }
 
 // What would happen if an open run started now. `lines` are those whose deposits have come.
@@ -91,5 +92,35 @@ fn commit_run(staff: Staff<Text>, edit tx: Tx, id: Int) -> RunView {
   }
 
   tx.must_change("update {access.runs_for_staff(staff)} set status = 'started' where id = {id}")
+  runs.view(edit tx, id)
+}
+
+// A run that has started can still be canceled, as when the maker backs out, until someone has been
+// given a piece.
+fn cancel_run(staff: Staff<Text>, edit tx: Tx, id: Int) -> RunView {
+  if runs.find(edit tx, id).status == :canceled {
+    fail error.conflict("This run has already been canceled.", code: "already_canceled")
+  }
+
+  parts = runs.parts_of(edit tx, id)
+  if parts.any(part => part.progress.good > 0) {
+    fail error.conflict("Some of this run's orders have been filled.", code: "already_filling")
+  }
+
+  rows = access.pledges_for_staff(staff)
+  live = tx.all<Pledge>(
+    "select * from {rows} where run_id = {id} and status in ('pledged', 'ordered') order by id"
+  )
+  for pledge in live { tx.save(rows, pledge, pledge.ended(:canceled)) }
+
+  tx.execute("""
+    update {access.lines_for_staff(staff)} set unit_price = null
+    where part_id = any({parts.map(part => part.id.value)}) and unit_price is not null
+    """)
+  tx.must_change("""
+    update {access.parts_for_staff(staff)} set run_size = 0, unit_price = null, remakes = 0
+    where run_id = {id}
+    """)
+  tx.must_change("update {access.runs_for_staff(staff)} set status = 'canceled' where id = {id}")
   runs.view(edit tx, id)
 }

@@ -1,9 +1,10 @@
 import keys
 import tasks
 import server/scenarios
+import ./filling { Batch }
 import ./scene {
-  add_backer, add_collector, add_run, amount, flap, is_refused, pledge, ramp, record, restorer,
-  start_run, want, with_server,
+  add_backer, deliver, pay, add_collector, add_run, amount, flap, is_refused, pledge, ramp, record,
+  restorer, start_run, want, with_server,
 }
 
 with scenarios
@@ -90,5 +91,55 @@ test "a withdrawal and a pledge that race the start are each wholly before it or
     expect amount(1, "total") == if size >= 5 { 210 } else { 270 }
     expect status_of(2) == if has_left { "withdrawn" } else { "ordered" }
     if has_joined { expect status_of(replies[2].int_at("id")) == "ordered" }
+  })
+}
+
+fn cancel() -> scenarios.Reply { restorer().post("/runs/1/cancel", "") }
+
+test "canceling an open run owes every deposit back" {
+  with_server(() => {
+    (_, ann) = (add_run(), add_backer("ann", [want(ramp, 3, 100)]))
+    expect cancel().text_at("status") == "canceled"
+    expect status_of(1) == "canceled" and amount(1, "refund_due") == 60
+    expect is_refused(cancel(), "already_canceled") and is_refused(start_run(), "not_open")
+    expect is_refused(pledge(ann, [want(ramp, 1, 100)]), "not_open")
+  })
+}
+
+test "canceling a run that has started owes back all that hasn't been refunded" {
+  with_server(() => {
+    _ = add_run()
+    _ = add_backer("ann", [want(ramp, 3, 100)])
+    _ = add_backer("bo", [want(ramp, 1, 1000)])
+    _ = (start_run(), pay(1, 100, key: "a"), record("refunds", 2, 110))
+    _ = deliver(ramp, Batch { good: 0, rejected: 4 }, key: "b")
+
+    expect cancel().int_at("parts.0.run_size") == 0
+    expect amount(1, "refund_due") == 160 and amount(1, "balance_due") == 0
+    expect amount(2, "refund_due") == 90 and amount(2, "refunded") == 110
+    expect is_refused(deliver(ramp, Batch { good: 1 }, key: "c"), "not_being_made")
+  })
+}
+
+test "a run isn't both canceled and filled, even if the two race" {
+  with_server(() => {
+    _ = (add_run(), add_backer("ann", [want(ramp, 3, 100)]), start_run())
+    replies = simulate(only: [], () => tasks.map_index(2, i => {
+      if i == 0 { cancel() } else { deliver(ramp, Batch { good: 1 }, key: "a") }
+    }))
+
+    if replies[0].status() == 200 {
+      expect is_refused(replies[1], "not_being_made") and status_of(1) == "canceled"
+    } else {
+      expect is_refused(replies[0], "already_filling") and status_of(1) == "ordered"
+    }
+  })
+}
+
+test "a run can't be canceled once a good piece has come" {
+  with_server(() => {
+    _ = (add_run(), add_backer("ann", [want(ramp, 3, 100)]), start_run())
+    _ = deliver(ramp, Batch { good: 1 }, key: "a")
+    expect is_refused(cancel(), "already_filling")
   })
 }

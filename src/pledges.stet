@@ -25,7 +25,7 @@ const max_pledges_each = 20       // in one run, counting those that were withdr
 
 // When its run starts, a pledge is `ordered` if any of its lines is committed, `left_out` if none
 // is, and `lapsed` if its deposit never came.
-pub type Status = pledged | withdrawn | ordered | left_out | lapsed
+pub type Status = pledged | withdrawn | ordered | left_out | lapsed | canceled
 pub Status is Json
 pub Status is Row
 
