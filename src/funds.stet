@@ -70,6 +70,19 @@ pub fn Funds.statement(self) -> Statement {
   }
 }
 
+pub fn add_up(statements: [Statement]) -> Statement {
+  Statement {
+    deposit_due: statements.sum(one => one.deposit_due),
+    received: statements.sum(one => one.received),
+    held: statements.sum(one => one.held),
+    applied: statements.sum(one => one.applied),
+    refund_due: statements.sum(one => one.refund_due),
+    refunded: statements.sum(one => one.refunded),
+    total: statements.sum(one => one.total),
+    balance_due: statements.sum(one => one.balance_due),
+  }
+}
+
 // A deposit that arrives after the pledge has ended is still taken, so that it's owed back.
 pub fn Funds.receive_deposit(edit self, amount: Amount) {
   claim succeeds == (old @deposit == 0 and 0 < amount == @deposit_asked)

@@ -11,6 +11,7 @@ import server/http
 import ./access { Role }
 import ./accounts
 import ./database
+import ./report
 import ./batches
 import ./closing
 import ./payments
@@ -24,6 +25,7 @@ fn add_routes(edit router: http.Router<Text>) {
   payments.add_routes(edit router)
   closing.add_routes(edit router)
   batches.add_routes(edit router)
+  report.add_routes(edit router)
   router.health("/healthz", () => true)
 }
 

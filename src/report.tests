@@ -1,0 +1,44 @@
+import keys
+import server/scenarios
+import ./filling { Batch }
+import ./scene {
+  add_backer, add_collector, add_run, deliver, pay, pledge, ramp, record, restorer, start_run, want,
+  with_server,
+}
+
+with scenarios
+with Keys, KeyChecks = scene.fake_keys()
+
+fn outstanding(path: Str) -> Text { restorer().get("/runs/1/outstanding").json_at(path) }
+
+test "the restorer sees what's outstanding until everything is settled" {
+  with_server(() => {
+    _ = add_run()
+    ann = add_backer("ann", [want(ramp, 3, 100)])
+    _ = add_backer("bo", [want(ramp, 1, 50)])
+    _ = pledge(add_collector("cy"), [want(ramp, 1, 100)])
+    expect ann.get("/runs/1/outstanding").status() == 403
+    expect restorer().get("/runs/2/outstanding").status() == 404
+    expect outstanding("money.held") == "70.00" and outstanding("money.deposit_due") == "20.00"
+    expect outstanding("balances")
+      == `[{"pledge_id":3,"collector":"cy","deposit_due":20.00,"balance_due":0.00,"refund_due":0.00}]`
+
+    _ = (start_run(), deliver(ramp, Batch { good: 1, rejected: 1 }, key: "a"))
+    expect outstanding("parts.0")
+      == `{"part_id":1,"name":"Ramp","run_size":3,"good":1,"rejected":1,"to_come":2,"remakes":1,"spare":0}`
+    expect outstanding("balances.0.balance_due") == "210.00"
+      and outstanding("money.balance_due") == "210.00"
+    expect outstanding("balances.1.refund_due") == "10.00"
+      and outstanding("money.refund_due") == "10.00"
+
+    _ = (
+      pay(1, 210, key: "b"),
+      record("refunds", 2, 10),
+      deliver(ramp, Batch { good: 2 }, key: "c"),
+    )
+    expect outstanding("balances") == "[]" and outstanding("parts.0.remakes") == "0"
+    expect outstanding("money")
+      == `{"deposit_due":0.00,"received":280.00,"held":0.00,"applied":270.00,"refund_due":0.00,`
+        + `"refunded":10.00,"total":270.00,"balance_due":0.00}`
+  })
+}
