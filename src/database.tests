@@ -1,0 +1,60 @@
+// No route should ever break one of the database's rules, so these send the bad writes themselves.
+import keys
+import sql
+import server/db { Db }
+import server/scenarios
+import server/test_db
+import ./filling { Batch }
+import ./scene { add_backer, add_run, deliver, flap, ramp, start_run, want, with_server }
+
+with scenarios
+with Keys, KeyChecks = scene.fake_keys()
+
+fn expect_broken(rule: Str, statements: [Sql]) {
+  with db.Pool = db.new_pool(), Db = test_db.of_scene() {
+    db.transaction(tx => {
+      for statement in statements { tx.execute(db.unchecked(copy statement)) }
+    }) catch e {
+      expect "{e.detail()}".contains(rule)
+      return
+    }
+  }
+
+  panic("a write that breaks a rule was saved")
+}
+
+test "the database refuses a write that breaks a rule" {
+  with_server(() => {
+    // Five ramps are made at 70 and three flaps at 12.50. Cy is left out, and Ann has one ramp.
+    _ = add_run()
+    _ = add_backer("ann", [want(ramp, 3, 100), want(flap, 2, 20)])
+    _ = add_backer("bo", [want(ramp, 2, 100, set_number: 1), want(flap, 1, 20, set_number: 1)])
+    _ = add_backer("cy", [want(ramp, 1, 60)])
+    _ = (start_run(), deliver(ramp, Batch { good: 1 }, key: "a"))
+
+    expect_broken("within_top_price", ["update line set unit_price = 70 where pledge_id = 3"])
+    expect_broken("one_price_for_all", ["update line set unit_price = 50 where pledge_id = 3"])
+    expect_broken("price_is_earned", ["update part set run_size = 6 where id = 1"])
+    expect_broken("price_is_earned", ["update tier set min_quantity = 6 where min_quantity = 5"])
+    expect_broken("sets_stay_together", [
+      "update line set unit_price = null where pledge_id = 2 and part_id = 2",
+      "update part set run_size = 2 where id = 2",
+      "update pledge set total = 140 where id = 2",
+    ])
+    expect_broken("total_adds_up", ["update pledge set total = total + 1 where id = 1"])
+    expect_broken("deposit_is_whole", ["update pledge set deposit = 1 where id = 1"])
+    expect_broken("refunds_were_owed", ["update pledge set refunded = 1 where id = 1"])
+    expect_broken("refunds_were_owed", ["update pledge set refunded = 12.01 where id = 3"])
+    expect_broken("held_only_while_pledged", ["update pledge set total = null where id = 3"])
+    expect_broken("only_orders_are_charged", ["update pledge set status = 'canceled' where id = 1"])
+    expect_broken("no_deposit_is_stranded", [
+      "update pledge set status = 'pledged', total = null where id = 3",
+    ])
+    expect_broken("filled_as_ordered", ["update line set filled = 1 where pledge_id = 3"])
+    expect_broken("good_pieces_are_given_out", ["update part set good = 2 where id = 1"])
+    expect_broken("nobody_jumps_the_line", [
+      "update part set good = 2 where id = 1",
+      "update line set filled = 1 where pledge_id = 2 and part_id = 1",
+    ])
+  })
+}

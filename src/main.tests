@@ -1,0 +1,66 @@
+// These find each route by themselves, including any that's added later.
+import keys
+import server/access_test { Customer }
+import server/request_search
+import server/scenarios
+import ./filling { Batch }
+import ./scene {
+  add_collector, add_run, deliver, pay, pledge, record, restorer, start_run, want, with_server,
+}
+
+with scenarios
+with Keys, KeyChecks = scene.fake_keys()
+
+// The collector has an order in one run, and a pledge that's waiting in another.
+fn set_up_collector(name: Str) -> Customer {
+  collector = add_collector(name)
+  for is_started in [true, false] {
+    run = add_run()
+    (run_id, part_id) = (run.int_at("id"), run.int_at("parts.0.id"))
+    id = pledge(collector, [want(part_id, 3, 100)], run_id).int_at("id")
+    _ = record("deposit", id, 60)
+    if is_started {
+      _ = (start_run(run_id), pay(id, 10, key: "pay {name}"))
+      _ = deliver(part_id, Batch { good: 1, rejected: 1 }, key: "batch {name}")
+    }
+  }
+
+  // They also have a withdrawn pledge, whose deposit has been refunded.
+  run = add_run()
+  id = pledge(collector, [want(run.int_at("parts.0.id"), 1, 100)], run.int_at("id")).int_at("id")
+  _ = (record("deposit", id, 20), collector.post("/pledges/{id}/withdraw", ""))
+  expect record("refunds", id, 20).status() == 200
+
+  _ = collector.get("/pledges?after={collector.get("/pledges?limit=1").text_at("next")}")
+  Customer {
+    people: [collector],
+    staff: [restorer()],
+    staff_only: [
+      "/accounts/*",
+      "POST /runs",
+      "/runs/:id/forecast",
+      "/runs/:id/start",
+      "/runs/:id/cancel",
+      "/runs/:id/outstanding",
+      "/pledges/:id/deposit",
+      "/pledges/:id/payments",
+      "/pledges/:id/refunds",
+      "/parts/*",
+    ],
+  }
+}
+
+test "each route keeps collectors apart, and out of the restorer's work" {
+  set_time_limit(5m)
+  access_test.run(with_server, set_up_collector, [
+    :shared("/runs"),
+    :shared("/runs/:id"),
+    :shared_input("POST /runs/:run_id/pledges", "run_id"),
+    :shared_input("POST /runs/:run_id/pledges", "part_id"),
+  ])
+}
+
+test "no sequence of requests breaks a rule or gets a 500" (seed: request_search.Seed) {
+  set_time_limit(5m)
+  request_search.run(with_server, seed, set_up_collector)
+}
