@@ -12,8 +12,12 @@ import ./pledges { Pledge }
 import ./runs { RunView }
 
 pub fn add_routes(edit router: http.Router<Text>) {
-  router.query("GET /runs/:id/forecast", show_forecast)
-  router.change("POST /runs/:id/start", commit_run)
+  // Deciding the largest run can take longer than a request is usually allowed.
+  router.with(http.Options { cpu: 5s }, group => {
+    group.query("GET /runs/:id/forecast", show_forecast)
+    group.change("POST /runs/:id/start", commit_run)
+  })
+
   router.change("POST /runs/:id/cancel", cancel_run)
 }
 

@@ -96,7 +96,7 @@ pub fn decide(quotes: Quotes, lines: [Line]) -> Decision {
       larger_runs_cost_no_more(quotes, lines, left_out, others)
     }
 
-    refused = lines.filter(line => not left_out.has(line.bundle()) and not accepts(line, terms))
+    refused = lines.filter(line => not accepts(line, terms) and not left_out.has(line.bundle()))
     if refused.is_empty() { return Decision { left_out, terms } }
 
     spec before = left_out

@@ -62,21 +62,23 @@ type NewLines = List<NewLine>
 data NewPledge is Json { lines: NewLines }
 data PledgeToAdd is Row { run_id: Int, status: Status, funds: Funds }
 
+// The reply has no places in line. Finding them reads everyone's lines, which would make this
+// conflict with every other write to the run.
 fn add_pledge(
-  user: MaybeStaff<Text>,
+  collector: SignedIn<Text>,
   edit tx: Tx,
   run_id: Int,
   new: NewPledge,
-) -> Created<PledgeView> {
+) -> Created<Summary> {
   run = runs.find_open(edit tx, run_id)
   part_ids = runs.parts_of(edit tx, run_id).map(part => part.id.value)
   if not new.lines.all(line => part_ids.has(line.part_id)) {
     fail error.bad_request("Each line has to be for one of this run's parts.", code: "unknown_part")
   }
 
-  check_room(edit tx, user.caller, run_id)
+  check_room(edit tx, collector, run_id)
   most = new.lines.sum(line => line.top_price * line.quantity)
-  pledges = access.own_pledges(user.caller)
+  pledges = access.own_pledges(collector)
   tx.insert(pledges, PledgeToAdd {
     run_id,
     status: :pledged,
@@ -86,8 +88,8 @@ fn add_pledge(
   pledge = row.required(
     tx.one<Pledge>("select * from {pledges} where run_id = {run_id} and status = 'pledged'")
   )
-  _ = tx.insert_all(access.own_lines(user.caller, pledge.id), new.lines)
-  Created(view(edit tx, user, pledge))
+  _ = tx.insert_all(access.own_lines(collector, pledge.id), new.lines)
+  Created(pledge.summary())
 }
 
 fn check_room(edit tx: Tx, collector: SignedIn<Text>, run_id: Int) {
@@ -166,10 +168,7 @@ data LineView { line: format.Flat<SavedLine>, place: Place? }
 data PledgeView is Json { summary: format.Flat<Summary>, lines: List<LineView> }
 
 fn show_pledge(user: MaybeStaff<Text>, edit tx: Tx, id: Int) -> PledgeView {
-  view(edit tx, user, error.found(tx.find<Pledge>(access.visible_pledges(user), id)))
-}
-
-fn view(edit tx: Tx, user: MaybeStaff<Text>, pledge: Pledge) -> PledgeView {
+  pledge = error.found(tx.find<Pledge>(access.visible_pledges(user), id))
   saved = tx.all<SavedLine>(
     "select * from {access.visible_lines(user)} where pledge_id = {pledge.id} order by part_id"
   )

@@ -15,14 +15,27 @@ test "a pledge asks for a share of its top prices, and only its collector and th
     (ann, bo, _) = (add_collector("ann"), add_collector("bo"), add_run())
     added = pledge(ann, [want(ramp, 2, 80, set_number: 1), want(flap, 1, 15.01, set_number: 1)])
     expect added.status() == 201 and added.text_at("status") == "pledged"
-    expect added.json_at("money.deposit_due") == "35.01" and added.int_at("lines.1.set_number") == 1
+    expect added.json_at("money.deposit_due") == "35.01"
 
-    expect ann.get("/pledges/1").body == added.body
-      and restorer().get("/pledges/1").body == added.body
+    shown = ann.get("/pledges/1")
+    expect shown.json_at("money") == added.json_at("money")
+      and shown.int_at("lines.1.set_number") == 1
+    expect restorer().get("/pledges/1").body == shown.body
     expect bo.get("/pledges/1").status() == 404 and bo.get("/pledges").int_at("items.size") == 0
     expect bo.post("/pledges/1/withdraw", "").status() == 404
     expect restorer().get("/pledges?run_id=1").int_at("items.size") == 1
     expect restorer().get("/pledges?run_id=2").int_at("items.size") == 0
+  })
+}
+
+test "the dearest pledge that the limits allow can be ordered" {
+  with_server(() => {
+    tiers = `"tiers":[{"min_quantity":1,"unit_price":100000}]`
+    parts = List.filled_by(max_parts, i => "\{\"name\":\"{i}\",{tiers}}").join(",")
+    _ = restorer().post("/runs", `{"title":"Gold","deposit_percent":100,"parts":[` + parts + "]}")
+    ann = add_backer("ann", List.filled_by(max_parts, i => want(i + 1, 1000, 100_000)))
+    expect start_run().status() == 200
+    expect ann.get("/pledges/1").json_at("money.applied") == "2000000000.00"
   })
 }
 

@@ -1,0 +1,168 @@
+#!/usr/bin/env python3
+"""Takes a large run through two copies of the built server, which share a database.
+
+Pledges of 20 lines arrive several at a time, and 180 of them drop out one by one, each because of
+the last, which is close to the longest that a decision can take. The run is then filled, or
+canceled if ENDING is "cancel". PLEDGES says how many there are.
+"""
+import json
+import os
+import subprocess
+import time
+import urllib.error
+import urllib.request
+import uuid
+from concurrent.futures import ThreadPoolExecutor
+from contextlib import contextmanager
+from decimal import Decimal
+
+PLEDGES = int(os.environ.get("PLEDGES", 250))
+MAX_PLEDGES, PARTS, DROPOUTS, QUANTITY = 2000, 20, 180, 400
+BUYERS = PLEDGES - DROPOUTS
+TOP_PRICE = 100_000
+PORTS = [int(os.environ["PORT"]) + i for i in range(2)]
+RESTORER = uuid.uuid4().hex
+
+
+def send(method, path, body=None, token=RESTORER, copy=0):
+    request = urllib.request.Request(
+        f"http://127.0.0.1:{PORTS[copy % 2]}{path}",
+        data=None if body is None else json.dumps(body).encode(),
+        method=method,
+        headers={
+            "authorization": f"Bearer {token}",
+            "content-type": "application/json",
+            "idempotency-key": uuid.uuid4().hex,
+        },
+    )
+    try:
+        reply = urllib.request.urlopen(request, timeout=60)
+    except urllib.error.HTTPError as refusal:
+        reply = refusal
+    with reply:
+        return reply.status, reply.read()
+
+
+def call(method, path, body=None, status=200, **options):
+    got, text = send(method, path, body, **options)
+    assert got == status, (method, path, got, text)
+    return json.loads(text, parse_float=Decimal)
+
+
+@contextmanager
+def timed(what):
+    began = time.monotonic()
+    yield
+    print(f"{what}: {time.monotonic() - began:.2f} s", flush=True)
+
+
+def wait_until_up(copy):
+    for _ in range(600):
+        try:
+            if send("GET", "/healthz", copy=copy)[0] == 200:
+                return
+        except OSError:
+            pass
+        time.sleep(0.1)
+    raise SystemExit("the server didn't start")
+
+
+def price_held_out_for(dropout):
+    return 1000 + dropout // PARTS
+
+
+def tiers_for(part):
+    """Each dropout holds out for a tier that's lost when the one before them leaves."""
+    return [{"min_quantity": 1, "unit_price": TOP_PRICE}] + [
+        {"min_quantity": (PLEDGES - n) * QUANTITY + 1, "unit_price": price_held_out_for(n)}
+        for n in reversed(range(part, DROPOUTS, PARTS))
+    ]
+
+
+def lines_for(n):
+    lines = [
+        {"part_id": part + 1, "quantity": QUANTITY, "top_price": TOP_PRICE, "set_number": 1}
+        for part in range(PARTS)
+    ]
+    if n < DROPOUTS:
+        lines[n % PARTS]["top_price"] = price_held_out_for(n)
+    return {"lines": lines}
+
+
+def add_collector(n):
+    added = call("POST", "/accounts", {"name": f"collector {n}", "role": "collector"}, 201, copy=n)
+    return call("POST", f"/accounts/{added['id']}/token", status=201, copy=n)["token"]
+
+
+def back(n, token):
+    pledge = call("POST", "/runs/1/pledges", lines_for(n), 201, token=token, copy=n)
+    deposit = {"amount": float(pledge["money"]["deposit_due"])}
+    call("POST", f"/pledges/{pledge['id']}/deposit", deposit, copy=n + 1)
+    return pledge["id"]
+
+
+def exercise(pool):
+    parts = [{"name": f"part {part}", "tiers": tiers_for(part)} for part in range(PARTS)]
+    call("POST", "/runs", {"title": "Largest", "deposit_percent": 10, "parts": parts}, 201)
+    with timed("accounts"):
+        tokens = list(pool.map(add_collector, range(PLEDGES + 1)))
+    with timed("pledges and deposits"):
+        ids = list(pool.map(back, range(PLEDGES), tokens))
+    if PLEDGES == MAX_PLEDGES:
+        refusal = call("POST", "/runs/1/pledges", lines_for(PLEDGES), 409, token=tokens[-1])
+        assert refusal["code"] == "run_full"
+
+    with timed("forecast"):
+        forecast = call("GET", "/runs/1/forecast")
+    with timed("start"):
+        started = call("POST", "/runs/1/start")
+    for part in forecast["parts"] + started["parts"]:
+        assert (part["run_size"], part["unit_price"]) == (BUYERS * QUANTITY, TOP_PRICE), part
+
+    with timed("outstanding"):
+        report = call("GET", "/runs/1/outstanding")
+    money = report["money"]
+    assert money["total"] == BUYERS * PARTS * QUANTITY * TOP_PRICE
+    assert money["applied"] == money["total"] / 10
+    assert money["applied"] + money["refund_due"] == money["received"]
+    assert sum(1 for balance in report["balances"] if balance["refund_due"]) == DROPOUTS
+
+    in_line = sorted(ids[DROPOUTS:])
+    with timed("last place in line"):
+        last = call("GET", f"/pledges/{in_line[-1]}", token=tokens[ids.index(in_line[-1])])
+    assert last["lines"][0]["place"] == {"number": BUYERS, "pieces_ahead": (BUYERS - 1) * QUANTITY}
+
+    if os.environ.get("ENDING") == "cancel":
+        with timed("cancel"):
+            call("POST", "/runs/1/cancel")
+        assert call("GET", "/runs/1/outstanding")["money"]["refund_due"] == money["received"]
+        return
+
+    with timed("one batch that fills every order"):
+        batch = call("POST", "/parts/1/batches", {"good": BUYERS * QUANTITY + 7}, 201)
+    assert batch["fills"] == [{"pledge_id": id, "pieces": QUANTITY} for id in in_line]
+    assert batch["spare"] == 7
+
+    with timed("16 batches at once"):
+        batch = {"good": 150, "rejected": 1}
+        list(pool.map(lambda n: call("POST", "/parts/2/batches", batch, 201, copy=n), range(16)))
+    filled = [call("GET", f"/pledges/{id}")["lines"][1]["filled"] for id in in_line[:7]]
+    assert filled == [QUANTITY] * 6 + [0], filled
+    assert call("GET", "/runs/1/outstanding")["parts"][1]["remakes"] == 16
+
+
+servers = [
+    subprocess.Popen(
+        [os.environ["PROGRAM"]], env={**os.environ, "PORT": str(port), "ADMIN_TOKEN": RESTORER}
+    )
+    for port in PORTS
+]
+try:
+    for copy in range(2):
+        wait_until_up(copy)
+    with ThreadPoolExecutor(8) as pool:
+        exercise(pool)
+finally:
+    for server in servers:
+        server.terminate()
+        server.wait()
