@@ -16,6 +16,8 @@ SPEC.md is a brief, so these were decided here. Each says what the service does 
 - **What if the maker gives up partway?** A run can be canceled, with everything refunded, until
   its first good piece arrives. After that the remaining orders wait, since the brief doesn't say
   what someone with half a set should pay.
+- **Can a mistyped batch or payment be taken back?** No, and nor can a piece that's found faulty
+  after it was recorded as good. Either would mean taking back what a collector has been shown.
 
 ## Rules that must always hold
 1. Nobody is committed above their top price.
@@ -25,3 +27,24 @@ SPEC.md is a brief, so these were decided here. Each says what the service does 
 5. Every deposit is applied or refunded in full, and only once.
 6. Good pieces go to those who pledged first, and nobody gets more than they ordered.
 7. No collector sees or changes another's pledge.
+
+## Other rules
+- A run's parts, tiers and deposit can't be changed once it's offered.
+- A run is viable if any one of its parts is. Starting it drops the others for good.
+- Nothing is added to a run to reach a cheaper tier. The restorer may pledge like anyone else.
+- The deposit is the run's percentage of the pledge at its top prices, rounded up to the cent, and
+  is paid in one piece.
+- A pledge whose deposit hasn't come lapses when the run starts. A late deposit is owed back.
+- A line is committed for its whole quantity or not at all, and all of a part's buyers pay one price.
+- A collector has one waiting pledge in a run, with one line for each part. To change it, they
+  withdraw and pledge again, at the back of the line.
+- A place in line goes by when the pledge was made, and not by its price or when its deposit came.
+  Before the start, it counts everyone ahead who hasn't withdrawn.
+- An order is filled whether or not its balance has been paid, and may be filled over several batches.
+- A balance can be paid in parts, but not overpaid.
+- Each piece that's rejected is a remake, unless it was itself one. Good pieces in a remake batch
+  clear those, as do extra good pieces once the rest have come. Any beyond the run's size are spare.
+- Only the restorer sees a forecast, since it could give away other collectors' top prices.
+- All amounts are in one currency, with two decimal places.
+- A run has up to 20 parts of 10 tiers each, and 2,000 waiting pledges. A collector may pledge to it
+  20 times. A line is for up to 1,000 pieces, at up to 100,000.00 each.

@@ -1,3 +1,80 @@
 # Short Run Parts Preorders
 
-An HTTP service on Postgres that gathers conditional orders for reproduction pinball parts.
+An HTTP service on Postgres for a restorer who has obsolete pinball parts remade. Collectors pledge
+quantities, top prices and sets. The service finds the largest run whose prices the remaining buyers
+accept, turns their pledges into orders, and fills those in line as good pieces arrive. It keeps
+track of deposits, balances and refunds, but the money itself changes hands elsewhere.
+
+## Running it
+With Postgres 14 or later installed, this builds it and serves it on a development database:
+
+    export ADMIN_TOKEN=$(openssl rand -hex 16)
+    stet build
+    sh kit/bin/with-database tmp/main &
+
+ADMIN_TOKEN is the restorer's token. It listens on HOST and PORT, which are 127.0.0.1 and 8080 by
+default. In production, set DATABASE_URL, and put the names that it answers to in HOSTS.
+
+Once it's up, this takes one run from its offer to its first batch:
+
+    api() { token=$1 path=$2; shift 2; curl -s -w '\n' "127.0.0.1:8080$path" -H "Authorization: Bearer $token" "$@"; }
+
+    api $ADMIN_TOKEN /runs --json '{"title": "Fathom", "deposit_percent": 20, "parts": [{"name": "Ramp",
+      "tiers": [{"min_quantity": 3, "unit_price": 90}, {"min_quantity": 10, "unit_price": 60}]}]}'
+    api $ADMIN_TOKEN /accounts --json '{"name": "Ann", "role": "collector"}'
+    ANN=$(api $ADMIN_TOKEN /accounts/2/token -X POST | cut -d '"' -f 4)
+
+    api $ANN /runs/1/pledges --json '{"lines": [{"part_id": 1, "quantity": 3, "top_price": 100}]}'
+    api $ADMIN_TOKEN /pledges/1/deposit --json '{"amount": 60}'
+    api $ADMIN_TOKEN /runs/1/forecast
+    api $ADMIN_TOKEN /runs/1/start -X POST
+
+    api $ADMIN_TOKEN /parts/1/batches --json '{"good": 2, "rejected": 1}' -H 'Idempotency-Key: first-box'
+    api $ANN /pledges/1                    # 2 filled, first in line for the third, and 210.00 to pay
+    api $ADMIN_TOKEN /runs/1/outstanding   # that balance, and 1 remake
+
+## Routes
+| Anyone who's signed in | |
+|-|-|
+| `GET /runs`, `GET /runs/:id` | The runs, and one's parts, tiers and final prices |
+| `POST /runs/:id/pledges` | Pledges `lines` of `part_id`, `quantity` and `top_price`. Lines with the same `set_number` are a set |
+| `GET /pledges?run_id=`, `GET /pledges/:id` | Your pledges, and one's lines and places in line. The restorer sees everyone's |
+| `POST /pledges/:id/withdraw` | Withdraws your pledge, until its run starts |
+
+| The restorer | |
+|-|-|
+| `POST /accounts`, `POST /accounts/:id/token` | Adds a `collector` or a `restorer`, and gives them a new token |
+| `POST /runs` | Offers a run |
+| `GET /runs/:id/forecast` | What would be made, and at what prices, if it started now |
+| `POST /runs/:id/start`, `POST /runs/:id/cancel` | Makes orders of its pledges, or owes all of its money back |
+| `POST /pledges/:id/deposit`, `/payments`, `/refunds` | Records an `amount` that has changed hands |
+| `POST /parts/:id/batches`, `GET /parts/:id/batches` | Records `good` and `rejected` pieces, with `is_remake` if they replace rejects, and says who gets them |
+| `GET /runs/:id/outstanding` | Balances, refunds and remakes |
+
+A list takes `limit`, and `after` with the last page's `next`. A payment or a batch needs an
+`Idempotency-Key` header, so that a retry within a day isn't counted twice. An error is
+`{"error": …}`, with a `code` if it's a conflict.
+
+## What's proved
+For every input, of the functions that decide:
+- Nobody is committed above their top price.
+- A part's run size is exactly its committed quantity, and its price is the lowest that this earns.
+- A set is committed together or left out together, and nothing else ties two lines together.
+- Nobody is left out who could be in any run that keeps those rules, and the decision always ends.
+- Every cent received on a pledge is held, applied, owed back or refunded. None is held once the
+  pledge is decided, no more is applied than the order's total, and a refund is for all that's owed.
+- Of the orders that a batch is shared among, none gets a piece until those ahead are filled, or
+  more than it lacks, and no good piece is spare while one waits.
+- The remakes that a batch leaves are never more than the pieces still awaited.
+
+## What's checked or tested
+Loading those functions' inputs and saving their answers is only tested. But before each commit,
+the database checks top prices, earned prices, sets, order totals, refunds and the order of filling,
+and that no deposit is still held for a run that has started or been canceled.
+
+These are only tested too: who may see or change what, the size of a deposit, places in line, the
+exact count of remakes, the restorer's totals, and races, crashes and retries. The decision is also
+compared with a model that tries every choice of lines.
+
+slow/largest_run.sh takes the largest run, of 2,000 pledges of 20 lines, through two copies of the
+server. On four cores, its forecast took 0.4 s and its start 8 s, in under 30 MB.
