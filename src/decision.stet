@@ -136,6 +136,8 @@ proof fn larger_runs_cost_no_more(
     others.has(line.bundle()) or can_afford(quotes, lines, left_out, line)
   }
 
+  // Keeping more lines wants at least as many of each part, and so reaches every tier that fewer
+  // do.
   prove every part_id: Int {
     demand(lines, others, part_id) <= demand(lines, left_out, part_id)
   } by {
