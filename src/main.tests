@@ -62,5 +62,5 @@ test "each route keeps collectors apart, and out of the restorer's work" {
 
 test "no sequence of requests breaks a rule or gets a 500" (seed: request_search.Seed) {
   set_time_limit(5m)
-  request_search.run(with_server, seed, set_up_collector)
+  request_search.run(with_server, seed, set_up_collector, requests: 150)
 }
