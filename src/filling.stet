@@ -40,14 +40,48 @@ pub data Batch is Json, Row { good: Pieces, rejected: Pieces = 0, is_remake: Boo
 pub data Progress is Row { run_size: Pieces, good: Pieces, rejected: Pieces, remakes: Pieces }
 
 // The good pieces that buyers are still waiting for, including the remakes.
-pub fn Progress.to_come(self) -> Int { max(@run_size - @good, 0) }
+pub fn Progress.to_come(self) -> Int {
+  claim result == if @good < @run_size { @run_size - @good } else { 0 }
 
-pub fn Progress.spare(self) -> Int { max(@good - @run_size, 0) }
+  max(@run_size - @good, 0)
+}
+
+pub fn Progress.spare(self) -> Int {
+  claim @good + @to_come() == @run_size + result
+
+  max(@good - @run_size, 0)
+}
+
+// The pieces that are to come and aren't remakes, so the maker has yet to try them at all.
+spec fn Progress.untried(self) -> Int { max(@run_size - @good, 0) - @remakes }
 
 // Returns none if the batch would take a count past what `Pieces` holds.
 pub fn Progress.after(self, batch: Batch) -> Progress? {
-  // The maker is never asked to remake a piece that nobody is waiting for.
+  claim (result is none) == (max(@good + batch.good, @rejected + batch.rejected) > 1_000_000_000)
+  claim if result is some(next) {
+    next.run_size == @run_size
+      and next.good == @good + batch.good
+      and next.rejected == @rejected + batch.rejected
+  }
+
+  // Each piece of an ordinary batch is a first try, and so is a good one beyond the remakes that
+  // were owed. Whatever has been tried, and is still to come, is a remake.
+  claim if result is some(next) {
+    first_tries = if batch.is_remake {
+      max(batch.good - @remakes, 0)
+    } else {
+      batch.good + batch.rejected
+    }
+
+    next.untried() == max(@untried() - first_tries, 0)
+  }
+
+  // The maker is never asked to remake a piece that nobody is waiting for, or that wasn't rejected.
   claim if result is some(next) { next.remakes == 0 or next.good + next.remakes <= @run_size }
+  claim if result is some(next) { next.remakes <= @remakes + batch.rejected }
+
+  // Only a good piece lets the maker off a remake, as long as a buyer is waiting for it.
+  claim if result is some(next) { next.remakes >= min(@remakes - batch.good, next.to_come()) }
 
   good = try Pieces.of(@good + batch.good)
   rejected = try Pieces.of(@rejected + batch.rejected)
