@@ -23,8 +23,20 @@ pub Funds is Row
 
 // `most` is what the pledge would cost at its top prices.
 pub fn Funds.new(most: Amount, deposit_percent: Percent) -> Funds {
+  claim is_share(result.deposit_asked, most.units, deposit_percent)
+  claim result == Funds { deposit_asked: result.deposit_asked }
+
+  // Nobody puts down more than their pledge could cost, or gets in free when a deposit is asked.
+  claim result.deposit_asked <= most
+  claim (result.deposit_asked == 0) == (most == 0 or deposit_percent == 0)
+
   deposit_asked = most.mul_div(deposit_percent, 100, :up) else panic("a share is at most the whole")
   Funds { deposit_asked }
+}
+
+// Whether `amount` is that percentage of `cents`, rounded up to the cent.
+pub spec fn is_share(amount: Money, cents: Int, percent: Int) -> Bool {
+  100 * (amount.units - 1) < cents * percent <= 100 * amount.units
 }
 
 pub fn Funds.has_deposit(self) -> Bool { @deposit == @deposit_asked }
@@ -50,6 +62,9 @@ pub fn Funds.statement(self) -> Statement {
   // What's applied comes off the collector's bill, and the restorer never keeps more than that.
   claim result.total == (@total else 0) and result.applied + result.balance_due == result.total
   claim result.applied >= 0 and result.refund_due >= 0 and result.balance_due >= 0
+
+  // A deposit is only asked for while the pledge waits, and until it comes.
+  claim result.deposit_due == if @total is none and @deposit == 0 { @deposit_asked } else { 0 }
 
   // Nobody is billed while they're owed money.
   claim result.refund_due == 0 or result.balance_due == 0

@@ -8,8 +8,8 @@ import server/http { Created, MaybeStaff, SignedIn }
 import server/row
 import server/verbs { Verbs }
 import ./decision { Quantity }
-import ./funds { Funds, Statement }
-import ./money { Amount, Price }
+import ./funds { Funds, Statement, is_share }
+import ./money { Amount, Percent, Price }
 import ./access { Ahead }
 import ./runs { Paging, max_parts }
 
@@ -77,12 +77,11 @@ fn add_pledge(
   }
 
   check_room(edit tx, collector, run_id)
-  most = new.lines.sum(line => line.top_price * line.quantity)
   pledges = access.own_pledges(collector)
   tx.insert(pledges, PledgeToAdd {
     run_id,
     status: :pledged,
-    funds: Funds(most, run.deposit_percent),
+    funds: opening_funds(new.lines, run.deposit_percent),
   })
 
   pledge = row.required(
@@ -90,6 +89,18 @@ fn add_pledge(
   )
   _ = tx.insert_all(access.own_lines(collector, pledge.id), new.lines)
   Created(pledge.summary())
+}
+
+// The deposit is the run's percentage of the whole pledge at its top prices, rounded up once.
+fn opening_funds(lines: NewLines, deposit_percent: Percent) -> Funds {
+  claim is_share(
+    result.deposit_asked,
+    lines.sum(line => line.quantity * line.top_price.units),
+    deposit_percent,
+  )
+  claim result.total is none and result.deposit == 0
+
+  Funds(lines.sum(line => line.top_price * line.quantity), deposit_percent)
 }
 
 fn check_room(edit tx: Tx, collector: SignedIn<Text>, run_id: Int) {
