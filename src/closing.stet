@@ -6,8 +6,8 @@ import server/db { Tx }
 import server/http { Staff }
 import server/verbs { Verbs }
 import ./access
-import ./decision { Decision, Line }
-import ./money { Price }
+import ./decision { Line }
+import ./plan { PartForecast, Plan }
 import ./pledges { Pledge }
 import ./runs { RunView }
 
@@ -21,9 +21,6 @@ pub fn add_routes(edit router: http.Router<Text>) {
   router.change("POST /runs/:id/cancel", cancel_run)
 }
 
-// What would happen if an open run started now. `lines` are those whose deposits have come.
-data Plan { waiting: List<Pledge>, lines: List<Line>, decision: Decision }
-
 fn plan_for(staff: Staff<Text>, edit tx: Tx, run_id: Int) -> Plan {
   _ = runs.find_open(edit tx, run_id)
   waiting = tx.all<Pledge>("""
@@ -31,15 +28,11 @@ fn plan_for(staff: Staff<Text>, edit tx: Tx, run_id: Int) -> Plan {
     order by id
     """)
 
-  backed = waiting.filter(pledge => pledge.funds.has_deposit()).map(pledge => pledge.id)
-  lines =
-    tx.all<Line>("select * from {access.lines_for_staff(staff)} where pledge_id = any({backed})")
-  decided = decision.decide(runs.quotes_of(edit tx, run_id), lines)
-  Plan { waiting, lines, decision: decided }
+  ids = waiting.map(pledge => pledge.id)
+  lines = tx.all<Line>("select * from {access.lines_for_staff(staff)} where pledge_id = any({ids})")
+  Plan(runs.quotes_of(edit tx, run_id), waiting, lines)
 }
 
-// `pledged` counts the pieces whose deposits have come, at any price.
-data PartForecast { part_id: Int, pledged: Int, run_size: Int, unit_price: Price? }
 data Forecast is Json { is_viable: Bool, awaiting_deposit: Int, parts: List<PartForecast> }
 
 fn show_forecast(staff: Staff<Text>, edit tx: Tx, id: Int) -> Forecast {
@@ -48,16 +41,6 @@ fn show_forecast(staff: Staff<Text>, edit tx: Tx, id: Int) -> Forecast {
     is_viable: plan.decision.is_viable(),
     awaiting_deposit: plan.waiting.count(pledge => not pledge.funds.has_deposit()),
     parts: runs.parts_of(edit tx, id).map(part => plan.forecast_of(part.id.value)),
-  }
-}
-
-fn Plan.forecast_of(self, part_id: Int) -> PartForecast {
-  terms = @decision.terms.get(part_id)
-  PartForecast {
-    part_id,
-    pledged: @lines.filter(line => line.part_id == part_id).sum(line => line.quantity),
-    run_size: terms?.quantity else 0,
-    unit_price: terms?.unit_price,
   }
 }
 
@@ -71,28 +54,18 @@ fn commit_run(staff: Staff<Text>, edit tx: Tx, id: Int) -> RunView {
   }
 
   for part_id, terms in plan.decision.terms {
-    buyers = plan.lines
-      .filter(line => line.part_id == part_id and plan.decision.includes(line))
-      .map(line => line.pledge_id)
     tx.must_change("""
       update {access.parts_for_staff(staff)}
       set run_size = {terms.quantity}, unit_price = {terms.unit_price} where id = {part_id}
       """)
     tx.must_change("""
       update {access.lines_for_staff(staff)} set unit_price = {terms.unit_price}
-      where part_id = {part_id} and pledge_id = any({buyers})
+      where part_id = {part_id} and pledge_id = any({plan.buyers_of(part_id)})
       """)
   }
 
-  lines_by_pledge = plan.lines.group_by(line => line.pledge_id)
-  for pledge in plan.waiting {
-    decided = if pledge.funds.has_deposit() {
-      pledge.billed(lines_by_pledge[pledge.id].sum(line => plan.decision.cost_of(line)))
-    } else {
-      pledge.ended(:lapsed)
-    }
-
-    tx.save(access.pledges_for_staff(staff), pledge, decided)
+  for at, settled in plan.settled() {
+    tx.save(access.pledges_for_staff(staff), plan.waiting[at], settled)
   }
 
   tx.must_change("update {access.runs_for_staff(staff)} set status = 'started' where id = {id}")

@@ -51,7 +51,17 @@ pub proof fn sets_stay_together(decision: Decision, a: Line, b: Line) {
 
 // What the line's collector has to pay for it, which is nothing if it's left out.
 pub fn Decision.cost_of(self, line: Line) -> Money {
+  claim result.units == @cents_for(line)
+
   if @includes(line) { @terms[line.part_id].unit_price * line.quantity } else { 0 }
+}
+
+pub spec fn Decision.cents_for(self, line: Line) -> Int {
+  if @includes(line) and @terms.get(line.part_id) is some(terms) {
+    line.quantity * terms.unit_price.units
+  } else {
+    0
+  }
 }
 
 pub fn Decision.is_viable(self) -> Bool { not @terms.is_empty() }

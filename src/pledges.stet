@@ -33,6 +33,12 @@ pub data Pledge is Row { id: Int, run_id: Int, collector_id: Int, status: Status
 
 // Ends a pledge with nothing ordered.
 pub fn Pledge.ended(self, status: Status) -> Pledge {
+  claim result == Pledge { ..self, status, funds: result.funds }
+
+  // Its collector owes nothing, and is owed all that they've paid and not yet had back.
+  claim result.funds.total == some(0) and result.funds.refunded == @funds.refunded
+  claim result.funds.statement().refund_due == @funds.deposit + @funds.payments - @funds.refunded
+
   var ended = Pledge { ..self, status }
   ended.funds.release()
   ended
