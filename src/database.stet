@@ -163,5 +163,49 @@ pub Migrations is db.Schema {
           from line where part_id = part.id and unit_price is not null)
         """,
     ),
+    db.step(
+      "require_deposits",
+      """
+        alter table pledge add constraint orders_have_their_deposits check (
+          status <> 'ordered' or deposit = deposit_asked)
+        """,
+    ),
+    db_rules.always(
+      "lines_are_for_its_own_run",
+      "pledge",
+      """
+        not exists (select 1 from line join part on part.id = line.part_id
+          where line.pledge_id = pledge.id and part.run_id <> pledge.run_id)
+        """,
+    ),
+    db_rules.always(
+      "counts_are_its_batches",
+      "part",
+      """
+        good = (select coalesce(sum(batch.good), 0) from batch where batch.part_id = part.id)
+        and rejected = (select coalesce(sum(batch.rejected), 0) from batch where batch.part_id = part.id)
+        """,
+    ),
+    db.step(
+      "limit_remakes",
+      """
+        alter table part add constraint remakes_are_awaited_rejects check (
+          remakes between 0 and least(rejected, greatest(run_size - good, 0)))
+        """,
+    ),
+    db_rules.always(
+      "only_started_runs_make_parts",
+      "run",
+      "(status = 'started') = exists (select 1 from part where run_id = run.id and run_size > 0)",
+    ),
+    // The other rules see one moment, so they'd allow a refund to be erased and then made again.
+    db_rules.on_update(
+      "money_is_never_forgotten",
+      "pledge",
+      """
+        new.deposit_asked = old.deposit_asked and new.deposit >= old.deposit
+        and new.payments >= old.payments and new.refunded >= old.refunded
+        """,
+    ),
   ]
 }

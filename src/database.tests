@@ -5,7 +5,9 @@ import server/db { Db }
 import server/scenarios
 import server/test_db
 import ./filling { Batch }
-import ./scene { add_backer, add_run, deliver, flap, ramp, start_run, want, with_server }
+import ./scene {
+  add_backer, add_run, deliver, flap, pay, ramp, record, start_run, want, with_server,
+}
 
 with scenarios
 with Keys, KeyChecks = scene.fake_keys()
@@ -51,10 +53,71 @@ test "the database refuses a write that breaks a rule" {
       "update pledge set status = 'pledged', total = null where id = 3",
     ])
     expect_broken("filled_as_ordered", ["update line set filled = 1 where pledge_id = 3"])
-    expect_broken("good_pieces_are_given_out", ["update part set good = 2 where id = 1"])
+
+    another_ramp: Sql =
+      "insert into batch (part_id, good, rejected, is_remake) values (1, 1, 0, false)"
+    expect_broken("good_pieces_are_given_out", [
+      another_ramp,
+      "update part set good = 2 where id = 1",
+    ])
     expect_broken("nobody_jumps_the_line", [
+      another_ramp,
       "update part set good = 2 where id = 1",
       "update line set filled = 1 where pledge_id = 2 and part_id = 1",
     ])
+  })
+}
+
+test "the database ties orders to deposits, lines to runs, and counts to batches" {
+  with_server(() => {
+    // Run 1 makes Ann's three ramps, of which one is good and one has to be remade. Bo is left out,
+    // and has his refund. Run 2, of parts 3 and 4, is open.
+    _ = (add_run(), add_run())
+    _ = add_backer("ann", [want(ramp, 3, 100)])
+    _ = add_backer("bo", [want(ramp, 1, 60)])
+    _ = (start_run(), deliver(ramp, Batch { good: 1, rejected: 1 }, key: "a"))
+    expect pay(1, 10, key: "b").status() == 200 and record("refunds", 2, 12).status() == 200
+
+    expect_broken("orders_have_their_deposits", ["update pledge set deposit = 0 where id = 1"])
+
+    expect_broken("lines_are_for_its_own_run", [
+      "insert into line (pledge_id, part_id, quantity, top_price) values (1, 3, 1, 100)",
+    ])
+    expect_broken("lines_are_for_its_own_run", ["update line set part_id = 3 where pledge_id = 2"])
+    expect_broken("lines_are_for_its_own_run", ["update pledge set run_id = 2 where id = 1"])
+    expect_broken("lines_are_for_its_own_run", [
+      "update line set part_id = 2 where pledge_id = 2",
+      "update part set run_id = 2, name = 'Moved' where id = 2",
+    ])
+
+    expect_broken("counts_are_its_batches", ["update part set rejected = 2 where id = 1"])
+    expect_broken("counts_are_its_batches", ["update batch set good = 2"])
+    expect_broken("counts_are_its_batches", ["delete from batch"])
+    expect_broken("counts_are_its_batches", [
+      "insert into batch (part_id, good, rejected, is_remake) values (1, 0, 1, false)",
+    ])
+
+    expect_broken("remakes_are_awaited_rejects", ["update part set remakes = 2 where id = 1"])
+    expect_broken("remakes_are_awaited_rejects", ["update part set remakes = -1 where id = 1"])
+    expect_broken("remakes_are_awaited_rejects", [
+      "update part set rejected = 3, remakes = 3 where id = 1",
+    ])
+
+    expect_broken("only_started_runs_make_parts", [
+      "update run set status = 'canceled' where id = 1",
+    ])
+    expect_broken("only_started_runs_make_parts", ["update run set status = 'open' where id = 1"])
+    expect_broken("only_started_runs_make_parts", [
+      "update run set status = 'started' where id = 2",
+    ])
+
+    expect_broken("money_is_never_forgotten", ["update pledge set refunded = 0 where id = 2"])
+    expect_broken("money_is_never_forgotten", ["update pledge set payments = 0 where id = 1"])
+    expect_broken("money_is_never_forgotten", [
+      "update pledge set deposit_asked = 70, deposit = 70 where id = 1",
+    ])
+
+    _ = add_backer("cy", [want(3, 1, 100)], run_id: 2)
+    expect_broken("money_is_never_forgotten", ["update pledge set deposit = 0 where id = 3"])
   })
 }

@@ -81,9 +81,9 @@ pub fn amount(pledge_id: Int, field: Str) -> Money {
 }
 
 // Adds a collector who pledges and pays the deposit.
-pub fn add_backer(name: Str, lines: [Want]) -> TestClient {
+pub fn add_backer(name: Str, lines: [Want], run_id: Int = 1) -> TestClient {
   collector = add_collector(name)
-  id = pledge(collector, lines).int_at("id")
+  id = pledge(collector, lines, run_id).int_at("id")
   expect record("deposit", id, amount(id, "deposit_due")).status() == 200
   collector
 }
