@@ -1,0 +1,367 @@
+// A slow, plain model of the service, written from SPEC.md and NOTES.md. It keeps only what has
+// happened, and works out everything else when it's asked. It mustn't call the service's own code,
+// or one slip would be in both.
+import json { Json }
+import ./filling { Batch }
+import ./money { Money }
+import ./scene { Want }
+
+// Each run is one of `scene.add_run`'s, so run 1 has parts 1 and 2, and run 2 has parts 3 and 4.
+pub fn parts_of(run_id: Int) -> List<Int> { [2 * run_id - 1, 2 * run_id] }
+
+pub fn run_of(part_id: Int) -> Int { (part_id + 1) / 2 }
+pub fn is_ramp(part_id: Int) -> Bool { part_id % 2 == 1 }
+
+fn price_at(part_id: Int, quantity: Int) -> Money? {
+  if not is_ramp(part_id) {
+    return if quantity >= 2 { 12.50 } else { none }
+  }
+
+  if quantity >= 5 { 70 } else if quantity >= 3 { 90 } else { none }
+}
+
+pub data Run { deposit_percent: Int, status: Text = "open" }
+
+// `paid` includes the deposit.
+pub data Pledge {
+  id: Int,
+  run_id: Int,
+  collector: Int,
+  status: Text = "pledged",
+  deposit: Money,
+  paid: Money = 0,
+  refunded: Money = 0,
+}
+
+pub data Line { pledge_id: Int, want: Want, unit_price: Money? = none }
+
+// Runs and pledges are numbered from 1, and lines are in the order that they were pledged.
+pub data Model {
+  runs: List<Run>,
+  pledges: List<Pledge> = [],
+  lines: List<Line> = [],
+  batches: List<(Int, Batch)> = [],
+}
+
+pub type Step =
+  | pledge(collector: Int, run_id: Int, wants: List<Want>)
+  | withdraw(id: Int)
+  | deposit(id: Int, amount: Money)
+  | pay(id: Int, amount: Money)
+  | refund(id: Int, amount: Money)
+  | start(run_id: Int)
+  | cancel(run_id: Int)
+  | deliver(part_id: Int, batch: Batch)
+
+// Returns false, and changes nothing, if the step has to be refused.
+pub fn Model.apply(edit self, step: Step) -> Bool {
+  match step {
+    :pledge(collector, run_id, wants) => return @add_pledge(collector, run_id, wants)
+    :withdraw(id) => {
+      if @pledges[id - 1].status != "pledged" { return false }
+      @pledges[id - 1].status = "withdrawn"
+    }
+    :deposit(id, amount) => {
+      if @pledges[id - 1].paid > 0 or amount != @pledges[id - 1].deposit { return false }
+      @pledges[id - 1].paid += amount
+    }
+    :pay(id, amount) => {
+      if amount > @statement([@pledges[id - 1]]).balance_due { return false }
+      @pledges[id - 1].paid += amount
+    }
+    :refund(id, amount) => {
+      if amount != @statement([@pledges[id - 1]]).refund_due { return false }
+      @pledges[id - 1].refunded += amount
+    }
+    :start(run_id) => return @start(run_id)
+    :cancel(run_id) => return @cancel(run_id)
+    :deliver(part_id, batch) => {
+      if @run_size(part_id) == 0 { return false }
+      @batches.push((part_id, batch))
+    }
+  }
+
+  true
+}
+
+fn Model.add_pledge(edit self, collector: Int, run_id: Int, wants: [Want]) -> Bool {
+  run = @runs[run_id - 1]
+  if run.status != "open" or @waiting(run_id).any(pledge => pledge.collector == collector) {
+    return false
+  }
+
+  hundredths = wants.sum(want => want.quantity * want.top_price.units) * run.deposit_percent
+  id = @pledges.size + 1
+  @pledges.push(Pledge { id, run_id, collector, deposit: Money.units((hundredths + 99) / 100) })
+  for want in wants.sorted_by(want => want.part_id) { @lines.push(Line { pledge_id: id, want }) }
+  true
+}
+
+fn Model.start(edit self, run_id: Int) -> Bool {
+  chosen = @largest_run(run_id)
+  if @runs[run_id - 1].status != "open" or chosen.is_empty() { return false }
+  for edit line in @lines {
+    if chosen.has(line) { line.unit_price = price_among(chosen, line.want.part_id) }
+  }
+
+  for pledge in @waiting(run_id) {
+    is_in = chosen.any(line => line.pledge_id == pledge.id)
+    @pledges[pledge.id - 1].status = if is_in {
+      "ordered"
+    } else if pledge.paid < pledge.deposit {
+      "lapsed"
+    } else {
+      "left_out"
+    }
+  }
+
+  @runs[run_id - 1].status = "started"
+  true
+}
+
+fn Model.cancel(edit self, run_id: Int) -> Bool {
+  if @runs[run_id - 1].status == "canceled" { return false }
+  if parts_of(run_id).any(part_id => @good(part_id) > 0) { return false }
+  for edit pledge in @pledges {
+    if pledge.run_id == run_id and (pledge.status == "pledged" or pledge.status == "ordered") {
+      pledge.status = "canceled"
+    }
+  }
+
+  for edit line in @lines {
+    if run_of(line.want.part_id) == run_id { line.unit_price = none }
+  }
+
+  @runs[run_id - 1].status = "canceled"
+  true
+}
+
+// ## Who is in
+
+fn Model.waiting(self, run_id: Int) -> List<Pledge> {
+  @pledges.filter(pledge => pledge.run_id == run_id and pledge.status == "pledged")
+}
+
+fn Model.backed_lines(self, run_id: Int) -> List<Line> {
+  backed = @waiting(run_id).filter(pledge => pledge.paid == pledge.deposit)
+  @lines.filter(line => backed.any(pledge => pledge.id == line.pledge_id))
+}
+
+fn pieces_of(lines: [Line], part_id: Int) -> Int {
+  lines.filter(line => line.want.part_id == part_id).sum(line => line.want.quantity)
+}
+
+fn price_among(lines: [Line], part_id: Int) -> Money? {
+  price_at(part_id, pieces_of(lines, part_id))
+}
+
+// Tries every choice of lines.
+fn Model.largest_run(self, run_id: Int) -> List<Line> {
+  lines = @backed_lines(run_id)
+  var largest = List<Line>()
+  for mask in 0..(1 << lines.size) {
+    var chosen = List<Line>()
+    for i, line in lines {
+      if ((mask >> i) & 1) == 1 { chosen.push(line) }
+    }
+
+    if chosen.size > largest.size and chosen.all(line => is_content(line, chosen, lines)) {
+      largest = chosen
+    }
+  }
+
+  largest
+}
+
+fn is_content(line: Line, chosen: [Line], lines: [Line]) -> Bool {
+  price = price_among(chosen, line.want.part_id) else return false
+  set = lines.filter(other => {
+    other.pledge_id == line.pledge_id and other.want.set_number == line.want.set_number
+  })
+
+  price <= line.want.top_price
+    and (line.want.set_number is none or set.all(other => chosen.has(other)))
+}
+
+// ## Pieces
+
+fn Model.orders(self) -> List<Line> { @lines.filter(line => line.unit_price is not none) }
+fn Model.run_size(self, part_id: Int) -> Int { pieces_of(@orders(), part_id) }
+
+fn Model.batches_of(self, part_id: Int) -> List<Batch> {
+  @batches.filter(((id, _)) => id == part_id).map(((_, batch)) => batch)
+}
+
+fn Model.good(self, part_id: Int) -> Int { @batches_of(part_id).sum(batch => batch.good) }
+
+// The line for a part has an entry for each piece that's awaited, which is its pledge's id.
+fn Model.queue(self, part_id: Int) -> List<Int> {
+  var queue = List<Int>()
+  for line in @lines {
+    is_live = line.unit_price is not none or @pledges[line.pledge_id - 1].status == "pledged"
+    if is_live and line.want.part_id == part_id {
+      queue.grow_by(line.want.quantity, line.pledge_id)
+    }
+  }
+
+  queue.split_off(min(@good(part_id), queue.size))
+}
+
+// Goes through the batches a piece at a time.
+fn Model.remakes(self, part_id: Int) -> Int {
+  var untried = @run_size(part_id), remakes = 0
+  for batch in @batches_of(part_id) {
+    for _ in 0..batch.good {
+      if remakes > 0 and (batch.is_remake or untried == 0) {
+        remakes -= 1
+      } else if untried > 0 {
+        untried -= 1
+      }
+    }
+
+    for _ in 0..batch.rejected {
+      if untried > 0 and not batch.is_remake {
+        untried -= 1
+        remakes += 1
+      }
+    }
+  }
+
+  remakes
+}
+
+// ## What callers are shown
+
+pub data Statement is Json {
+  deposit_due: Money = 0,
+  received: Money = 0,
+  held: Money = 0,
+  applied: Money = 0,
+  refund_due: Money = 0,
+  refunded: Money = 0,
+  total: Money = 0,
+  balance_due: Money = 0,
+}
+
+pub fn Model.statement(self, pledges: [Pledge]) -> Statement {
+  var sum = Statement {}
+  for pledge in pledges {
+    lines = @lines.filter(line => line.pledge_id == pledge.id)
+    total = lines.sum(line => (line.unit_price else 0) * line.want.quantity)
+    sum.received += pledge.paid
+    sum.refunded += pledge.refunded
+    sum.total += total
+    if pledge.status == "pledged" {
+      sum.held += pledge.paid
+      sum.deposit_due += pledge.deposit - pledge.paid
+    } else if pledge.paid > total {
+      sum.applied += total
+      sum.refund_due += pledge.paid - total - pledge.refunded
+    } else {
+      sum.applied += pledge.paid
+      sum.balance_due += total - pledge.paid
+    }
+  }
+
+  sum
+}
+
+data Place { number: Int, pieces_ahead: Int }
+
+data LineView is Json {
+  part_id: Int,
+  quantity: Int,
+  top_price: Money,
+  set_number: Int?,
+  unit_price: Money?,
+  filled: Int,
+  place: Place?,
+}
+
+pub fn Model.lines_json(self, pledge_id: Int) -> Text {
+  json.encode(@lines.filter(line => line.pledge_id == pledge_id).map(line => {
+    Want { part_id, quantity, top_price, set_number } = line.want
+    queue = @queue(part_id)
+    awaited = queue.count(id => id == pledge_id)
+    filled = if line.unit_price is none { 0 } else { quantity - awaited }
+    place =
+      queue.find(pledge_id).map(at => Place { number: Set.of(queue[..=at]).size, pieces_ahead: at })
+    LineView {
+      part_id,
+      quantity,
+      top_price,
+      set_number,
+      unit_price: line.unit_price,
+      filled,
+      place,
+    }
+  }))
+}
+
+data PartReport {
+  part_id: Int,
+  name: Text,
+  run_size: Int,
+  good: Int,
+  rejected: Int,
+  to_come: Int,
+  remakes: Int,
+  spare: Int,
+}
+
+data Balance {
+  pledge_id: Int,
+  collector: Text,
+  deposit_due: Money,
+  balance_due: Money,
+  refund_due: Money,
+}
+
+data Report is Json { parts: List<PartReport>, money: Statement, balances: List<Balance> }
+
+pub fn name_of(collector: Int) -> Text { "collector {collector}" }
+
+pub fn Model.outstanding_json(self, run_id: Int) -> Text {
+  parts = parts_of(run_id).map(part_id => PartReport {
+    part_id,
+    name: if is_ramp(part_id) { "Ramp" } else { "Flap" },
+    run_size: @run_size(part_id),
+    good: @good(part_id),
+    rejected: @batches_of(part_id).sum(batch => batch.rejected),
+    to_come: if @run_size(part_id) == 0 { 0 } else { @queue(part_id).size },
+    remakes: @remakes(part_id),
+    spare: max(@good(part_id) - @run_size(part_id), 0),
+  })
+
+  pledges = @pledges.filter(pledge => pledge.run_id == run_id)
+  balances = pledges.map(pledge => {
+    Statement { deposit_due, balance_due, refund_due, .. } = @statement([pledge])
+    Balance {
+      pledge_id: pledge.id,
+      collector: name_of(pledge.collector),
+      deposit_due,
+      balance_due,
+      refund_due,
+    }
+  })
+
+  unsettled = balances.filter(one => one.deposit_due + one.balance_due + one.refund_due > 0)
+  json.encode(Report { parts, money: @statement(pledges), balances: unsettled })
+}
+
+data PartForecast { part_id: Int, pledged: Int, run_size: Int, unit_price: Money? }
+data Forecast is Json { is_viable: Bool, awaiting_deposit: Int, parts: List<PartForecast> }
+
+pub fn Model.forecast_json(self, run_id: Int) -> Text {
+  chosen = @largest_run(run_id)
+  json.encode(Forecast {
+    is_viable: not chosen.is_empty(),
+    awaiting_deposit: @waiting(run_id).count(pledge => pledge.paid < pledge.deposit),
+    parts: parts_of(run_id).map(part_id => PartForecast {
+      part_id,
+      pledged: pieces_of(@backed_lines(run_id), part_id),
+      run_size: pieces_of(chosen, part_id),
+      unit_price: price_among(chosen, part_id),
+    }),
+  })
+}
