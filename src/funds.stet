@@ -85,7 +85,13 @@ pub fn Funds.statement(self) -> Statement {
   }
 }
 
+pub spec fn Statement.is_balanced(self) -> Bool {
+  @received == @held + @applied + @refund_due + @refunded and @total == @applied + @balance_due
+}
+
 pub fn add_up(statements: [Statement]) -> Statement {
+  claim if statements.all(one => one.is_balanced()) { result.is_balanced() }
+
   Statement {
     deposit_due: statements.sum(one => one.deposit_due),
     received: statements.sum(one => one.received),

@@ -47,11 +47,54 @@ fn show_outstanding(staff: Staff<Text>, edit tx: Tx, id: Int) -> Report {
     where pledge.run_id = {id} order by pledge.id
     """)
 
+  report_of(runs.parts_of(edit tx, id), rows)
+}
+
+fn report_of(parts: [Part], rows: [NamedPledge]) -> Report {
+  // The totals account for every cent that has come in or gone back.
+  claim result.money.received.units
+    == rows.sum(row => row.pledge.funds.deposit.units + row.pledge.funds.payments.units)
+  claim result.money.refunded.units == rows.sum(row => row.pledge.funds.refunded.units)
+  claim result.money.total.units == rows.sum(row => (row.pledge.funds.total else 0).units)
+  claim result.money.is_balanced()
+
+  // What's due on the run is what's due on its pledges.
+  claim result.money.deposit_due.units
+    == rows.sum(row => row.pledge.funds.statement().deposit_due.units)
+  claim result.money.balance_due.units
+    == rows.sum(row => row.pledge.funds.statement().balance_due.units)
+  claim result.money.refund_due.units
+    == rows.sum(row => row.pledge.funds.statement().refund_due.units)
+
+  // Each pledge with something due is listed, with its own amounts, and nothing else is.
+  claim every row in rows {
+    if has_dues(row.pledge.funds.statement()) {
+      any one in result.balances { shows(one, row) }
+    }
+  }
+
+  claim every one in result.balances {
+    any row in rows { has_dues(row.pledge.funds.statement()) and shows(one, row) }
+  }
+
   Report {
-    parts: runs.parts_of(edit tx, id).map(part => report_on(part)),
+    parts: parts.map(part => report_on(part)),
     money: funds.add_up(rows.map(row => row.pledge.funds.statement())),
     balances: rows.filter_map(row => row.balance()),
   }
+}
+
+spec fn has_dues(money: Statement) -> Bool {
+  money.deposit_due > 0 or money.balance_due > 0 or money.refund_due > 0
+}
+
+spec fn shows(balance: Balance, row: NamedPledge) -> Bool {
+  money = row.pledge.funds.statement()
+  balance.pledge_id == row.pledge.id
+    and balance.collector == row.name
+    and balance.deposit_due == money.deposit_due
+    and balance.balance_due == money.balance_due
+    and balance.refund_due == money.refund_due
 }
 
 fn report_on(part: Part) -> PartReport {
