@@ -94,6 +94,36 @@ test "a withdrawal and a pledge that race the start are each wholly before it or
   })
 }
 
+test "a deposit that races the start either counts toward the run or is owed back" {
+  with_server(() => {
+    _ = (add_run(), add_backer("ann", [want(ramp, 3, 100)]))
+    _ = pledge(add_collector("bo"), [want(ramp, 2, 100)])
+    replies = simulate(only: [], () => tasks.map_index(2, i => {
+      if i == 0 { start_run() } else { record("deposit", 2, 40) }
+    }))
+
+    is_in_time = replies[1].text_at("status") == "pledged"
+    expect replies[0].int_at("parts.0.run_size") == if is_in_time { 5 } else { 3 }
+    expect status_of(2) == if is_in_time { "ordered" } else { "lapsed" }
+    expect amount(2, if is_in_time { "applied" } else { "refund_due" }) == 40
+  })
+}
+
+test "whatever fails, a run starts for everyone or for nobody" {
+  set_time_limit(5m)
+  with_server(() => {
+    _ = (add_run(), add_backer("ann", [want(ramp, 3, 100)]), add_backer("bo", [want(ramp, 1, 50)]))
+    reply = simulate(() => start_run())
+    has_started = restorer().get("/runs/1").text_at("status") == "started"
+    expect has_started or reply.end is not :status(200)
+    expect [status_of(1), status_of(2)]
+      == if has_started { ["ordered", "left_out"] } else { ["pledged", "pledged"] }
+
+    expect start_run().status() == if has_started { 409 } else { 200 }
+    expect amount(1, "balance_due") == 210 and amount(2, "refund_due") == 10
+  })
+}
+
 fn cancel() -> scenarios.Reply { restorer().post("/runs/1/cancel", "") }
 
 test "canceling an open run owes every deposit back" {
@@ -133,6 +163,30 @@ test "a run isn't both canceled and filled, even if the two race" {
     } else {
       expect is_refused(replies[0], "already_filling") and status_of(1) == "ordered"
     }
+  })
+}
+
+test "a payment and a refund that race a cancel leave the right amounts owed back" {
+  with_server(() => {
+    // Ann has 210 to pay, and Bo's deposit of 200 is 110 more than his order.
+    _ = (
+      add_run(),
+      add_backer("ann", [want(ramp, 3, 100)]),
+      add_backer("bo", [want(ramp, 1, 1000)]),
+    )
+    _ = start_run()
+    replies = simulate(only: [], () => tasks.map_index(3, i => match i {
+      0 => cancel()
+      1 => pay(1, 100, key: "a")
+      else => record("refunds", 2, 110)
+    }))
+
+    (has_paid, has_refund) = (replies[1].status() == 200, replies[2].status() == 200)
+    expect replies[0].status() == 200
+    expect has_paid or is_refused(replies[1], "wrong_amount")
+    expect has_refund or is_refused(replies[2], "wrong_amount")
+    expect amount(1, "refund_due") == if has_paid { 160 } else { 60 }
+    expect amount(2, "refund_due") == if has_refund { 90 } else { 200 }
   })
 }
 
