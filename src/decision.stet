@@ -150,8 +150,6 @@ proof fn larger_runs_cost_no_more(
   // do.
   prove every part_id: Int {
     demand(lines, others, part_id) <= demand(lines, left_out, part_id)
-  } by {
-    sum_le(lines, line => pieces(line, others, part_id), line => pieces(line, left_out, part_id))
   }
 }
 

@@ -28,7 +28,6 @@ pub fn Plan.new(quotes: Quotes, take waiting: List<Pledge>, lines: [Line]) -> Pl
   backed = Set.of(waiting.filter(pledge => pledge.funds.has_deposit()).map(pledge => pledge.id))
   counted = lines.filter(line => backed.has(line.pledge_id))
   prove every line in lines { backed.has(line.pledge_id) == is_backed(waiting, line) }
-  proof filter_same(lines, line => backed.has(line.pledge_id), line => is_backed(waiting, line))
 
   decided = decision.decide(quotes, counted)
   Plan { waiting, lines: counted, decision: decided }
