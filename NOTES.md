@@ -18,6 +18,9 @@ SPEC.md is a brief, so these were decided here. Each says what the service does 
   what someone with half a set should pay.
 - **Can a mistyped batch or payment be taken back?** No, and nor can a piece that's found faulty
   after it was recorded as good. Either would mean taking back what a collector has been shown.
+- **How private is a top price once the run has started?** It's never shown, but the result hints at
+  it. A collector who moves up at the start can tell that someone ahead was left out, and in a small
+  run may guess who refused the price. A restorer sees every top price, even if they pledge too.
 
 ## Rules that must always hold
 1. Nobody is committed above their top price.
@@ -27,6 +30,9 @@ SPEC.md is a brief, so these were decided here. Each says what the service does 
 5. Every deposit is applied or refunded in full, and only once.
 6. Good pieces go to those who pledged first, and nobody gets more than they ordered.
 7. No collector sees or changes another's pledge.
+8. Until a run starts, nothing that a collector is told about it depends on another's top price.
+9. Only a pledge whose deposit has come is ordered, and only for parts of its own run.
+10. A part's counts of good and rejected pieces are the sums of its batches.
 
 ## Other rules
 - A run's parts, tiers and deposit can't be changed once it's offered.

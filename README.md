@@ -60,21 +60,44 @@ For every input, of the functions that decide:
 - Nobody is committed above their top price.
 - A part's run size is exactly its committed quantity, and its price is the lowest that this earns.
 - A set is committed together or left out together, and nothing else ties two lines together.
-- Nobody is left out who could be in any run that keeps those rules, and the decision always ends.
+- Nobody whose deposit has come is left out who could be in any run that keeps those rules, nobody
+  else counts toward it, and the decision always ends.
+- A deposit is the run's percentage of the whole pledge at its top prices, rounded up to the cent.
+- At the start, a pledge lapses if its deposit hasn't come, is ordered if any of its lines is
+  committed, and is otherwise left out. Its bill is for just those lines, at the run's prices.
+- The whole deposit is then applied or owed back, and all of it is owed back unless something was
+  ordered. A pledge that's withdrawn or canceled is owed all that it paid and hasn't had back.
 - Every cent received on a pledge is held, applied, owed back or refunded. None is held once the
   pledge is decided, no more is applied than the order's total, and a refund is for all that's owed.
+- The restorer's totals are the sums over the pledges that were loaded, and the list of balances has
+  each of those on which something is due, and no other.
 - Of the orders that a batch is shared among, none gets a piece until those ahead are filled, or
   more than it lacks, and no good piece is spare while one waits.
-- The remakes that a batch leaves are never more than the pieces still awaited.
+- After a batch, the remakes are exactly the awaited pieces that the maker has already tried, where
+  a reject in a remake batch isn't a new try. Only a good piece clears one, and only a reject adds one.
 
-## What's checked or tested
-Loading those functions' inputs and saving their answers is only tested. But before each commit,
-the database checks top prices, earned prices, sets, order totals, refunds and the order of filling,
-and that no deposit is still held for a run that has started or been canceled.
+The proofs stop at the SQL and the handlers. That the right rows are loaded, that the answers are
+saved and sent, and when a request is refused for its run's or its pledge's status, are only tested.
 
-These are only tested too: who may see or change what, the size of a deposit, places in line, the
-exact count of remakes, the restorer's totals, and races, crashes and retries. The decision is also
-compared with a model that tries every choice of lines.
+## What the database checks
+These are checked before each commit, whichever route made it. They aren't proved.
+- Top prices, earned prices, sets and order totals.
+- Each order's deposit has been paid, and each line is for a part of its pledge's own run.
+- A run makes some part if it stands as started, and none if it's open or canceled.
+- No deposit is still held for a run that has started or been canceled, no more is refunded than was
+  owed, and no update lowers a recorded deposit, payment or refund.
+- A part's good and rejected counts are the sums of its batches, and its orders are filled in line.
+- Its remakes are no more than were rejected, or than are awaited. Their exact count isn't checked.
+
+## What's only tested
+- **Places in line and forecasts.** src/agreement.tests takes two runs through random histories, on
+  the server and on a plain model. After each step, they have to agree on whether it was accepted,
+  and on every place, status, bill, forecast and total. Its runs have four collectors and two parts.
+- **That top prices are private.** src/privacy.tests plays each of five scenes twice, with different
+  top prices for one collector, and fails if any route sends another collector anything different.
+  It doesn't compare how long a reply takes.
+- **Who may see or change what,** by calling every route as the wrong caller.
+- **Races, crashes and retries,** in simulations of starts, cancels, payments and batches.
 
 slow/largest_run.sh takes the largest run, of 2,000 pledges of 20 lines, through two copies of the
-server. On four cores, its forecast took 0.4 s and its start 8 s, in under 30 MB.
+server. On four cores, its forecast took up to 0.4 s and its start 3 to 8 s, in under 30 MB.
