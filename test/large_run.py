@@ -8,6 +8,7 @@ canceled if ENDING is "cancel". PLEDGES says how many there are.
 import json
 import os
 import subprocess
+import threading
 import time
 import urllib.error
 import urllib.request
@@ -101,6 +102,29 @@ def back(n, token):
     return pledge["id"]
 
 
+@contextmanager
+def busy_with_another_run(tokens):
+    """Keeps pledges coming for a new run. The two have nothing in common but their tables."""
+    parts = [{"name": "flap", "tiers": [{"min_quantity": 1, "unit_price": 10}]}]
+    run = call("POST", "/runs", {"title": "Other", "deposit_percent": 10, "parts": parts}, 201)
+    lines = [{"part_id": run["parts"][0]["id"], "quantity": 1, "top_price": 10}]
+    is_over = threading.Event()
+
+    def keep_busy():
+        for n, token in enumerate(tokens):
+            call("POST", f"/runs/{run['id']}/pledges", {"lines": lines}, 201, token=token, copy=n)
+            if is_over.wait(0.2):
+                return
+
+    with ThreadPoolExecutor(1) as background:
+        traffic = background.submit(keep_busy)
+        try:
+            yield
+        finally:
+            is_over.set()
+        traffic.result()
+
+
 def exercise(pool):
     parts = [{"name": f"part {part}", "tiers": tiers_for(part)} for part in range(PARTS)]
     call("POST", "/runs", {"title": "Largest", "deposit_percent": 10, "parts": parts}, 201)
@@ -114,7 +138,7 @@ def exercise(pool):
 
     with timed("forecast"):
         forecast = call("GET", "/runs/1/forecast")
-    with timed("start"):
+    with busy_with_another_run(tokens), timed("start"):
         started = call("POST", "/runs/1/start")
     for part in forecast["parts"] + started["parts"]:
         assert (part["run_size"], part["unit_price"]) == (BUYERS * QUANTITY, TOP_PRICE), part
