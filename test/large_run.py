@@ -3,8 +3,9 @@
 
 Pledges of 20 lines arrive several at a time, and 180 of them drop out one by one, each because of
 the last, which is close to the longest that a decision can take. The run is then filled, or
-canceled if ENDING is "cancel". PLEDGES says how many there are.
+canceled if ENDING is "cancel", while other runs come and go. PLEDGES says how many pledges it has.
 """
+import itertools
 import json
 import os
 import subprocess
@@ -102,18 +103,40 @@ def back(n, token):
     return pledge["id"]
 
 
-@contextmanager
-def busy_with_another_run(tokens):
-    """Keeps pledges coming for a new run. The two have nothing in common but their tables."""
+def take_small_run_through(n):
+    """Makes each kind of write, on a run of its own."""
+    token = add_collector(n)
     parts = [{"name": "flap", "tiers": [{"min_quantity": 1, "unit_price": 10}]}]
-    run = call("POST", "/runs", {"title": "Other", "deposit_percent": 10, "parts": parts}, 201)
-    lines = [{"part_id": run["parts"][0]["id"], "quantity": 1, "top_price": 10}]
+    run = call("POST", "/runs", {"title": "Small", "deposit_percent": 10, "parts": parts}, 201)
+    path, part_id = f"/runs/{run['id']}", run["parts"][0]["id"]
+    wanted = {"lines": [{"part_id": part_id, "quantity": 1, "top_price": 10}]}
+
+    def back_it():
+        id = call("POST", f"{path}/pledges", wanted, 201, token=token, copy=n)["id"]
+        call("POST", f"/pledges/{id}/deposit", {"amount": 1}, copy=n + 1)
+        return f"/pledges/{id}"
+
+    first = back_it()
+    call("POST", f"{first}/withdraw", token=token, copy=n)
+    call("POST", f"{first}/refunds", {"amount": 1})
+    second = back_it()
+    call("POST", f"{path}/start", copy=n)
+    call("POST", f"{second}/payments", {"amount": 9})
+    if n % 2:
+        call("POST", f"{path}/cancel")
+    else:
+        call("POST", f"/parts/{part_id}/batches", {"good": 1}, 201)
+
+
+@contextmanager
+def busy_with_other_runs():
+    """Neither their writes nor the large run's may be refused because of the other's."""
     is_over = threading.Event()
 
     def keep_busy():
-        for n, token in enumerate(tokens):
-            call("POST", f"/runs/{run['id']}/pledges", {"lines": lines}, 201, token=token, copy=n)
-            if is_over.wait(0.2):
+        for n in itertools.count():
+            take_small_run_through(n)
+            if is_over.wait(0.1):
                 return
 
     with ThreadPoolExecutor(1) as background:
@@ -125,7 +148,7 @@ def busy_with_another_run(tokens):
         traffic.result()
 
 
-def exercise(pool):
+def gather_pledges(pool):
     parts = [{"name": f"part {part}", "tiers": tiers_for(part)} for part in range(PARTS)]
     call("POST", "/runs", {"title": "Largest", "deposit_percent": 10, "parts": parts}, 201)
     with timed("accounts"):
@@ -135,10 +158,13 @@ def exercise(pool):
     if PLEDGES == MAX_PLEDGES:
         refusal = call("POST", "/runs/1/pledges", lines_for(PLEDGES), 409, token=tokens[-1])
         assert refusal["code"] == "run_full"
+    return ids, tokens
 
+
+def start_and_finish(pool, ids, tokens):
     with timed("forecast"):
         forecast = call("GET", "/runs/1/forecast")
-    with busy_with_another_run(tokens), timed("start"):
+    with timed("start"):
         started = call("POST", "/runs/1/start")
     for part in forecast["parts"] + started["parts"]:
         assert (part["run_size"], part["unit_price"]) == (BUYERS * QUANTITY, TOP_PRICE), part
@@ -185,7 +211,9 @@ try:
     for copy in range(2):
         wait_until_up(copy)
     with ThreadPoolExecutor(8) as pool:
-        exercise(pool)
+        ids, tokens = gather_pledges(pool)
+        with busy_with_other_runs():
+            start_and_finish(pool, ids, tokens)
 finally:
     for server in servers:
         server.terminate()
