@@ -100,4 +100,5 @@ These are checked before each commit, whichever route made it. They aren't prove
 - **Races, crashes and retries,** in simulations of starts, cancels, payments and batches.
 
 slow/largest_run.sh takes the largest run, of 2,000 pledges of 20 lines, through two copies of the
-server. On four cores, its forecast took up to 0.4 s and its start 3 to 8 s, in under 30 MB.
+server that are busy with other runs. On four cores, its forecast took up to 0.4 s and its start
+3 to 8 s, in under 30 MB.

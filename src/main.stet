@@ -47,6 +47,10 @@ fn main() {
   // Transactions behave as if they ran one at a time, across all copies of the server. So what a
   // handler has checked is still true when it commits.
   var opened = db.open_from_settings(db.all_serializable())
+
+  // A large run's start or cancel conflicts with writes to any run, so it only finishes if they
+  // wait for it. This is about twice what the largest takes, and half of a request's time limit.
+  opened.max_write_pause = 15s
   opened.migrate<database.Migrations>()
 
   // Up to four cores serve requests. They share what's created above, and the database's
