@@ -2,8 +2,8 @@ import keys
 import tasks
 import server/scenarios
 import ./scene {
-  add_backer, add_collector, pay, start_run, add_run, amount, is_refused, pledge, ramp, record,
-  want, with_server,
+  add_backer, add_collector, pay, restorer, start_run, add_run, amount, is_refused, pledge, ramp,
+  record, want, with_server,
 }
 
 with scenarios
@@ -61,5 +61,24 @@ test "whatever fails, a payment that's sent again is counted once" {
     _ = simulate(() => pay(1, 10, key: "a"))
     expect pay(1, 10, key: "a").status() == 200
     expect amount(1, "balance_due") == 200
+  })
+}
+
+test "a refund that's sent again after a cancel doesn't pass for a second one" {
+  with_server(() => {
+    // Ann's deposit of 540 is twice her order, so she's owed 270 at the start and 270 at a cancel.
+    _ = (add_run(deposit_percent: 100), add_backer("ann", [want(ramp, 3, 180)]), start_run())
+    client = if each(true, false) {
+      restorer().with_header("idempotency-key", "a")
+    } else {
+      restorer()
+    }
+
+    _ = client.post("/pledges/1/refunds", `{"amount":270}`)
+    refunded = amount(1, "refunded")
+
+    expect restorer().post("/runs/1/cancel", "").status() == 200
+    _ = client.post("/pledges/1/refunds", `{"amount":270}`)
+    expect amount(1, "refunded") == refunded and amount(1, "refund_due") == 540 - refunded
   })
 }
