@@ -1,0 +1,74 @@
+// Whatever has happened since, a request that recorded money or pieces does nothing if it comes
+// again. The restorer here only sends a key where the server insists on one.
+import json
+import keys
+import server/scenarios { TestClient }
+import ./filling { Batch }
+import ./money { Money }
+import ./scene {
+  add_collector, add_run, amount, pledge, ramp, restorer, start_run, want, with_server,
+}
+
+with scenarios
+with Keys, KeyChecks = scene.fake_keys()
+
+data Request { client: TestClient, path: Text, body: Text }
+
+fn Request.send(self) -> Int { @client.post(@path, @body).status() }
+
+type Books { recorded: List<Request> = [] }
+
+fn Books.repeat_all(self) {
+  before = restorer().get("/runs/1/outstanding").body
+  for request in @recorded {
+    _ = request.send()
+    expect restorer().get("/runs/1/outstanding").body == before
+  }
+}
+
+fn Books.record(edit self, path: Str, body: Str) {
+  @repeat_all()
+  var request = Request { client: restorer(), path, body }
+  var status = request.send()
+  if status == 400 {
+    request.client = restorer().with_header("idempotency-key", "{@recorded.size}")
+    status = request.send()
+  }
+
+  expect status is 200 | 201
+  @recorded.push(request)
+}
+
+fn Books.transfer(edit self, kind: Str, due: Money) {
+  if due > 0 {
+    @record("/pledges/1/{kind}", json.object().put("amount", due).finish())
+  }
+}
+
+type Ending = withdrawn | canceled | filled
+
+test "no deposit, payment, refund or batch is counted twice, however late it's repeated" {
+  // The order is for 270, and the deposit is nothing, or half as much, or the same, or a multiple.
+  // So later amounts often equal earlier ones.
+  (deposit_percent, top_price) = (each(0, 50, 100), each<Money>(90, 180, 360))
+  ending = each(Ending.all)
+  with_server(() => {
+    (ann, _) = (add_collector("ann"), add_run(deposit_percent))
+    _ = pledge(ann, [want(ramp, 3, top_price)])
+    var books = Books {}
+    books.transfer("deposit", amount(1, "deposit_due"))
+    if ending == :withdrawn {
+      expect ann.post("/pledges/1/withdraw", "").status() == 200
+    } else {
+      expect start_run().status() == 200
+      books.transfer("refunds", amount(1, "refund_due"))
+      books.transfer("payments", amount(1, "balance_due").div(2, :down))
+      batch = Batch { good: if ending == :filled { 1 } else { 0 }, rejected: 1 }
+      books.record("/parts/1/batches", json.encode(batch))
+    }
+
+    if ending == :canceled { expect restorer().post("/runs/1/cancel", "").status() == 200 }
+    books.transfer("refunds", amount(1, "refund_due"))
+    books.repeat_all()
+  })
+}
