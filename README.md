@@ -51,7 +51,7 @@ Once it's up, this takes one run from its offer to its first batch:
 | `POST /parts/:id/batches`, `GET /parts/:id/batches` | Records `good` and `rejected` pieces, with `is_remake` if they replace rejects, and says who gets them |
 | `GET /runs/:id/outstanding` | Balances, refunds and remakes |
 
-A list takes `limit`, and `after` with the last page's `next`. A payment or a batch needs an
+A list takes `limit`, and `after` with the last page's `next`. A payment, a refund or a batch needs an
 `Idempotency-Key` header, so that a retry within a day isn't counted twice. An error is
 `{"error": …}`, with a `code` if it's a conflict.
 
@@ -98,6 +98,7 @@ These are checked before each commit, whichever route made it. They aren't prove
   It doesn't compare how long a reply takes.
 - **Who may see or change what,** by calling every route as the wrong caller.
 - **Races, crashes and retries,** in simulations of starts, cancels, payments and batches.
+  src/repeats.tests also sends each deposit, payment, refund and batch again at every later stage.
 
 slow/largest_run.sh takes the largest run, of 2,000 pledges of 20 lines, through two copies of the
 server that are busy with other runs. On four cores, its forecast took up to 0.4 s and its start

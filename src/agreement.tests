@@ -8,7 +8,7 @@ import ./filling { Batch, Pieces }
 import ./model { Model, Step }
 import ./money { Money }
 import ./scene {
-  Want, add_collector, add_run, deliver, pay, pledge, record, restorer, start_run, want,
+  Want, add_collector, add_run, deliver, pay, pledge, record, refund, restorer, start_run, want,
   with_server,
 }
 
@@ -90,7 +90,7 @@ fn send(step: Step, state: Model, collectors: [TestClient], key: Str) -> Reply {
     :withdraw(id) => collectors[state.pledges[id - 1].collector].post("/pledges/{id}/withdraw", "")
     :deposit(id, amount) => record("deposit", id, amount)
     :pay(id, amount) => pay(id, amount, key)
-    :refund(id, amount) => record("refunds", id, amount)
+    :refund(id, amount) => refund(id, amount, key)
     :start(run_id) => start_run(run_id)
     :cancel(run_id) => restorer().post("/runs/{run_id}/cancel", "")
     :deliver(part_id, batch) => deliver(part_id, batch, key)

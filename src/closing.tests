@@ -4,7 +4,7 @@ import server/scenarios
 import ./filling { Batch }
 import ./scene {
   add_backer, deliver, pay, add_collector, add_run, amount, flap, is_refused, pledge, ramp, record,
-  restorer, start_run, want, with_server,
+  refund, restorer, start_run, want, with_server,
 }
 
 with scenarios
@@ -141,7 +141,7 @@ test "canceling a run that has started owes back all that hasn't been refunded" 
     _ = add_run()
     _ = add_backer("ann", [want(ramp, 3, 100)])
     _ = add_backer("bo", [want(ramp, 1, 1000)])
-    _ = (start_run(), pay(1, 100, key: "a"), record("refunds", 2, 110))
+    _ = (start_run(), pay(1, 100, key: "a"), refund(2, 110, key: "refund"))
     _ = deliver(ramp, Batch { good: 0, rejected: 4 }, key: "b")
 
     expect cancel().int_at("parts.0.run_size") == 0
@@ -178,7 +178,7 @@ test "a payment and a refund that race a cancel leave the right amounts owed bac
     replies = simulate(only: [], () => tasks.map_index(3, i => match i {
       0 => cancel()
       1 => pay(1, 100, key: "a")
-      else => record("refunds", 2, 110)
+      else => refund(2, 110, key: "refund")
     }))
 
     (has_paid, has_refund) = (replies[1].status() == 200, replies[2].status() == 200)

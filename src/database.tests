@@ -6,7 +6,7 @@ import server/scenarios
 import server/test_db
 import ./filling { Batch }
 import ./scene {
-  add_backer, add_run, deliver, flap, pay, ramp, record, start_run, want, with_server,
+  add_backer, add_run, deliver, flap, pay, ramp, refund, start_run, want, with_server,
 }
 
 with scenarios
@@ -76,7 +76,7 @@ test "the database ties orders to deposits, lines to runs, and counts to batches
     _ = add_backer("ann", [want(ramp, 3, 100)])
     _ = add_backer("bo", [want(ramp, 1, 60)])
     _ = (start_run(), deliver(ramp, Batch { good: 1, rejected: 1 }, key: "a"))
-    expect pay(1, 10, key: "b").status() == 200 and record("refunds", 2, 12).status() == 200
+    expect pay(1, 10, key: "b").status() == 200 and refund(2, 12, key: "refund").status() == 200
 
     expect_broken("orders_have_their_deposits", ["update pledge set deposit = 0 where id = 1"])
 

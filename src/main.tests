@@ -5,7 +5,8 @@ import server/request_search
 import server/scenarios
 import ./filling { Batch }
 import ./scene {
-  add_collector, add_run, deliver, pay, pledge, record, restorer, start_run, want, with_server,
+  add_collector, add_run, deliver, pay, pledge, record, refund, restorer, start_run, want,
+  with_server,
 }
 
 with scenarios
@@ -29,7 +30,7 @@ fn set_up_collector(name: Str) -> Customer {
   run = add_run()
   id = pledge(collector, [want(run.int_at("parts.0.id"), 1, 100)], run.int_at("id")).int_at("id")
   _ = (record("deposit", id, 20), collector.post("/pledges/{id}/withdraw", ""))
-  expect record("refunds", id, 20).status() == 200
+  expect refund(id, 20, key: "refund {name}").status() == 200
 
   _ = collector.get("/pledges?after={collector.get("/pledges?limit=1").text_at("next")}")
   Customer {

@@ -12,10 +12,11 @@ import ./pledges { Pledge, Summary }
 
 pub fn add_routes(edit router: http.Router<Text>) {
   router.change("POST /pledges/:id/deposit", record_deposit)
-  router.change("POST /pledges/:id/refunds", record_refund)
 
-  // Two payments may be for the same amount, so only a key can tell a retry from a second one.
+  // A pledge has one deposit. But two of its payments, or two of its refunds, may be for the same
+  // amount, so only a key can tell a retry from a second one.
   router.change("POST /pledges/:id/payments", record_payment, key: :required)
+  router.change("POST /pledges/:id/refunds", record_refund, key: :required)
 }
 
 type Positive = Amount where it > 0, "must be more than zero"

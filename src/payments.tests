@@ -3,7 +3,7 @@ import tasks
 import server/scenarios
 import ./scene {
   add_backer, add_collector, pay, restorer, start_run, add_run, amount, is_refused, pledge, ramp,
-  record, want, with_server,
+  record, refund, want, with_server,
 }
 
 with scenarios
@@ -18,11 +18,12 @@ test "a deposit is recorded once, held, and refunded in full after a withdrawal"
     expect is_refused(record("deposit", 1, 39.99), "wrong_amount")
     expect record("deposit", 1, 40).json_at("money.held") == "40.00"
     expect is_refused(record("deposit", 1, 40), "no_deposit_due")
-    expect is_refused(record("refunds", 1, 40), "no_refund_due")
+    expect is_refused(refund(1, 40, key: "early"), "no_refund_due")
 
     expect ann.post("/pledges/1/withdraw", "").json_at("money.refund_due") == "40.00"
-    expect is_refused(record("refunds", 1, 20), "wrong_amount")
-    statuses = tasks.map_index(2, _ => record("refunds", 1, 40).status())
+    expect is_refused(refund(1, 20, key: "half"), "wrong_amount")
+    expect record("refunds", 1, 40).status() == 400  // It has no key.
+    statuses = tasks.map_index(2, i => refund(1, 40, key: "racing {i}").status())
     expect statuses.sorted() == [200, 409]
     expect amount(1, "refunded") == 40 and amount(1, "refund_due") == 0
   })

@@ -2,7 +2,7 @@ import keys
 import server/scenarios
 import ./filling { Batch }
 import ./scene {
-  add_backer, add_collector, add_run, deliver, pay, pledge, ramp, record, restorer, start_run, want,
+  add_backer, add_collector, add_run, deliver, pay, pledge, ramp, refund, restorer, start_run, want,
   with_server,
 }
 
@@ -33,7 +33,7 @@ test "the restorer sees what's outstanding until everything is settled" {
 
     _ = (
       pay(1, 210, key: "b"),
-      record("refunds", 2, 10),
+      refund(2, 10, key: "refund"),
       deliver(ramp, Batch { good: 2 }, key: "c"),
     )
     expect outstanding("balances") == "[]" and outstanding("parts.0.remakes") == "0"

@@ -64,14 +64,22 @@ pub fn is_refused(reply: Reply, code: Str) -> Bool {
   reply.status() == 409 and reply.text_at("code") == code
 }
 
-// `kind` is "deposit" or "refunds".
+// This sends no key, so of the kinds of transfer, only "deposit" is accepted.
 pub fn record(kind: Str, pledge_id: Int, amount: Money) -> Reply {
   restorer().post("/pledges/{pledge_id}/{kind}", json.object().put("amount", amount).finish())
 }
 
-pub fn pay(pledge_id: Int, amount: Money, key: Str) -> Reply {
+fn record_with_key(kind: Str, pledge_id: Int, amount: Money, key: Str) -> Reply {
   body = json.object().put("amount", amount).finish()
-  restorer().with_header("idempotency-key", key).post("/pledges/{pledge_id}/payments", body)
+  restorer().with_header("idempotency-key", key).post("/pledges/{pledge_id}/{kind}", body)
+}
+
+pub fn pay(pledge_id: Int, amount: Money, key: Str) -> Reply {
+  record_with_key("payments", pledge_id, amount, key)
+}
+
+pub fn refund(pledge_id: Int, amount: Money, key: Str) -> Reply {
+  record_with_key("refunds", pledge_id, amount, key)
 }
 
 // Returns one of the amounts on a pledge's statement.
