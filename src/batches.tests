@@ -71,3 +71,14 @@ test "whatever fails, two batches that come at once are each counted once" {
     expect ann.get("/pledges/1").int_at("lines.0.filled") == 4
   })
 }
+
+test "the rejects in a box of remakes are outstanding, even if it held more than was owed" {
+  with_server(() => {
+    start_six_ramps()
+    expect deliver(ramp, Batch { good: 1, rejected: 1 }, key: "a").int_at("remakes") == 1
+
+    // The maker sends that remake with the last four ramps, so all six have now been tried.
+    mixed = deliver(ramp, Batch { good: 2, rejected: 3, is_remake: true }, key: "b")
+    expect mixed.int_at("to_come") == 3 and mixed.int_at("remakes") == 3
+  })
+}
