@@ -83,6 +83,9 @@ pub fn Progress.after(self, batch: Batch) -> Progress? {
   // Only a good piece lets the maker off a remake, as long as a buyer is waiting for it.
   claim if result is some(next) { next.remakes >= min(@remakes - batch.good, next.to_come()) }
 
+  // However a batch is marked, each of its rejects is owed, as long as a buyer is waiting for it.
+  claim if result is some(next) { next.remakes >= min(batch.rejected, next.to_come()) }
+
   good = try Pieces.of(@good + batch.good)
   rejected = try Pieces.of(@rejected + batch.rejected)
   next = Progress { ..self, good, rejected }
