@@ -50,6 +50,8 @@ SPEC.md is a brief, so these were decided here. Each says what the service does 
 - A balance can be paid in parts, but not overpaid.
 - Each piece that's rejected is a remake, unless it was itself one. Good pieces in a remake batch
   clear those, as do extra good pieces once the rest have come. Any beyond the run's size are spare.
+- A batch that's marked `is_remake` holds at most the remakes that were owed. Its other pieces are
+  first tries, so their rejects are new remakes.
 - Only the restorer sees a forecast, since it could give away other collectors' top prices.
 - All amounts are in one currency, with two decimal places.
 - A run has up to 20 parts of 10 tiers each, and 2,000 waiting pledges. A collector may pledge to it

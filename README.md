@@ -73,8 +73,9 @@ For every input, of the functions that decide:
   each of those on which something is due, and no other.
 - Of the orders that a batch is shared among, none gets a piece until those ahead are filled, or
   more than it lacks, and no good piece is spare while one waits.
-- After a batch, the remakes are exactly the awaited pieces that the maker has already tried, where
-  a reject in a remake batch isn't a new try. Only a good piece clears one, and only a reject adds one.
+- After a batch, the remakes are exactly the awaited pieces that the maker has already tried. A
+  remake batch is taken to retry those first. Only a good piece clears one, and only a reject adds
+  one. However a batch is marked, each of its rejects is owed if a buyer is waiting for it.
 
 The proofs stop at the SQL and the handlers. That the right rows are loaded, that the answers are
 saved and sent, and when a request is refused for its run's or its pledge's status, are only tested.

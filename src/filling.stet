@@ -64,15 +64,11 @@ pub fn Progress.after(self, batch: Batch) -> Progress? {
       and next.rejected == @rejected + batch.rejected
   }
 
-  // Each piece of an ordinary batch is a first try, and so is a good one beyond the remakes that
-  // were owed. Whatever has been tried, and is still to come, is a remake.
+  // Each piece is a first try, apart from as many in a remake batch as were owed. Whatever has been
+  // tried, and is still to come, is a remake.
   claim if result is some(next) {
-    first_tries = if batch.is_remake {
-      max(batch.good - @remakes, 0)
-    } else {
-      batch.good + batch.rejected
-    }
-
+    pieces = batch.good + batch.rejected
+    first_tries = if batch.is_remake { max(pieces - @remakes, 0) } else { pieces }
     next.untried() == max(@untried() - first_tries, 0)
   }
 
@@ -90,7 +86,13 @@ pub fn Progress.after(self, batch: Batch) -> Progress? {
   rejected = try Pieces.of(@rejected + batch.rejected)
   next = Progress { ..self, good, rejected }
 
-  // A remake that's rejected leaves the same piece owed, and doesn't add another.
-  owed = if batch.is_remake { max(@remakes - batch.good, 0) } else { @remakes + batch.rejected }
+  // A remake that's rejected leaves the same piece owed, and doesn't add another. But a batch may
+  // hold more pieces than were owed, and then all of its rejects are what's left to remake.
+  owed = if batch.is_remake {
+    max(@remakes - batch.good, batch.rejected)
+  } else {
+    @remakes + batch.rejected
+  }
+
   Progress { ..next, remakes: min(owed, next.to_come()) }
 }

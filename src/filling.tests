@@ -31,9 +31,9 @@ test "a batch that would overflow a count is refused" {
   expect run_of_50([first]).after(Batch { good: 1_000_000_000 }) is none
 }
 
-test "a remake batch that's larger than what was owed leaves no remakes" {
+test "a remake batch that's larger than what was owed leaves its own rejects to remake" {
   larger = run_of_50([first, Batch { good: 5, rejected: 4, is_remake: true }])
-  expect larger.remakes == 0 and larger.to_come() == 28
+  expect larger.remakes == 4 and larger.to_come() == 28
 }
 
 test "a run that's rejected over and over is only owed once" {

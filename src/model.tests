@@ -219,8 +219,11 @@ fn Model.remakes(self, part_id: Int) -> Int {
       }
     }
 
+    var could_be_remakes = if batch.is_remake { remakes } else { 0 }
     for _ in 0..batch.rejected {
-      if untried > 0 and not batch.is_remake {
+      if could_be_remakes > 0 {
+        could_be_remakes -= 1
+      } else if untried > 0 {
         untried -= 1
         remakes += 1
       }
