@@ -14,3 +14,9 @@ test "only the restorer hands out tokens, and a new token ends the last one" {
     expect ann.post("/accounts/2/token", "").status() == 401
   })
 }
+
+test "nobody is given a second token for the admin, which would outlast ADMIN_TOKEN" {
+  with_server(() => {
+    expect scene.is_refused(restorer().post("/accounts/1/token", ""), "token_is_a_setting")
+  })
+}
