@@ -4,6 +4,7 @@ import keys { FakeKeys }
 import server/db { Schema }
 import server/scenarios { Reply, TestClient, as_user }
 import server/test_db
+import ./access { Role }
 import ./database
 import ./filling { Batch }
 import ./main
@@ -18,14 +19,16 @@ pub fn fake_keys() -> FakeKeys {
 
 pub fn with_server(scene: fn()) { test_db.run(main.main, database.Migrations.steps, scene) }
 
-fn with_token(name: Str, token: Str) -> TestClient {
+pub fn with_token(name: Str, token: Str) -> TestClient {
   as_user(name).with_header("authorization", "Bearer {token}")
 }
 
 pub fn restorer() -> TestClient { with_token("restorer", restorer_token) }
 
-pub fn add_collector(name: Str) -> TestClient {
-  body = json.object().text("name", name).text("role", "collector").finish()
+pub fn add_collector(name: Str) -> TestClient { add_account(name, :collector) }
+
+pub fn add_account(name: Str, role: Role) -> TestClient {
+  body = json.object().text("name", name).text("role", role.name).finish()
   id = restorer().post("/accounts", body).int_at("id")
   with_token(name, restorer().post("/accounts/{id}/token", "").text_at("token"))
 }
