@@ -33,6 +33,7 @@ SPEC.md is a brief, so these were decided here. Each says what the service does 
 8. Until a run starts, nothing that a collector is told about it depends on another's top price.
 9. Only a pledge whose deposit has come is ordered, and only for parts of its own run.
 10. A part's counts of good and rejected pieces are the sums of its batches.
+11. An account has at most one token that works.
 
 ## Other rules
 - A run's parts, tiers and deposit can't be changed once it's offered.

@@ -12,8 +12,9 @@ With Postgres 14 or later installed, this builds it and serves it on a developme
     stet build
     sh kit/bin/with-database tmp/main &
 
-ADMIN_TOKEN is the restorer's token. It listens on HOST and PORT, which are 127.0.0.1 and 8080 by
-default. In production, set DATABASE_URL, and put the names that it answers to in HOSTS.
+ADMIN_TOKEN is the only token of account 1, the first restorer. To replace it, restart with another.
+The service listens on HOST and PORT, which are 127.0.0.1 and 8080 by default. In production, set
+DATABASE_URL, and put the names that it answers to in HOSTS.
 
 Once it's up, this takes one run from its offer to its first batch:
 
@@ -43,7 +44,7 @@ Once it's up, this takes one run from its offer to its first batch:
 
 | The restorer | |
 |-|-|
-| `POST /accounts`, `POST /accounts/:id/token` | Adds a `collector` or a `restorer`, and gives them a new token |
+| `POST /accounts`, `POST /accounts/:id/token` | Adds a `collector` or a `restorer`, and gives them a new token, which ends their last |
 | `POST /runs` | Offers a run |
 | `GET /runs/:id/forecast` | What would be made, and at what prices, if it started now |
 | `POST /runs/:id/start`, `POST /runs/:id/cancel` | Makes orders of its pledges, or owes all of its money back |
@@ -89,6 +90,7 @@ These are checked before each commit, whichever route made it. They aren't prove
   owed, and no update lowers a recorded deposit, payment or refund.
 - A part's good and rejected counts are the sums of its batches, and its orders are filled in line.
 - Its remakes are no more than were rejected, or than are awaited. Their exact count isn't checked.
+- No token is stored for account 1.
 
 ## What's only tested
 - **Places in line and forecasts.** src/agreement.tests takes two runs through random histories, on
@@ -97,7 +99,8 @@ These are checked before each commit, whichever route made it. They aren't prove
 - **That top prices are private.** src/privacy.tests plays each of five scenes twice, with different
   top prices for one collector, and fails if any route sends another collector anything different.
   It doesn't compare how long a reply takes.
-- **Who may see or change what,** by calling every route as the wrong caller.
+- **Who may see or change what,** by calling every route as the wrong caller, and that a new token
+  ends the last one.
 - **Races, crashes and retries,** in simulations of starts, cancels, payments and batches.
   src/repeats.tests also sends each deposit, payment, refund and batch again at every later stage.
 

@@ -121,3 +121,9 @@ test "the database ties orders to deposits, lines to runs, and counts to batches
     expect_broken("money_is_never_forgotten", ["update pledge set deposit = 0 where id = 3"])
   })
 }
+
+test "the database stores no token for the admin" {
+  with_server(() => {
+    expect_broken("admin_has_no_stored_token", ["update account set token_hash = 'a' where id = 1"])
+  })
+}
