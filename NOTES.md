@@ -21,6 +21,11 @@ SPEC.md is a brief, so these were decided here. Each says what the service does 
 - **How private is a top price once the run has started?** It's never shown, but the result hints at
   it. A collector who moves up at the start can tell that someone ahead was left out, and in a small
   run may guess who refused the price. A restorer sees every top price, even if they pledge too.
+- **What about a payment that arrives after a cancel?** It's refused, as an overpayment is, so the
+  restorer has to return it with no record here. It could instead be owed back, like a late deposit.
+- **Is every restorer trusted for good?** Yes. Any can add another, or take a new token for anyone
+  but the admin, and no route lists or closes accounts. To be sure that one is shut out, the admin
+  has to replace the token of every account that they could have reached.
 
 ## Rules that must always hold
 1. Nobody is committed above their top price.
