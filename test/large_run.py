@@ -22,6 +22,7 @@ PLEDGES = int(os.environ.get("PLEDGES", 250))
 MAX_PLEDGES, PARTS, DROPOUTS, QUANTITY = 2000, 20, 180, 400
 BUYERS = PLEDGES - DROPOUTS
 TOP_PRICE = 100_000
+OTHER_CALLERS = 4
 PORTS = [int(os.environ["PORT"]) + i for i in range(2)]
 RESTORER = uuid.uuid4().hex
 
@@ -133,19 +134,20 @@ def busy_with_other_runs():
     """Neither their writes nor the large run's may be refused because of the other's."""
     is_over = threading.Event()
 
-    def keep_busy():
-        for n in itertools.count():
+    def keep_busy(first):
+        for n in itertools.count(first):
             take_small_run_through(n)
-            if is_over.wait(0.1):
+            if is_over.is_set():
                 return
 
-    with ThreadPoolExecutor(1) as background:
-        traffic = background.submit(keep_busy)
+    with ThreadPoolExecutor(OTHER_CALLERS) as background:
+        traffic = [background.submit(keep_busy, n) for n in range(OTHER_CALLERS)]
         try:
             yield
         finally:
             is_over.set()
-        traffic.result()
+        for caller in traffic:
+            caller.result()
 
 
 def gather_pledges(pool):
