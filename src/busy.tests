@@ -40,20 +40,40 @@ fn hold_rows_of_first_run() {
   }
 }
 
-fn take_another_run_through(collector: TestClient) {
-  run = add_run()
+// Takes a new run through every kind of write, each of which has to succeed within `limit`.
+fn take_run_through(collector: TestClient, run: Reply, limit: Duration) {
   (run_id, part_id) = (run.int_at("id"), run.int_at("parts.0.id"))
-  id = pledge(collector, [want(part_id, 3, 100)], run_id).int_at("id")
-  expect record("deposit", id, 60).status() == 200 and start_run(run_id).status() == 200
-  expect deliver(part_id, Batch { good: 1 }, key: "batch {id}").status() == 201
+  wants = [want(part_id, 3, 100)]
+
+  first = taken(limit, () => pledge(collector, wants, run_id)).int_at("id")
+  _ = taken(limit, () => record("deposit", first, 60))
+  _ = taken(limit, () => collector.post("/pledges/{first}/withdraw", ""))
+  _ = taken(limit, () => refund(first, 60, key: "refund {first}"))
+
+  id = taken(limit, () => pledge(collector, wants, run_id)).int_at("id")
+  _ = taken(limit, () => record("deposit", id, 60))
+  _ = taken(limit, () => start_run(run_id))
+  _ = taken(limit, () => pay(id, 10, key: "pay {id}"))
+  _ = taken(limit, () => deliver(part_id, Batch { good: 0, rejected: 1 }, key: "batch {id}"))
+  _ = taken(limit, () => restorer().post("/runs/{run_id}/cancel", ""))
 }
 
+fn taken(limit: Duration, write: fn() -> Reply) -> Reply {
+  _ = tasks.sleep(100ms)  // so that the rows are held again
+  began = Clock.monotonic()
+  reply = write()
+  expect reply.status() is 200 | 201
+  expect Clock.monotonic() - began <= limit
+  reply
+}
+
+// No write to another run may be refused, or have to wait.
 fn while_busy(slow_writes: concurrent fn()) {
   collector = add_collector("busy")
   _ = tasks.map_index(3, i => match i {
     0 => hold_rows_of_first_run()
     1 => while not Over.get() {
-      take_another_run_through(collector)
+      take_run_through(collector, taken(1s, () => add_run()), limit: 1s)
       _ = tasks.sleep(2s)
     }
     else => {
@@ -75,5 +95,13 @@ test "slow batches are taken just after a slow start, while other runs take writ
         expect deliver(ramp, Batch { good: 1 }, key).status() == 201
       }
     })
+  })
+}
+
+test "no write is refused, held up or tried again because of a write to another run" {
+  set_time_limit(120s)
+  with_server(() => {
+    (ann, run) = (add_collector("ann"), add_run())
+    while_busy(() => take_run_through(ann, run, limit: slow_write + 1s))
   })
 }
