@@ -62,6 +62,5 @@ SPEC.md is a brief, so these were decided here. Each says what the service does 
 - All amounts are in one currency, with two decimal places.
 - A run has up to 20 parts of 10 tiers each, and 2,000 waiting pledges. A collector may pledge to it
   20 times. A line is for up to 1,000 pieces, at up to 100,000.00 each.
-- While a large run starts or is canceled, other writes may wait for it, for up to 15 s. On a busy
-  server, the next large write may then wait four times as long as they did. If that's more than a
-  request's 30 s, it fails and has to be sent again.
+- The writes to one run take turns, so they wait a few seconds while a large run starts or ends.
+  Other runs only wait if so many are in that queue that they hold all of a server's connections.

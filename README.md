@@ -101,9 +101,11 @@ These are checked before each commit, whichever route made it. They aren't prove
   It doesn't compare how long a reply takes.
 - **Who may see or change what,** by calling every route as the wrong caller, and that a new token
   ends the last one.
+- **That no write is refused or held up by a write to another run.** src/busy.tests makes each kind
+  of write slow, while other runs take theirs.
 - **Races, crashes and retries,** in simulations of starts, cancels, payments and batches.
   src/repeats.tests also sends each deposit, payment, refund and batch again at every later stage.
 
-slow/largest_run.sh takes the largest run, of 2,000 pledges of 20 lines, through two copies of the
-server that are busy with other runs. On four cores, its forecast took up to 0.4 s and its start
-3 to 8 s, in under 30 MB.
+test/large_run.py takes the largest run, of 2,000 pledges of 20 lines, through two copies of the
+server that are busy with other runs, and slow/largest_run.sh takes it to each of its endings. On
+four cores, its forecast took up to 0.4 s and its start about 3 s, in under 30 MB.

@@ -1,6 +1,7 @@
 // Who is calling, and which rows they may reach. A statement takes each table from one of these
 // functions, and the library adds the owner's condition, so a handler can't forget it.
 
+import error
 import json { Json }
 import keys
 import sql { Row }
@@ -112,12 +113,34 @@ pub fn runs_for_staff(staff: Staff<Text>) -> sql.Writable<Runs, sql.Everyone> {
   Runs.whole().for_staff(staff)
 }
 
-pub fn parts_for_staff(staff: Staff<Text>) -> sql.Writable<Parts, sql.Everyone> {
+pub fn parts_to_change(staff: Staff<Text>, _: Locked) -> sql.Writable<Parts, sql.Everyone> {
   Parts.whole().for_staff(staff)
 }
 
 pub fn tiers_for_staff(staff: Staff<Text>) -> sql.Writable<Tiers, sql.Everyone> {
   Tiers.whole().for_staff(staff)
+}
+
+// ## Locks
+// The writes to one run take turns, across all copies of the server, and other runs don't wait for
+// them. What a handler reads after it has the lock is still true when it commits, so take it first.
+
+// Nothing can change a run's parts, pledges, lines or batches without one of these.
+pub check Locked { pub run: Run }
+
+// Each of these waits for the run's lock, and keeps it until the commit.
+pub fn lock_run(edit tx: Tx, id: Int) -> Locked {
+  // Only rows that can be written can be locked, and a collector's writes need the lock too.
+  Locked { run: error.found(tx.find_for_update<Run>(Runs.whole().shared(), id)) }
+}
+
+pub fn lock_run_of_part(edit tx: Tx, part_id: Int) -> Locked {
+  lock_run(edit tx, error.found(tx.one<Int>("select run_id from {parts()} where id = {part_id}")))
+}
+
+// `pledges` are those that the caller may see.
+pub fn lock_run_of_pledge(edit tx: Tx, pledges: sql.Rows<Pledges>, id: Int) -> Locked {
+  lock_run(edit tx, error.found(tx.one<Int>("select run_id from {pledges} where id = {id}")))
 }
 
 // ## Pledges
@@ -140,30 +163,46 @@ Lines is tables.OfParent {
   fixed = ["part_id", "quantity", "top_price", "set_number"]
 }
 
-pub fn own_pledges(collector: SignedIn<Text>) -> sql.Writable<Pledges> {
+pub fn own_pledges(collector: SignedIn<Text>) -> sql.Rows<Pledges> {
+  Pledges.readable(collector.owner())
+}
+
+pub fn own_pledges_to_change(collector: SignedIn<Text>, _: Locked) -> sql.Writable<Pledges> {
   Pledges.writable(collector.owner())
 }
 
-pub fn own_lines(collector: SignedIn<Text>, pledge_id: Int) -> sql.Writable<Lines> {
-  Lines.under(own_pledges(collector).as_parents()).writable().under_parent(pledge_id)
+pub fn own_lines_to_change(
+  collector: SignedIn<Text>,
+  _: Locked,
+  pledge_id: Int,
+) -> sql.Writable<Lines> {
+  Lines.under(Pledges.as_parents(collector.owner())).writable().under_parent(pledge_id)
 }
 
-pub fn pledges_for_staff(staff: Staff<Text>) -> sql.Writable<Pledges, sql.Everyone> {
+pub fn pledges_for_staff(staff: Staff<Text>) -> sql.Rows<Pledges> {
+  Pledges.whole().for_staff(staff).read_only()
+}
+
+pub fn pledges_to_change(staff: Staff<Text>, _: Locked) -> sql.Writable<Pledges, sql.Everyone> {
   Pledges.whole().for_staff(staff)
 }
 
-pub fn lines_for_staff(staff: Staff<Text>) -> sql.Writable<Lines, sql.Everyone> {
+pub fn lines_for_staff(staff: Staff<Text>) -> sql.Rows<Lines> {
+  Lines.whole(Pledges.whole()).for_staff(staff).read_only()
+}
+
+pub fn lines_to_change(staff: Staff<Text>, _: Locked) -> sql.Writable<Lines, sql.Everyone> {
   Lines.whole(Pledges.whole()).for_staff(staff)
 }
 
 pub fn visible_pledges(user: MaybeStaff<Text>) -> sql.Rows<Pledges> {
-  if user.staff is some(staff) { return pledges_for_staff(staff).read_only() }
-  own_pledges(user.caller).read_only()
+  if user.staff is some(staff) { return pledges_for_staff(staff) }
+  own_pledges(user.caller)
 }
 
 pub fn visible_lines(user: MaybeStaff<Text>) -> sql.Rows<Lines> {
-  if user.staff is some(staff) { return lines_for_staff(staff).read_only() }
-  Lines.under(own_pledges(user.caller).as_parents()).readable()
+  if user.staff is some(staff) { return lines_for_staff(staff) }
+  Lines.under(Pledges.as_parents(user.caller.owner())).readable()
 }
 
 data PledgeStatus is Row { id: Int, status: Text }
@@ -204,6 +243,10 @@ pub type Batches {}
 
 Batches is tables.Unowned { name = "batch" }
 
-pub fn batches_for_staff(staff: Staff<Text>) -> sql.Writable<Batches, sql.Everyone> {
+pub fn batches_for_staff(staff: Staff<Text>) -> sql.Rows<Batches> {
+  Batches.whole().for_staff(staff).read_only()
+}
+
+pub fn batches_to_change(staff: Staff<Text>, _: Locked) -> sql.Writable<Batches, sql.Everyone> {
   Batches.whole().for_staff(staff)
 }

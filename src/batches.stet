@@ -5,7 +5,7 @@ import sql { Row }
 import server/db { Page, Tx }
 import server/http { Created, Staff }
 import server/verbs { Verbs }
-import ./access { Part }
+import ./access { Locked, Part }
 import ./filling { Batch, Pieces }
 import ./runs { Paging }
 
@@ -27,6 +27,7 @@ fn add_batch(staff: Staff<Text>, edit tx: Tx, part_id: Int, batch: Batch) -> Cre
     fail error.bad_request("A batch has at least one piece.", code: "empty_batch")
   }
 
+  locked = access.lock_run_of_part(edit tx, part_id)
   part = error.found(tx.find<Part>(access.parts(), part_id))
   if part.unit_price is none {
     fail error.conflict("This part isn't being made.", code: "not_being_made")
@@ -34,10 +35,10 @@ fn add_batch(staff: Staff<Text>, edit tx: Tx, part_id: Int, batch: Batch) -> Cre
 
   progress = part.progress.after(batch)
     else fail error.conflict("That's too many pieces to count.", code: "too_many_pieces")
-  tx.insert(access.batches_for_staff(staff), PartBatch { part_id, batch })
-  tx.save(access.parts_for_staff(staff), part, Part { ..part, progress })
+  tx.insert(access.batches_to_change(staff, locked), PartBatch { part_id, batch })
+  tx.save(access.parts_to_change(staff, locked), part, Part { ..part, progress })
   Created(Delivered {
-    fills: fill_orders(staff, edit tx, part_id, batch.good),
+    fills: fill_orders(staff, locked, edit tx, part_id, batch.good),
     to_come: progress.to_come(),
     remakes: progress.remakes,
     spare: progress.spare(),
@@ -46,8 +47,14 @@ fn add_batch(staff: Staff<Text>, edit tx: Tx, part_id: Int, batch: Batch) -> Cre
 
 data Unfilled is Row { pledge_id: Int, need: Pieces }
 
-fn fill_orders(staff: Staff<Text>, edit tx: Tx, part_id: Int, good: Pieces) -> List<Fill> {
-  lines = access.lines_for_staff(staff)
+fn fill_orders(
+  staff: Staff<Text>,
+  locked: Locked,
+  edit tx: Tx,
+  part_id: Int,
+  good: Pieces,
+) -> List<Fill> {
+  lines = access.lines_to_change(staff, locked)
   queue = tx.all<Unfilled>("""
     select pledge_id, quantity - filled as need from {lines}
     where part_id = {part_id} and unit_price is not null and filled < quantity order by pledge_id

@@ -5,7 +5,7 @@ import json { Json }
 import server/db { Tx }
 import server/http { Staff }
 import server/verbs { Verbs }
-import ./access
+import ./access { Run }
 import ./decision { Line }
 import ./plan { PartForecast, Plan }
 import ./pledges { Pledge }
@@ -21,8 +21,9 @@ pub fn add_routes(edit router: http.Router<Text>) {
   router.change("POST /runs/:id/cancel", cancel_run)
 }
 
-fn plan_for(staff: Staff<Text>, edit tx: Tx, run_id: Int) -> Plan {
-  _ = runs.find_open(edit tx, run_id)
+fn plan_for(staff: Staff<Text>, edit tx: Tx, run: Run) -> Plan {
+  runs.check_open(run)
+  run_id = run.id.value
   waiting = tx.all<Pledge>("""
     select * from {access.pledges_for_staff(staff)} where run_id = {run_id} and status = 'pledged'
     order by id
@@ -36,7 +37,7 @@ fn plan_for(staff: Staff<Text>, edit tx: Tx, run_id: Int) -> Plan {
 data Forecast is Json { is_viable: Bool, awaiting_deposit: Int, parts: List<PartForecast> }
 
 fn show_forecast(staff: Staff<Text>, edit tx: Tx, id: Int) -> Forecast {
-  plan = plan_for(staff, edit tx, id)
+  plan = plan_for(staff, edit tx, runs.find(edit tx, id))
   Forecast {
     is_viable: plan.decision.is_viable(),
     awaiting_deposit: plan.waiting.count(pledge => not pledge.funds.has_deposit()),
@@ -45,7 +46,8 @@ fn show_forecast(staff: Staff<Text>, edit tx: Tx, id: Int) -> Forecast {
 }
 
 fn commit_run(staff: Staff<Text>, edit tx: Tx, id: Int) -> RunView {
-  plan = plan_for(staff, edit tx, id)
+  locked = access.lock_run(edit tx, id)
+  plan = plan_for(staff, edit tx, locked.run)
   if not plan.decision.is_viable() {
     fail error.conflict(
       "No part has enough buyers at a price that they accept.",
@@ -55,17 +57,17 @@ fn commit_run(staff: Staff<Text>, edit tx: Tx, id: Int) -> RunView {
 
   for part_id, terms in plan.decision.terms {
     tx.must_change("""
-      update {access.parts_for_staff(staff)}
+      update {access.parts_to_change(staff, locked)}
       set run_size = {terms.quantity}, unit_price = {terms.unit_price} where id = {part_id}
       """)
     tx.must_change("""
-      update {access.lines_for_staff(staff)} set unit_price = {terms.unit_price}
+      update {access.lines_to_change(staff, locked)} set unit_price = {terms.unit_price}
       where part_id = {part_id} and pledge_id = any({plan.buyers_of(part_id)})
       """)
   }
 
   for at, settled in plan.settled() {
-    tx.save(access.pledges_for_staff(staff), plan.waiting[at], settled)
+    tx.save(access.pledges_to_change(staff, locked), plan.waiting[at], settled)
   }
 
   tx.must_change("update {access.runs_for_staff(staff)} set status = 'started' where id = {id}")
@@ -75,7 +77,8 @@ fn commit_run(staff: Staff<Text>, edit tx: Tx, id: Int) -> RunView {
 // A run that has started can still be canceled, as when the maker backs out, until someone has been
 // given a piece.
 fn cancel_run(staff: Staff<Text>, edit tx: Tx, id: Int) -> RunView {
-  if runs.find(edit tx, id).status == :canceled {
+  locked = access.lock_run(edit tx, id)
+  if locked.run.status == :canceled {
     fail error.conflict("This run has already been canceled.", code: "already_canceled")
   }
 
@@ -84,18 +87,18 @@ fn cancel_run(staff: Staff<Text>, edit tx: Tx, id: Int) -> RunView {
     fail error.conflict("Some of this run's orders have been filled.", code: "already_filling")
   }
 
-  rows = access.pledges_for_staff(staff)
+  rows = access.pledges_to_change(staff, locked)
   live = tx.all<Pledge>(
     "select * from {rows} where run_id = {id} and status in ('pledged', 'ordered') order by id"
   )
   for pledge in live { tx.save(rows, pledge, pledge.ended(:canceled)) }
 
   tx.execute("""
-    update {access.lines_for_staff(staff)} set unit_price = null
+    update {access.lines_to_change(staff, locked)} set unit_price = null
     where part_id = any({parts.map(part => part.id.value)}) and unit_price is not null
     """)
   tx.must_change("""
-    update {access.parts_for_staff(staff)} set run_size = 0, unit_price = null, remakes = 0
+    update {access.parts_to_change(staff, locked)} set run_size = 0, unit_price = null, remakes = 0
     where run_id = {id}
     """)
   tx.must_change("update {access.runs_for_staff(staff)} set status = 'canceled' where id = {id}")

@@ -44,13 +44,9 @@ fn main() {
   // Check the settings first, since a migration can't be undone.
   http_config.validate(host)
 
-  // Transactions behave as if they ran one at a time, across all copies of the server. So what a
-  // handler has checked is still true when it commits.
-  var opened = db.open_from_settings(db.all_serializable())
-
-  // A large run's start or cancel conflicts with writes to any run, so it only finishes if they
-  // wait for it. This is about twice what the largest takes, and half of a request's time limit.
-  opened.max_write_pause = 15s
+  // A run's writes take turns by its lock (`access.Locked`). Serializable transactions won't do,
+  // since Postgres takes a large one to conflict with the writes to every other run.
+  var opened = db.open_from_settings(db.all_read_committed())
   opened.migrate<database.Migrations>()
 
   // Up to four cores serve requests. They share what's created above, and the database's

@@ -40,7 +40,8 @@ fn change_funds(
   id: Int,
   change: fn(edit Funds) fails error.Error,
 ) -> Summary {
-  rows = access.pledges_for_staff(staff)
+  locked = access.lock_run_of_pledge(edit tx, access.pledges_for_staff(staff), id)
+  rows = access.pledges_to_change(staff, locked)
   before = error.found(tx.find<Pledge>(rows, id))
   var after = copy before
   change(edit after.funds)

@@ -68,32 +68,33 @@ type NewLines = List<NewLine>
 data NewPledge is Json { lines: NewLines }
 data PledgeToAdd is Row { run_id: Int, status: Status, funds: Funds }
 
-// The reply has no places in line. Finding them reads everyone's lines, which would make this
-// conflict with every other write to the run.
+// The reply has no places in line. Finding them reads everyone's lines, which would hold up every
+// other write to the run.
 fn add_pledge(
   collector: SignedIn<Text>,
   edit tx: Tx,
   run_id: Int,
   new: NewPledge,
 ) -> Created<Summary> {
-  run = runs.find_open(edit tx, run_id)
+  locked = access.lock_run(edit tx, run_id)
+  runs.check_open(locked.run)
   part_ids = runs.parts_of(edit tx, run_id).map(part => part.id.value)
   if not new.lines.all(line => part_ids.has(line.part_id)) {
     fail error.bad_request("Each line has to be for one of this run's parts.", code: "unknown_part")
   }
 
   check_room(edit tx, collector, run_id)
-  pledges = access.own_pledges(collector)
+  pledges = access.own_pledges_to_change(collector, locked)
   tx.insert(pledges, PledgeToAdd {
     run_id,
     status: :pledged,
-    funds: opening_funds(new.lines, run.deposit_percent),
+    funds: opening_funds(new.lines, locked.run.deposit_percent),
   })
 
   pledge = row.required(
     tx.one<Pledge>("select * from {pledges} where run_id = {run_id} and status = 'pledged'")
   )
-  _ = tx.insert_all(access.own_lines(collector, pledge.id), new.lines)
+  _ = tx.insert_all(access.own_lines_to_change(collector, locked, pledge.id), new.lines)
   Created(pledge.summary())
 }
 
@@ -126,7 +127,8 @@ fn check_room(edit tx: Tx, collector: SignedIn<Text>, run_id: Int) {
 }
 
 fn withdraw(collector: SignedIn<Text>, edit tx: Tx, id: Int) -> Summary {
-  pledges = access.own_pledges(collector)
+  locked = access.lock_run_of_pledge(edit tx, access.own_pledges(collector), id)
+  pledges = access.own_pledges_to_change(collector, locked)
   pledge = error.found(tx.find<Pledge>(pledges, id))
   if pledge.status != :pledged {
     fail error.conflict("This pledge is no longer waiting for its run.", code: "not_pledged")

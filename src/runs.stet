@@ -41,10 +41,10 @@ fn add_run(staff: Staff<Text>, edit tx: Tx, new: NewRun) -> Created<RunView> {
     values ({new.title}, {new.deposit_percent}) returning id
     """))
 
+  parts = access.parts_to_change(staff, access.lock_run(edit tx, id))
   for part in new.parts {
     part_id = row.required(tx.execute_one<Int>("""
-      insert into {access.parts_for_staff(staff)} (run_id, name) values ({id}, {part.name})
-      returning id
+      insert into {parts} (run_id, name) values ({id}, {part.name}) returning id
       """))
 
     _ = tx.insert_all(
@@ -101,13 +101,10 @@ pub fn view(edit tx: Tx, id: Int) -> RunView {
 
 pub fn find(edit tx: Tx, id: Int) -> Run { error.found(tx.find<Run>(access.runs(), id)) }
 
-pub fn find_open(edit tx: Tx, id: Int) -> Run {
-  run = find(edit tx, id)
+pub fn check_open(run: Run) {
   if run.status != :open {
     fail error.conflict("This run is no longer open.", code: "not_open")
   }
-
-  run
 }
 
 pub fn parts_of(edit tx: Tx, run_id: Int) -> List<Part> {

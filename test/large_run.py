@@ -1,9 +1,9 @@
 #!/usr/bin/env python3
-"""Takes a large run through two copies of the built server, which share a database.
+"""Takes the largest run through two copies of the built server, which share a database.
 
 Pledges of 20 lines arrive several at a time, and 180 of them drop out one by one, each because of
 the last, which is close to the longest that a decision can take. The run is then filled, or
-canceled if ENDING is "cancel", while other runs come and go. PLEDGES says how many pledges it has.
+canceled if ENDING is "cancel", while other runs come and go.
 """
 import itertools
 import json
@@ -18,8 +18,7 @@ from concurrent.futures import ThreadPoolExecutor
 from contextlib import contextmanager
 from decimal import Decimal
 
-PLEDGES = int(os.environ.get("PLEDGES", 250))
-MAX_PLEDGES, PARTS, DROPOUTS, QUANTITY = 2000, 20, 180, 400
+PLEDGES, PARTS, DROPOUTS, QUANTITY = 2000, 20, 180, 400
 BUYERS = PLEDGES - DROPOUTS
 TOP_PRICE = 100_000
 OTHER_CALLERS = 4
@@ -135,10 +134,13 @@ def busy_with_other_runs():
     is_over = threading.Event()
 
     def keep_busy(first):
+        slowest = 0
         for n in itertools.count(first):
+            began = time.monotonic()
             take_small_run_through(n)
+            slowest = max(slowest, time.monotonic() - began)
             if is_over.is_set():
-                return
+                return slowest
 
     with ThreadPoolExecutor(OTHER_CALLERS) as background:
         traffic = [background.submit(keep_busy, n) for n in range(OTHER_CALLERS)]
@@ -146,8 +148,7 @@ def busy_with_other_runs():
             yield
         finally:
             is_over.set()
-        for caller in traffic:
-            caller.result()
+        print(f"slowest small run: {max(caller.result() for caller in traffic):.2f} s")
 
 
 def gather_pledges(pool):
@@ -157,9 +158,8 @@ def gather_pledges(pool):
         tokens = list(pool.map(add_collector, range(PLEDGES + 1)))
     with timed("pledges and deposits"):
         ids = list(pool.map(back, range(PLEDGES), tokens))
-    if PLEDGES == MAX_PLEDGES:
-        refusal = call("POST", "/runs/1/pledges", lines_for(PLEDGES), 409, token=tokens[-1])
-        assert refusal["code"] == "run_full"
+    refusal = call("POST", "/runs/1/pledges", lines_for(PLEDGES), 409, token=tokens[-1])
+    assert refusal["code"] == "run_full"
     return ids, tokens
 
 
