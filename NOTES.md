@@ -68,5 +68,6 @@ Each says what the service does today.
 - All amounts are in one currency, with two decimal places.
 - A run has up to 20 parts of 10 tiers each, and 2,000 waiting pledges. A collector may pledge to it
   20 times. A line is for up to 1,000 pieces, at up to 100,000.00 each.
+- A pledge's corrections may come to 997 billion in all, which is about what its record can hold.
 - The writes to one run take turns, so they wait a few seconds while a large run starts or ends.
   Other runs only wait if so many are in that queue that they hold all of a server's connections.

@@ -49,12 +49,13 @@ Once it's up, this takes one run from its offer to its first batch:
 | `GET /runs/:id/forecast` | What would be made, and at what prices, if it started now |
 | `POST /runs/:id/start`, `POST /runs/:id/cancel` | Makes orders of its pledges, or owes all of its money back |
 | `POST /pledges/:id/deposit`, `/payments`, `/refunds` | Records an `amount` that has changed hands |
+| `POST /pledges/:id/corrections` | Takes an `amount` that was recorded by mistake off its payments |
 | `POST /parts/:id/batches`, `GET /parts/:id/batches` | Records `good` and `rejected` pieces, with `is_remake` if they replace rejects, and says who gets them |
 | `GET /runs/:id/outstanding` | Balances, refunds and remakes |
 
-A list takes `limit`, and `after` with the last page's `next`. A payment, a refund or a batch needs an
-`Idempotency-Key` header, so that a retry within a day isn't counted twice. An error is
-`{"error": …}`, with a `code` if it's a conflict.
+A list takes `limit`, and `after` with the last page's `next`. A payment, a correction, a refund or a
+batch needs an `Idempotency-Key` header, so that a retry within a day isn't counted twice. An error
+is `{"error": …}`, with a `code` if it's a conflict.
 
 ## What's proved
 For every input, of the functions that decide:
@@ -70,6 +71,8 @@ For every input, of the functions that decide:
   ordered. A pledge that's withdrawn or canceled is owed all that it paid and hasn't had back.
 - Every cent received on a pledge is held, applied, owed back or refunded. None is held once the
   pledge is decided, no more is applied than the order's total, and a refund is for all that's owed.
+- A correction comes off the payments and never the deposit, leaves the payments on record, and is
+  refused after a refund. What's received leaves it out.
 - The restorer's totals are the sums over the pledges that were loaded, and the list of balances has
   each of those on which something is due, and no other.
 - Of the orders that a batch is shared among, none gets a piece until those ahead are filled, or
@@ -87,7 +90,8 @@ These are checked before each commit, whichever route made it. They aren't prove
 - Each order's deposit has been paid, and each line is for a part of its pledge's own run.
 - A run makes some part if it stands as started, and none if it's open or canceled.
 - No deposit is still held for a run that has started or been canceled, no more is refunded than was
-  owed, and no update lowers a recorded deposit, payment or refund.
+  owed, and no update lowers a recorded deposit, payment, correction or refund.
+- A pledge's corrections are no more than its payments.
 - A part's good and rejected counts are the sums of its batches, and its orders are filled in line.
 - Its remakes are no more than were rejected, or than are awaited. Their exact count isn't checked.
 - No token is stored for account 1.
@@ -104,7 +108,8 @@ These are checked before each commit, whichever route made it. They aren't prove
 - **That no write is refused or held up by a write to another run.** src/busy.tests makes each kind
   of write slow, while other runs take theirs.
 - **Races, crashes and retries,** in simulations of starts, cancels, payments and batches.
-  src/repeats.tests also sends each deposit, payment, refund and batch again at every later stage.
+  src/repeats.tests also sends each deposit, payment, correction, refund and batch again at every
+  later stage.
 
 test/large_run.py takes the largest run, of 2,000 pledges of 20 lines, through two copies of the
 server that are busy with other runs, and slow/largest_run.sh takes it to each of its endings. On

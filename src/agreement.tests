@@ -8,8 +8,8 @@ import ./filling { Batch, Pieces }
 import ./model { Model, Step }
 import ./money { Money }
 import ./scene {
-  Want, add_collector, add_run, deliver, pay, pledge, record, refund, restorer, start_run, want,
-  with_server,
+  Want, add_collector, add_run, correct, deliver, pay, pledge, record, refund, restorer, start_run,
+  want, with_server,
 }
 
 with scenarios
@@ -57,6 +57,7 @@ table Kind | while_open: F64 | once_closed: F64 {
   deposit  | 40              | 8
   pay      | 2               | 20
   refund   | 5               | 18
+  correct  | 1               | 12
   start    | 12              | 2
   cancel   | 1               | 6
   deliver  | 2               | 40
@@ -78,6 +79,10 @@ fn draw_step(edit rng: Rng, state: Model, run_id: Int) -> Step {
     :deposit => :deposit(chosen.id, draw_amount(edit rng, chosen.deposit))
     :pay => :pay(chosen.id, draw_amount(edit rng, due.balance_due.div(1 + rng.below(2), :down)))
     :refund => :refund(chosen.id, draw_amount(edit rng, due.refund_due))
+    :correct => {
+      payments = chosen.paid - chosen.deposit
+      :correct(chosen.id, draw_amount(edit rng, payments.div(1 + rng.below(2), :down)))
+    }
     :start => :start(run_id)
     :cancel => :cancel(run_id)
     :deliver => :deliver(one_of(edit rng, model.parts_of(run_id)), draw_batch(edit rng))
@@ -91,6 +96,7 @@ fn send(step: Step, state: Model, collectors: [TestClient], key: Str) -> Reply {
     :deposit(id, amount) => record("deposit", id, amount)
     :pay(id, amount) => pay(id, amount, key)
     :refund(id, amount) => refund(id, amount, key)
+    :correct(id, amount) => correct(id, amount, key)
     :start(run_id) => start_run(run_id)
     :cancel(run_id) => restorer().post("/runs/{run_id}/cancel", "")
     :deliver(part_id, batch) => deliver(part_id, batch, key)

@@ -8,7 +8,7 @@ import server/scenarios { Reply, TestClient }
 import server/test_db
 import ./filling { Batch }
 import ./scene {
-  add_backer, add_collector, add_run, deliver, pay, pledge, ramp, record, refund, restorer,
+  add_backer, add_collector, add_run, correct, deliver, pay, pledge, ramp, record, refund, restorer,
   start_run, want, with_server,
 }
 
@@ -54,6 +54,7 @@ fn take_run_through(collector: TestClient, run: Reply, limit: Duration) {
   _ = taken(limit, () => record("deposit", id, 60))
   _ = taken(limit, () => start_run(run_id))
   _ = taken(limit, () => pay(id, 10, key: "pay {id}"))
+  _ = taken(limit, () => correct(id, 1, key: "correct {id}"))
   _ = taken(limit, () => deliver(part_id, Batch { good: 0, rejected: 1 }, key: "batch {id}"))
   _ = taken(limit, () => restorer().post("/runs/{run_id}/cancel", ""))
 }

@@ -215,5 +215,22 @@ pub Migrations is db.Schema {
           id <> 1 or token_hash is null)
         """,
     ),
+    // An older build would count what was corrected, and wouldn't take a run's lock.
+    db.step(
+      "add_corrections",
+      """
+        alter table pledge
+          add corrected numeric(14, 2) not null default 0,
+          add constraint only_payments_are_corrected check (corrected between 0 and payments),
+          drop constraint refunds_were_owed,
+          add constraint refunds_were_owed check (
+            refunded = 0 or (total is not null and refunded <= deposit + payments - corrected - total))
+        """,
+    ).block_rollback(),
+    db_rules.on_update(
+      "corrections_are_never_forgotten",
+      "pledge",
+      "new.corrected >= old.corrected",
+    ),
   ]
 }

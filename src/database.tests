@@ -6,7 +6,8 @@ import server/scenarios
 import server/test_db
 import ./filling { Batch }
 import ./scene {
-  add_backer, add_run, deliver, flap, pay, ramp, refund, start_run, want, with_server,
+  add_backer, add_run, correct, start_three_orders, deliver, flap, pay, ramp, refund, start_run,
+  want, with_server,
 }
 
 with scenarios
@@ -119,6 +120,17 @@ test "the database ties orders to deposits, lines to runs, and counts to batches
 
     _ = add_backer("cy", [want(3, 1, 100)], run_id: 2)
     expect_broken("money_is_never_forgotten", ["update pledge set deposit = 0 where id = 3"])
+  })
+}
+
+test "the database keeps each correction, and only takes one off payments that are still there" {
+  with_server(() => {
+    _ = (start_three_orders(), pay(2, 140, key: "a"), correct(2, 126, key: "b"))
+    expect_broken("only_payments_are_corrected", ["update pledge set corrected = 141 where id = 2"])
+    expect_broken("corrections_are_never_forgotten", ["update pledge set corrected = 0"])
+
+    expect scene.restorer().post("/runs/1/cancel", "").status() == 200
+    expect_broken("refunds_were_owed", ["update pledge set refunded = 54.01 where id = 2"])
   })
 }
 

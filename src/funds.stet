@@ -2,22 +2,27 @@
 import error
 import json { Json }
 import sql { Row }
-import ./money { Amount, Money, Percent }
+import ./money { Amount, Corrections, Money, Payments, Percent }
 
 // `total` is what the collector has to pay in all. It's none while the pledge waits for its run,
-// and zero if nothing came of it. `payments` are those after the deposit.
+// and zero if nothing came of it. `payments` are all that were recorded after the deposit, and
+// `corrected` is how much of them was a mistake.
 pub type Funds {
   pub readonly deposit_asked: Amount,
   pub readonly deposit: Amount = 0,
   pub readonly total: Amount? = none,
-  pub readonly payments: Amount = 0,
+  pub readonly payments: Payments = 0,
+  pub readonly corrected: Corrections = 0,
   pub readonly refunded: Amount = 0,
 }
   claim @deposit == 0 or @deposit == @deposit_asked
   claim if @total is none { @payments == 0 and @refunded == 0 }
 
+  // A correction never comes off the deposit.
+  claim @corrected <= @payments
+
   // Nothing is refunded twice, or refunded when it was needed for the order.
-  claim @refunded == 0 or @refunded <= @deposit + @payments - (@total else 0)
+  claim @refunded == 0 or @refunded <= @deposit + @payments - @corrected - (@total else 0)
 
 pub Funds is Row
 
@@ -41,7 +46,8 @@ pub spec fn is_share(amount: Money, cents: Int, percent: Int) -> Bool {
 
 pub fn Funds.has_deposit(self) -> Bool { @deposit == @deposit_asked }
 
-// Where a pledge's money stands. `received` is split among the four fields that follow it.
+// Where a pledge's money stands. `received` is split among the four fields that follow it, and
+// leaves out what was `corrected`.
 pub data Statement is Json {
   deposit_due: Money,
   received: Money,
@@ -51,11 +57,13 @@ pub data Statement is Json {
   refunded: Money,
   total: Money,
   balance_due: Money,
+  corrected: Money,
 }
 
 pub fn Funds.statement(self) -> Statement {
   // Every cent is accounted for, and none is held once the pledge has been decided.
-  claim result.received == @deposit + @payments and result.refunded == @refunded
+  claim result.received == @deposit + @payments - @corrected
+  claim result.refunded == @refunded and result.corrected == @corrected
   claim result.received == result.held + result.applied + result.refund_due + result.refunded
   claim result.held == if @total is none { @deposit } else { 0 }
 
@@ -69,7 +77,7 @@ pub fn Funds.statement(self) -> Statement {
   // Nobody is billed while they're owed money.
   claim result.refund_due == 0 or result.balance_due == 0
 
-  received: Money = @deposit + @payments
+  received: Money = @deposit + @payments - @corrected
   total: Money = @total else 0
   held: Money = if @total is none { received } else { 0 }
   applied = min(received, total)
@@ -82,6 +90,7 @@ pub fn Funds.statement(self) -> Statement {
     refunded: @refunded,
     total,
     balance_due: total - applied,
+    corrected: @corrected,
   }
 }
 
@@ -101,6 +110,7 @@ pub fn add_up(statements: [Statement]) -> Statement {
     refunded: statements.sum(one => one.refunded),
     total: statements.sum(one => one.total),
     balance_due: statements.sum(one => one.balance_due),
+    corrected: statements.sum(one => one.corrected),
   }
 }
 
@@ -131,7 +141,7 @@ pub fn Funds.charge(edit self, total: Amount) {
 // Nothing will be made for this pledge, so all that it brought in is owed back.
 pub fn Funds.release(edit self) {
   claim self == Funds { ..old self, total: 0 }
-  claim @statement().refund_due + @refunded == @deposit + @payments
+  claim @statement().refund_due + @refunded == @deposit + @payments - @corrected
 
   @total = 0
 }
@@ -146,6 +156,30 @@ pub fn Funds.receive_payment(edit self, amount: Amount) {
   }
 
   @payments += amount
+}
+
+// Takes an amount that was recorded by mistake off the payments, which stay on record.
+pub fn Funds.correct(edit self, amount: Amount) {
+  claim succeeds
+    == (@refunded == 0
+      and 0 < amount <= @payments - old @corrected
+      and old @corrected + amount <= 997_000_000_000)
+  claim self == Funds { ..old self, corrected: @corrected }
+  claim @corrected == old @corrected + if succeeds { amount } else { 0 }
+
+  // The deposit still counts in full, and nobody is left having had back more than they sent.
+  claim @statement().received >= @deposit and @statement().received >= @refunded
+
+  if @refunded > 0 {
+    fail error.conflict("This pledge has had a refund.", code: "already_refunded")
+  }
+
+  if not (0 < amount <= @payments - @corrected) {
+    fail error.conflict("That's more than this pledge's payments.", code: "wrong_amount")
+  }
+
+  @corrected = Corrections.of(@corrected + amount)
+    else fail error.conflict("That's too much to count.", code: "too_much_corrected")
 }
 
 // A refund is always for all that's owed.

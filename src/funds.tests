@@ -41,3 +41,19 @@ test "a deposit that comes after the pledge has ended is owed back" {
   funds.receive_deposit(40)
   expect funds.statement().refund_due == 40
 }
+
+test "corrections stop while there's still room to pay the balance" {
+  most: Amount = 2_000_000_000
+  var funds = Funds(most, 0)
+  funds.charge(most)
+  for _ in 0..498 {
+    funds.receive_payment(most)
+    funds.correct(most)
+  }
+
+  funds.receive_payment(most)
+  expect funds.correct(most) fails error.Error { status: 409, .. }
+  funds.correct(1_000_000_000)
+  funds.receive_payment(1_000_000_000)
+  expect funds.statement().balance_due == 0
+}

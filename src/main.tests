@@ -5,7 +5,7 @@ import server/request_search
 import server/scenarios
 import ./filling { Batch }
 import ./scene {
-  add_collector, add_run, deliver, pay, pledge, record, refund, restorer, start_run, want,
+  add_collector, add_run, correct, deliver, pay, pledge, record, refund, restorer, start_run, want,
   with_server,
 }
 
@@ -21,7 +21,7 @@ fn set_up_collector(name: Str) -> Customer {
     id = pledge(collector, [want(part_id, 3, 100)], run_id).int_at("id")
     _ = record("deposit", id, 60)
     if is_started {
-      _ = (start_run(run_id), pay(id, 10, key: "pay {name}"))
+      _ = (start_run(run_id), pay(id, 10, key: "pay {name}"), correct(id, 1, key: "correct {name}"))
       _ = deliver(part_id, Batch { good: 1, rejected: 1 }, key: "batch {name}")
     }
   }
@@ -46,6 +46,7 @@ fn set_up_collector(name: Str) -> Customer {
       "/pledges/:id/deposit",
       "/pledges/:id/payments",
       "/pledges/:id/refunds",
+      "/pledges/:id/corrections",
       "/parts/*",
     ],
   }

@@ -22,7 +22,7 @@ fn price_at(part_id: Int, quantity: Int) -> Money? {
 
 pub data Run { deposit_percent: Int, status: Text = "open" }
 
-// `paid` includes the deposit.
+// `paid` includes the deposit, and leaves out what was corrected.
 pub data Pledge {
   id: Int,
   run_id: Int,
@@ -31,6 +31,7 @@ pub data Pledge {
   deposit: Money,
   paid: Money = 0,
   refunded: Money = 0,
+  corrected: Money = 0,
 }
 
 pub data Line { pledge_id: Int, want: Want, unit_price: Money? = none }
@@ -49,6 +50,7 @@ pub type Step =
   | deposit(id: Int, amount: Money)
   | pay(id: Int, amount: Money)
   | refund(id: Int, amount: Money)
+  | correct(id: Int, amount: Money)
   | start(run_id: Int)
   | cancel(run_id: Int)
   | deliver(part_id: Int, batch: Batch)
@@ -72,6 +74,12 @@ pub fn Model.apply(edit self, step: Step) -> Bool {
     :refund(id, amount) => {
       if amount != @statement([@pledges[id - 1]]).refund_due { return false }
       @pledges[id - 1].refunded += amount
+    }
+    :correct(id, amount) => {
+      edit pledge = @pledges[id - 1]
+      if pledge.refunded > 0 or pledge.paid - amount < pledge.deposit { return false }
+      pledge.paid -= amount
+      pledge.corrected += amount
     }
     :start(run_id) => return @start(run_id)
     :cancel(run_id) => return @cancel(run_id)
@@ -244,6 +252,7 @@ pub data Statement is Json {
   refunded: Money = 0,
   total: Money = 0,
   balance_due: Money = 0,
+  corrected: Money = 0,
 }
 
 pub fn Model.statement(self, pledges: [Pledge]) -> Statement {
@@ -253,6 +262,7 @@ pub fn Model.statement(self, pledges: [Pledge]) -> Statement {
     total = lines.sum(line => (line.unit_price else 0) * line.want.quantity)
     sum.received += pledge.paid
     sum.refunded += pledge.refunded
+    sum.corrected += pledge.corrected
     sum.total += total
     if pledge.status == "pledged" {
       sum.held += pledge.paid

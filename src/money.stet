@@ -9,3 +9,8 @@ pub type Percent = Int where 0 <= it <= 100
 
 // An amount on one pledge. The largest is for 1,000 each of 20 parts at the highest price.
 pub type Amount = Money where 0 <= it <= 2_000_000_000
+
+// A pledge's payments and corrections only grow, so these go by what a column holds, which is just
+// under a trillion. Corrections stop short of that, so that a balance can always still be paid.
+pub type Payments = Money where 0 <= it <= 999_000_000_000
+pub type Corrections = Money where 0 <= it <= 997_000_000_000

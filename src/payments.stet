@@ -13,10 +13,11 @@ import ./pledges { Pledge, Summary }
 pub fn add_routes(edit router: http.Router<Text>) {
   router.change("POST /pledges/:id/deposit", record_deposit)
 
-  // A pledge has one deposit. But two of its payments, or two of its refunds, may be for the same
+  // A pledge has one deposit. But two of its payments, refunds or corrections may be for the same
   // amount, so only a key can tell a retry from a second one.
   router.change("POST /pledges/:id/payments", record_payment, key: :required)
   router.change("POST /pledges/:id/refunds", record_refund, key: :required)
+  router.change("POST /pledges/:id/corrections", record_correction, key: :required)
 }
 
 type Positive = Amount where it > 0, "must be more than zero"
@@ -32,6 +33,10 @@ fn record_payment(staff: Staff<Text>, edit tx: Tx, id: Int, transfer: Transfer) 
 
 fn record_refund(staff: Staff<Text>, edit tx: Tx, id: Int, transfer: Transfer) -> Summary {
   change_funds(staff, edit tx, id, funds => funds.refund(transfer.amount))
+}
+
+fn record_correction(staff: Staff<Text>, edit tx: Tx, id: Int, transfer: Transfer) -> Summary {
+  change_funds(staff, edit tx, id, funds => funds.correct(transfer.amount))
 }
 
 fn change_funds(

@@ -3,7 +3,7 @@ import tasks
 import server/scenarios
 import ./scene {
   add_backer, add_collector, pay, restorer, start_run, add_run, amount, is_refused, pledge, ramp,
-  record, refund, want, with_server,
+  record, refund, want, correct, start_three_orders, with_server,
 }
 
 with scenarios
@@ -81,5 +81,63 @@ test "a refund that's sent again after a cancel doesn't pass for a second one" {
     expect restorer().post("/runs/1/cancel", "").status() == 200
     _ = client.post("/pledges/1/refunds", `{"amount":270}`)
     expect amount(1, "refunded") == refunded and amount(1, "refund_due") == 540 - refunded
+  })
+}
+
+test "a payment that was typed too high is corrected, once, and the rest can then be paid" {
+  with_server(() => {
+    ann = start_three_orders()
+    expect pay(2, 140, key: "typo").status() == 200
+    corrected = correct(2, 126, key: "a")
+    expect corrected.status() == 200
+    expect corrected.json_at("money")
+      == `{"deposit_due":0.00,"received":54.00,"held":0.00,"applied":54.00,"refund_due":0.00,`
+        + `"refunded":0.00,"total":180.00,"balance_due":126.00,"corrected":126.00}`
+
+    expect correct(2, 126, key: "a").body == corrected.body
+    totals = restorer().get("/runs/1/outstanding")
+    expect totals.json_at("money.received") == "98.00"
+      and totals.json_at("money.corrected") == "126.00"
+
+    expect is_refused(correct(2, 14.01, key: "b"), "wrong_amount")
+    expect is_refused(correct(1, 0.01, key: "c"), "wrong_amount")  // Ann has only paid her deposit.
+    expect record("corrections", 2, 1).status() == 400             // It has no key.
+    expect correct(2, 0, key: "d").status() == 400 and correct(4, 1, key: "e").status() == 404
+    expect ann.with_header("idempotency-key", "f")
+        .post("/pledges/1/corrections", `{"amount":1}`)
+        .status()
+      == 403
+    expect pay(2, 126, key: "rest").json_at("money.balance_due") == "0.00"
+  })
+}
+
+test "a correction and a refund that race never give back money that didn't come" {
+  with_server(() => {
+    _ = (start_three_orders(), pay(2, 140, key: "typo"), restorer().post("/runs/1/cancel", ""))
+    replies = simulate(only: [], () => tasks.map_index(2, i => {
+      if i == 0 { correct(2, 126, key: "a") } else { refund(2, 180, key: "b") }
+    }))
+
+    if replies[0].status() == 200 {
+      expect is_refused(replies[1], "wrong_amount") and amount(2, "refund_due") == 54
+    } else {
+      expect is_refused(replies[0], "already_refunded") and amount(2, "refunded") == 180
+    }
+  })
+}
+
+test "the largest balance can be paid again after it's corrected" {
+  with_server(() => {
+    tiers = `"tiers":[{"min_quantity":1,"unit_price":100000}]`
+    parts = List.filled_by(20, i => "\{\"name\":\"{i}\",{tiers}\}").join(",")
+    _ = restorer().post("/runs", `{"title":"Gold","deposit_percent":0,"parts":[` + parts + "]}")
+    _ = pledge(add_collector("ann"), List.filled_by(20, i => want(i + 1, 1000, 100_000)))
+    _ = start_run()
+    for i in 0..2 {
+      expect pay(1, 2_000_000_000, key: "pay {i}").status() == 200
+      expect correct(1, 2_000_000_000, key: "correct {i}").status() == 200
+    }
+
+    expect amount(1, "corrected") == 4_000_000_000 and amount(1, "received") == 0
   })
 }

@@ -37,7 +37,8 @@ pub fn Pledge.ended(self, status: Status) -> Pledge {
 
   // Its collector owes nothing, and is owed all that they've paid and not yet had back.
   claim result.funds.total == some(0) and result.funds.refunded == @funds.refunded
-  claim result.funds.statement().refund_due == @funds.deposit + @funds.payments - @funds.refunded
+  claim result.funds.statement().refund_due
+    == @funds.deposit + @funds.payments - @funds.corrected - @funds.refunded
 
   var ended = Pledge { ..self, status }
   ended.funds.release()

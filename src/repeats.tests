@@ -47,7 +47,7 @@ fn Books.transfer(edit self, kind: Str, due: Money) {
 
 type Ending = withdrawn | canceled | filled
 
-test "no deposit, payment, refund or batch is counted twice, however late it's repeated" {
+test "no deposit, payment, correction, refund or batch is counted twice, however late it's repeated" {
   // The order is for 270, and the deposit is nothing, or half as much, or the same, or a multiple.
   // So later amounts often equal earlier ones.
   (deposit_percent, top_price) = (each(0, 50, 100), each<Money>(90, 180, 360))
@@ -62,7 +62,9 @@ test "no deposit, payment, refund or batch is counted twice, however late it's r
     } else {
       expect start_run().status() == 200
       books.transfer("refunds", amount(1, "refund_due"))
-      books.transfer("payments", amount(1, "balance_due").div(2, :down))
+      payment = amount(1, "balance_due").div(2, :down)
+      books.transfer("payments", payment)
+      books.transfer("corrections", payment.div(3, :down))
       batch = Batch { good: if ending == :filled { 1 } else { 0 }, rejected: 1 }
       books.record("/parts/1/batches", json.encode(batch))
     }

@@ -52,8 +52,12 @@ fn show_outstanding(staff: Staff<Text>, edit tx: Tx, id: Int) -> Report {
 
 fn report_of(parts: [Part], rows: [NamedPledge]) -> Report {
   // The totals account for every cent that has come in or gone back.
-  claim result.money.received.units
-    == rows.sum(row => row.pledge.funds.deposit.units + row.pledge.funds.payments.units)
+  claim result.money.received.units == rows.sum(
+    row => row.pledge.funds.deposit.units
+      + row.pledge.funds.payments.units
+      - row.pledge.funds.corrected.units
+  )
+  claim result.money.corrected.units == rows.sum(row => row.pledge.funds.corrected.units)
   claim result.money.refunded.units == rows.sum(row => row.pledge.funds.refunded.units)
   claim result.money.total.units == rows.sum(row => (row.pledge.funds.total else 0).units)
   claim result.money.is_balanced()

@@ -39,6 +39,6 @@ test "the restorer sees what's outstanding until everything is settled" {
     expect outstanding("balances") == "[]" and outstanding("parts.0.remakes") == "0"
     expect outstanding("money")
       == `{"deposit_due":0.00,"received":280.00,"held":0.00,"applied":270.00,"refund_due":0.00,`
-        + `"refunded":10.00,"total":270.00,"balance_due":0.00}`
+        + `"refunded":10.00,"total":270.00,"balance_due":0.00,"corrected":0.00}`
   })
 }

@@ -85,6 +85,10 @@ pub fn refund(pledge_id: Int, amount: Money, key: Str) -> Reply {
   record_with_key("refunds", pledge_id, amount, key)
 }
 
+pub fn correct(pledge_id: Int, amount: Money, key: Str) -> Reply {
+  record_with_key("corrections", pledge_id, amount, key)
+}
+
 // Returns one of the amounts on a pledge's statement.
 pub fn amount(pledge_id: Int, field: Str) -> Money {
   text = restorer().get("/pledges/{pledge_id}").json_at("money.{field}")
@@ -100,6 +104,21 @@ pub fn add_backer(name: Str, lines: [Want], run_id: Int = 1) -> TestClient {
 }
 
 pub fn start_run(id: Int = 1) -> Reply { restorer().post("/runs/{id}/start", "") }
+
+// Starts a run of four ramps at 90 and one flap at 10, and returns Ann. Her pledge 1 is for a set
+// of one of each, Bo's 2 is for two ramps, and Cy's 3 for one. Their deposits are 24, 40 and 20.
+pub fn start_three_orders() -> TestClient {
+  ramps = `{"name":"Ramp","tiers":[{"min_quantity":3,"unit_price":90}]}`
+  flaps = `{"name":"Flap","tiers":[{"min_quantity":1,"unit_price":10}]}`
+  body = `{"title":"Fathom","deposit_percent":20,"parts":[` + ramps + "," + flaps + "]}"
+  expect restorer().post("/runs", body).status() == 201
+
+  ann = add_backer("ann", [want(ramp, 1, 100, set_number: 1), want(flap, 1, 20, set_number: 1)])
+  _ = (add_backer("bo", [want(ramp, 2, 100)]), add_backer("cy", [want(ramp, 1, 100)]))
+  expect start_run().status() == 200
+  expect [1, 2, 3].map(id => amount(id, "total")) == [100, 180, 90]
+  ann
+}
 
 pub fn deliver(part_id: Int, batch: Batch, key: Str) -> Reply {
   restorer()
