@@ -51,6 +51,7 @@ Once it's up, this takes one run from its offer to its first batch:
 | `POST /pledges/:id/deposit`, `/payments`, `/refunds` | Records an `amount` that has changed hands |
 | `POST /pledges/:id/corrections` | Takes an `amount` that was recorded by mistake off its payments |
 | `POST /parts/:id/batches`, `GET /parts/:id/batches` | Records `good` and `rejected` pieces, with `is_remake` if they replace rejects, and says who gets them |
+| `POST /parts/:id/batches/:batch_id/void` | Takes a batch out of the counts and the fills. It stays listed, with `is_void` |
 | `GET /runs/:id/outstanding` | Balances, refunds and remakes |
 
 A list takes `limit`, and `after` with the last page's `next`. A payment, a correction, a refund or a
@@ -80,6 +81,8 @@ For every input, of the functions that decide:
 - After a batch, the remakes are exactly the awaited pieces that the maker has already tried. A
   remake batch is taken to retry those first. Only a good piece clears one, and only a reject adds
   one. However a batch is marked, each of its rejects is owed if a buyer is waiting for it.
+- After a void, a part's counts are the sums of the batches that were loaded, and its remakes are no
+  more than their rejects. That the remakes are exactly as if only those had come is only tested.
 
 The proofs stop at the SQL and the handlers. That the right rows are loaded, that the answers are
 saved and sent, and when a request is refused for its run's or its pledge's status, are only tested.
@@ -92,7 +95,9 @@ These are checked before each commit, whichever route made it. They aren't prove
 - No deposit is still held for a run that has started or been canceled, no more is refunded than was
   owed, and no update lowers a recorded deposit, payment, correction or refund.
 - A pledge's corrections are no more than its payments.
-- A part's good and rejected counts are the sums of its batches, and its orders are filled in line.
+- A part's good and rejected counts are the sums of its batches that aren't void, and its orders are
+  filled in line.
+- No batch is deleted, and the only change to one is to void it, once.
 - Its remakes are no more than were rejected, or than are awaited. Their exact count isn't checked.
 - No token is stored for account 1.
 
@@ -108,8 +113,8 @@ These are checked before each commit, whichever route made it. They aren't prove
 - **That no write is refused or held up by a write to another run.** src/busy.tests makes each kind
   of write slow, while other runs take theirs.
 - **Races, crashes and retries,** in simulations of starts, cancels, payments and batches.
-  src/repeats.tests also sends each deposit, payment, correction, refund and batch again at every
-  later stage.
+  src/repeats.tests also sends each deposit, payment, correction, refund, batch and void again at
+  every later stage.
 
 test/large_run.py takes the largest run, of 2,000 pledges of 20 lines, through two copies of the
 server that are busy with other runs, and slow/largest_run.sh takes it to each of its endings. On

@@ -9,7 +9,7 @@ import ./model { Model, Step }
 import ./money { Money }
 import ./scene {
   Want, add_collector, add_run, correct, deliver, pay, pledge, record, refund, restorer, start_run,
-  want, with_server,
+  void, want, with_server,
 }
 
 with scenarios
@@ -61,6 +61,7 @@ table Kind | while_open: F64 | once_closed: F64 {
   start    | 12              | 2
   cancel   | 1               | 6
   deliver  | 2               | 40
+  void     | 0               | 12
 }
 
 fn draw_step(edit rng: Rng, state: Model, run_id: Int) -> Step {
@@ -86,6 +87,11 @@ fn draw_step(edit rng: Rng, state: Model, run_id: Int) -> Step {
     :start => :start(run_id)
     :cancel => :cancel(run_id)
     :deliver => :deliver(one_of(edit rng, model.parts_of(run_id)), draw_batch(edit rng))
+    :void => {
+      batches = state.batches.filter(one => model.run_of(one.part_id) == run_id)
+      if batches.is_empty() { return draw_step(edit rng, state, run_id) }
+      :void(one_of(edit rng, batches).id)
+    }
   }
 }
 
@@ -100,6 +106,7 @@ fn send(step: Step, state: Model, collectors: [TestClient], key: Str) -> Reply {
     :start(run_id) => start_run(run_id)
     :cancel(run_id) => restorer().post("/runs/{run_id}/cancel", "")
     :deliver(part_id, batch) => deliver(part_id, batch, key)
+    :void(batch_id) => void(state.batches[batch_id - 1].part_id, batch_id)
   }
 }
 

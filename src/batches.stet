@@ -1,4 +1,5 @@
 // The restorer records each batch that the maker delivers, and its good pieces fill the orders.
+// One that was a mistake is voided.
 import error
 import json { Json }
 import sql { Row }
@@ -12,12 +13,13 @@ import ./runs { Paging }
 pub fn add_routes(edit router: http.Router<Text>) {
   // Two batches may be alike, so only a key can tell a retry from a second one.
   router.change("POST /parts/:part_id/batches", add_batch, key: :required)
+  router.change("POST /parts/:part_id/batches/:batch_id/void", void_batch)
   router.query("GET /parts/:part_id/batches", list_batches)
 }
 
 data PartBatch is Row { part_id: Int, batch: Batch }
 
-// The pieces of one batch that go to one order.
+// The pieces of one part that an order gains. They're negative if it loses some.
 data Fill { pledge_id: Int, pieces: Int }
 
 data Delivered is Json { fills: List<Fill>, to_come: Int, remakes: Int, spare: Int }
@@ -38,15 +40,39 @@ fn add_batch(staff: Staff<Text>, edit tx: Tx, part_id: Int, batch: Batch) -> Cre
   tx.insert(access.batches_to_change(staff, locked), PartBatch { part_id, batch })
   tx.save(access.parts_to_change(staff, locked), part, Part { ..part, progress })
   Created(Delivered {
-    fills: fill_orders(staff, locked, edit tx, part_id, batch.good),
+    fills: fill_orders(staff, locked, edit tx, part_id, progress.good),
     to_come: progress.to_come(),
     remakes: progress.remakes,
     spare: progress.spare(),
   })
 }
 
-data Unfilled is Row { pledge_id: Int, need: Pieces }
+data Voided is Json { to_come: Int, remakes: Int, spare: Int }
 
+fn void_batch(staff: Staff<Text>, edit tx: Tx, part_id: Int, batch_id: Int) -> Voided {
+  locked = access.lock_run_of_part(edit tx, part_id)
+  batches = access.batches_to_change(staff, locked).where("part_id = {part_id}")
+  is_void = error.found(tx.one<Bool>("select is_void from {batches} where id = {batch_id}"))
+  runs.check_started(locked.run)
+  if is_void {
+    fail error.conflict("This batch is already void.", code: "already_void")
+  }
+
+  tx.must_change("update {batches} set is_void = true where id = {batch_id}")
+
+  // The remakes depend on the order of the batches, so one can't just be subtracted.
+  part = error.found(tx.find<Part>(access.parts(), part_id))
+  others = tx.all<Batch>("select * from {batches} where not is_void order by id")
+  progress = filling.progress_after(part.progress.run_size, others)
+    else panic("they were counted before, with one more")
+  tx.save(access.parts_to_change(staff, locked), part, Part { ..part, progress })
+  _ = fill_orders(staff, locked, edit tx, part_id, progress.good)
+  Voided { to_come: progress.to_come(), remakes: progress.remakes, spare: progress.spare() }
+}
+
+data Queued is Row { pledge_id: Int, quantity: Pieces, filled: Pieces }
+
+// Shares out all of the part's good pieces, and returns what each order gained or lost.
 fn fill_orders(
   staff: Staff<Text>,
   locked: Locked,
@@ -54,24 +80,29 @@ fn fill_orders(
   part_id: Int,
   good: Pieces,
 ) -> List<Fill> {
-  lines = access.lines_to_change(staff, locked)
-  queue = tx.all<Unfilled>("""
-    select pledge_id, quantity - filled as need from {lines}
-    where part_id = {part_id} and unit_price is not null and filled < quantity order by pledge_id
+  queue = tx.all<Queued>("""
+    select * from {access.lines_for_staff(staff)}
+    where part_id = {part_id} and unit_price is not null order by pledge_id
     """)
 
   var fills = List<Fill>()
-  for place, pieces in filling.share_out(queue.map(order => order.need), good) {
-    if pieces == 0 { continue }
-    pledge_id = queue[place].pledge_id
-    tx.must_change("""
-      update {lines} set filled = filled + {pieces}
-      where pledge_id = {pledge_id} and part_id = {part_id}
-      """)
-    fills.push(Fill { pledge_id, pieces })
+  for place, share in filling.share_out(queue.map(order => order.quantity), good) {
+    Queued { pledge_id, filled, .. } = queue[place]
+    if share != filled { fills.push(Fill { pledge_id, pieces: share - filled }) }
   }
 
+  save_fills(staff, locked, edit tx, part_id, fills)
   fills
+}
+
+// This is one statement, since a part may have thousands of orders.
+fn save_fills(staff: Staff<Text>, locked: Locked, edit tx: Tx, part_id: Int, fills: [Fill]) {
+  (ids, pieces) = (fills.map(fill => fill.pledge_id), fills.map(fill => fill.pieces))
+  tx.execute("""
+    update {access.lines_to_change(staff, locked)}
+    set filled = filled + ({pieces}::int8[])[array_position({ids}::int8[], pledge_id)]
+    where part_id = {part_id} and pledge_id = any({ids})
+    """)
 }
 
 data BatchView is Json, Row {
@@ -79,6 +110,7 @@ data BatchView is Json, Row {
   good: Int,
   rejected: Int,
   is_remake: Bool,
+  is_void: Bool,
   received_at: Moment,
 }
 

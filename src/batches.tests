@@ -3,7 +3,7 @@ import tasks
 import server/scenarios
 import ./scene {
   add_backer, add_collector, pledge, add_run, deliver, flap, is_refused, ramp, restorer, start_run,
-  want, with_server,
+  amount, start_three_orders, void, want, with_server,
 }
 
 with scenarios
@@ -80,5 +80,60 @@ test "the rejects in a box of remakes are outstanding, even if it held more than
     // The maker sends that remake with the last four ramps, so all six have now been tried.
     mixed = deliver(ramp, Batch { good: 2, rejected: 3, is_remake: true }, key: "b")
     expect mixed.int_at("to_come") == 3 and mixed.int_at("remakes") == 3
+  })
+}
+
+test "after a void, all is as if only the other batches had come" {
+  with_server(() => {
+    ann = start_three_orders()
+    _ = deliver(ramp, Batch { good: 1, rejected: 2 }, key: "a")
+    _ = deliver(ramp, Batch { good: 10 }, key: "typo")
+    _ = deliver(ramp, Batch { good: 1, is_remake: true }, key: "b")
+    expect ann.post("/parts/1/batches/2/void", "").status() == 403
+    voided = void(ramp, 2)
+    expect voided.status() == 200 and voided.body == `{"to_come":2,"remakes":1,"spare":0}`
+    expect is_refused(void(ramp, 2), "already_void")
+    expect void(flap, 1).status() == 404 and void(ramp, 4).status() == 404
+
+    // A late retry of the voided batch doesn't bring it back.
+    expect deliver(ramp, Batch { good: 10 }, key: "typo").status() == 201
+    expect restorer().get("/runs/1/outstanding").json_at("parts.0")
+      == `{"part_id":1,"name":"Ramp","run_size":4,"good":2,"rejected":2,"to_come":2,"remakes":1,"spare":0}`
+
+    shown = [1, 2, 3].map(id => restorer().get("/pledges/{id}"))
+    expect shown.map(one => one.int_at("lines.0.filled")) == [1, 1, 0]
+    expect shown[1].json_at("lines.0.place") == `{"number":1,"pieces_ahead":0}`
+    expect shown[2].json_at("lines.0.place") == `{"number":2,"pieces_ahead":1}`
+
+    listed = restorer().get("/parts/1/batches")
+    expect listed.int_at("items.size") == 3 and listed.int_at("items.1.good") == 10
+    expect [0, 1, 2].map(i => listed.json_at("items.{i}.is_void")) == ["false", "true", "false"]
+  })
+}
+
+test "a run can be canceled again once its only good pieces are voided" {
+  with_server(() => {
+    _ = (start_three_orders(), deliver(ramp, Batch { good: 20 }, key: "typo"))
+    _ = deliver(flap, Batch { good: 0, rejected: 1 }, key: "a")
+    expect is_refused(restorer().post("/runs/1/cancel", ""), "already_filling")
+    expect void(ramp, 1).status() == 200 and restorer().post("/runs/1/cancel", "").status() == 200
+    expect [1, 2, 3].map(id => amount(id, "refund_due")) == [24, 40, 20]
+    expect is_refused(void(flap, 2), "not_started")
+  })
+}
+
+test "two voids of a batch that race another batch take it out just once" {
+  with_server(() => {
+    start_six_ramps()
+    _ = deliver(ramp, Batch { good: 4 }, key: "typo")
+    statuses = simulate(only: [], () => tasks.map_index(3, i => {
+      if i == 0 {
+        deliver(ramp, Batch { good: 3 }, key: "a").status()
+      } else {
+        void(ramp, 1).status()
+      }
+    }))
+
+    expect statuses.sorted() == [200, 201, 409] and filled() == [2, 0, 1, 0]
   })
 }

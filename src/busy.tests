@@ -9,7 +9,7 @@ import server/test_db
 import ./filling { Batch }
 import ./scene {
   add_backer, add_collector, add_run, correct, deliver, pay, pledge, ramp, record, refund, restorer,
-  start_run, want, with_server,
+  start_run, void, want, with_server,
 }
 
 with scenarios
@@ -55,7 +55,9 @@ fn take_run_through(collector: TestClient, run: Reply, limit: Duration) {
   _ = taken(limit, () => start_run(run_id))
   _ = taken(limit, () => pay(id, 10, key: "pay {id}"))
   _ = taken(limit, () => correct(id, 1, key: "correct {id}"))
-  _ = taken(limit, () => deliver(part_id, Batch { good: 0, rejected: 1 }, key: "batch {id}"))
+  _ = taken(limit, () => deliver(part_id, Batch { good: 3 }, key: "batch {id}"))
+  batch_id = restorer().get("/parts/{part_id}/batches").int_at("items.0.id")
+  _ = taken(limit, () => void(part_id, batch_id))
   _ = taken(limit, () => restorer().post("/runs/{run_id}/cancel", ""))
 }
 

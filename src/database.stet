@@ -232,5 +232,29 @@ pub Migrations is db.Schema {
       "pledge",
       "new.corrected >= old.corrected",
     ),
+    // An older build would list a void batch as if it counted.
+    db.step("add_voids", "alter table batch add is_void boolean not null default false")
+      .block_rollback(),
+    db_rules.always(
+      "counts_are_its_valid_batches",
+      "part",
+      """
+        good = (select coalesce(sum(batch.good), 0) from batch
+          where batch.part_id = part.id and not batch.is_void)
+        and rejected = (select coalesce(sum(batch.rejected), 0) from batch
+          where batch.part_id = part.id and not batch.is_void)
+        """,
+    ),
+    db_rules.drop("counts_are_its_batches"),
+    db_rules.on_update(
+      "a_batch_is_only_ever_voided",
+      "batch",
+      """
+        new.is_void and not old.is_void
+        and (new.id, new.part_id, new.good, new.rejected, new.is_remake, new.received_at)
+          = (old.id, old.part_id, old.good, old.rejected, old.is_remake, old.received_at)
+        """,
+    ),
+    db_rules.on_delete("a_batch_is_never_deleted", "batch", "false"),
   ]
 }

@@ -7,7 +7,7 @@ import server/test_db
 import ./filling { Batch }
 import ./scene {
   add_backer, add_run, correct, start_three_orders, deliver, flap, pay, ramp, refund, start_run,
-  want, with_server,
+  void, want, with_server,
 }
 
 with scenarios
@@ -91,10 +91,10 @@ test "the database ties orders to deposits, lines to runs, and counts to batches
       "update part set run_id = 2, name = 'Moved' where id = 2",
     ])
 
-    expect_broken("counts_are_its_batches", ["update part set rejected = 2 where id = 1"])
-    expect_broken("counts_are_its_batches", ["update batch set good = 2"])
-    expect_broken("counts_are_its_batches", ["delete from batch"])
-    expect_broken("counts_are_its_batches", [
+    expect_broken("counts_are_its_valid_batches", ["update part set rejected = 2 where id = 1"])
+    expect_broken("counts_are_its_valid_batches", ["update batch set good = 2"])
+    expect_broken("counts_are_its_valid_batches", ["delete from batch"])
+    expect_broken("counts_are_its_valid_batches", [
       "insert into batch (part_id, good, rejected, is_remake) values (1, 0, 1, false)",
     ])
 
@@ -131,6 +131,21 @@ test "the database keeps each correction, and only takes one off payments that a
 
     expect scene.restorer().post("/runs/1/cancel", "").status() == 200
     expect_broken("refunds_were_owed", ["update pledge set refunded = 54.01 where id = 2"])
+  })
+}
+
+test "the database keeps each batch as it was recorded, and a void one void" {
+  with_server(() => {
+    _ = (start_three_orders(), deliver(ramp, Batch { good: 0, rejected: 1 }, key: "a"))
+    expect_broken("counts_are_its_valid_batches", ["update batch set is_void = true"])
+
+    expect void(ramp, 1).status() == 200
+    expect_broken("a_batch_is_never_deleted", ["delete from batch"])
+    expect_broken("a_batch_is_only_ever_voided", ["update batch set rejected = 2"])
+    expect_broken("a_batch_is_only_ever_voided", [
+      "update part set rejected = 1 where id = 1",
+      "update batch set is_void = false",
+    ])
   })
 }
 

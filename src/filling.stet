@@ -96,3 +96,22 @@ pub fn Progress.after(self, batch: Batch) -> Progress? {
 
   Progress { ..next, remakes: min(owed, next.to_come()) }
 }
+
+// Returns how far a part has come if just these batches were recorded, in this order. It's none if
+// they hold more than can be counted.
+pub fn progress_after(run_size: Pieces, batches: [Batch]) -> Progress? {
+  claim (result is none)
+    == (max(batches.sum(batch => batch.good), batches.sum(batch => batch.rejected)) > 1_000_000_000)
+  claim if result is some(progress) {
+    progress.run_size == run_size
+      and progress.good == batches.sum(batch => batch.good)
+      and progress.rejected == batches.sum(batch => batch.rejected)
+  }
+
+  // No remake is left over from any other batch.
+  claim if result is some(progress) { progress.remakes <= progress.rejected }
+
+  var progress = Progress { run_size, good: 0, rejected: 0, remakes: 0 }
+  for batch in batches { progress = try progress.after(batch) }
+  progress
+}

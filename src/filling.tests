@@ -4,12 +4,7 @@ expect share_out([2, 3, 1], 9) == [2, 3, 1]
 expect share_out([], 9) == []
 
 fn run_of_50(batches: [Batch]) -> Progress {
-  var progress = Progress { run_size: 50, good: 0, rejected: 0, remakes: 0 }
-  for batch in batches {
-    progress = progress.after(batch) else panic("these are small")
-  }
-
-  progress
+  progress_after(50, batches) else panic("these are small")
 }
 
 const first = Batch { good: 17, rejected: 3 }

@@ -5,8 +5,8 @@ import server/request_search
 import server/scenarios
 import ./filling { Batch }
 import ./scene {
-  add_collector, add_run, correct, deliver, pay, pledge, record, refund, restorer, start_run, want,
-  with_server,
+  add_collector, add_run, correct, deliver, pay, pledge, record, refund, restorer, start_run, void,
+  want, with_server,
 }
 
 with scenarios
@@ -23,6 +23,9 @@ fn set_up_collector(name: Str) -> Customer {
     if is_started {
       _ = (start_run(run_id), pay(id, 10, key: "pay {name}"), correct(id, 1, key: "correct {name}"))
       _ = deliver(part_id, Batch { good: 1, rejected: 1 }, key: "batch {name}")
+      _ = deliver(part_id, Batch { good: 40 }, key: "typo {name}")
+      expect void(part_id, restorer().get("/parts/{part_id}/batches").int_at("items.1.id")).status()
+        == 200
     }
   }
 

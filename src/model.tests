@@ -36,12 +36,14 @@ pub data Pledge {
 
 pub data Line { pledge_id: Int, want: Want, unit_price: Money? = none }
 
-// Runs and pledges are numbered from 1, and lines are in the order that they were pledged.
+pub data Delivery { id: Int, part_id: Int, batch: Batch, is_void: Bool = false }
+
+// Runs, pledges and batches are numbered from 1, and lines are in the order that they were pledged.
 pub data Model {
   runs: List<Run>,
   pledges: List<Pledge> = [],
   lines: List<Line> = [],
-  batches: List<(Int, Batch)> = [],
+  batches: List<Delivery> = [],
 }
 
 pub type Step =
@@ -54,6 +56,7 @@ pub type Step =
   | start(run_id: Int)
   | cancel(run_id: Int)
   | deliver(part_id: Int, batch: Batch)
+  | void(batch_id: Int)
 
 // Returns false, and changes nothing, if the step has to be refused.
 pub fn Model.apply(edit self, step: Step) -> Bool {
@@ -85,7 +88,12 @@ pub fn Model.apply(edit self, step: Step) -> Bool {
     :cancel(run_id) => return @cancel(run_id)
     :deliver(part_id, batch) => {
       if @run_size(part_id) == 0 { return false }
-      @batches.push((part_id, batch))
+      @batches.push(Delivery { id: @batches.size + 1, part_id, batch })
+    }
+    :void(batch_id) => {
+      Delivery { part_id, is_void, .. } = @batches[batch_id - 1]
+      if is_void or @runs[run_of(part_id) - 1].status != "started" { return false }
+      @batches[batch_id - 1].is_void = true
     }
   }
 
@@ -197,7 +205,7 @@ fn Model.orders(self) -> List<Line> { @lines.filter(line => line.unit_price is n
 fn Model.run_size(self, part_id: Int) -> Int { pieces_of(@orders(), part_id) }
 
 fn Model.batches_of(self, part_id: Int) -> List<Batch> {
-  @batches.filter(((id, _)) => id == part_id).map(((_, batch)) => batch)
+  @batches.filter(one => one.part_id == part_id and not one.is_void).map(one => one.batch)
 }
 
 fn Model.good(self, part_id: Int) -> Int { @batches_of(part_id).sum(batch => batch.good) }

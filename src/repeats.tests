@@ -47,7 +47,7 @@ fn Books.transfer(edit self, kind: Str, due: Money) {
 
 type Ending = withdrawn | canceled | filled
 
-test "no deposit, payment, correction, refund or batch is counted twice, however late it's repeated" {
+test "no deposit, payment, correction, refund, batch or void is counted twice, however late it's repeated" {
   // The order is for 270, and the deposit is nothing, or half as much, or the same, or a multiple.
   // So later amounts often equal earlier ones.
   (deposit_percent, top_price) = (each(0, 50, 100), each<Money>(90, 180, 360))
@@ -67,6 +67,8 @@ test "no deposit, payment, correction, refund or batch is counted twice, however
       books.transfer("corrections", payment.div(3, :down))
       batch = Batch { good: if ending == :filled { 1 } else { 0 }, rejected: 1 }
       books.record("/parts/1/batches", json.encode(batch))
+      books.record("/parts/1/batches", json.encode(Batch { good: 40 }))
+      books.record("/parts/1/batches/2/void", "")
     }
 
     if ending == :canceled { expect restorer().post("/runs/1/cancel", "").status() == 200 }

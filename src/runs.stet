@@ -107,6 +107,12 @@ pub fn check_open(run: Run) {
   }
 }
 
+pub fn check_started(run: Run) {
+  if run.status != :started {
+    fail error.conflict("This run isn't being made.", code: "not_started")
+  }
+}
+
 pub fn parts_of(edit tx: Tx, run_id: Int) -> List<Part> {
   tx.all<Part>("select * from {access.parts()} where run_id = {run_id} order by id")
 }

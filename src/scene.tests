@@ -125,3 +125,7 @@ pub fn deliver(part_id: Int, batch: Batch, key: Str) -> Reply {
     .with_header("idempotency-key", key)
     .post("/parts/{part_id}/batches", json.encode(batch))
 }
+
+pub fn void(part_id: Int, batch_id: Int) -> Reply {
+  restorer().post("/parts/{part_id}/batches/{batch_id}/void", "")
+}
