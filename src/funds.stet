@@ -138,6 +138,14 @@ pub fn Funds.charge(edit self, total: Amount) {
   @total = total
 }
 
+// Less of the order will be made than it was charged for.
+pub fn Funds.reduce(edit self, total: Amount) {
+  require @total is some(charged) and total <= charged
+  claim self == Funds { ..old self, total }
+
+  @total = total
+}
+
 // Nothing will be made for this pledge, so all that it brought in is owed back.
 pub fn Funds.release(edit self) {
   claim self == Funds { ..old self, total: 0 }

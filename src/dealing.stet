@@ -1,0 +1,163 @@
+// What a close does: who keeps the good pieces, now that no more will come, and what they pay.
+import sql { Row }
+import ./decision { Quantity }
+import ./filling { Pieces }
+import ./money { Price }
+import ./pledges { Pledge }
+
+// A committed line. An order is a list of these, which are for different parts.
+pub data Line is Row {
+  pledge_id: Int,
+  part_id: Int,
+  quantity: Quantity,
+  set_number: Int?,
+  unit_price: Price,
+  filled: Pieces,
+}
+
+// Good pieces, by their part's id.
+pub type Stock = Map<Int, Pieces>
+
+// Returns the orders with their lines filled afresh. They're in the order of their pledges.
+pub fn deal(good: Stock, orders: [List<Line>]) -> List<List<Line>> {
+  claim result.size == orders.size
+  claim every at in 0..orders.size { is_dealt(good, result[..at], orders[at], result[at]) }
+
+  // No piece is given out twice.
+  claim every part_id: Int { left(good, result, part_id) >= 0 }
+
+  // Nobody gets more than they ordered, or part of a set.
+  claim every order in result {
+    every line in order { line.filled <= line.quantity }
+  }
+
+  claim every order in result {
+    every line in order {
+      if line.filled > 0 { set_of(order, line).all(one => one.filled == one.quantity) }
+    }
+  }
+
+  // If the orders had been filled in line, a line only loses pieces if its set wasn't complete.
+  claim every at in 0..orders.size { keeps_its_pieces(good, orders[..at], orders[at], result[at]) }
+
+  var stock = copy good, dealt = List<List<Line>>()
+  for at, order in orders {
+    invariant dealt.size == at
+    invariant every part_id: Int { (stock.get(part_id) else 0) == left(good, dealt, part_id) }
+    invariant every i in 0..at { is_dealt(good, dealt[..i], orders[i], dealt[i]) }
+    invariant every part_id: Int {
+      left(good, dealt, part_id) >= reaching(good, orders[..at], part_id)
+    }
+
+    invariant every i in 0..at { keeps_its_pieces(good, orders[..i], orders[i], dealt[i]) }
+
+    lines = order.map(line => Line { ..line, filled: share_of(stock, order, line) })
+    prove every part_id: Int { filled_in(lines, part_id) <= asked_in(order, part_id) }
+    prove keeps_its_pieces(good, orders[..at], order, lines)
+    take_out(edit stock, lines)
+    dealt.push(lines)
+  }
+
+  dealt
+}
+
+fn share_of(stock: Stock, order: [Line], line: Line) -> Pieces {
+  is_short = line.set_number is not none
+    and order.any(
+      other => other.set_number == line.set_number and stock[other.part_id] < other.quantity
+    )
+  if is_short { 0 } else { min(line.quantity, stock[line.part_id]) }
+}
+
+fn take_out(edit stock: Stock, lines: [Line]) {
+  claim every part_id: Int {
+    (stock.get(part_id) else 0) == ((old stock).get(part_id) else 0) - filled_in(lines, part_id)
+  }
+
+  for at, line in lines {
+    invariant every part_id: Int {
+      (stock.get(part_id) else 0)
+        == ((old stock).get(part_id) else 0) - filled_in(lines[..at], part_id)
+    }
+
+    stock[line.part_id] -= line.filled
+  }
+}
+
+spec fn filled_in(lines: [Line], part_id: Int) -> Int {
+  lines.sum(line => if line.part_id == part_id { line.filled } else { 0 })
+}
+
+// The good pieces of a part that none of these orders took.
+spec fn left(good: Stock, ahead: [List<Line>], part_id: Int) -> Int {
+  (good.get(part_id) else 0) - ahead.sum(order => filled_in(order, part_id))
+}
+
+spec fn keeps_its_pieces(good: Stock, ahead: [List<Line>], order: [Line], dealt: [Line]) -> Bool {
+  dealt.size == order.size and every i, line in order {
+    dealt[i].filled >= min(line.quantity, reaching(good, ahead, line.part_id))
+      or any one in set_of(order, line) { reaching(good, ahead, one.part_id) < one.quantity }
+  }
+}
+
+// The good pieces of a part that are over once each of these orders has all that it asked for.
+spec fn reaching(good: Stock, ahead: [List<Line>], part_id: Int) -> Int {
+  (good.get(part_id) else 0) - ahead.sum(order => asked_in(order, part_id))
+}
+
+spec fn asked_in(lines: [Line], part_id: Int) -> Int {
+  lines.sum(line => if line.part_id == part_id { line.quantity } else { 0 })
+}
+
+// This is empty if the line is in no set.
+spec fn set_of(order: [Line], line: Line) -> [Line] {
+  order.filter(other => other.set_number is not none and other.set_number == line.set_number)
+}
+
+// Whether the line is in a set that can't be filled whole from what those ahead have left.
+spec fn cannot_finish(good: Stock, ahead: [List<Line>], order: [Line], line: Line) -> Bool {
+  line.set_number is not none and any other in order {
+    other.set_number == line.set_number and left(good, ahead, other.part_id) < other.quantity
+  }
+}
+
+// Such a set takes nothing, and any other line takes what's left, up to its quantity.
+spec fn is_dealt(good: Stock, ahead: [List<Line>], order: [Line], dealt: [Line]) -> Bool {
+  dealt.size == order.size and every i, line in order {
+    dealt[i] == Line { ..line, filled: dealt[i].filled }
+      and dealt[i].filled
+        == if cannot_finish(good, ahead, order, line) {
+          0
+        } else {
+          min(line.quantity, left(good, ahead, line.part_id))
+        }
+  }
+}
+
+// Returns the order as the close leaves it. `lines` are its own, as they were dealt.
+pub fn settle(order: Pledge, lines: [Line]) -> Pledge {
+  // It's billed for the pieces that it gets, and for no others.
+  claim result.funds.total is some(total)
+    and total.units == lines.sum(line => line.filled * line.unit_price.units)
+  claim result.status == if lines.all(line => line.filled == 0) { :canceled } else { order.status }
+  claim result == Pledge { ..order, status: result.status, funds: result.funds }
+
+  // The bill doesn't rise.
+  claim if lines.all(line => line.filled <= line.quantity) {
+    result.funds.statement().total.units <= lines.sum(line => line.quantity * line.unit_price.units)
+  }
+
+  // Its money stays on record, and all that's beyond the bill is owed back or has been refunded.
+  claim {
+    (before, after) = (order.funds.statement(), result.funds.statement())
+    after.received == before.received
+      and after.refunded == before.refunded
+      and after.refund_due + after.refunded == max(after.received - after.total, 0)
+  }
+
+  total = lines.sum(line => line.unit_price * line.filled)
+  if total == 0 { return order.ended(:canceled) }
+  var settled = copy order
+  settled.funds.reduce(total)
+  settled
+}
