@@ -48,6 +48,7 @@ Once it's up, this takes one run from its offer to its first batch:
 | `POST /runs` | Offers a run |
 | `GET /runs/:id/forecast` | What would be made, and at what prices, if it started now |
 | `POST /runs/:id/start`, `POST /runs/:id/cancel` | Makes orders of its pledges, or owes all of its money back |
+| `POST /runs/:id/close` | Ends a started run with the pieces that have come, and bills for just those |
 | `POST /pledges/:id/deposit`, `/payments`, `/refunds` | Records an `amount` that has changed hands |
 | `POST /pledges/:id/corrections` | Takes an `amount` that was recorded by mistake off its payments |
 | `POST /parts/:id/batches`, `GET /parts/:id/batches` | Records `good` and `rejected` pieces, with `is_remake` if they replace rejects, and says who gets them |
@@ -83,6 +84,11 @@ For every input, of the functions that decide:
   one. However a batch is marked, each of its rejects is owed if a buyer is waiting for it.
 - After a void, a part's counts are the sums of the batches that were loaded, and its remakes are no
   more than their rejects. That the remakes are exactly as if only those had come is only tested.
+- At a close, in the order given, a set takes all of its pieces if they're left and otherwise none,
+  and any other line takes what's left, up to its quantity. No piece is given out twice. Nobody ends
+  with fewer than filling in line gave them, unless their set wasn't complete and can't be finished.
+- Each order is then billed for just its pieces, which is no more than its lines came to at the
+  start. All else that it paid is owed back or has been refunded, and with no pieces it's canceled.
 
 The proofs stop at the SQL and the handlers. That the right rows are loaded, that the answers are
 saved and sent, and when a request is refused for its run's or its pledge's status, are only tested.
@@ -91,12 +97,14 @@ saved and sent, and when a request is refused for its run's or its pledge's stat
 These are checked before each commit, whichever route made it. They aren't proved.
 - Top prices, earned prices, sets and order totals.
 - Each order's deposit has been paid, and each line is for a part of its pledge's own run.
-- A run makes some part if it stands as started, and none if it's open or canceled.
+- A run makes some part if it stands as started or closed, and none if it's open or canceled.
 - No deposit is still held for a run that has started or been canceled, no more is refunded than was
   owed, and no update lowers a recorded deposit, payment, correction or refund.
 - A pledge's corrections are no more than its payments.
 - A part's good and rejected counts are the sums of its batches that aren't void, and its orders are
   filled in line.
+- After a close, each total is for the pieces that were filled, each set has all of its pieces or
+  none, and no line outside a set is short while a piece is spare or has gone to someone behind it.
 - No batch is deleted, and the only change to one is to void it, once.
 - Its remakes are no more than were rejected, or than are awaited. Their exact count isn't checked.
 - No token is stored for account 1.
@@ -112,7 +120,8 @@ These are checked before each commit, whichever route made it. They aren't prove
   ends the last one.
 - **That no write is refused or held up by a write to another run.** src/busy.tests makes each kind
   of write slow, while other runs take theirs.
-- **Races, crashes and retries,** in simulations of starts, cancels, payments and batches.
+- **Races, crashes and retries,** in simulations of starts, cancels, closes, payments, batches and
+  voids.
   src/repeats.tests also sends each deposit, payment, correction, refund, batch and void again at
   every later stage.
 

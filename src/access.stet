@@ -60,7 +60,7 @@ pub fn accounts_for_staff(staff: Staff<Text>) -> sql.Writable<Accounts, sql.Ever
 // Anyone who's signed in may read these, and only the restorer writes them. A table's line for
 // `row_ids.Table` allows an Id, which a change needs in order to reply with a row's text.
 
-pub type RunStatus = open | started | canceled
+pub type RunStatus = open | started | canceled | closed
 pub RunStatus is Json
 pub RunStatus is Row
 

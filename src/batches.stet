@@ -20,7 +20,7 @@ pub fn add_routes(edit router: http.Router<Text>) {
 data PartBatch is Row { part_id: Int, batch: Batch }
 
 // The pieces of one part that an order gains. They're negative if it loses some.
-data Fill { pledge_id: Int, pieces: Int }
+pub data Fill { pledge_id: Int, pieces: Int }
 
 data Delivered is Json { fills: List<Fill>, to_come: Int, remakes: Int, spare: Int }
 
@@ -31,7 +31,7 @@ fn add_batch(staff: Staff<Text>, edit tx: Tx, part_id: Int, batch: Batch) -> Cre
 
   locked = access.lock_run_of_part(edit tx, part_id)
   part = error.found(tx.find<Part>(access.parts(), part_id))
-  if part.unit_price is none {
+  if locked.run.status != :started or part.unit_price is none {
     fail error.conflict("This part isn't being made.", code: "not_being_made")
   }
 
@@ -96,7 +96,7 @@ fn fill_orders(
 }
 
 // This is one statement, since a part may have thousands of orders.
-fn save_fills(staff: Staff<Text>, locked: Locked, edit tx: Tx, part_id: Int, fills: [Fill]) {
+pub fn save_fills(staff: Staff<Text>, locked: Locked, edit tx: Tx, part_id: Int, fills: [Fill]) {
   (ids, pieces) = (fills.map(fill => fill.pledge_id), fills.map(fill => fill.pieces))
   tx.execute("""
     update {access.lines_to_change(staff, locked)}

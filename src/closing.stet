@@ -1,21 +1,24 @@
 // How a run stops taking pledges. The restorer watches its forecast, and starts it once it's
-// viable, or else cancels it.
+// viable, or else cancels it. A run that has started is closed when no more pieces will come.
 import error
 import json { Json }
 import server/db { Tx }
 import server/http { Staff }
 import server/verbs { Verbs }
-import ./access { Run }
+import ./access { Locked, Part, Run }
+import ./batches { Fill }
+import ./dealing
 import ./decision { Line }
 import ./plan { PartForecast, Plan }
 import ./pledges { Pledge }
 import ./runs { RunView }
 
 pub fn add_routes(edit router: http.Router<Text>) {
-  // Deciding the largest run can take longer than a request is usually allowed.
+  // Deciding or dealing out the largest run can take longer than a request is usually allowed.
   router.with(http.Options { cpu: 5s }, group => {
     group.query("GET /runs/:id/forecast", show_forecast)
     group.change("POST /runs/:id/start", commit_run)
+    group.change("POST /runs/:id/close", close_run)
   })
 
   router.change("POST /runs/:id/cancel", cancel_run)
@@ -82,6 +85,10 @@ fn cancel_run(staff: Staff<Text>, edit tx: Tx, id: Int) -> RunView {
     fail error.conflict("This run has already been canceled.", code: "already_canceled")
   }
 
+  if locked.run.status == :closed {
+    fail error.conflict("This run has been closed.", code: "already_closed")
+  }
+
   parts = runs.parts_of(edit tx, id)
   if parts.any(part => part.progress.good > 0) {
     fail error.conflict("Some of this run's orders have been filled.", code: "already_filling")
@@ -103,4 +110,49 @@ fn cancel_run(staff: Staff<Text>, edit tx: Tx, id: Int) -> RunView {
     """)
   tx.must_change("update {access.runs_for_staff(staff)} set status = 'canceled' where id = {id}")
   runs.view(edit tx, id)
+}
+
+fn close_run(staff: Staff<Text>, edit tx: Tx, id: Int) -> RunView {
+  locked = access.lock_run(edit tx, id)
+  runs.check_started(locked.run)
+
+  parts = runs.parts_of(edit tx, id)
+  rows = access.pledges_to_change(staff, locked)
+  ordered =
+    tx.all<Pledge>("select * from {rows} where run_id = {id} and status = 'ordered' order by id")
+  lines = tx.all<dealing.Line>("""
+    select * from {access.lines_for_staff(staff)}
+    where part_id = any({parts.map(part => part.id.value)}) and unit_price is not null
+    """)
+    .group_by(line => line.pledge_id)
+
+  orders = ordered.map(pledge => lines[pledge.id])
+  dealt = dealing.deal(Map.of(parts, part => (part.id.value, part.progress.good)), orders)
+  for part in parts { close_part(staff, locked, edit tx, part, orders, dealt) }
+  for at, pledge in ordered { tx.save(rows, pledge, dealing.settle(pledge, dealt[at])) }
+
+  tx.must_change("update {access.runs_for_staff(staff)} set status = 'closed' where id = {id}")
+  runs.view(edit tx, id)
+}
+
+// `dealt` has the same lines as `orders`, filled as the close leaves them.
+fn close_part(
+  staff: Staff<Text>,
+  locked: Locked,
+  edit tx: Tx,
+  part: Part,
+  orders: [List<dealing.Line>],
+  dealt: [List<dealing.Line>],
+) {
+  var fills = List<Fill>(), taken = 0
+  for at, order in dealt {
+    i = order.find_where(line => line.part_id == part.id.value) else continue
+    taken += order[i].filled
+    pieces = order[i].filled - orders[at][i].filled
+    if pieces != 0 { fills.push(Fill { pledge_id: order[i].pledge_id, pieces }) }
+  }
+
+  batches.save_fills(staff, locked, edit tx, part.id.value, fills)
+  progress = part.progress.closed(taken)
+  tx.save(access.parts_to_change(staff, locked), part, Part { ..part, progress })
 }

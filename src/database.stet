@@ -256,5 +256,68 @@ pub Migrations is db.Schema {
         """,
     ),
     db_rules.on_delete("a_batch_is_never_deleted", "batch", "false"),
+    // An older build can't read a closed run.
+    db.step(
+      "add_closes",
+      """
+        alter table part
+          add taken integer,
+          add constraint closed_parts_await_nothing check (taken is null or (taken <= good and remakes = 0))
+        """,
+    ).block_rollback(),
+    db_rules.always(
+      "parts_follow_their_run",
+      "run",
+      """
+        (status in ('started', 'closed')) = exists (select 1 from part where run_id = run.id and run_size > 0)
+        and not exists (select 1 from part
+          where run_id = run.id and (taken is not null) <> (run.status = 'closed'))
+        """,
+    ),
+    db_rules.drop("only_started_runs_make_parts"),
+    db_rules.always(
+      "total_is_for_its_pieces",
+      "pledge",
+      """
+        coalesce(total, 0) = case when (select run.status from run where run.id = pledge.run_id) = 'closed'
+          then (select coalesce(sum(filled * unit_price), 0) from line where pledge_id = pledge.id)
+          else (select coalesce(sum(quantity * unit_price), 0) from line where pledge_id = pledge.id) end
+        """,
+    ),
+    db_rules.drop("total_adds_up"),
+    db_rules.always(
+      "closed_sets_are_whole",
+      "pledge",
+      """
+        (select run.status from run where run.id = pledge.run_id) <> 'closed'
+        or not exists (select 1 from line where pledge_id = pledge.id and set_number is not null
+          group by set_number having sum(filled) not in (0, sum(quantity)))
+        """,
+    ),
+    db_rules.always(
+      "good_pieces_are_filled_or_spare",
+      "part",
+      """
+        coalesce(taken, least(good, run_size)) = (select coalesce(sum(filled), 0) from line
+          where part_id = part.id and unit_price is not null)
+        """,
+    ),
+    db_rules.drop("good_pieces_are_given_out"),
+    // After a close, a set may have been passed over. While any other line is short, no piece has
+    // gone to those behind it, and none is spare.
+    db_rules.always(
+      "only_a_close_passes_over_a_set",
+      "part",
+      """
+        (select coalesce(
+            coalesce(max(pledge_id) filter (where filled > 0), 0)
+              <= min(pledge_id) filter (where filled < quantity and (part.taken is null or set_number is null))
+            and (sum(filled) = part.good
+              or count(*) filter (where filled < quantity and set_number is null) = 0),
+            true)
+          from line where part_id = part.id and unit_price is not null)
+        """,
+    ),
+    db_rules.drop("nobody_jumps_the_line"),
   ]
 }

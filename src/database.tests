@@ -7,7 +7,7 @@ import server/test_db
 import ./filling { Batch }
 import ./scene {
   add_backer, add_run, correct, start_three_orders, deliver, flap, pay, ramp, refund, start_run,
-  void, want, with_server,
+  void, close, want, with_server,
 }
 
 with scenarios
@@ -44,7 +44,7 @@ test "the database refuses a write that breaks a rule" {
       "update part set run_size = 2 where id = 2",
       "update pledge set total = 140 where id = 2",
     ])
-    expect_broken("total_adds_up", ["update pledge set total = total + 1 where id = 1"])
+    expect_broken("total_is_for_its_pieces", ["update pledge set total = total + 1 where id = 1"])
     expect_broken("deposit_is_whole", ["update pledge set deposit = 1 where id = 1"])
     expect_broken("refunds_were_owed", ["update pledge set refunded = 1 where id = 1"])
     expect_broken("refunds_were_owed", ["update pledge set refunded = 12.01 where id = 3"])
@@ -57,11 +57,11 @@ test "the database refuses a write that breaks a rule" {
 
     another_ramp: Sql =
       "insert into batch (part_id, good, rejected, is_remake) values (1, 1, 0, false)"
-    expect_broken("good_pieces_are_given_out", [
+    expect_broken("good_pieces_are_filled_or_spare", [
       another_ramp,
       "update part set good = 2 where id = 1",
     ])
-    expect_broken("nobody_jumps_the_line", [
+    expect_broken("only_a_close_passes_over_a_set", [
       another_ramp,
       "update part set good = 2 where id = 1",
       "update line set filled = 1 where pledge_id = 2 and part_id = 1",
@@ -104,13 +104,9 @@ test "the database ties orders to deposits, lines to runs, and counts to batches
       "update part set rejected = 3, remakes = 3 where id = 1",
     ])
 
-    expect_broken("only_started_runs_make_parts", [
-      "update run set status = 'canceled' where id = 1",
-    ])
-    expect_broken("only_started_runs_make_parts", ["update run set status = 'open' where id = 1"])
-    expect_broken("only_started_runs_make_parts", [
-      "update run set status = 'started' where id = 2",
-    ])
+    expect_broken("parts_follow_their_run", ["update run set status = 'canceled' where id = 1"])
+    expect_broken("parts_follow_their_run", ["update run set status = 'open' where id = 1"])
+    expect_broken("parts_follow_their_run", ["update run set status = 'started' where id = 2"])
 
     expect_broken("money_is_never_forgotten", ["update pledge set refunded = 0 where id = 2"])
     expect_broken("money_is_never_forgotten", ["update pledge set payments = 0 where id = 1"])
@@ -145,6 +141,32 @@ test "the database keeps each batch as it was recorded, and a void one void" {
     expect_broken("a_batch_is_only_ever_voided", [
       "update part set rejected = 1 where id = 1",
       "update batch set is_void = false",
+    ])
+  })
+}
+
+test "the database keeps a closed run's bills to its pieces, and its sets whole" {
+  with_server(() => {
+    // Ann's set is passed over, Bo has two ramps and Cy one, and one is spare.
+    _ = (start_three_orders(), deliver(ramp, Batch { good: 4, rejected: 1 }, key: "a"))
+    expect_broken("parts_follow_their_run", ["update part set taken = 4 where id = 1"])
+    expect close().status() == 200
+
+    expect_broken("parts_follow_their_run", ["update part set taken = null where id = 2"])
+    expect_broken("closed_parts_await_nothing", ["update part set taken = 1 where id = 2"])
+    expect_broken("good_pieces_are_filled_or_spare", ["update part set taken = 4 where id = 1"])
+    expect_broken("total_is_for_its_pieces", [
+      "update pledge set status = 'ordered', total = 100 where id = 1",
+    ])
+    expect_broken("closed_sets_are_whole", [
+      "update line set filled = 1 where pledge_id = 1 and part_id = 1",
+      "update part set taken = 4 where id = 1",
+      "update pledge set status = 'ordered', total = 90 where id = 1",
+    ])
+    expect_broken("only_a_close_passes_over_a_set", [
+      "update line set filled = 0 where pledge_id = 3",
+      "update part set taken = 2 where id = 1",
+      "update pledge set status = 'canceled', total = 0 where id = 3",
     ])
   })
 }

@@ -36,20 +36,40 @@ pub fn share_out(needs: [Pieces], good: Pieces) -> List<Int> {
 pub data Batch is Json, Row { good: Pieces, rejected: Pieces = 0, is_remake: Bool = false }
 
 // How far the making of one part has come. `remakes` are the rejected pieces that the maker has yet
-// to replace.
-pub data Progress is Row { run_size: Pieces, good: Pieces, rejected: Pieces, remakes: Pieces }
+// to replace. Once the run is closed, `taken` is how many good pieces went to buyers.
+pub data Progress is Row {
+  run_size: Pieces,
+  good: Pieces,
+  rejected: Pieces,
+  remakes: Pieces,
+  taken: Pieces? = none,
+}
+
+// The pieces that buyers will have in the end.
+fn Progress.wanted(self) -> Pieces { @taken else @run_size }
 
 // The good pieces that buyers are still waiting for, including the remakes.
 pub fn Progress.to_come(self) -> Int {
-  claim result == if @good < @run_size { @run_size - @good } else { 0 }
+  claim if @taken is none {
+    result == if @good < @run_size { @run_size - @good } else { 0 }
+  }
 
-  max(@run_size - @good, 0)
+  max(@wanted() - @good, 0)
 }
 
 pub fn Progress.spare(self) -> Int {
-  claim @good + @to_come() == @run_size + result
+  claim @good + @to_come() == (@taken else @run_size) + result
 
-  max(@good - @run_size, 0)
+  max(@good - @wanted(), 0)
+}
+
+// No more batches will come, and buyers keep `taken` of the good pieces.
+pub fn Progress.closed(self, taken: Pieces) -> Progress {
+  require taken <= @good
+  claim result.to_come() == 0 and result.remakes == 0 and result.spare() == @good - taken
+  claim result.run_size == @run_size and result.good == @good and result.rejected == @rejected
+
+  Progress { ..self, remakes: 0, taken }
 }
 
 // The pieces that are to come and aren't remakes, so the maker has yet to try them at all.
@@ -57,9 +77,11 @@ spec fn Progress.untried(self) -> Int { max(@run_size - @good, 0) - @remakes }
 
 // Returns none if the batch would take a count past what `Pieces` holds.
 pub fn Progress.after(self, batch: Batch) -> Progress? {
+  require @taken is none
   claim (result is none) == (max(@good + batch.good, @rejected + batch.rejected) > 1_000_000_000)
   claim if result is some(next) {
     next.run_size == @run_size
+      and next.taken is none
       and next.good == @good + batch.good
       and next.rejected == @rejected + batch.rejected
   }

@@ -45,6 +45,7 @@ fn set_up_collector(name: Str) -> Customer {
       "/runs/:id/forecast",
       "/runs/:id/start",
       "/runs/:id/cancel",
+      "/runs/:id/close",
       "/runs/:id/outstanding",
       "/pledges/:id/deposit",
       "/pledges/:id/payments",

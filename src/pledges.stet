@@ -24,7 +24,7 @@ const max_waiting_pledges = 2000  // in one run
 const max_pledges_each = 20       // in one run, counting those that were withdrawn
 
 // When its run starts, a pledge is `ordered` if any of its lines is committed, `left_out` if none
-// is, and `lapsed` if its deposit never came.
+// is, and `lapsed` if its deposit never came. An order that a close leaves no pieces is `canceled`.
 pub type Status = pledged | withdrawn | ordered | left_out | lapsed | canceled
 pub Status is Json
 pub Status is Row
@@ -193,8 +193,12 @@ fn show_pledge(user: MaybeStaff<Text>, edit tx: Tx, id: Int) -> PledgeView {
     "select * from {access.visible_lines(user)} where pledge_id = {pledge.id} order by part_id"
   )
   ahead = access.ahead_of(edit tx, pledge.run_id, pledge.id)
-  lines =
-    saved.map(line => LineView { line: format.Flat(line), place: line.place(pledge.status, ahead) })
+  is_closed = runs.find(edit tx, pledge.run_id).status == :closed
+  lines = saved.map(line => LineView {
+    line: format.Flat(line),
+    place: if is_closed { none } else { line.place(pledge.status, ahead) },
+  })
+
   PledgeView { summary: format.Flat(pledge.summary()), lines }
 }
 

@@ -129,3 +129,5 @@ pub fn deliver(part_id: Int, batch: Batch, key: Str) -> Reply {
 pub fn void(part_id: Int, batch_id: Int) -> Reply {
   restorer().post("/parts/{part_id}/batches/{batch_id}/void", "")
 }
+
+pub fn close(id: Int = 1) -> Reply { restorer().post("/runs/{id}/close", "") }
