@@ -16,7 +16,7 @@ with scenarios
 with Keys, KeyChecks = scene.fake_keys()
 
 const collector_count = 4
-const step_count = 60
+const step_count = 80
 
 // Most are at a tier's price, or a cent under it.
 const ramp_prices: List<Money> = [69.99, 70, 89.99, 90, 100.01, 500]
@@ -51,7 +51,7 @@ fn draw_batch(edit rng: Rng) -> Batch {
 
 // The odds of each kind of step. Any can come at any time, but those that take a run further are
 // likelier.
-table Kind | while_open: F64 | once_closed: F64 {
+table Kind | while_open: F64 | afterward: F64 {
   pledge   | 30              | 2
   withdraw | 5               | 2
   deposit  | 40              | 8
@@ -60,6 +60,7 @@ table Kind | while_open: F64 | once_closed: F64 {
   correct  | 1               | 12
   start    | 12              | 2
   cancel   | 1               | 6
+  close    | 1               | 8
   deliver  | 2               | 40
   void     | 0               | 12
 }
@@ -67,7 +68,7 @@ table Kind | while_open: F64 | once_closed: F64 {
 fn draw_step(edit rng: Rng, state: Model, run_id: Int) -> Step {
   pledges = state.pledges.filter(one => one.run_id == run_id)
   is_open = state.runs[run_id - 1].status == "open"
-  odds = Kind.all.map(kind => if is_open { kind.while_open } else { kind.once_closed })
+  odds = Kind.all.map(kind => if is_open { kind.while_open } else { kind.afterward })
   kind = Kind.all[rng.weighted(odds) else panic("some step is possible")]
   if kind == :pledge or (is_open and pledges.size < 3) or pledges.is_empty() {
     return :pledge(rng.below(collector_count), run_id, draw_wants(edit rng, run_id))
@@ -86,6 +87,7 @@ fn draw_step(edit rng: Rng, state: Model, run_id: Int) -> Step {
     }
     :start => :start(run_id)
     :cancel => :cancel(run_id)
+    :close => :close(run_id)
     :deliver => :deliver(one_of(edit rng, model.parts_of(run_id)), draw_batch(edit rng))
     :void => {
       batches = state.batches.filter(one => model.run_of(one.part_id) == run_id)
@@ -105,6 +107,7 @@ fn send(step: Step, state: Model, collectors: [TestClient], key: Str) -> Reply {
     :correct(id, amount) => correct(id, amount, key)
     :start(run_id) => start_run(run_id)
     :cancel(run_id) => restorer().post("/runs/{run_id}/cancel", "")
+    :close(run_id) => scene.close(run_id)
     :deliver(part_id, batch) => deliver(part_id, batch, key)
     :void(batch_id) => void(state.batches[batch_id - 1].part_id, batch_id)
   }

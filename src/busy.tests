@@ -17,6 +17,7 @@ with Keys, KeyChecks = scene.fake_keys()
 with Over = Flag {}
 
 const slow_write = 6s
+const endings: List<Text> = ["cancel", "close"]
 
 shared port Over = Flag { set, get }
 
@@ -41,7 +42,7 @@ fn hold_rows_of_first_run() {
 }
 
 // Takes a new run through every kind of write, each of which has to succeed within `limit`.
-fn take_run_through(collector: TestClient, run: Reply, limit: Duration) {
+fn take_run_through(collector: TestClient, run: Reply, ending: Str, limit: Duration) {
   (run_id, part_id) = (run.int_at("id"), run.int_at("parts.0.id"))
   wants = [want(part_id, 3, 100)]
 
@@ -58,7 +59,7 @@ fn take_run_through(collector: TestClient, run: Reply, limit: Duration) {
   _ = taken(limit, () => deliver(part_id, Batch { good: 3 }, key: "batch {id}"))
   batch_id = restorer().get("/parts/{part_id}/batches").int_at("items.0.id")
   _ = taken(limit, () => void(part_id, batch_id))
-  _ = taken(limit, () => restorer().post("/runs/{run_id}/cancel", ""))
+  _ = taken(limit, () => restorer().post("/runs/{run_id}/{ending}", ""))
 }
 
 fn taken(limit: Duration, write: fn() -> Reply) -> Reply {
@@ -76,7 +77,8 @@ fn while_busy(slow_writes: concurrent fn()) {
   _ = tasks.map_index(3, i => match i {
     0 => hold_rows_of_first_run()
     1 => while not Over.get() {
-      take_run_through(collector, taken(1s, () => add_run()), limit: 1s)
+      run = taken(1s, () => add_run())
+      take_run_through(collector, run, endings[run.int_at("id") % 2], limit: 1s)
       _ = tasks.sleep(2s)
     }
     else => {
@@ -103,8 +105,9 @@ test "slow batches are taken just after a slow start, while other runs take writ
 
 test "no write is refused, held up or tried again because of a write to another run" {
   set_time_limit(120s)
+  ending = each(endings)
   with_server(() => {
     (ann, run) = (add_collector("ann"), add_run())
-    while_busy(() => take_run_through(ann, run, limit: slow_write + 1s))
+    while_busy(() => take_run_through(ann, run, ending, limit: slow_write + 1s))
   })
 }

@@ -34,7 +34,8 @@ pub data Pledge {
   corrected: Money = 0,
 }
 
-pub data Line { pledge_id: Int, want: Want, unit_price: Money? = none }
+// `kept` is the pieces that a close left it.
+pub data Line { pledge_id: Int, want: Want, unit_price: Money? = none, kept: Int? = none }
 
 pub data Delivery { id: Int, part_id: Int, batch: Batch, is_void: Bool = false }
 
@@ -55,6 +56,7 @@ pub type Step =
   | correct(id: Int, amount: Money)
   | start(run_id: Int)
   | cancel(run_id: Int)
+  | close(run_id: Int)
   | deliver(part_id: Int, batch: Batch)
   | void(batch_id: Int)
 
@@ -86,8 +88,9 @@ pub fn Model.apply(edit self, step: Step) -> Bool {
     }
     :start(run_id) => return @start(run_id)
     :cancel(run_id) => return @cancel(run_id)
+    :close(run_id) => return @close(run_id)
     :deliver(part_id, batch) => {
-      if @run_size(part_id) == 0 { return false }
+      if @run_size(part_id) == 0 or @is_closed(part_id) { return false }
       @batches.push(Delivery { id: @batches.size + 1, part_id, batch })
     }
     :void(batch_id) => {
@@ -136,7 +139,7 @@ fn Model.start(edit self, run_id: Int) -> Bool {
 }
 
 fn Model.cancel(edit self, run_id: Int) -> Bool {
-  if @runs[run_id - 1].status == "canceled" { return false }
+  if @runs[run_id - 1].status is "canceled" | "closed" { return false }
   if parts_of(run_id).any(part_id => @good(part_id) > 0) { return false }
   for edit pledge in @pledges {
     if pledge.run_id == run_id and (pledge.status == "pledged" or pledge.status == "ordered") {
@@ -149,6 +152,41 @@ fn Model.cancel(edit self, run_id: Int) -> Bool {
   }
 
   @runs[run_id - 1].status = "canceled"
+  true
+}
+
+// Each pledge helps itself from a heap of pieces, and then puts back any set that it can't finish.
+fn Model.close(edit self, run_id: Int) -> Bool {
+  if @runs[run_id - 1].status != "started" { return false }
+  var heap = parts_of(run_id).flat_map(part_id => List.filled(@good(part_id), part_id))
+  for pledge in @pledges.filter(one => one.run_id == run_id and one.status == "ordered") {
+    for edit line in @lines {
+      if line.pledge_id != pledge.id or line.unit_price is none { continue }
+      var kept = 0
+      while kept < line.want.quantity and heap.find(line.want.part_id) is some(at) {
+        _ = heap.remove(at)
+        kept += 1
+      }
+
+      line.kept = kept
+    }
+
+    short =
+      @orders().filter(line => line.pledge_id == pledge.id and line.pieces() < line.want.quantity)
+    broken_sets = short.filter_map(line => line.want.set_number)
+    for edit line in @lines {
+      if line.pledge_id == pledge.id and line.want.set_number is some(n) and broken_sets.has(n) {
+        heap.grow_by(line.pieces(), line.want.part_id)
+        line.kept = 0
+      }
+    }
+
+    if not @orders().any(line => line.pledge_id == pledge.id and line.pieces() > 0) {
+      @pledges[pledge.id - 1].status = "canceled"
+    }
+  }
+
+  @runs[run_id - 1].status = "closed"
   true
 }
 
@@ -204,6 +242,16 @@ fn is_content(line: Line, chosen: [Line], lines: [Line]) -> Bool {
 fn Model.orders(self) -> List<Line> { @lines.filter(line => line.unit_price is not none) }
 fn Model.run_size(self, part_id: Int) -> Int { pieces_of(@orders(), part_id) }
 
+fn Model.is_closed(self, part_id: Int) -> Bool { @runs[run_of(part_id) - 1].status == "closed" }
+
+// The pieces that a committed line is billed for.
+fn Line.pieces(self) -> Int { @kept else @want.quantity }
+
+fn Model.spare(self, part_id: Int) -> Int {
+  lines = @orders().filter(line => line.want.part_id == part_id)
+  max(@good(part_id) - lines.sum(line => line.pieces()), 0)
+}
+
 fn Model.batches_of(self, part_id: Int) -> List<Batch> {
   @batches.filter(one => one.part_id == part_id and not one.is_void).map(one => one.batch)
 }
@@ -212,6 +260,7 @@ fn Model.good(self, part_id: Int) -> Int { @batches_of(part_id).sum(batch => bat
 
 // The line for a part has an entry for each piece that's awaited, which is its pledge's id.
 fn Model.queue(self, part_id: Int) -> List<Int> {
+  if @is_closed(part_id) { return [] }
   var queue = List<Int>()
   for line in @lines {
     is_live = line.unit_price is not none or @pledges[line.pledge_id - 1].status == "pledged"
@@ -225,6 +274,7 @@ fn Model.queue(self, part_id: Int) -> List<Int> {
 
 // Goes through the batches a piece at a time.
 fn Model.remakes(self, part_id: Int) -> Int {
+  if @is_closed(part_id) { return 0 }
   var untried = @run_size(part_id), remakes = 0
   for batch in @batches_of(part_id) {
     for _ in 0..batch.good {
@@ -267,7 +317,7 @@ pub fn Model.statement(self, pledges: [Pledge]) -> Statement {
   var sum = Statement {}
   for pledge in pledges {
     lines = @lines.filter(line => line.pledge_id == pledge.id)
-    total = lines.sum(line => (line.unit_price else 0) * line.want.quantity)
+    total = lines.sum(line => (line.unit_price else 0) * line.pieces())
     sum.received += pledge.paid
     sum.refunded += pledge.refunded
     sum.corrected += pledge.corrected
@@ -304,7 +354,7 @@ pub fn Model.lines_json(self, pledge_id: Int) -> Text {
     Want { part_id, quantity, top_price, set_number } = line.want
     queue = @queue(part_id)
     awaited = queue.count(id => id == pledge_id)
-    filled = if line.unit_price is none { 0 } else { quantity - awaited }
+    filled = if line.unit_price is none { 0 } else { line.pieces() - awaited }
     place =
       queue.find(pledge_id).map(at => Place { number: Set.of(queue[..=at]).size, pieces_ahead: at })
     LineView {
@@ -351,7 +401,7 @@ pub fn Model.outstanding_json(self, run_id: Int) -> Text {
     rejected: @batches_of(part_id).sum(batch => batch.rejected),
     to_come: if @run_size(part_id) == 0 { 0 } else { @queue(part_id).size },
     remakes: @remakes(part_id),
-    spare: max(@good(part_id) - @run_size(part_id), 0),
+    spare: @spare(part_id),
   })
 
   pledges = @pledges.filter(pledge => pledge.run_id == run_id)

@@ -45,7 +45,7 @@ fn Books.transfer(edit self, kind: Str, due: Money) {
   }
 }
 
-type Ending = withdrawn | canceled | filled
+type Ending = withdrawn | canceled | filled | closed
 
 test "no deposit, payment, correction, refund, batch or void is counted twice, however late it's repeated" {
   // The order is for 270, and the deposit is nothing, or half as much, or the same, or a multiple.
@@ -65,13 +65,14 @@ test "no deposit, payment, correction, refund, batch or void is counted twice, h
       payment = amount(1, "balance_due").div(2, :down)
       books.transfer("payments", payment)
       books.transfer("corrections", payment.div(3, :down))
-      batch = Batch { good: if ending == :filled { 1 } else { 0 }, rejected: 1 }
+      batch = Batch { good: if ending is :filled | :closed { 1 } else { 0 }, rejected: 1 }
       books.record("/parts/1/batches", json.encode(batch))
       books.record("/parts/1/batches", json.encode(Batch { good: 40 }))
       books.record("/parts/1/batches/2/void", "")
     }
 
     if ending == :canceled { expect restorer().post("/runs/1/cancel", "").status() == 200 }
+    if ending == :closed { books.record("/runs/1/close", "") }
     books.transfer("refunds", amount(1, "refund_due"))
     books.repeat_all()
   })

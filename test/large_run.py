@@ -2,8 +2,8 @@
 """Takes the largest run through two copies of the built server, which share a database.
 
 Pledges of 20 lines arrive several at a time, and 180 of them drop out one by one, each because of
-the last, which is close to the longest that a decision can take. The run is then filled, or
-canceled if ENDING is "cancel", while other runs come and go.
+the last, which is close to the longest that a decision can take. The run is then filled and
+closed, or canceled if ENDING is "cancel", while other runs come and go.
 """
 import itertools
 import json
@@ -103,6 +103,11 @@ def back(n, token):
     return pledge["id"]
 
 
+def void_first_batch(part_id):
+    batches = f"/parts/{part_id}/batches"
+    return call("POST", f"{batches}/{call('GET', batches)['items'][0]['id']}/void")
+
+
 def take_small_run_through(n):
     """Makes each kind of write, on a run of its own."""
     token = add_collector(n)
@@ -122,10 +127,13 @@ def take_small_run_through(n):
     second = back_it()
     call("POST", f"{path}/start", copy=n)
     call("POST", f"{second}/payments", {"amount": 9})
+    call("POST", f"{second}/corrections", {"amount": 1})
+    call("POST", f"/parts/{part_id}/batches", {"good": 1}, 201)
     if n % 2:
+        void_first_batch(part_id)
         call("POST", f"{path}/cancel")
     else:
-        call("POST", f"/parts/{part_id}/batches", {"good": 1}, 201)
+        call("POST", f"{path}/close")
 
 
 @contextmanager
@@ -190,10 +198,17 @@ def start_and_finish(pool, ids, tokens):
         assert call("GET", "/runs/1/outstanding")["money"]["refund_due"] == money["received"]
         return
 
+    def fill_every_order(part_id):
+        batch = call("POST", f"/parts/{part_id}/batches", {"good": BUYERS * QUANTITY + 7}, 201)
+        assert batch["fills"] == [{"pledge_id": id, "pieces": QUANTITY} for id in in_line]
+        assert batch["spare"] == 7
+
     with timed("one batch that fills every order"):
-        batch = call("POST", "/parts/1/batches", {"good": BUYERS * QUANTITY + 7}, 201)
-    assert batch["fills"] == [{"pledge_id": id, "pieces": QUANTITY} for id in in_line]
-    assert batch["spare"] == 7
+        fill_every_order(1)
+    with timed("its void"):
+        assert void_first_batch(1) == {"to_come": BUYERS * QUANTITY, "remakes": 0, "spare": 0}
+    with timed("the same batch again"):
+        fill_every_order(1)
 
     with timed("16 batches at once"):
         batch = {"good": 150, "rejected": 1}
@@ -201,6 +216,18 @@ def start_and_finish(pool, ids, tokens):
     filled = [call("GET", f"/pledges/{id}")["lines"][1]["filled"] for id in in_line[:7]]
     assert filled == [QUANTITY] * 6 + [0], filled
     assert call("GET", "/runs/1/outstanding")["parts"][1]["remakes"] == 16
+
+    # Only six sets can be finished, so the close takes back the pieces of almost every line.
+    with timed("the other parts, at once"):
+        list(pool.map(fill_every_order, range(3, PARTS + 1)))
+    with timed("close"):
+        assert call("POST", "/runs/1/close")["status"] == "closed"
+    report = call("GET", "/runs/1/outstanding")
+    over = (BUYERS - 6) * QUANTITY + 7
+    assert [part["spare"] for part in report["parts"]] == [over, 0] + [over] * (PARTS - 2)
+    assert report["money"]["total"] == 6 * PARTS * QUANTITY * TOP_PRICE
+    assert report["money"]["refund_due"] == money["received"] - report["money"]["total"] / 10
+    assert [one["pledge_id"] for one in report["balances"] if one["balance_due"]] == in_line[:6]
 
 
 servers = [
