@@ -127,29 +127,68 @@ fn compare(state: Model, collectors: [TestClient], run_id: Int) {
   }
 }
 
+// The server and the model, as they go through the same steps.
+type History { state: Model, collectors: List<TestClient>, count: Int = 0 }
+
+fn History.new(edit rng: Rng) -> History {
+  var state = Model { runs: [] }
+  collectors = List.filled_by(collector_count, i => add_collector(model.name_of(i)))
+  for _ in 0..2 {
+    deposit_percent = one_of(edit rng, [0, 20, 33, 100])
+    _ = add_run(deposit_percent)
+    state.runs.push(model.Run { deposit_percent })
+  }
+
+  History { state, collectors }
+}
+
+fn History.play(edit self, run_id: Int, step: Step) {
+  @count += 1
+  status = send(step, @state, @collectors, key: "{@count}").status()
+  if @state.apply(step) {
+    expect status == if step is :pledge(_, _, _) | :deliver(_, _) { 201 } else { 200 }
+    compare(@state, @collectors, run_id)
+  } else {
+    expect status == 409
+  }
+}
+
 test "the server agrees with a plain model, after every step" (seed: u64) {
   set_time_limit(5m)
   with_server(() => {
-    var rng = random.new(seed), state = Model { runs: [] }
-    collectors = List.filled_by(collector_count, i => add_collector(model.name_of(i)))
-    for _ in 0..2 {
-      deposit_percent = one_of(edit rng, [0, 20, 33, 100])
-      _ = add_run(deposit_percent)
-      state.runs.push(model.Run { deposit_percent })
+    var rng = random.new(seed), history = History(edit rng)
+    for _ in 0..step_count {
+      run_id = 1 + rng.below(2)
+      history.play(run_id, draw_step(edit rng, history.state, run_id))
     }
 
-    for count in 0..step_count {
-      run_id = 1 + rng.below(2)
-      step = draw_step(edit rng, state, run_id)
-      status = send(step, state, collectors, key: "{count}").status()
-      if state.apply(step) {
-        expect status == if step is :pledge(_, _, _) | :deliver(_, _) { 201 } else { 200 }
-        compare(state, collectors, run_id)
-      } else {
-        expect status == 409
+    for run_id in 1..=2 { compare(history.state, history.collectors, run_id) }
+  })
+}
+
+// Few of the histories above close a run that has several sets, and pieces for only some of them.
+test "they agree on runs that are closed partway, with everyone in them" (seed: u64) {
+  set_time_limit(5m)
+  with_server(() => {
+    var rng = random.new(seed), history = History(edit rng)
+    for run_id in 1..=2 {
+      for collector in 0..collector_count {
+        wants = draw_wants(edit rng, run_id).map(one => Want { ..one, top_price: 100 })
+        history.play(run_id, :pledge(collector, run_id, wants))
+        added = history.state.pledges.last() else panic("the run is open")
+        if added.deposit > 0 { history.play(run_id, :deposit(added.id, added.deposit)) }
+      }
+
+      history.play(run_id, :start(run_id))
+      for _ in 0..12 {
+        step = draw_step(edit rng, history.state, run_id)
+        if step is not :cancel(_) | :close(_) { history.play(run_id, step) }
+      }
+
+      history.play(run_id, :close(run_id))
+      for _ in 0..6 {
+        history.play(run_id, draw_step(edit rng, history.state, run_id))
       }
     }
-
-    for run_id in 1..=2 { compare(state, collectors, run_id) }
   })
 }
