@@ -14,7 +14,8 @@ With Postgres 14 or later installed, this builds it and serves it on a developme
 
 ADMIN_TOKEN is the only token of account 1, the first restorer. To replace it, restart with another.
 The service listens on HOST and PORT, which are 127.0.0.1 and 8080 by default. In production, set
-DATABASE_URL, and put the names that it answers to in HOSTS.
+DATABASE_URL, and put the names that it answers to in HOSTS. Before you upgrade from a build that
+can't close a run, stop every copy of it, since those don't lock a run to write to it.
 
 Once it's up, this takes one run from its offer to its first batch:
 
@@ -77,8 +78,8 @@ For every input, of the functions that decide:
   refused after a refund. What's received leaves it out.
 - The restorer's totals are the sums over the pledges that were loaded, and the list of balances has
   each of those on which something is due, and no other.
-- Of the orders that a batch is shared among, none gets a piece until those ahead are filled, or
-  more than it lacks, and no good piece is spare while one waits.
+- Until a close, of the orders that a part's pieces are shared among, none gets one until those
+  ahead are filled, or more than it ordered, and no good piece is spare while one waits.
 - After a batch, the remakes are exactly the awaited pieces that the maker has already tried. A
   remake batch is taken to retry those first. Only a good piece clears one, and only a reject adds
   one. However a batch is marked, each of its rejects is owed if a buyer is waiting for it.
@@ -92,6 +93,8 @@ For every input, of the functions that decide:
 
 The proofs stop at the SQL and the handlers. That the right rows are loaded, that the answers are
 saved and sent, and when a request is refused for its run's or its pledge's status, are only tested.
+The compiler checks that a handler has locked a run before it writes parts, pledges, lines or
+batches. That it's the right run, and was locked before those were read, is only tested.
 
 ## What the database checks
 These are checked before each commit, whichever route made it. They aren't proved.
@@ -102,11 +105,11 @@ These are checked before each commit, whichever route made it. They aren't prove
   owed, and no update lowers a recorded deposit, payment, correction or refund.
 - A pledge's corrections are no more than its payments.
 - A part's good and rejected counts are the sums of its batches that aren't void, and its orders are
-  filled in line.
+  filled in line until a close.
+- Its remakes are no more than were rejected, or than are awaited. Their exact count isn't checked.
 - After a close, each total is for the pieces that were filled, each set has all of its pieces or
   none, and no line outside a set is short while a piece is spare or has gone to someone behind it.
 - No batch is deleted, and the only change to one is to void it, once.
-- Its remakes are no more than were rejected, or than are awaited. Their exact count isn't checked.
 - No token is stored for account 1.
 
 ## What's only tested
@@ -121,10 +124,10 @@ These are checked before each commit, whichever route made it. They aren't prove
 - **That no write is refused or held up by a write to another run.** src/busy.tests makes each kind
   of write slow, while other runs take theirs.
 - **Races, crashes and retries,** in simulations of starts, cancels, closes, payments, batches and
-  voids.
-  src/repeats.tests also sends each deposit, payment, correction, refund, batch and void again at
-  every later stage.
+  voids. src/repeats.tests also sends each deposit, payment, correction, refund, batch, void and
+  close again at every later stage.
 
 test/large_run.py takes the largest run, of 2,000 pledges of 20 lines, through two copies of the
 server that are busy with other runs, and slow/largest_run.sh takes it to each of its endings. On
-four cores, its forecast took up to 0.4 s and its start about 3 s, in under 30 MB.
+four cores, its forecast took up to 0.4 s, a batch or a void 0.3 s, and its start, cancel or close
+3 to 4 s, in under 40 MB.

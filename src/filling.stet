@@ -4,8 +4,8 @@ import sql { Row }
 
 pub type Pieces = Int where 0 <= it <= 1_000_000_000
 
-// `needs` has what each order still lacks, from the front of the line. Returns how many of the
-// good pieces each gets.
+// `needs` has each order's quantity, from the front of the line. Returns how many of the good
+// pieces each gets.
 pub fn share_out(needs: [Pieces], good: Pieces) -> List<Int> {
   claim result.size == needs.size
 
