@@ -1,12 +1,7 @@
 # Notes
 
 ## Open questions
-Each says what the service does today.
-
-- **Is a line that's alone in its set still a set?** Yes, so at a close it's filled whole or not at
-  all. A collector who would take some of its pieces should leave out `set_number`.
-- **Can a wrong void, correction, refund or close be taken back?** No. A voided batch or a corrected
-  payment can be recorded again, but a batch that's found to be wrong after a close stays as it is.
+None.
 
 ## Rules that must always hold
 1. Nobody is committed above their top price.
@@ -14,9 +9,9 @@ Each says what the service does today.
 3. Parts ordered as a set are committed together or left out together.
 4. Nobody is left out of a run that could have included them.
 5. Every deposit is applied or refunded in full, and only once.
-6. Good pieces go to those who pledged first, except that a close passes over a set that can't be
-   finished. Nobody gets more than they ordered.
-7. No collector sees or changes another's pledge.
+6. Good pieces go to those who pledged first, except that a shipped piece stays with its buyer, and
+   a close passes over a set that can't be finished. Nobody gets more than they ordered.
+7. No collector sees or changes another's pledge, address or shipments.
 8. Until a run starts, nothing that a collector is told about it depends on another's top price.
 9. Only a pledge whose deposit has come is ordered, and only for parts of its own run.
 10. A part's counts of good and rejected pieces are the sums of its batches that aren't void.
@@ -25,6 +20,8 @@ Each says what the service does today.
     else that they paid is owed back or refunded.
 13. A close never raises a bill, and takes pieces only from a set that can't be finished.
 14. A void or a correction erases no record, and counts only once.
+15. No piece is shipped twice, or before it's filled and paid for, or without the rest of its set.
+16. Only the void of its own shipment lets a shipped piece be taken from its buyer, or off their bill.
 
 ## Other rules
 - A run's parts, tiers and deposit can't be changed once it's offered.
@@ -45,22 +42,45 @@ Each says what the service does today.
   Before the start, it counts everyone ahead who hasn't withdrawn.
 - An order is filled whether or not its balance has been paid, and may be filled over several batches.
 - Each part has its own line, so a set may be filled part by part until a close.
+- A line that's alone in its set is still a set, so a close fills it whole or not at all, and it
+  ships whole. A collector who would take some of its pieces should leave out `set_number`.
 - A balance can be paid in parts, but not overpaid. So a payment after a cancel is refused.
 - A correction comes off a pledge's payments, never its deposit. It's refused if it's more than the
   payments less earlier corrections, or if the pledge has had a refund. `received` leaves it out.
+  It's taken even if it leaves shipped pieces unpaid.
 - Each piece that's rejected is a remake, unless it was itself one. Good pieces in a remake batch
   clear those, as do extra good pieces once the rest have come. Any beyond the run's size are spare.
 - A batch that's marked `is_remake` holds at most the remakes that were owed. Its other pieces are
   first tries, so their rejects are new remakes.
-- Any batch of a run that stands as started can be voided, once. It stays in its list, and all else
-  is as if only the other batches had been recorded, in their order.
+- Until a close, each line has its shipped pieces, and the part's other good pieces fill what's
+  lacking, in pledge order. So voiding a batch or a shipment can move pieces that aren't shipped.
+- A batch of a run that stands as started can be voided, once, unless that would leave fewer good
+  pieces than are shipped (`already_shipped`). It stays in its list. Shipped pieces stay where they
+  are, and all else is as if only the other batches had been recorded, in their order.
 - A run can be canceled, with everything owed back, while it has no good piece and isn't closed.
-- Only a started run can be closed. Its good pieces are then dealt out afresh, in pledge order. A
-  line in no set takes what's left, up to its quantity, and a set takes all of its pieces or none.
+- Only a started run can be closed. Each line keeps its shipped pieces, and the other good pieces
+  are dealt out afresh, in pledge order. A line in no set takes what's left, up to its quantity, and
+  a set takes all of its pieces or none.
 - At a close, each order's total becomes its filled pieces at the run's prices, and one with no
   pieces is canceled. Run sizes and unit prices stay as they were at the start.
 - In a closed run, no line has a place, nothing is to come or to be remade, and the good pieces that
-  nobody took are spare. It takes no pledge, start, batch, void or cancel, but money is recorded.
+  nobody took are spare. It takes no pledge, start, batch, batch's void or cancel, but money,
+  addresses and shipments are recorded.
+- A void, a correction, a refund or a close can't be taken back. A voided batch or shipment, or a
+  corrected payment, can be recorded again. A batch that's found wrong after a close stays as it is.
+- A pledge's address has 1 to 500 characters, not all white space. Its collector or the restorer may
+  set it at any time, and it's kept just as it was sent. It can be replaced, but not removed.
+- A line's `ready` is its filled pieces less those shipped, but 0 while its set isn't filled whole.
+- A pledge's `to_pay` is its shipped and ready pieces at the run's prices, less its `applied` money,
+  and never below 0.
+- The packing list has each order with a ready piece, even one that's unpaid or has no address.
+- A shipment is refused with the first of these that applies: `not_ready` if it has more of any part
+  than the pledge has ready, `split_set` if it has some of a set's pieces but not all, `no_address`,
+  and `not_paid` if `applied` doesn't cover its pieces and those already shipped.
+- A shipment keeps the address as it stood then, and its lines are shown by part id. Its `tracking`
+  has up to 100 characters. Postage stays outside the service.
+- A shipment can be voided, once (`already_void`). It stays in its list, and its pieces no longer
+  count as shipped. After a close, that changes no fill and no bill.
 - Only the restorer sees a forecast, since it could give away other collectors' top prices.
 - A start may hint at top prices, since a collector who moves up can tell that someone was left out.
 - Restorers are trusted. Each sees every top price, and can add another restorer or take a new token
