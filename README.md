@@ -42,6 +42,7 @@ Once it's up, this takes one run from its offer to its first batch:
 | `POST /runs/:id/pledges` | Pledges `lines` of `part_id`, `quantity` and `top_price`. Lines with the same `set_number` are a set |
 | `GET /pledges?run_id=`, `GET /pledges/:id` | Your pledges, and one's lines and places in line. The restorer sees everyone's |
 | `POST /pledges/:id/withdraw` | Withdraws your pledge, until its run starts |
+| `POST /pledges/:id/address` | Sets your pledge's `address`, at any time. The restorer may set anyone's |
 
 | The restorer | |
 |-|-|

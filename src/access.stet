@@ -154,6 +154,11 @@ Pledges is tables.OfMember {
   fixed = ["run_id"]
 }
 
+pub Pledges is row_ids.Table {
+  Key = Int
+  fn column() -> row_ids.Column { Pledges.whole().ids_in("id") }
+}
+
 pub type Lines {}
 
 Lines is tables.OfParent {
@@ -198,6 +203,17 @@ pub fn lines_to_change(staff: Staff<Text>, _: Locked) -> sql.Writable<Lines, sql
 pub fn visible_pledges(user: MaybeStaff<Text>) -> sql.Rows<Pledges> {
   if user.staff is some(staff) { return pledges_for_staff(staff) }
   own_pledges(user.caller)
+}
+
+pub fn set_address(edit tx: Tx, user: MaybeStaff<Text>, locked: Locked, id: Int, address: Str) {
+  if user.staff is some(staff) {
+    tx.must_change(
+      "update {pledges_to_change(staff, locked)} set address = {address} where id = {id}"
+    )
+  } else {
+    own = own_pledges_to_change(user.caller, locked)
+    tx.must_change("update {own} set address = {address} where id = {id}")
+  }
 }
 
 pub fn visible_lines(user: MaybeStaff<Text>) -> sql.Rows<Lines> {

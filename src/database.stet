@@ -319,5 +319,6 @@ pub Migrations is db.Schema {
         """,
     ),
     db_rules.drop("nobody_jumps_the_line"),
+    db.step("add_addresses", "alter table pledge add address text"),
   ]
 }

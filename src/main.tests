@@ -6,7 +6,7 @@ import server/scenarios
 import ./filling { Batch }
 import ./scene {
   add_collector, add_run, correct, deliver, pay, pledge, record, refund, restorer, start_run, void,
-  want, with_server,
+  set_address, want, with_server,
 }
 
 with scenarios
@@ -19,7 +19,7 @@ fn set_up_collector(name: Str) -> Customer {
     run = add_run()
     (run_id, part_id) = (run.int_at("id"), run.int_at("parts.0.id"))
     id = pledge(collector, [want(part_id, 3, 100)], run_id).int_at("id")
-    _ = record("deposit", id, 60)
+    _ = (record("deposit", id, 60), set_address(id, "{name}'s house", by: collector))
     if is_started {
       _ = (start_run(run_id), pay(id, 10, key: "pay {name}"), correct(id, 1, key: "correct {name}"))
       _ = deliver(part_id, Batch { good: 1, rejected: 1 }, key: "batch {name}")

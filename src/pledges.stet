@@ -6,11 +6,12 @@ import sql { Row }
 import server/db { Page, Tx }
 import server/http { Created, MaybeStaff, SignedIn }
 import server/row
+import server/row_ids { Id }
 import server/verbs { Verbs }
 import ./decision { Quantity }
 import ./funds { Funds, Statement, is_share }
 import ./money { Amount, Percent, Price }
-import ./access { Ahead }
+import ./access { Ahead, Pledges }
 import ./runs { Paging, max_parts }
 
 pub fn add_routes(edit router: http.Router<Text>) {
@@ -18,6 +19,7 @@ pub fn add_routes(edit router: http.Router<Text>) {
   router.read("GET /pledges", list_pledges)
   router.query("GET /pledges/:id", show_pledge)
   router.change("POST /pledges/:id/withdraw", withdraw)
+  router.change("POST /pledges/:id/address", change_address)
 }
 
 const max_waiting_pledges = 2000  // in one run
@@ -140,6 +142,26 @@ fn withdraw(collector: SignedIn<Text>, edit tx: Tx, id: Int) -> Summary {
   withdrawn.summary()
 }
 
+type Address = Text
+  where 1 <= it.char_count() <= 500 and not it.is_blank(),
+    "must have 1 to 500 characters, not all white space"
+
+data NewAddress is Json { address: Address }
+data Addressed is Json { id: Id<Pledges>, address: Text }
+
+fn change_address(
+  user: MaybeStaff<Text>,
+  edit tx: Tx,
+  id: Id<Pledges>,
+  new: NewAddress,
+) -> Addressed {
+  locked = access.lock_run_of_pledge(edit tx, access.visible_pledges(user), id.value)
+  access.set_address(edit tx, user, locked, id.value, new.address)
+  Addressed { id, address: new.address }
+}
+
+pub data AddressedPledge is Row { pledge: Pledge, address: Text? }
+
 // ## What a caller is shown
 
 pub data Summary is Json {
@@ -185,10 +207,11 @@ data Place { number: Int, pieces_ahead: Int }
 // A line has a place for as long as it's waiting, whether for its run or for its pieces.
 data LineView { line: format.Flat<SavedLine>, place: Place? }
 
-data PledgeView is Json { summary: format.Flat<Summary>, lines: List<LineView> }
+data PledgeView is Json { summary: format.Flat<Summary>, address: Text?, lines: List<LineView> }
 
 fn show_pledge(user: MaybeStaff<Text>, edit tx: Tx, id: Int) -> PledgeView {
-  pledge = error.found(tx.find<Pledge>(access.visible_pledges(user), id))
+  AddressedPledge { pledge, address } =
+    error.found(tx.find<AddressedPledge>(access.visible_pledges(user), id))
   saved = tx.all<SavedLine>(
     "select * from {access.visible_lines(user)} where pledge_id = {pledge.id} order by part_id"
   )
@@ -199,7 +222,7 @@ fn show_pledge(user: MaybeStaff<Text>, edit tx: Tx, id: Int) -> PledgeView {
     place: if is_closed { none } else { line.place(pledge.status, ahead) },
   })
 
-  PledgeView { summary: format.Flat(pledge.summary()), lines }
+  PledgeView { summary: format.Flat(pledge.summary()), address, lines }
 }
 
 fn SavedLine.place(self, status: Status, ahead: [Ahead]) -> Place? {

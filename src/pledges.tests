@@ -4,7 +4,7 @@ import server/scenarios
 import ./filling { Batch }
 import ./scene {
   add_backer, add_collector, deliver, start_run, add_run, flap, is_refused, pledge, ramp, restorer,
-  want, with_server,
+  set_address, want, with_server,
 }
 
 with scenarios
@@ -116,5 +116,38 @@ test "a collector moves up as those ahead withdraw, are left out and are filled"
     _ = deliver(ramp, Batch { good: 1 }, key: "b")
     expect place_of(cy, 3) is none and place_of(di, 4) == some((1, 0))
     expect place_of(di, 4, line: 1) == some((2, 2))
+  })
+}
+
+test "a pledge's collector or the restorer sets its address, at any time, and nobody else" {
+  with_server(() => {
+    (ann, bo, _) = (add_collector("ann"), add_collector("bo"), add_run())
+    _ = (pledge(ann, [want(ramp, 1, 80)]), pledge(bo, [want(ramp, 1, 80)]))
+    expect not ann.get("/pledges/1").contains("address")
+
+    set = set_address(1, " 1 Elm St\nYork", by: ann)
+    expect set.status() == 200 and set.text_at("address") == " 1 Elm St\nYork"
+    expect set_address(1, "Bo's", by: bo).status() == 404
+      and set_address(3, "Nobody's").status() == 404
+    expect ann.get("/pledges/1").text_at("address") == " 1 Elm St\nYork"
+    expect not bo.get("/pledges/2").contains("address")
+
+    expect restorer().post("/runs/1/cancel", "").status() == 200
+    expect set_address(1, "2 Oak St").status() == 200
+    expect ann.get("/pledges/1").text_at("address") == "2 Oak St"
+  })
+}
+
+test "an address has 1 to 500 characters, not all white space" {
+  with_server(() => {
+    (ann, _) = (add_collector("ann"), add_run())
+    _ = pledge(ann, [want(ramp, 1, 80)])
+    expect set_address(1, "é".repeat(500)).status() == 200
+    for address in ["", " ", "\t\n\u{3000}", "a\u{0}", "a".repeat(501)] {
+      expect set_address(1, address).status() == 400
+    }
+
+    expect ann.post("/pledges/1/address", "\{}").status() == 400
+    expect ann.get("/pledges/1").text_at("address") == "é".repeat(500)
   })
 }

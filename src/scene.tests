@@ -131,3 +131,7 @@ pub fn void(part_id: Int, batch_id: Int) -> Reply {
 }
 
 pub fn close(id: Int = 1) -> Reply { restorer().post("/runs/{id}/close", "") }
+
+pub fn set_address(pledge_id: Int, address: Str, by: TestClient = restorer()) -> Reply {
+  by.post("/pledges/{pledge_id}/address", json.object().text("address", address).finish())
+}
