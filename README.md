@@ -40,7 +40,7 @@ Once it's up, this takes one run from its offer to its first batch:
 |-|-|
 | `GET /runs`, `GET /runs/:id` | The runs, and one's parts, tiers and final prices |
 | `POST /runs/:id/pledges` | Pledges `lines` of `part_id`, `quantity` and `top_price`. Lines with the same `set_number` are a set |
-| `GET /pledges?run_id=`, `GET /pledges/:id` | Your pledges, and one's lines and places in line. The restorer sees everyone's |
+| `GET /pledges?run_id=`, `GET /pledges/:id` | Your pledges, and one's `address`, `to_pay` and lines, with what's `ready` and `shipped` and their places in line. The restorer sees everyone's |
 | `POST /pledges/:id/withdraw` | Withdraws your pledge, until its run starts |
 | `POST /pledges/:id/address` | Sets your pledge's `address`, at any time. The restorer may set anyone's |
 
@@ -55,7 +55,7 @@ Once it's up, this takes one run from its offer to its first batch:
 | `POST /pledges/:id/corrections` | Takes an `amount` that was recorded by mistake off its payments |
 | `POST /parts/:id/batches`, `GET /parts/:id/batches` | Records `good` and `rejected` pieces, with `is_remake` if they replace rejects, and says who gets them |
 | `POST /parts/:id/batches/:batch_id/void` | Takes a batch out of the counts and the fills. It stays listed, with `is_void` |
-| `GET /runs/:id/outstanding` | Balances, refunds and remakes |
+| `GET /runs/:id/outstanding` | Balances, refunds, remakes and how many of each part are shipped |
 
 A list takes `limit`, and `after` with the last page's `next`. A payment, a correction, a refund or a
 batch needs an `Idempotency-Key` header, so that a retry within a day isn't counted twice. An error

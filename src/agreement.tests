@@ -124,6 +124,7 @@ fn compare(state: Model, collectors: [TestClient], run_id: Int) {
     expect shown.text_at("status") == one.status
     expect shown.json_at("lines") == state.lines_json(one.id)
     expect shown.json_at("money") == json.encode(state.statement([one]))
+    expect shown.json_at("to_pay") == "{state.to_pay(one)}"
   }
 }
 

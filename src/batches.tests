@@ -98,7 +98,7 @@ test "after a void, all is as if only the other batches had come" {
     // A late retry of the voided batch doesn't bring it back.
     expect deliver(ramp, Batch { good: 10 }, key: "typo").status() == 201
     expect restorer().get("/runs/1/outstanding").json_at("parts.0")
-      == `{"part_id":1,"name":"Ramp","run_size":4,"good":2,"rejected":2,"to_come":2,"remakes":1,"spare":0}`
+      == `{"part_id":1,"name":"Ramp","run_size":4,"good":2,"rejected":2,"to_come":2,"remakes":1,"spare":0,"shipped":0}`
 
     shown = [1, 2, 3].map(id => restorer().get("/pledges/{id}"))
     expect shown.map(one => one.int_at("lines.0.filled")) == [1, 1, 0]

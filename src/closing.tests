@@ -53,7 +53,7 @@ test "starting a run makes orders of the pledges that accept its price, and free
       == ["ordered", "left_out", "ordered", "ordered", "lapsed"]
     expect ann.get("/pledges/1").json_at("lines.0.unit_price") == "90.00"
     expect cy.get("/pledges/3").json_at("lines.0")
-      == `{"part_id":1,"quantity":1,"top_price":80.00,"filled":0}`
+      == `{"part_id":1,"quantity":1,"top_price":80.00,"filled":0,"shipped":0,"ready":0}`
 
     expect amount(1, "applied") == 57 and amount(1, "balance_due") == 213
     expect amount(2, "applied") == 0 and amount(2, "refund_due") == 16
@@ -216,11 +216,11 @@ test "a close passes the pieces of a set that can't be finished to those behind"
 
     expect [1, 2, 3].map(id => status_of(id)) == ["canceled", "ordered", "canceled"]
     expect restorer().get("/pledges/1").json_at("lines.0")
-      == `{"part_id":1,"quantity":1,"top_price":100.00,"set_number":1,"unit_price":90.00,"filled":0}`
+      == `{"part_id":1,"quantity":1,"top_price":100.00,"set_number":1,"unit_price":90.00,"filled":0,"shipped":0,"ready":0}`
     expect filled(2) == 2 and amount(2, "total") == 180 and amount(2, "balance_due") == 140
     expect amount(1, "refund_due") == 24 and amount(3, "refund_due") == 20
     expect ramp_report()
-      == `{"part_id":1,"name":"Ramp","run_size":4,"good":2,"rejected":0,"to_come":0,"remakes":0,"spare":0}`
+      == `{"part_id":1,"name":"Ramp","run_size":4,"good":2,"rejected":0,"to_come":0,"remakes":0,"spare":0,"shipped":0}`
     expect pay(2, 140, key: "b").status() == 200
   })
 }
@@ -236,7 +236,7 @@ test "a close bills for what was filled, and then the run takes nothing but mone
     expect amount(1, "total") == 100 and amount(1, "balance_due") == 76
     expect status_of(2) == "ordered" and amount(2, "total") == 90 and amount(2, "refund_due") == 90
     expect restorer().get("/pledges/2").json_at("lines.0")
-      == `{"part_id":1,"quantity":2,"top_price":100.00,"unit_price":90.00,"filled":1}`
+      == `{"part_id":1,"quantity":2,"top_price":100.00,"unit_price":90.00,"filled":1,"shipped":0,"ready":1}`
     expect amount(3, "refund_due") == 20 and ramp_report().contains(`"to_come":0,"remakes":0`)
 
     expect is_refused(deliver(ramp, Batch { good: 1 }, key: "d"), "not_being_made")

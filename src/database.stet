@@ -320,5 +320,14 @@ pub Migrations is db.Schema {
     ),
     db_rules.drop("nobody_jumps_the_line"),
     db.step("add_addresses", "alter table pledge add address text"),
+    // An older build would give a shipped piece to someone else.
+    db.step(
+      "add_shipped",
+      """
+        alter table line
+          add shipped integer not null default 0,
+          add constraint shipped_pieces_are_filled check (shipped between 0 and filled)
+        """,
+    ).block_rollback(),
   ]
 }

@@ -54,6 +54,7 @@ test "the database refuses a write that breaks a rule" {
       "update pledge set status = 'pledged', total = null where id = 3",
     ])
     expect_broken("filled_as_ordered", ["update line set filled = 1 where pledge_id = 3"])
+    expect_broken("shipped_pieces_are_filled", ["update line set shipped = 2 where filled = 1"])
 
     another_ramp: Sql =
       "insert into batch (part_id, good, rejected, is_remake) values (1, 1, 0, false)"

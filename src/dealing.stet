@@ -13,7 +13,8 @@ pub data Line is Row {
   set_number: Int?,
   unit_price: Price,
   filled: Pieces,
-}
+  shipped: Pieces,
+} where shipped <= filled <= quantity
 
 // Good pieces, by their part's id.
 pub type Stock = Map<Int, Pieces>

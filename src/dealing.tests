@@ -4,7 +4,7 @@ const ramp = 1
 const flap = 2
 
 fn line(part_id: Int, quantity: Quantity, set_number: Int? = none) -> Line {
-  Line { pledge_id: 1, part_id, quantity, set_number, unit_price: 10, filled: 0 }
+  Line { pledge_id: 1, part_id, quantity, set_number, unit_price: 10, filled: 0, shipped: 0 }
 }
 
 fn fills(ramps: Pieces, flaps: Pieces, orders: [List<Line>]) -> List<List<Int>> {

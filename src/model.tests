@@ -272,6 +272,30 @@ fn Model.queue(self, part_id: Int) -> List<Int> {
   queue.split_off(min(@good(part_id), queue.size))
 }
 
+fn Model.filled(self, line: Line) -> Int {
+  if line.unit_price is none { return 0 }
+  line.pieces() - @queue(line.want.part_id).count(id => id == line.pledge_id)
+}
+
+// This is empty if the line is in no set.
+fn Model.set_of(self, line: Line) -> List<Line> {
+  if line.want.set_number is none { return [] }
+  @lines_of(line.pledge_id).filter(other => other.want.set_number == line.want.set_number)
+}
+
+fn Model.lines_of(self, pledge_id: Int) -> List<Line> {
+  @lines.filter(line => line.pledge_id == pledge_id)
+}
+
+fn Model.ready(self, line: Line) -> Int {
+  if @set_of(line).all(one => @filled(one) == one.want.quantity) { @filled(line) } else { 0 }
+}
+
+pub fn Model.to_pay(self, pledge: Pledge) -> Money {
+  worth = @lines_of(pledge.id).sum(line => (line.unit_price else 0) * @ready(line))
+  max(worth - @statement([pledge]).applied, 0)
+}
+
 // Goes through the batches a piece at a time.
 fn Model.remakes(self, part_id: Int) -> Int {
   if @is_closed(part_id) { return 0 }
@@ -346,6 +370,8 @@ data LineView is Json {
   set_number: Int?,
   unit_price: Money?,
   filled: Int,
+  shipped: Int,
+  ready: Int,
   place: Place?,
 }
 
@@ -353,8 +379,6 @@ pub fn Model.lines_json(self, pledge_id: Int) -> Text {
   json.encode(@lines.filter(line => line.pledge_id == pledge_id).map(line => {
     Want { part_id, quantity, top_price, set_number } = line.want
     queue = @queue(part_id)
-    awaited = queue.count(id => id == pledge_id)
-    filled = if line.unit_price is none { 0 } else { line.pieces() - awaited }
     place =
       queue.find(pledge_id).map(at => Place { number: Set.of(queue[..=at]).size, pieces_ahead: at })
     LineView {
@@ -363,7 +387,9 @@ pub fn Model.lines_json(self, pledge_id: Int) -> Text {
       top_price,
       set_number,
       unit_price: line.unit_price,
-      filled,
+      filled: @filled(line),
+      shipped: 0,
+      ready: @ready(line),
       place,
     }
   }))
@@ -378,6 +404,7 @@ data PartReport {
   to_come: Int,
   remakes: Int,
   spare: Int,
+  shipped: Int,
 }
 
 data Balance {
@@ -402,6 +429,7 @@ pub fn Model.outstanding_json(self, run_id: Int) -> Text {
     to_come: if @run_size(part_id) == 0 { 0 } else { @queue(part_id).size },
     remakes: @remakes(part_id),
     spare: @spare(part_id),
+    shipped: 0,
   })
 
   pledges = @pledges.filter(pledge => pledge.run_id == run_id)

@@ -8,10 +8,12 @@ import server/http { Created, MaybeStaff, SignedIn }
 import server/row
 import server/row_ids { Id }
 import server/verbs { Verbs }
+import ./dealing { Line }
 import ./decision { Quantity }
 import ./funds { Funds, Statement, is_share }
-import ./money { Amount, Percent, Price }
-import ./access { Ahead, Pledges }
+import ./money { Amount, Money, Percent, Price }
+import ./packing
+import ./access { Ahead, Lines, Pledges }
 import ./runs { Paging, max_parts }
 
 pub fn add_routes(edit router: http.Router<Text>) {
@@ -162,6 +164,13 @@ fn change_address(
 
 pub data AddressedPledge is Row { pledge: Pledge, address: Text? }
 
+// Returns the pledge's committed lines.
+pub fn order_of(edit tx: Tx, lines: sql.Rows<Lines>, id: Int) -> List<Line> {
+  tx.all<Line>(
+    "select * from {lines} where pledge_id = {id} and unit_price is not null order by part_id"
+  )
+}
+
 // ## What a caller is shown
 
 pub data Summary is Json {
@@ -199,15 +208,21 @@ data SavedLine is Row {
   set_number: Int?,
   unit_price: Price?,
   filled: Int,
+  shipped: Int,
 }
 
 // `number` is 1 for whoever gets the part's next good piece.
 data Place { number: Int, pieces_ahead: Int }
 
 // A line has a place for as long as it's waiting, whether for its run or for its pieces.
-data LineView { line: format.Flat<SavedLine>, place: Place? }
+data LineView { line: format.Flat<SavedLine>, ready: Int, place: Place? }
 
-data PledgeView is Json { summary: format.Flat<Summary>, address: Text?, lines: List<LineView> }
+data PledgeView is Json {
+  summary: format.Flat<Summary>,
+  address: Text?,
+  to_pay: Money,
+  lines: List<LineView>,
+}
 
 fn show_pledge(user: MaybeStaff<Text>, edit tx: Tx, id: Int) -> PledgeView {
   AddressedPledge { pledge, address } =
@@ -215,14 +230,18 @@ fn show_pledge(user: MaybeStaff<Text>, edit tx: Tx, id: Int) -> PledgeView {
   saved = tx.all<SavedLine>(
     "select * from {access.visible_lines(user)} where pledge_id = {pledge.id} order by part_id"
   )
+  order = order_of(edit tx, access.visible_lines(user), pledge.id)
+  ready = Map.of(order, line => (line.part_id, packing.ready(order, line)))
   ahead = access.ahead_of(edit tx, pledge.run_id, pledge.id)
   is_closed = runs.find(edit tx, pledge.run_id).status == :closed
   lines = saved.map(line => LineView {
     line: format.Flat(line),
+    ready: if line.unit_price is none { 0 } else { ready[line.part_id] },
     place: if is_closed { none } else { line.place(pledge.status, ahead) },
   })
 
-  PledgeView { summary: format.Flat(pledge.summary()), address, lines }
+  to_pay = packing.to_pay(order, pledge.funds.statement().applied)
+  PledgeView { summary: format.Flat(pledge.summary()), address, to_pay, lines }
 }
 
 fn SavedLine.place(self, status: Status, ahead: [Ahead]) -> Place? {

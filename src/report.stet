@@ -23,6 +23,7 @@ data PartReport {
   to_come: Int,
   remakes: Int,
   spare: Int,
+  shipped: Int,
 }
 
 // A pledge on which money has yet to change hands.
@@ -38,6 +39,7 @@ data Balance {
 data Report is Json { parts: List<PartReport>, money: Statement, balances: List<Balance> }
 
 data NamedPledge is Row { pledge: Pledge, name: Text }
+data ShippedPart is Row { part: Part, shipped: Int }
 
 fn show_outstanding(staff: Staff<Text>, edit tx: Tx, id: Int) -> Report {
   _ = runs.find(edit tx, id)
@@ -47,10 +49,16 @@ fn show_outstanding(staff: Staff<Text>, edit tx: Tx, id: Int) -> Report {
     where pledge.run_id = {id} order by pledge.id
     """)
 
-  report_of(runs.parts_of(edit tx, id), rows)
+  parts = tx.all<ShippedPart>("""
+    select part.*, coalesce(
+      (select sum(line.shipped) from {access.lines_for_staff(staff)} where line.part_id = part.id), 0) as shipped
+    from {access.parts()} where part.run_id = {id} order by part.id
+    """)
+
+  report_of(parts, rows)
 }
 
-fn report_of(parts: [Part], rows: [NamedPledge]) -> Report {
+fn report_of(parts: [ShippedPart], rows: [NamedPledge]) -> Report {
   // The totals account for every cent that has come in or gone back.
   claim result.money.received.units == rows.sum(
     row => row.pledge.funds.deposit.units
@@ -82,7 +90,7 @@ fn report_of(parts: [Part], rows: [NamedPledge]) -> Report {
   }
 
   Report {
-    parts: parts.map(part => report_on(part)),
+    parts: parts.map(one => report_on(one.part, one.shipped)),
     money: funds.add_up(rows.map(row => row.pledge.funds.statement())),
     balances: rows.filter_map(row => row.balance()),
   }
@@ -101,7 +109,7 @@ spec fn shows(balance: Balance, row: NamedPledge) -> Bool {
     and balance.refund_due == money.refund_due
 }
 
-fn report_on(part: Part) -> PartReport {
+fn report_on(part: Part, shipped: Int) -> PartReport {
   progress = part.progress
   PartReport {
     part_id: part.id.value,
@@ -112,6 +120,7 @@ fn report_on(part: Part) -> PartReport {
     to_come: progress.to_come(),
     remakes: progress.remakes,
     spare: progress.spare(),
+    shipped,
   }
 }
 

@@ -25,7 +25,7 @@ test "the restorer sees what's outstanding until everything is settled" {
 
     _ = (start_run(), deliver(ramp, Batch { good: 1, rejected: 1 }, key: "a"))
     expect outstanding("parts.0")
-      == `{"part_id":1,"name":"Ramp","run_size":3,"good":1,"rejected":1,"to_come":2,"remakes":1,"spare":0}`
+      == `{"part_id":1,"name":"Ramp","run_size":3,"good":1,"rejected":1,"to_come":2,"remakes":1,"spare":0,"shipped":0}`
     expect outstanding("balances.0.balance_due") == "210.00"
       and outstanding("money.balance_due") == "210.00"
     expect outstanding("balances.1.refund_due") == "10.00"
