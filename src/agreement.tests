@@ -63,6 +63,7 @@ table Kind | while_open: F64 | afterward: F64 {
   close    | 1               | 8
   deliver  | 2               | 40
   void     | 0               | 12
+  address  | 4               | 8
 }
 
 fn draw_step(edit rng: Rng, state: Model, run_id: Int) -> Step {
@@ -94,6 +95,7 @@ fn draw_step(edit rng: Rng, state: Model, run_id: Int) -> Step {
       if batches.is_empty() { return draw_step(edit rng, state, run_id) }
       :void(one_of(edit rng, batches).id)
     }
+    :address => :address(chosen.id, "{rng.below(100)} Elm St")
   }
 }
 
@@ -110,11 +112,14 @@ fn send(step: Step, state: Model, collectors: [TestClient], key: Str) -> Reply {
     :close(run_id) => scene.close(run_id)
     :deliver(part_id, batch) => deliver(part_id, batch, key)
     :void(batch_id) => void(state.batches[batch_id - 1].part_id, batch_id)
+    :address(id, address) =>
+      scene.set_address(id, address, by: collectors[state.pledges[id - 1].collector])
   }
 }
 
 fn compare(state: Model, collectors: [TestClient], run_id: Int) {
   expect restorer().get("/runs/{run_id}/outstanding").body == state.outstanding_json(run_id)
+  expect restorer().get("/runs/{run_id}/packing").json_at("items") == state.packing_json(run_id)
   if state.runs[run_id - 1].status == "open" {
     expect restorer().get("/runs/{run_id}/forecast").body == state.forecast_json(run_id)
   }

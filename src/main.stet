@@ -17,6 +17,7 @@ import ./closing
 import ./payments
 import ./pledges
 import ./runs
+import ./shipping
 
 fn add_routes(edit router: http.Router<Text>) {
   accounts.add_routes(edit router)
@@ -25,6 +26,7 @@ fn add_routes(edit router: http.Router<Text>) {
   payments.add_routes(edit router)
   closing.add_routes(edit router)
   batches.add_routes(edit router)
+  shipping.add_routes(edit router)
   report.add_routes(edit router)
   router.health("/healthz", () => true)
 }

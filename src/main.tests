@@ -47,6 +47,7 @@ fn set_up_collector(name: Str) -> Customer {
       "/runs/:id/cancel",
       "/runs/:id/close",
       "/runs/:id/outstanding",
+      "/runs/:id/packing",
       "/pledges/:id/deposit",
       "/pledges/:id/payments",
       "/pledges/:id/refunds",

@@ -32,6 +32,7 @@ pub data Pledge {
   paid: Money = 0,
   refunded: Money = 0,
   corrected: Money = 0,
+  address: Text? = none,
 }
 
 // `kept` is the pieces that a close left it.
@@ -59,6 +60,7 @@ pub type Step =
   | close(run_id: Int)
   | deliver(part_id: Int, batch: Batch)
   | void(batch_id: Int)
+  | address(id: Int, address: Text)
 
 // Returns false, and changes nothing, if the step has to be refused.
 pub fn Model.apply(edit self, step: Step) -> Bool {
@@ -98,6 +100,7 @@ pub fn Model.apply(edit self, step: Step) -> Bool {
       if is_void or @runs[run_of(part_id) - 1].status != "started" { return false }
       @batches[batch_id - 1].is_void = true
     }
+    :address(id, address) => @pledges[id - 1].address = address
   }
 
   true
@@ -419,10 +422,14 @@ data Report is Json { parts: List<PartReport>, money: Statement, balances: List<
 
 pub fn name_of(collector: Int) -> Text { "collector {collector}" }
 
+fn part_name(part_id: Int) -> Text {
+  if is_ramp(part_id) { "Ramp" } else { "Flap" }
+}
+
 pub fn Model.outstanding_json(self, run_id: Int) -> Text {
   parts = parts_of(run_id).map(part_id => PartReport {
     part_id,
-    name: if is_ramp(part_id) { "Ramp" } else { "Flap" },
+    name: part_name(part_id),
     run_size: @run_size(part_id),
     good: @good(part_id),
     rejected: @batches_of(part_id).sum(batch => batch.rejected),
@@ -446,6 +453,32 @@ pub fn Model.outstanding_json(self, run_id: Int) -> Text {
 
   unsettled = balances.filter(one => one.deposit_due + one.balance_due + one.refund_due > 0)
   json.encode(Report { parts, money: @statement(pledges), balances: unsettled })
+}
+
+data ReadyLine { part_id: Int, name: Text, ready: Int }
+
+data ToPack is Json {
+  pledge_id: Int,
+  collector: Text,
+  address: Text?,
+  to_pay: Money,
+  lines: List<ReadyLine>,
+}
+
+pub fn Model.packing_json(self, run_id: Int) -> Text {
+  orders = @pledges.filter(pledge => pledge.run_id == run_id).map(pledge => ToPack {
+    pledge_id: pledge.id,
+    collector: name_of(pledge.collector),
+    address: pledge.address,
+    to_pay: @to_pay(pledge),
+    lines: @lines_of(pledge.id).filter(line => @ready(line) > 0).map(line => ReadyLine {
+      part_id: line.want.part_id,
+      name: part_name(line.want.part_id),
+      ready: @ready(line),
+    }),
+  })
+
+  json.encode(orders.filter(order => not order.lines.is_empty()))
 }
 
 data PartForecast { part_id: Int, pledged: Int, run_size: Int, unit_price: Money? }
