@@ -7,7 +7,7 @@ import server/db { Page, Tx }
 import server/http { Created, Staff }
 import server/verbs { Verbs }
 import ./access { Locked, Part }
-import ./filling { Batch, Pieces }
+import ./filling { Batch, Need, Pieces }
 import ./runs { Paging }
 
 pub fn add_routes(edit router: http.Router<Text>) {
@@ -70,9 +70,10 @@ fn void_batch(staff: Staff<Text>, edit tx: Tx, part_id: Int, batch_id: Int) -> V
   Voided { to_come: progress.to_come(), remakes: progress.remakes, spare: progress.spare() }
 }
 
-data Queued is Row { pledge_id: Int, quantity: Pieces, filled: Pieces }
+data Queued is Row { pledge_id: Int, need: Need, filled: Pieces }
 
-// Shares out all of the part's good pieces, and returns what each order gained or lost.
+// Shares out all of the part's good pieces, and returns what each order gained or lost. It
+// fails if they're fewer than have been shipped, as they may be after a batch's void.
 fn fill_orders(
   staff: Staff<Text>,
   locked: Locked,
@@ -85,8 +86,13 @@ fn fill_orders(
     where part_id = {part_id} and unit_price is not null order by pledge_id
     """)
 
+  shares = filling.share_out(queue.map(order => order.need), good) else fail error.conflict(
+    "That would leave fewer good pieces than have been shipped.",
+    code: "already_shipped",
+  )
+
   var fills = List<Fill>()
-  for place, share in filling.share_out(queue.map(order => order.quantity), good) {
+  for place, share in shares {
     Queued { pledge_id, filled, .. } = queue[place]
     if share != filled { fills.push(Fill { pledge_id, pieces: share - filled }) }
   }

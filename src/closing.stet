@@ -131,6 +131,11 @@ fn close_run(staff: Staff<Text>, edit tx: Tx, id: Int) -> RunView {
   for part in parts { close_part(staff, locked, edit tx, part, orders, dealt) }
   for at, pledge in ordered { tx.save(rows, pledge, dealing.settle(pledge, dealt[at])) }
 
+  // The database goes by these to check the dealing, since a shipment may be voided afterward.
+  tx.execute("""
+    update {access.lines_to_change(staff, locked)} set shipped_at_close = shipped
+    where part_id = any({parts.map(part => part.id.value)}) and shipped > 0
+    """)
   tx.must_change("update {access.runs_for_staff(staff)} set status = 'closed' where id = {id}")
   runs.view(edit tx, id)
 }

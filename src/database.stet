@@ -329,5 +329,26 @@ pub Migrations is db.Schema {
           add constraint shipped_pieces_are_filled check (shipped between 0 and filled)
         """,
     ).block_rollback(),
+    db.step(
+      "add_shipped_at_close",
+      "alter table line add shipped_at_close integer not null default 0",
+    ),
+    // As the last rule, but a line may have its shipped pieces out of turn. A close settles the
+    // fills, so from then on those are the pieces that had been shipped when it came.
+    db_rules.always(
+      "unshipped_pieces_go_in_line",
+      "part",
+      """
+        (select coalesce(
+            coalesce(max(pledge_id) filter (
+                where filled > case when part.taken is null then shipped else shipped_at_close end), 0)
+              <= min(pledge_id) filter (where filled < quantity and (part.taken is null or set_number is null))
+            and (sum(filled) = part.good
+              or count(*) filter (where filled < quantity and set_number is null) = 0),
+            true)
+          from line where part_id = part.id and unit_price is not null)
+        """,
+    ),
+    db_rules.drop("only_a_close_passes_over_a_set"),
   ]
 }

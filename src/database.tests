@@ -62,7 +62,7 @@ test "the database refuses a write that breaks a rule" {
       another_ramp,
       "update part set good = 2 where id = 1",
     ])
-    expect_broken("only_a_close_passes_over_a_set", [
+    expect_broken("unshipped_pieces_go_in_line", [
       another_ramp,
       "update part set good = 2 where id = 1",
       "update line set filled = 1 where pledge_id = 2 and part_id = 1",
@@ -164,7 +164,7 @@ test "the database keeps a closed run's bills to its pieces, and its sets whole"
       "update part set taken = 4 where id = 1",
       "update pledge set status = 'ordered', total = 90 where id = 1",
     ])
-    expect_broken("only_a_close_passes_over_a_set", [
+    expect_broken("unshipped_pieces_go_in_line", [
       "update line set filled = 0 where pledge_id = 3",
       "update part set taken = 2 where id = 1",
       "update pledge set status = 'canceled', total = 0 where id = 3",

@@ -19,19 +19,27 @@ pub data Line is Row {
 // Good pieces, by their part's id.
 pub type Stock = Map<Int, Pieces>
 
-// Returns the orders with their lines filled afresh. They're in the order of their pledges.
+// Returns the orders with their lines filled afresh. They're in the order of their pledges. Each
+// line keeps its shipped pieces, and the rest are dealt out.
 pub fn deal(good: Stock, orders: [List<Line>]) -> List<List<Line>> {
+  require orders.all(order => has_no_split_set(order))
   claim result.size == orders.size
-  claim every at in 0..orders.size { is_dealt(good, result[..at], orders[at], result[at]) }
-
-  // No piece is given out twice.
-  claim every part_id: Int { left(good, result, part_id) >= 0 }
-
-  // Nobody gets more than they ordered, or part of a set.
-  claim every order in result {
-    every line in order { line.filled <= line.quantity }
+  claim every at in 0..orders.size {
+    is_dealt(unshipped(good, orders), result[..at], orders[at], result[at])
   }
 
+  // No piece is given out twice.
+  claim every part_id: Int {
+    result.sum(order => filled_in(order, part_id)) <= (good.get(part_id) else 0)
+  }
+
+  // Nobody loses a shipped piece.
+  claim every at, order in orders {
+    result[at].size == order.size
+      and every i, line in order { result[at][i].filled >= line.shipped }
+  }
+
+  // Nobody gets part of a set.
   claim every order in result {
     every line in order {
       if line.filled > 0 { set_of(order, line).all(one => one.filled == one.quantity) }
@@ -39,22 +47,35 @@ pub fn deal(good: Stock, orders: [List<Line>]) -> List<List<Line>> {
   }
 
   // If the orders had been filled in line, a line only loses pieces if its set wasn't complete.
-  claim every at in 0..orders.size { keeps_its_pieces(good, orders[..at], orders[at], result[at]) }
+  claim every at in 0..orders.size {
+    keeps_its_pieces(unshipped(good, orders), orders[..at], orders[at], result[at])
+  }
 
-  var stock = copy good, dealt = List<List<Line>>()
+  rest = unshipped(good, orders)
+  var stock = copy rest, dealt = List<List<Line>>()
   for at, order in orders {
     invariant dealt.size == at
-    invariant every part_id: Int { (stock.get(part_id) else 0) == left(good, dealt, part_id) }
-    invariant every i in 0..at { is_dealt(good, dealt[..i], orders[i], dealt[i]) }
+    invariant every part_id: Int { (stock.get(part_id) else 0) == left(rest, dealt, part_id) }
     invariant every part_id: Int {
-      left(good, dealt, part_id) >= reaching(good, orders[..at], part_id)
+      dealt.sum(one => filled_in(one, part_id))
+        == dealt.sum(one => gained_in(one, part_id))
+          + orders[..at].sum(one => shipped_in(one, part_id))
     }
 
-    invariant every i in 0..at { keeps_its_pieces(good, orders[..i], orders[i], dealt[i]) }
+    invariant every i in 0..at { is_dealt(rest, dealt[..i], orders[i], dealt[i]) }
+    invariant every part_id: Int {
+      left(rest, dealt, part_id) >= reaching(rest, orders[..at], part_id)
+    }
+
+    invariant every i in 0..at { keeps_its_pieces(rest, orders[..i], orders[i], dealt[i]) }
 
     lines = order.map(line => Line { ..line, filled: share_of(stock, order, line) })
-    prove every part_id: Int { filled_in(lines, part_id) <= asked_in(order, part_id) }
-    prove keeps_its_pieces(good, orders[..at], order, lines)
+    prove every part_id: Int { gained_in(lines, part_id) <= lacking_in(order, part_id) }
+    prove every part_id: Int {
+      filled_in(lines, part_id) == gained_in(lines, part_id) + shipped_in(order, part_id)
+    }
+
+    prove keeps_its_pieces(rest, orders[..at], order, lines)
     take_out(edit stock, lines)
     dealt.push(lines)
   }
@@ -62,26 +83,55 @@ pub fn deal(good: Stock, orders: [List<Line>]) -> List<List<Line>> {
   dealt
 }
 
+// Whether each of the order's sets has been shipped whole or not at all.
+pub fn has_no_split_set(order: [Line]) -> Bool {
+  order.all(
+    line => line.shipped == 0
+      or line.set_number is none
+      or order.all(other => other.set_number != line.set_number or other.shipped == other.quantity)
+  )
+}
+
+fn unshipped(good: Stock, orders: [List<Line>]) -> Stock {
+  claim every part_id: Int {
+    (result.get(part_id) else 0)
+      == (good.get(part_id) else 0) - orders.sum(order => shipped_in(order, part_id))
+  }
+
+  var rest = copy good
+  for order in orders {
+    for line in order { rest[line.part_id] -= line.shipped }
+  }
+
+  rest
+}
+
+// The pieces that it ordered and hasn't been sent.
+fn Line.lacking(self) -> Int { @quantity - @shipped }
+
 fn share_of(stock: Stock, order: [Line], line: Line) -> Pieces {
+  // Nobody loses a shipped piece, or gets more than they ordered.
+  claim line.shipped <= result <= line.quantity
+
   is_short = line.set_number is not none
     and order.any(
-      other => other.set_number == line.set_number and stock[other.part_id] < other.quantity
+      other => other.set_number == line.set_number and stock[other.part_id] < other.lacking()
     )
-  if is_short { 0 } else { min(line.quantity, stock[line.part_id]) }
+  line.shipped + if is_short { 0 } else { min(line.lacking(), stock[line.part_id]) }
 }
 
 fn take_out(edit stock: Stock, lines: [Line]) {
   claim every part_id: Int {
-    (stock.get(part_id) else 0) == ((old stock).get(part_id) else 0) - filled_in(lines, part_id)
+    (stock.get(part_id) else 0) == ((old stock).get(part_id) else 0) - gained_in(lines, part_id)
   }
 
   for at, line in lines {
     invariant every part_id: Int {
       (stock.get(part_id) else 0)
-        == ((old stock).get(part_id) else 0) - filled_in(lines[..at], part_id)
+        == ((old stock).get(part_id) else 0) - gained_in(lines[..at], part_id)
     }
 
-    stock[line.part_id] -= line.filled
+    stock[line.part_id] -= line.filled - line.shipped
   }
 }
 
@@ -89,25 +139,35 @@ spec fn filled_in(lines: [Line], part_id: Int) -> Int {
   lines.sum(line => if line.part_id == part_id { line.filled } else { 0 })
 }
 
-// The good pieces of a part that none of these orders took.
-spec fn left(good: Stock, ahead: [List<Line>], part_id: Int) -> Int {
-  (good.get(part_id) else 0) - ahead.sum(order => filled_in(order, part_id))
+spec fn shipped_in(lines: [Line], part_id: Int) -> Int {
+  lines.sum(line => if line.part_id == part_id { line.shipped } else { 0 })
 }
 
-spec fn keeps_its_pieces(good: Stock, ahead: [List<Line>], order: [Line], dealt: [Line]) -> Bool {
+spec fn gained_in(lines: [Line], part_id: Int) -> Int {
+  lines.sum(line => if line.part_id == part_id { line.filled - line.shipped } else { 0 })
+}
+
+// The unshipped pieces of a part that none of these orders took.
+spec fn left(rest: Stock, ahead: [List<Line>], part_id: Int) -> Int {
+  (rest.get(part_id) else 0) - ahead.sum(order => gained_in(order, part_id))
+}
+
+spec fn keeps_its_pieces(rest: Stock, ahead: [List<Line>], order: [Line], dealt: [Line]) -> Bool {
   dealt.size == order.size and every i, line in order {
-    dealt[i].filled >= min(line.quantity, reaching(good, ahead, line.part_id))
-      or any one in set_of(order, line) { reaching(good, ahead, one.part_id) < one.quantity }
+    dealt[i].filled >= min(line.quantity, line.shipped + reaching(rest, ahead, line.part_id))
+      or any one in set_of(order, line) {
+        one.shipped + max(reaching(rest, ahead, one.part_id), 0) < one.quantity
+      }
   }
 }
 
-// The good pieces of a part that are over once each of these orders has all that it asked for.
-spec fn reaching(good: Stock, ahead: [List<Line>], part_id: Int) -> Int {
-  (good.get(part_id) else 0) - ahead.sum(order => asked_in(order, part_id))
+// The unshipped pieces of a part that are over once each of these orders has all that it asked for.
+spec fn reaching(rest: Stock, ahead: [List<Line>], part_id: Int) -> Int {
+  (rest.get(part_id) else 0) - ahead.sum(order => lacking_in(order, part_id))
 }
 
-spec fn asked_in(lines: [Line], part_id: Int) -> Int {
-  lines.sum(line => if line.part_id == part_id { line.quantity } else { 0 })
+spec fn lacking_in(lines: [Line], part_id: Int) -> Int {
+  lines.sum(line => if line.part_id == part_id { line.quantity - line.shipped } else { 0 })
 }
 
 // This is empty if the line is in no set.
@@ -116,21 +176,24 @@ spec fn set_of(order: [Line], line: Line) -> [Line] {
 }
 
 // Whether the line is in a set that can't be filled whole from what those ahead have left.
-spec fn cannot_finish(good: Stock, ahead: [List<Line>], order: [Line], line: Line) -> Bool {
+spec fn cannot_finish(rest: Stock, ahead: [List<Line>], order: [Line], line: Line) -> Bool {
   line.set_number is not none and any other in order {
-    other.set_number == line.set_number and left(good, ahead, other.part_id) < other.quantity
+    other.set_number == line.set_number
+      and other.shipped + left(rest, ahead, other.part_id) < other.quantity
   }
 }
 
-// Such a set takes nothing, and any other line takes what's left, up to its quantity.
-spec fn is_dealt(good: Stock, ahead: [List<Line>], order: [Line], dealt: [Line]) -> Bool {
+// Each line has its shipped pieces. Such a set takes no others, and any other line takes what's
+// left, up to its quantity.
+spec fn is_dealt(rest: Stock, ahead: [List<Line>], order: [Line], dealt: [Line]) -> Bool {
   dealt.size == order.size and every i, line in order {
-    dealt[i] == Line { ..line, filled: dealt[i].filled }
+    line.shipped <= dealt[i].filled <= line.quantity
+      and dealt[i] == Line { ..line, filled: dealt[i].filled }
       and dealt[i].filled
-        == if cannot_finish(good, ahead, order, line) {
-          0
+        == if cannot_finish(rest, ahead, order, line) {
+          line.shipped
         } else {
-          min(line.quantity, left(good, ahead, line.part_id))
+          min(line.quantity, line.shipped + left(rest, ahead, line.part_id))
         }
   }
 }

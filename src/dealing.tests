@@ -35,6 +35,20 @@ test "nothing ties lines together but a set's number, even if a set has one line
   expect fills(1, 1, [[line(ramp, 2, 1), line(flap, 1)]]) == [[0, 1]]
 }
 
+fn sent(wanted: Line, pieces: Pieces) -> Line { Line { ..wanted, filled: pieces, shipped: pieces } }
+
+test "each line keeps its shipped pieces, and only the rest are dealt out" {
+  orders: List<List<Line>> = [
+    [line(ramp, 1, 1), line(flap, 1, 1)],
+    [sent(line(ramp, 3), 1)],
+    [sent(line(ramp, 1, 1), 1), sent(line(flap, 1, 1), 1)],
+  ]
+  expect fills(2, 2, orders) == [[0, 0], [1], [1, 1]]
+  expect fills(3, 1, orders) == [[0, 0], [2], [1, 1]]
+  expect fills(3, 2, orders) == [[1, 1], [1], [1, 1]]
+  expect fills(9, 9, orders) == [[1, 1], [3], [1, 1]]
+}
+
 test "an order is billed for its pieces, and is owed the rest that it hasn't had back" {
   var funds = Funds(50, 100)
   funds.receive_deposit(50)

@@ -4,29 +4,49 @@ import sql { Row }
 
 pub type Pieces = Int where 0 <= it <= 1_000_000_000
 
-// `needs` has each order's quantity, from the front of the line. Returns how many of the good
-// pieces each gets.
-pub fn share_out(needs: [Pieces], good: Pieces) -> List<Int> {
-  claim result.size == needs.size
+// One order's line for a part.
+pub data Need is Row { quantity: Pieces, shipped: Pieces } where shipped <= quantity
 
-  // Nobody gets more than they ordered.
-  claim every i in 0..needs.size { 0 <= result[i] <= needs[i] }
+// `needs` begin at the front of the line. Returns how many of the good pieces each gets, or none if
+// there are fewer than have been shipped.
+pub fn share_out(needs: [Need], good: Pieces) -> List<Int>? {
+  claim (result is none) == (good < needs.sum(need => need.shipped))
+  claim if result is some(shares) { shares.size == needs.size }
+
+  // Nobody loses a shipped piece, or gets more than they ordered.
+  claim if result is some(shares) {
+    every i in 0..needs.size { needs[i].shipped <= shares[i] <= needs[i].quantity }
+  }
 
   // No piece is promised twice, and none is spare while someone waits.
-  claim result.sum() == min(good, needs.sum())
+  claim if result is some(shares) { shares.sum() == min(good, needs.sum(need => need.quantity)) }
 
-  // Nobody gets a piece until everyone ahead of them has all of theirs.
-  claim every i in 0..needs.size {
-    every ahead in 0..i {
-      if result[i] > 0 { result[ahead] == needs[ahead] }
+  // Nobody gets any other piece until everyone ahead of them has all of theirs.
+  claim if result is some(shares) {
+    every i in 0..needs.size {
+      every ahead in 0..i {
+        if shares[i] > needs[i].shipped { shares[ahead] == needs[ahead].quantity }
+      }
     }
   }
 
-  var shares = List<Int>(), left: Int = good
-  for need in needs {
-    share = min(need, left)
-    shares.push(share)
-    left -= share
+  var shares = List<Int>(), left: Int = good - needs.sum(need => need.shipped)
+  if left < 0 { return none }
+  for at, need in needs {
+    invariant shares.size == at and left >= 0
+    invariant shares.sum() + left + needs[at..].sum(one => one.shipped) == good
+    invariant left == 0 or shares.sum() == needs[..at].sum(one => one.quantity)
+    invariant shares.sum() <= needs[..at].sum(one => one.quantity)
+    invariant every i in 0..at { left == 0 or shares[i] == needs[i].quantity }
+    invariant every i in 0..at {
+      every ahead in 0..i {
+        if shares[i] > needs[i].shipped { shares[ahead] == needs[ahead].quantity }
+      }
+    }
+
+    more = min(need.quantity - need.shipped, left)
+    shares.push(need.shipped + more)
+    left -= more
   }
 
   shares

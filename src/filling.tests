@@ -1,7 +1,20 @@
-expect share_out([2, 3, 1], 4) == [2, 2, 0]
-expect share_out([2, 3, 1], 0) == [0, 0, 0]
-expect share_out([2, 3, 1], 9) == [2, 3, 1]
-expect share_out([], 9) == []
+// Shares the good pieces among orders of 2, 3 and 1.
+fn shares_of(good: Pieces, shipped: [Pieces; 3] = [0, 0, 0]) -> List<Int>? {
+  quantities: List<Pieces> = [2, 3, 1]
+  share_out(List.filled_by(3, i => Need { quantity: quantities[i], shipped: shipped[i] }), good)
+}
+
+expect shares_of(4) == some([2, 2, 0])
+expect shares_of(0) == some([0, 0, 0])
+expect shares_of(9) == some([2, 3, 1])
+expect share_out([], 9) == some([])
+
+test "each order has its shipped pieces, and the others go in line" {
+  expect shares_of(4, shipped: [0, 1, 1]) == some([2, 1, 1])
+  expect shares_of(3, shipped: [0, 1, 1]) == some([1, 1, 1])
+  expect shares_of(2, shipped: [0, 1, 1]) == some([0, 1, 1])
+  expect shares_of(1, shipped: [0, 1, 1]) is none
+}
 
 fn run_of_50(batches: [Batch]) -> Progress {
   progress_after(50, batches) else panic("these are small")
