@@ -84,7 +84,7 @@ pub fn deal(good: Stock, orders: [List<Line>]) -> List<List<Line>> {
 }
 
 // Whether each of the order's sets has been shipped whole or not at all.
-pub fn has_no_split_set(order: [Line]) -> Bool {
+fn has_no_split_set(order: [Line]) -> Bool {
   order.all(
     line => line.shipped == 0
       or line.set_number is none
