@@ -43,6 +43,7 @@ Once it's up, this takes one run from its offer to its first batch:
 | `GET /pledges?run_id=`, `GET /pledges/:id` | Your pledges, and one's `address`, `to_pay` and lines, with what's `ready` and `shipped` and their places in line. The restorer sees everyone's |
 | `POST /pledges/:id/withdraw` | Withdraws your pledge, until its run starts |
 | `POST /pledges/:id/address` | Sets your pledge's `address`, at any time. The restorer may set anyone's |
+| `GET /pledges/:id/shipments` | What has been sent for your pledge, and to where. The restorer sees anyone's |
 
 | The restorer | |
 |-|-|
@@ -56,11 +57,12 @@ Once it's up, this takes one run from its offer to its first batch:
 | `POST /parts/:id/batches`, `GET /parts/:id/batches` | Records `good` and `rejected` pieces, with `is_remake` if they replace rejects, and says who gets them |
 | `POST /parts/:id/batches/:batch_id/void` | Takes a batch out of the counts and the fills. It stays listed, with `is_void` |
 | `GET /runs/:id/packing` | The orders that have pieces ready, with each one's address and what's `to_pay` first |
+| `POST /pledges/:id/shipments` | Records a parcel's `lines` of `part_id` and `quantity`, and any `tracking`. They have to be ready and paid for |
 | `GET /runs/:id/outstanding` | Balances, refunds, remakes and how many of each part are shipped |
 
-A list takes `limit`, and `after` with the last page's `next`. A payment, a correction, a refund or a
-batch needs an `Idempotency-Key` header, so that a retry within a day isn't counted twice. An error
-is `{"error": …}`, with a `code` if it's a conflict.
+A list takes `limit`, and `after` with the last page's `next`. A payment, a correction, a refund, a
+batch or a shipment needs an `Idempotency-Key` header, so that a retry within a day isn't counted
+twice. An error is `{"error": …}`, with a `code` if it's a conflict.
 
 ## What's proved
 For every input, of the functions that decide:

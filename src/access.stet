@@ -125,7 +125,7 @@ pub fn tiers_for_staff(staff: Staff<Text>) -> sql.Writable<Tiers, sql.Everyone> 
 // The writes to one run take turns, across all copies of the server, and other runs don't wait for
 // them. What a handler reads after it has the lock is still true when it commits, so take it first.
 
-// Nothing can change a run's parts, pledges, lines or batches without one of these.
+// Nothing can change a run's parts, pledges, lines, batches or shipments without one of these.
 pub check Locked { pub run: Run }
 
 // Each of these waits for the run's lock, and keeps it until the commit.
@@ -265,4 +265,55 @@ pub fn batches_for_staff(staff: Staff<Text>) -> sql.Rows<Batches> {
 
 pub fn batches_to_change(staff: Staff<Text>, _: Locked) -> sql.Writable<Batches, sql.Everyone> {
   Batches.whole().for_staff(staff)
+}
+
+// ## Shipments
+// A collector reads those of their own pledges, and only the restorer writes them.
+
+pub type Shipments {}
+
+Shipments is tables.OfParent {
+  Parent = Pledges
+  name = "shipment"
+  parent_column = "pledge_id"
+}
+
+pub Shipments is row_ids.Table {
+  Key = Int
+  fn column() -> row_ids.Column { Shipments.whole(Pledges.whole()).ids_in("id") }
+}
+
+pub type ShipmentLines {}
+
+ShipmentLines is tables.OfParent {
+  Parent = Pledges
+  name = "shipment_line"
+  parent_column = "pledge_id"
+}
+
+pub fn visible_shipments(user: MaybeStaff<Text>) -> sql.Rows<Shipments> {
+  if user.staff is some(staff) {
+    return Shipments.whole(Pledges.whole()).for_staff(staff).read_only()
+  }
+
+  Shipments.under(Pledges.as_parents(user.caller.owner())).readable()
+}
+
+pub fn visible_shipment_lines(user: MaybeStaff<Text>) -> sql.Rows<ShipmentLines> {
+  if user.staff is some(staff) {
+    return ShipmentLines.whole(Pledges.whole()).for_staff(staff).read_only()
+  }
+
+  ShipmentLines.under(Pledges.as_parents(user.caller.owner())).readable()
+}
+
+pub fn shipments_to_change(staff: Staff<Text>, _: Locked) -> sql.Writable<Shipments, sql.Everyone> {
+  Shipments.whole(Pledges.whole()).for_staff(staff)
+}
+
+pub fn shipment_lines_to_change(
+  staff: Staff<Text>,
+  _: Locked,
+) -> sql.Writable<ShipmentLines, sql.Everyone> {
+  ShipmentLines.whole(Pledges.whole()).for_staff(staff)
 }

@@ -350,5 +350,69 @@ pub Migrations is db.Schema {
         """,
     ),
     db_rules.drop("only_a_close_passes_over_a_set"),
+    db.step(
+      "create_shipment",
+      """
+        create table shipment (
+          id bigserial primary key,
+          pledge_id bigint not null references pledge,
+          tracking text,
+          address text not null,
+          shipped_at timestamptz not null default clock_timestamp(),
+          is_void boolean not null default false,
+          unique (pledge_id, id));
+        create table shipment_line (
+          pledge_id bigint not null,
+          shipment_id bigint not null,
+          part_id bigint not null,
+          quantity integer not null check (quantity > 0),
+          primary key (pledge_id, shipment_id, part_id),
+          foreign key (pledge_id, shipment_id) references shipment (pledge_id, id),
+          foreign key (pledge_id, part_id) references line)
+        """,
+    ),
+    db_rules.always(
+      "shipped_is_its_valid_shipments",
+      "pledge",
+      """
+        not exists (select 1 from line where line.pledge_id = pledge.id and line.shipped <> (
+          select coalesce(sum(shipment_line.quantity), 0)
+          from shipment_line join shipment on shipment.id = shipment_line.shipment_id
+          where shipment_line.pledge_id = pledge.id and shipment.pledge_id = pledge.id
+            and shipment_line.part_id = line.part_id and not shipment.is_void))
+        """,
+    ),
+    // This is only checked as a shipment is added, since a correction may come after it.
+    db_rules.on_insert(
+      "shipments_are_paid_for",
+      "shipment_line",
+      """
+        (select deposit + payments - corrected - refunded from pledge where id = new.pledge_id)
+          >= (select sum(shipped * unit_price) from line where pledge_id = new.pledge_id)
+        """,
+    ),
+    db_rules.on_insert(
+      "shipments_hold_whole_sets",
+      "shipment_line",
+      """
+        not exists (select 1 from line
+          left join shipment_line on shipment_line.pledge_id = line.pledge_id
+            and shipment_line.shipment_id = new.shipment_id and shipment_line.part_id = line.part_id
+          where line.pledge_id = new.pledge_id and line.set_number is not null
+          group by line.set_number having sum(shipment_line.quantity) <> sum(line.quantity))
+        """,
+    ),
+    db_rules.on_update(
+      "a_shipment_is_only_ever_voided",
+      "shipment",
+      """
+        new.is_void and not old.is_void and new.tracking is not distinct from old.tracking
+        and (new.id, new.pledge_id, new.address, new.shipped_at)
+          = (old.id, old.pledge_id, old.address, old.shipped_at)
+        """,
+    ),
+    db_rules.on_delete("a_shipment_is_never_deleted", "shipment", "false"),
+    db_rules.on_update("shipment_lines_never_change", "shipment_line", "false"),
+    db_rules.on_delete("shipment_lines_are_never_deleted", "shipment_line", "false"),
   ]
 }

@@ -6,8 +6,8 @@ import server/scenarios
 import server/test_db
 import ./filling { Batch }
 import ./scene {
-  add_backer, add_run, correct, start_three_orders, deliver, flap, pay, ramp, refund, start_run,
-  void, close, want, with_server,
+  packed, ship, start_addressed_orders, add_backer, add_run, correct, start_three_orders, deliver,
+  flap, pay, ramp, refund, start_run, void, close, want, with_server,
 }
 
 with scenarios
@@ -168,6 +168,42 @@ test "the database keeps a closed run's bills to its pieces, and its sets whole"
       "update line set filled = 0 where pledge_id = 3",
       "update part set taken = 2 where id = 1",
       "update pledge set status = 'canceled', total = 0 where id = 3",
+    ])
+  })
+}
+
+test "the database only takes a shipment that's paid for and splits no set, and then keeps it" {
+  with_server(() => {
+    // Every piece has come. Ann has paid for her set, and Bo for the one ramp that he's been sent.
+    _ = (start_addressed_orders(), pay(1, 76, key: "a"), pay(2, 50, key: "b"))
+    _ = (deliver(ramp, Batch { good: 4 }, key: "c"), deliver(flap, Batch { good: 1 }, key: "d"))
+    expect ship(2, [packed(ramp, 1)], key: "e").status() == 201
+
+    expect_broken("shipments_hold_whole_sets", [
+      "insert into shipment (id, pledge_id, address) values (9, 1, 'Here')",
+      "insert into shipment_line values (1, 9, 1, 1)",
+      "update line set shipped = 1 where pledge_id = 1 and part_id = 1",
+    ])
+    expect_broken("shipments_are_paid_for", [
+      "insert into shipment (id, pledge_id, address) values (9, 2, 'Here')",
+      "insert into shipment_line values (2, 9, 1, 1)",
+      "update line set shipped = 2 where pledge_id = 2",
+    ])
+
+    expect_broken("shipped_pieces_are_filled", ["update line set filled = 0 where pledge_id = 2"])
+    expect_broken("shipped_is_its_valid_shipments", ["update line set shipped = 0"])
+    expect_broken("shipped_is_its_valid_shipments", ["update shipment set is_void = true"])
+    expect_broken("a_shipment_is_only_ever_voided", ["update shipment set address = 'There'"])
+
+    unshipped: Sql = "update line set shipped = 0"
+    expect_broken("shipment_lines_are_never_deleted", [unshipped, "delete from shipment_line"])
+    expect_broken("shipment_lines_never_change", [
+      "update shipment_line set quantity = 2",
+      "update line set shipped = 2 where pledge_id = 2",
+    ])
+    expect_broken("a_shipment_is_never_deleted", [
+      "insert into shipment (id, pledge_id, address) values (9, 1, 'Here')",
+      "delete from shipment where id = 9",
     ])
   })
 }

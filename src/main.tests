@@ -6,7 +6,7 @@ import server/scenarios
 import ./filling { Batch }
 import ./scene {
   add_collector, add_run, correct, deliver, pay, pledge, record, refund, restorer, start_run, void,
-  set_address, want, with_server,
+  packed, set_address, ship, want, with_server,
 }
 
 with scenarios
@@ -26,6 +26,15 @@ fn set_up_collector(name: Str) -> Customer {
       _ = deliver(part_id, Batch { good: 40 }, key: "typo {name}")
       expect void(part_id, restorer().get("/parts/{part_id}/batches").int_at("items.1.id")).status()
         == 200
+
+      // One of their two ramps has gone, and the other is ready and paid for.
+      _ = (
+        deliver(part_id, Batch { good: 1 }, key: "second {name}"),
+        pay(id, 150, key: "more {name}"),
+      )
+      expect ship(id, [packed(part_id, 1)], key: "ship {name}", tracking: "{name}'s parcel")
+          .status()
+        == 201
     }
   }
 
@@ -52,6 +61,7 @@ fn set_up_collector(name: Str) -> Customer {
       "/pledges/:id/payments",
       "/pledges/:id/refunds",
       "/pledges/:id/corrections",
+      "POST /pledges/:id/shipments",
       "/parts/*",
     ],
   }

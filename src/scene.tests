@@ -135,3 +135,23 @@ pub fn close(id: Int = 1) -> Reply { restorer().post("/runs/{id}/close", "") }
 pub fn set_address(pledge_id: Int, address: Str, by: TestClient = restorer()) -> Reply {
   by.post("/pledges/{pledge_id}/address", json.object().text("address", address).finish())
 }
+
+// As `start_three_orders`, and each of them has given an address.
+pub fn start_addressed_orders() -> TestClient {
+  ann = start_three_orders()
+  for id in 1..=3 { expect set_address(id, "{id} Elm St").status() == 200 }
+  ann
+}
+
+// One line of a shipment.
+pub data Packed is json.Json { part_id: Int, quantity: Int }
+
+pub fn packed(part_id: Int, quantity: Int) -> Packed { Packed { part_id, quantity } }
+
+data ShipmentBody is json.Json { lines: List<Packed>, tracking: Text? }
+
+pub fn ship(pledge_id: Int, lines: [Packed], key: Str, tracking: Text? = none) -> Reply {
+  restorer()
+    .with_header("idempotency-key", key)
+    .post("/pledges/{pledge_id}/shipments", json.encode(ShipmentBody { lines, tracking }))
+}

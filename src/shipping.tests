@@ -1,7 +1,10 @@
 import keys
 import server/scenarios
 import ./filling { Batch }
-import ./scene { deliver, flap, ramp, restorer, set_address, start_three_orders, with_server }
+import ./scene {
+  amount, close, correct, deliver, flap, is_refused, packed, pay, ship, start_addressed_orders,
+  ramp, restorer, set_address, start_three_orders, with_server,
+}
 
 with scenarios
 with Keys, KeyChecks = scene.fake_keys()
@@ -27,5 +30,116 @@ test "the packing list has each order with a ready piece, in pledge order, a pag
     expect restorer().get("/runs/1/packing").json_at("items.0")
       == `{"pledge_id":1,"collector":"ann","to_pay":76.00,`
         + `"lines":[{"part_id":1,"name":"Ramp","ready":1},{"part_id":2,"name":"Flap","ready":1}]}`
+  })
+}
+
+// Returns one of the counts on a pledge's line for ramps.
+fn ramps(pledge_id: Int, field: Str) -> Int {
+  restorer().get("/pledges/{pledge_id}").int_at("lines.0.{field}")
+}
+
+fn to_pay(pledge_id: Int) -> Text { restorer().get("/pledges/{pledge_id}").json_at("to_pay") }
+fn shipments(pledge_id: Int) -> scenarios.Reply { restorer().get("/pledges/{pledge_id}/shipments") }
+
+const one_ramp = [packed(ramp, 1)]
+
+test "a piece is shipped once it's ready and paid for, and only once" {
+  with_server(() => {
+    _ = (start_addressed_orders(), deliver(ramp, Batch { good: 2 }, key: "a"))
+    expect ramps(1, "filled") == 1 and ramps(1, "ready") == 0 and to_pay(1) == "0.00"
+    expect packing_list()
+      == `[{"pledge_id":2,"collector":"bo","address":"2 Elm St","to_pay":50.00,`
+        + `"lines":[{"part_id":1,"name":"Ramp","ready":1}]}]`
+
+    expect is_refused(ship(1, one_ramp, key: "b"), "not_ready")
+    expect is_refused(ship(2, [packed(ramp, 2)], key: "c"), "not_ready")
+    expect is_refused(ship(2, one_ramp, key: "d"), "not_paid")
+    expect pay(2, 50, key: "e").status() == 200
+    sent = ship(2, one_ramp, key: "d")
+    expect sent.status() == 201 and ship(2, one_ramp, key: "d").body == sent.body
+    expect shipments(2).json_at("items") == "[{sent.body}]" and not sent.contains("tracking")
+
+    expect ramps(2, "shipped") == 1 and ramps(2, "ready") == 0 and ramps(2, "place.number") == 1
+    expect to_pay(2) == "0.00" and amount(2, "balance_due") == 90 and packing_list() == "[]"
+    expect restorer().get("/runs/1/outstanding").int_at("parts.0.shipped") == 1
+  })
+}
+
+test "a set is shipped whole, and its shipment keeps the address that it went to" {
+  with_server(() => {
+    ann = start_addressed_orders()
+    _ = (deliver(ramp, Batch { good: 1 }, key: "a"), deliver(flap, Batch { good: 1 }, key: "b"))
+    expect packing_list()
+      == `[{"pledge_id":1,"collector":"ann","address":"1 Elm St","to_pay":76.00,`
+        + `"lines":[{"part_id":1,"name":"Ramp","ready":1},{"part_id":2,"name":"Flap","ready":1}]}]`
+    expect pay(1, 76, key: "c").status() == 200
+
+    both = [packed(flap, 1), packed(ramp, 1)]
+    expect is_refused(ship(1, one_ramp, key: "d"), "split_set")
+    sent = ship(1, both, key: "e", tracking: "1Z999")
+    expect sent.status() == 201
+      and is_refused(ship(1, both, key: "f", tracking: "1Z999"), "not_ready")
+    expect sent.body
+      == `{"id":1,"tracking":"1Z999","address":"1 Elm St","shipped_at":`
+        + sent.json_at("shipped_at")
+        + `,"is_void":false,"lines":[{"part_id":1,"quantity":1},{"part_id":2,"quantity":1}]}`
+
+    expect set_address(1, "9 Oak St", by: ann).status() == 200
+    expect ann.get("/pledges/1/shipments").json_at("items") == "[{sent.body}]"
+  })
+}
+
+test "a closed run ships, and a correction is still taken afterward" {
+  with_server(() => {
+    _ = (start_addressed_orders(), deliver(ramp, Batch { good: 2 }, key: "a"), close())
+    expect packing_list()
+      == `[{"pledge_id":2,"collector":"bo","address":"2 Elm St","to_pay":140.00,`
+        + `"lines":[{"part_id":1,"name":"Ramp","ready":2}]}]`
+    expect pay(2, 140, key: "b").status() == 200
+      and ship(2, [packed(ramp, 2)], key: "c").status() == 201
+
+    expect correct(2, 126, key: "d").status() == 200 and ramps(2, "shipped") == 2
+    expect amount(2, "balance_due") == 126 and to_pay(2) == "126.00" and packing_list() == "[]"
+  })
+}
+
+test "a shipment needs an address, and one that makes no sense is refused" {
+  with_server(() => {
+    _ = (start_three_orders(), deliver(ramp, Batch { good: 4 }, key: "a"))
+    expect is_refused(ship(3, [packed(flap, 1)], key: "b"), "not_ready")
+    expect is_refused(ship(3, one_ramp, key: "b"), "no_address")
+    expect set_address(3, " ").status() == 400 and set_address(3, "3 Elm St").status() == 200
+    expect is_refused(ship(3, one_ramp, key: "b"), "not_paid")
+
+    expect pay(3, 70, key: "c").status() == 200
+    expect ship(3, [], key: "b").status() == 400
+      and ship(3, [packed(ramp, 0)], key: "b").status() == 400
+    expect ship(3, [packed(ramp, 1), packed(ramp, 1)], key: "b").status() == 400
+    expect ship(3, one_ramp, key: "b", tracking: "é".repeat(101)).status() == 400
+    keyless = restorer().post("/pledges/3/shipments", `{"lines":[{"part_id":1,"quantity":1}]}`)
+    expect keyless.status() == 400 and ship(4, one_ramp, key: "b").status() == 404
+    expect is_refused(ship(3, [packed(ramp, Int.max_value())], key: "b"), "not_ready")
+    expect is_refused(ship(3, List.filled_by(2000, i => packed(i + 1, 1)), key: "b"), "not_ready")
+
+    expect shipments(3).json_at("items") == "[]" and ramps(3, "shipped") == 0
+    expect ship(3, one_ramp, key: "b", tracking: "é".repeat(100)).status() == 201
+  })
+}
+
+test "a pledge's shipments are listed oldest first, and only for its collector and the restorer" {
+  with_server(() => {
+    ann = start_addressed_orders()
+    _ = (deliver(ramp, Batch { good: 4 }, key: "a"), pay(2, 140, key: "b"))
+    sent = ["c", "d"].map(key => ship(2, one_ramp, key).body)
+    first = restorer().get("/pledges/2/shipments?limit=1")
+    expect first.json_at("items") == "[{sent[0]}]"
+    expect restorer().get("/pledges/2/shipments?after={first.text_at("next")}").json_at("items")
+      == "[{sent[1]}]"
+
+    expect ann.get("/pledges/1/shipments").json_at("items") == "[]"
+    expect ann.get("/pledges/2/shipments").status() == 404 and shipments(4).status() == 404
+    body = `{"lines":[{"part_id":1,"quantity":1}]}`
+    expect ann.with_header("idempotency-key", "e").post("/pledges/1/shipments", body).status()
+      == 403
   })
 }
