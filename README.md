@@ -55,9 +55,10 @@ Once it's up, this takes one run from its offer to its first batch:
 | `POST /pledges/:id/deposit`, `/payments`, `/refunds` | Records an `amount` that has changed hands |
 | `POST /pledges/:id/corrections` | Takes an `amount` that was recorded by mistake off its payments |
 | `POST /parts/:id/batches`, `GET /parts/:id/batches` | Records `good` and `rejected` pieces, with `is_remake` if they replace rejects, and says who gets them |
-| `POST /parts/:id/batches/:batch_id/void` | Takes a batch out of the counts and the fills. It stays listed, with `is_void` |
+| `POST /parts/:id/batches/:batch_id/void` | Takes a batch out of the counts and the fills, unless that leaves fewer good pieces than are shipped. It stays listed, with `is_void` |
 | `GET /runs/:id/packing` | The orders that have pieces ready, with each one's address and what's `to_pay` first |
 | `POST /pledges/:id/shipments` | Records a parcel's `lines` of `part_id` and `quantity`, and any `tracking`. They have to be ready and paid for |
+| `POST /pledges/:id/shipments/:shipment_id/void` | Counts its pieces as not shipped. It stays listed, with `is_void` |
 | `GET /runs/:id/outstanding` | Balances, refunds, remakes and how many of each part are shipped |
 
 A list takes `limit`, and `after` with the last page's `next`. A payment, a correction, a refund, a

@@ -74,7 +74,7 @@ data Queued is Row { pledge_id: Int, need: Need, filled: Pieces }
 
 // Shares out all of the part's good pieces, and returns what each order gained or lost. It
 // fails if they're fewer than have been shipped, as they may be after a batch's void.
-fn fill_orders(
+pub fn fill_orders(
   staff: Staff<Text>,
   locked: Locked,
   edit tx: Tx,

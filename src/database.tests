@@ -205,6 +205,29 @@ test "the database only takes a shipment that's paid for and splits no set, and 
       "insert into shipment (id, pledge_id, address) values (9, 1, 'Here')",
       "delete from shipment where id = 9",
     ])
+
+    expect scene.void_parcel(2, 1).status() == 200
+    expect_broken("a_shipment_is_only_ever_voided", [
+      "update line set shipped = 1 where pledge_id = 2",
+      "update shipment set is_void = false",
+    ])
+  })
+}
+
+test "the database lets only a shipped piece be out of turn, or one that was shipped at the close" {
+  with_server(() => {
+    // Cy is sent a ramp, and then it turns out that only three came.
+    _ = (start_addressed_orders(), deliver(ramp, Batch { good: 4 }, key: "a"), pay(3, 70, key: "b"))
+    _ = (ship(3, [packed(ramp, 1)], key: "c"), deliver(ramp, Batch { good: 3 }, key: "d"))
+    expect void(ramp, 1).status() == 200
+    expect_broken("unshipped_pieces_go_in_line", [
+      "update shipment set is_void = true",
+      "update line set shipped = 0",
+    ])
+
+    _ = deliver(flap, Batch { good: 1 }, key: "e")
+    expect close().status() == 200
+    expect_broken("unshipped_pieces_go_in_line", ["update line set shipped_at_close = 0"])
   })
 }
 

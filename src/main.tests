@@ -6,7 +6,7 @@ import server/scenarios
 import ./filling { Batch }
 import ./scene {
   add_collector, add_run, correct, deliver, pay, pledge, record, refund, restorer, start_run, void,
-  packed, set_address, ship, want, with_server,
+  packed, set_address, ship, void_parcel, want, with_server,
 }
 
 with scenarios
@@ -32,6 +32,8 @@ fn set_up_collector(name: Str) -> Customer {
         deliver(part_id, Batch { good: 1 }, key: "second {name}"),
         pay(id, 150, key: "more {name}"),
       )
+      returned = ship(id, [packed(part_id, 1)], key: "returned {name}").int_at("id")
+      expect void_parcel(id, returned).status() == 200
       expect ship(id, [packed(part_id, 1)], key: "ship {name}", tracking: "{name}'s parcel")
           .status()
         == 201
@@ -62,6 +64,7 @@ fn set_up_collector(name: Str) -> Customer {
       "/pledges/:id/refunds",
       "/pledges/:id/corrections",
       "POST /pledges/:id/shipments",
+      "/pledges/:id/shipments/:shipment_id/void",
       "/parts/*",
     ],
   }

@@ -155,3 +155,7 @@ pub fn ship(pledge_id: Int, lines: [Packed], key: Str, tracking: Text? = none) -
     .with_header("idempotency-key", key)
     .post("/pledges/{pledge_id}/shipments", json.encode(ShipmentBody { lines, tracking }))
 }
+
+pub fn void_parcel(pledge_id: Int, shipment_id: Int) -> Reply {
+  restorer().post("/pledges/{pledge_id}/shipments/{shipment_id}/void", "")
+}

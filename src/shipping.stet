@@ -1,4 +1,5 @@
-// The restorer is told what to pack, and records each parcel that goes.
+// The restorer is told what to pack, and records each parcel that goes. One that was recorded by
+// mistake, or came back, is voided.
 import error
 import format
 import json { Json }
@@ -8,7 +9,8 @@ import server/http { Created, MaybeStaff, Staff }
 import server/row
 import server/row_ids { Id }
 import server/verbs { Verbs }
-import ./access { Locked, Shipments }
+import ./access { Locked, Part, Shipments }
+import ./batches
 import ./dealing { Line }
 import ./money { Money }
 import ./packing { Count, Refusal }
@@ -20,6 +22,7 @@ pub fn add_routes(edit router: http.Router<Text>) {
 
   // Two parcels may be alike, so only a key can tell a retry from a second one.
   router.change("POST /pledges/:id/shipments", add_shipment, key: :required)
+  router.change("POST /pledges/:id/shipments/:shipment_id/void", void_shipment)
   router.query("GET /pledges/:id/shipments", list_shipments)
 }
 
@@ -143,6 +146,34 @@ fn conflict_for(refusal: Refusal) -> error.Error {
     :no_address => error.conflict("This pledge has no address.", code: "no_address")
     :not_paid => error.conflict("These pieces haven't been paid for.", code: "not_paid")
   }
+}
+
+fn void_shipment(staff: Staff<Text>, edit tx: Tx, id: Int, shipment_id: Int) -> ShipmentView {
+  locked = access.lock_run_of_pledge(edit tx, access.pledges_for_staff(staff), id)
+  shipments = access.shipments_to_change(staff, locked).where("pledge_id = {id}")
+  shipment = error.found(tx.find<Shipment>(shipments, shipment_id))
+  if shipment.is_void {
+    fail error.conflict("This shipment is already void.", code: "already_void")
+  }
+
+  voided = Shipment { ..shipment, is_void: true }
+  tx.save(shipments, shipment, voided)
+  lines = tx.all<Item>("""
+    select * from {access.shipment_lines_to_change(staff, locked)}
+    where pledge_id = {id} and shipment_id = {shipment_id} order by part_id
+    """)
+
+  for item in lines {
+    add_to_shipped(staff, locked, edit tx, id, item.part_id, -item.quantity)
+
+    // Until a close, the pieces go back to whoever is first in line.
+    if locked.run.status == :started {
+      part = row.required(tx.find<Part>(access.parts(), item.part_id))
+      _ = batches.fill_orders(staff, locked, edit tx, item.part_id, part.progress.good)
+    }
+  }
+
+  ShipmentView { shipment: format.Flat(voided), lines }
 }
 
 fn add_to_shipped(

@@ -3,7 +3,7 @@ import server/scenarios
 import ./filling { Batch }
 import ./scene {
   amount, close, correct, deliver, flap, is_refused, packed, pay, ship, start_addressed_orders,
-  ramp, restorer, set_address, start_three_orders, with_server,
+  ramp, restorer, set_address, start_three_orders, void, void_parcel, with_server,
 }
 
 with scenarios
@@ -141,5 +141,65 @@ test "a pledge's shipments are listed oldest first, and only for its collector a
     body = `{"lines":[{"part_id":1,"quantity":1}]}`
     expect ann.with_header("idempotency-key", "e").post("/pledges/1/shipments", body).status()
       == 403
+  })
+}
+
+// ## Voids
+
+fn all_ramps(field: Str) -> List<Int> { [1, 2, 3].map(id => ramps(id, field)) }
+
+// Three ramps come, but are typed as four, and Cy is sent one before that's mended. Returns Ann.
+fn ship_out_of_turn() -> scenarios.TestClient {
+  ann = start_addressed_orders()
+  _ = (deliver(ramp, Batch { good: 4 }, key: "typo"), pay(3, 70, key: "a"))
+  expect ship(3, one_ramp, key: "b").status() == 201
+  expect is_refused(void(ramp, 1), "already_shipped") and all_ramps("filled") == [1, 2, 1]
+
+  expect deliver(ramp, Batch { good: 3 }, key: "right").status() == 201
+  expect void(ramp, 1).int_at("to_come") == 1
+  ann
+}
+
+test "a shipped piece stays with its buyer until its own shipment is voided" {
+  with_server(() => {
+    ann = ship_out_of_turn()
+    expect all_ramps("filled") == [1, 1, 1] and ramps(2, "place.number") == 1
+    expect ann.post("/pledges/3/shipments/1/void", "").status() == 403
+    expect void_parcel(2, 1).status() == 404 and void_parcel(3, 2).status() == 404
+
+    voided = void_parcel(3, 1)
+    expect voided.status() == 200 and voided.json_at("is_void") == "true"
+    expect all_ramps("filled") == [1, 2, 0] and all_ramps("shipped") == [0, 0, 0]
+    expect ramps(3, "place.number") == 1 and shipments(3).json_at("items") == "[{voided.body}]"
+    expect is_refused(void_parcel(3, 1), "already_void") and void_parcel(2, 1).status() == 404
+
+    // A late retry of the voided shipment doesn't bring it back.
+    expect ship(3, one_ramp, key: "b").status() == 201 and ramps(3, "shipped") == 0
+  })
+}
+
+test "a close leaves a shipped piece with its buyer, and a void after it changes no fill or bill" {
+  with_server(() => {
+    _ = (ship_out_of_turn(), deliver(flap, Batch { good: 1 }, key: "c"))
+    expect close().status() == 200
+    expect all_ramps("filled") == [1, 1, 1]
+      and [1, 2, 3].map(id => amount(id, "total")) == [100, 90, 90]
+    expect [1, 2, 3].map(id => to_pay(id)) == ["76.00", "50.00", "0.00"]
+
+    expect void_parcel(3, 1).status() == 200 and ramps(3, "ready") == 1
+    expect all_ramps("filled") == [1, 1, 1]
+      and [1, 2, 3].map(id => amount(id, "total")) == [100, 90, 90]
+    expect ship(3, one_ramp, key: "again").status() == 201
+  })
+}
+
+test "a run can be canceled once its shipments and its good pieces are all voided" {
+  with_server(() => {
+    _ = ship_out_of_turn()
+    expect is_refused(void(ramp, 2), "already_shipped")
+    expect void_parcel(3, 1).status() == 200 and void(ramp, 2).status() == 200
+    expect restorer().post("/runs/1/cancel", "").status() == 200 and amount(3, "refund_due") == 90
+    expect is_refused(ship(3, one_ramp, key: "c"), "not_ready")
+    expect shipments(3).int_at("items.size") == 1
   })
 }
