@@ -1,5 +1,6 @@
 // Takes two runs through random histories, on the real server and on the model. They have to accept
-// the same steps, and show the same places in line, bills, forecasts and totals.
+// the same steps, and show the same places in line, bills, forecasts, totals, packing lists and
+// shipments.
 import json
 import keys
 import random { Rng }
@@ -8,8 +9,8 @@ import ./filling { Batch, Pieces }
 import ./model { Model, Step }
 import ./money { Money }
 import ./scene {
-  Want, add_collector, add_run, correct, deliver, pay, pledge, record, refund, restorer, start_run,
-  void, want, with_server,
+  Packed, Want, add_collector, add_run, correct, deliver, pay, pledge, record, refund, restorer,
+  start_run, void, want, with_server,
 }
 
 with scenarios
@@ -49,27 +50,49 @@ fn draw_batch(edit rng: Rng) -> Batch {
   Batch { good, rejected, is_remake: rng.chance(0.35) }
 }
 
-// The odds of each kind of step. Any can come at any time, but those that take a run further are
-// likelier.
-table Kind | while_open: F64 | afterward: F64 {
-  pledge   | 30              | 2
-  withdraw | 5               | 2
-  deposit  | 40              | 8
-  pay      | 2               | 20
-  refund   | 5               | 18
-  correct  | 1               | 12
-  start    | 12              | 2
-  cancel   | 1               | 6
-  close    | 1               | 8
-  deliver  | 2               | 40
-  void     | 0               | 12
-  address  | 4               | 8
+// This is usually all that the pledge has ready, or else some other pieces.
+fn draw_parcel(edit rng: Rng, state: Model, chosen: model.Pledge) -> List<Packed> {
+  ready = state.lines_of(chosen.id).map(line => scene.packed(line.want.part_id, state.ready(line)))
+  if ready.any(one => one.quantity > 0) and rng.chance(0.6) {
+    return ready.filter(one => one.quantity > 0)
+  }
+
+  var parts = model.parts_of(chosen.run_id)
+  rng.shuffle(edit parts)
+  if rng.chance(0.7) { parts.truncate(1) }
+  parts.map(part_id => scene.packed(part_id, one_of(edit rng, [1, 1, 1, 2, 3])))
 }
 
-fn draw_step(edit rng: Rng, state: Model, run_id: Int) -> Step {
+// The odds of each kind of step. Any can come at any time, but those that take a run further are
+// likelier. The last column is for histories that are mostly about shipments.
+table Kind    | while_open: F64 | afterward: F64 | while_shipping: F64 {
+  pledge      | 30              | 2              | 0
+  withdraw    | 5               | 2              | 0
+  deposit     | 40              | 8              | 0
+  pay         | 2               | 20             | 20
+  refund      | 5               | 18             | 2
+  correct     | 1               | 12             | 4
+  start       | 12              | 2              | 0
+  cancel      | 1               | 6              | 0
+  close       | 1               | 8              | 0
+  deliver     | 2               | 40             | 20
+  void        | 0               | 12             | 20
+  address     | 4               | 8              | 3
+  ship        | 1               | 15             | 40
+  void_parcel | 0               | 5              | 8
+}
+
+fn draw_step(edit rng: Rng, state: Model, run_id: Int, is_shipping: Bool = false) -> Step {
   pledges = state.pledges.filter(one => one.run_id == run_id)
   is_open = state.runs[run_id - 1].status == "open"
-  odds = Kind.all.map(kind => if is_open { kind.while_open } else { kind.afterward })
+  odds = Kind.all.map(kind => if is_open {
+    kind.while_open
+  } else if is_shipping {
+    kind.while_shipping
+  } else {
+    kind.afterward
+  })
+
   kind = Kind.all[rng.weighted(odds) else panic("some step is possible")]
   if kind == :pledge or (is_open and pledges.size < 3) or pledges.is_empty() {
     return :pledge(rng.below(collector_count), run_id, draw_wants(edit rng, run_id))
@@ -92,10 +115,16 @@ fn draw_step(edit rng: Rng, state: Model, run_id: Int) -> Step {
     :deliver => :deliver(one_of(edit rng, model.parts_of(run_id)), draw_batch(edit rng))
     :void => {
       batches = state.batches.filter(one => model.run_of(one.part_id) == run_id)
-      if batches.is_empty() { return draw_step(edit rng, state, run_id) }
+      if batches.is_empty() { return draw_step(edit rng, state, run_id, is_shipping) }
       :void(one_of(edit rng, batches).id)
     }
     :address => :address(chosen.id, "{rng.below(100)} Elm St")
+    :ship => :ship(chosen.id, draw_parcel(edit rng, state, chosen))
+    :void_parcel => {
+      shipments = state.shipments.filter(one => state.pledges[one.pledge_id - 1].run_id == run_id)
+      if shipments.is_empty() { return draw_step(edit rng, state, run_id, is_shipping) }
+      :void_parcel(one_of(edit rng, shipments).id)
+    }
   }
 }
 
@@ -114,6 +143,21 @@ fn send(step: Step, state: Model, collectors: [TestClient], key: Str) -> Reply {
     :void(batch_id) => void(state.batches[batch_id - 1].part_id, batch_id)
     :address(id, address) =>
       scene.set_address(id, address, by: collectors[state.pledges[id - 1].collector])
+    :ship(id, lines) => scene.ship(id, lines, key)
+    :void_parcel(shipment_id) =>
+      scene.void_parcel(state.shipments[shipment_id - 1].pledge_id, shipment_id)
+  }
+}
+
+fn compare_shipments(state: Model, collector: TestClient, pledge_id: Int) {
+  listed = collector.get("/pledges/{pledge_id}/shipments")
+  shipments = state.shipments.filter(one => one.pledge_id == pledge_id)
+  expect listed.int_at("items.size") == shipments.size
+  for i, one in shipments {
+    expect listed.int_at("items.{i}.id") == one.id
+    expect listed.text_at("items.{i}.address") == one.address
+    expect listed.json_at("items.{i}.lines") == json.encode(one.lines)
+    expect listed.json_at("items.{i}.is_void") == "{one.is_void}"
   }
 }
 
@@ -130,6 +174,9 @@ fn compare(state: Model, collectors: [TestClient], run_id: Int) {
     expect shown.json_at("lines") == state.lines_json(one.id)
     expect shown.json_at("money") == json.encode(state.statement([one]))
     expect shown.json_at("to_pay") == "{state.to_pay(one)}"
+    if state.shipments.any(sent => sent.pledge_id == one.id) {
+      compare_shipments(state, collectors[one.collector], one.id)
+    }
   }
 }
 
@@ -150,13 +197,29 @@ fn History.new(edit rng: Rng) -> History {
 
 fn History.play(edit self, run_id: Int, step: Step) {
   @count += 1
-  status = send(step, @state, @collectors, key: "{@count}").status()
+  reply = send(step, @state, @collectors, key: "{@count}")
+  status = reply.status()
   if @state.apply(step) {
-    expect status == if step is :pledge(_, _, _) | :deliver(_, _) { 201 } else { 200 }
+    expect status == if step is :pledge(_, _, _) | :deliver(_, _) | :ship(_, _) { 201 } else { 200 }
     compare(@state, @collectors, run_id)
   } else {
     expect status == 409
+    if step is :ship(id, lines) {
+      expect some(reply.text_at("code")) == @state.why_not_shipped(id, lines)
+    }
   }
+}
+
+// Each collector pledges at a price that's accepted, and pays their deposit.
+fn History.start_with_everyone(edit self, edit rng: Rng, run_id: Int) {
+  for collector in 0..collector_count {
+    wants = draw_wants(edit rng, run_id).map(one => Want { ..one, top_price: 100 })
+    @play(run_id, :pledge(collector, run_id, wants))
+    added = @state.pledges.last() else panic("the run is open")
+    if added.deposit > 0 { @play(run_id, :deposit(added.id, added.deposit)) }
+  }
+
+  @play(run_id, :start(run_id))
 }
 
 test "the server agrees with a plain model, after every step" (seed: u64) {
@@ -178,14 +241,7 @@ test "they agree on runs that are closed partway, with everyone in them" (seed: 
   with_server(() => {
     var rng = random.new(seed), history = History(edit rng)
     for run_id in 1..=2 {
-      for collector in 0..collector_count {
-        wants = draw_wants(edit rng, run_id).map(one => Want { ..one, top_price: 100 })
-        history.play(run_id, :pledge(collector, run_id, wants))
-        added = history.state.pledges.last() else panic("the run is open")
-        if added.deposit > 0 { history.play(run_id, :deposit(added.id, added.deposit)) }
-      }
-
-      history.play(run_id, :start(run_id))
+      history.start_with_everyone(edit rng, run_id)
       for _ in 0..12 {
         step = draw_step(edit rng, history.state, run_id)
         if step is not :cancel(_) | :close(_) { history.play(run_id, step) }
@@ -195,6 +251,42 @@ test "they agree on runs that are closed partway, with everyone in them" (seed: 
       for _ in 0..6 {
         history.play(run_id, draw_step(edit rng, history.state, run_id))
       }
+    }
+  })
+}
+
+// Nor do many ship a piece that then turns out to be out of turn. Here, each part's first batch is
+// too large, and is voided once some of its pieces have gone.
+test "they agree on runs that ship before a batch is voided, and before and after a close" (
+  seed: u64,
+) {
+  set_time_limit(5m)
+  with_server(() => {
+    var rng = random.new(seed), history = History(edit rng)
+    history.start_with_everyone(edit rng, 1)
+    for part_id in model.parts_of(1) { history.play(1, :deliver(part_id, Batch { good: 12 })) }
+    mistakes = history.state.batches.map(one => one.id)
+    for id in 1..=collector_count {
+      if rng.chance(0.3) { continue }
+      history.play(1, :address(id, "{id} Oak St"))
+      history.play(1, :pay(id, max(history.state.to_pay(history.state.pledges[id - 1]), 0.01)))
+      history.play(
+        1,
+        :ship(id, draw_parcel(edit rng, history.state, history.state.pledges[id - 1])),
+      )
+    }
+
+    for batch_id in mistakes {
+      part_id = history.state.batches[batch_id - 1].part_id
+      good = Pieces(history.state.shipped_of(part_id) + rng.below(4))
+      history.play(1, :deliver(part_id, Batch { good, rejected: 1 }))
+      history.play(1, :void(batch_id))
+    }
+
+    close_at = rng.below(25)
+    for at in 0..35 {
+      if at == close_at { history.play(1, :close(1)) }
+      history.play(1, draw_step(edit rng, history.state, 1, is_shipping: true))
     }
   })
 }

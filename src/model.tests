@@ -4,7 +4,7 @@
 import json { Json }
 import ./filling { Batch }
 import ./money { Money }
-import ./scene { Want }
+import ./scene { Packed, Want }
 
 // Each run is one of `scene.add_run`'s, so run 1 has parts 1 and 2, and run 2 has parts 3 and 4.
 pub fn parts_of(run_id: Int) -> List<Int> { [2 * run_id - 1, 2 * run_id] }
@@ -40,12 +40,22 @@ pub data Line { pledge_id: Int, want: Want, unit_price: Money? = none, kept: Int
 
 pub data Delivery { id: Int, part_id: Int, batch: Batch, is_void: Bool = false }
 
-// Runs, pledges and batches are numbered from 1, and lines are in the order that they were pledged.
+pub data Shipment {
+  id: Int,
+  pledge_id: Int,
+  address: Text,
+  lines: List<Packed>,
+  is_void: Bool = false,
+}
+
+// Runs, pledges, batches and shipments are numbered from 1, and lines are in the order that they
+// were pledged.
 pub data Model {
   runs: List<Run>,
   pledges: List<Pledge> = [],
   lines: List<Line> = [],
   batches: List<Delivery> = [],
+  shipments: List<Shipment> = [],
 }
 
 pub type Step =
@@ -61,6 +71,8 @@ pub type Step =
   | deliver(part_id: Int, batch: Batch)
   | void(batch_id: Int)
   | address(id: Int, address: Text)
+  | ship(id: Int, lines: List<Packed>)
+  | void_parcel(shipment_id: Int)
 
 // Returns false, and changes nothing, if the step has to be refused.
 pub fn Model.apply(edit self, step: Step) -> Bool {
@@ -96,11 +108,26 @@ pub fn Model.apply(edit self, step: Step) -> Bool {
       @batches.push(Delivery { id: @batches.size + 1, part_id, batch })
     }
     :void(batch_id) => {
-      Delivery { part_id, is_void, .. } = @batches[batch_id - 1]
+      Delivery { part_id, batch, is_void, .. } = @batches[batch_id - 1]
       if is_void or @runs[run_of(part_id) - 1].status != "started" { return false }
+      if @good(part_id) - batch.good < @shipped_of(part_id) { return false }
       @batches[batch_id - 1].is_void = true
     }
     :address(id, address) => @pledges[id - 1].address = address
+    :ship(id, lines) => {
+      if @why_not_shipped(id, lines) is not none { return false }
+      address = @pledges[id - 1].address else panic("it would have been refused")
+      @shipments.push(Shipment {
+        id: @shipments.size + 1,
+        pledge_id: id,
+        address,
+        lines: lines.sorted_by(one => one.part_id),
+      })
+    }
+    :void_parcel(shipment_id) => {
+      if @shipments[shipment_id - 1].is_void { return false }
+      @shipments[shipment_id - 1].is_void = true
+    }
   }
 
   true
@@ -158,14 +185,16 @@ fn Model.cancel(edit self, run_id: Int) -> Bool {
   true
 }
 
-// Each pledge helps itself from a heap of pieces, and then puts back any set that it can't finish.
+// Each pledge helps itself from a heap of the pieces that are still here, and then puts back any
+// set that it can't finish.
 fn Model.close(edit self, run_id: Int) -> Bool {
   if @runs[run_id - 1].status != "started" { return false }
-  var heap = parts_of(run_id).flat_map(part_id => List.filled(@good(part_id), part_id))
+  var heap = parts_of(run_id).flat_map(part_id => List.filled(@on_hand(part_id), part_id))
   for pledge in @pledges.filter(one => one.run_id == run_id and one.status == "ordered") {
+    shipped = Map.of(@lines_of(pledge.id), line => (line.want.part_id, @shipped(line)))
     for edit line in @lines {
       if line.pledge_id != pledge.id or line.unit_price is none { continue }
-      var kept = 0
+      var kept = shipped[line.want.part_id]
       while kept < line.want.quantity and heap.find(line.want.part_id) is some(at) {
         _ = heap.remove(at)
         kept += 1
@@ -179,8 +208,8 @@ fn Model.close(edit self, run_id: Int) -> Bool {
     broken_sets = short.filter_map(line => line.want.set_number)
     for edit line in @lines {
       if line.pledge_id == pledge.id and line.want.set_number is some(n) and broken_sets.has(n) {
-        heap.grow_by(line.pieces(), line.want.part_id)
-        line.kept = 0
+        heap.grow_by(line.pieces() - shipped[line.want.part_id], line.want.part_id)
+        line.kept = shipped[line.want.part_id]
       }
     }
 
@@ -268,35 +297,16 @@ fn Model.queue(self, part_id: Int) -> List<Int> {
   for line in @lines {
     is_live = line.unit_price is not none or @pledges[line.pledge_id - 1].status == "pledged"
     if is_live and line.want.part_id == part_id {
-      queue.grow_by(line.want.quantity, line.pledge_id)
+      queue.grow_by(line.want.quantity - @shipped(line), line.pledge_id)
     }
   }
 
-  queue.split_off(min(@good(part_id), queue.size))
+  queue.split_off(min(@on_hand(part_id), queue.size))
 }
 
 fn Model.filled(self, line: Line) -> Int {
   if line.unit_price is none { return 0 }
   line.pieces() - @queue(line.want.part_id).count(id => id == line.pledge_id)
-}
-
-// This is empty if the line is in no set.
-fn Model.set_of(self, line: Line) -> List<Line> {
-  if line.want.set_number is none { return [] }
-  @lines_of(line.pledge_id).filter(other => other.want.set_number == line.want.set_number)
-}
-
-fn Model.lines_of(self, pledge_id: Int) -> List<Line> {
-  @lines.filter(line => line.pledge_id == pledge_id)
-}
-
-fn Model.ready(self, line: Line) -> Int {
-  if @set_of(line).all(one => @filled(one) == one.want.quantity) { @filled(line) } else { 0 }
-}
-
-pub fn Model.to_pay(self, pledge: Pledge) -> Money {
-  worth = @lines_of(pledge.id).sum(line => (line.unit_price else 0) * @ready(line))
-  max(worth - @statement([pledge]).applied, 0)
 }
 
 // Goes through the batches a piece at a time.
@@ -324,6 +334,64 @@ fn Model.remakes(self, part_id: Int) -> Int {
   }
 
   remakes
+}
+
+// ## Shipping
+
+// This is empty if the line is in no set.
+fn Model.set_of(self, line: Line) -> List<Line> {
+  if line.want.set_number is none { return [] }
+  @lines_of(line.pledge_id).filter(other => other.want.set_number == line.want.set_number)
+}
+
+pub fn Model.lines_of(self, pledge_id: Int) -> List<Line> {
+  @lines.filter(line => line.pledge_id == pledge_id)
+}
+
+fn pieces_in(parcel: [Packed], line: Line) -> Int {
+  parcel.filter(one => one.part_id == line.want.part_id).sum(one => one.quantity)
+}
+
+fn Model.shipped(self, line: Line) -> Int {
+  sent = @shipments.filter(one => one.pledge_id == line.pledge_id and not one.is_void)
+  sent.sum(one => pieces_in(one.lines, line))
+}
+
+pub fn Model.shipped_of(self, part_id: Int) -> Int {
+  @lines.filter(line => line.want.part_id == part_id).sum(line => @shipped(line))
+}
+
+fn Model.on_hand(self, part_id: Int) -> Int { @good(part_id) - @shipped_of(part_id) }
+
+pub fn Model.ready(self, line: Line) -> Int {
+  if @set_of(line).any(one => @filled(one) < one.want.quantity) { return 0 }
+  @filled(line) - @shipped(line)
+}
+
+pub fn Model.to_pay(self, pledge: Pledge) -> Money {
+  worth =
+    @lines_of(pledge.id).sum(line => (line.unit_price else 0) * (@shipped(line) + @ready(line)))
+  max(worth - @statement([pledge]).applied, 0)
+}
+
+// Returns the code that a shipment has to be refused with.
+pub fn Model.why_not_shipped(self, id: Int, parcel: [Packed]) -> Text? {
+  (pledge, lines) = (@pledges[id - 1], @lines_of(id))
+  for one in parcel {
+    ready = lines.filter(line => line.want.part_id == one.part_id).sum(line => @ready(line))
+    if one.quantity > ready { return "not_ready" }
+  }
+
+  for line in lines {
+    set = @set_of(line)
+    if 0 < set.sum(one => pieces_in(parcel, one)) < set.sum(one => one.want.quantity) {
+      return "split_set"
+    }
+  }
+
+  if pledge.address is none { return "no_address" }
+  worth = lines.sum(line => (line.unit_price else 0) * (@shipped(line) + pieces_in(parcel, line)))
+  if worth > @statement([pledge]).applied { "not_paid" } else { none }
 }
 
 // ## What callers are shown
@@ -391,7 +459,7 @@ pub fn Model.lines_json(self, pledge_id: Int) -> Text {
       set_number,
       unit_price: line.unit_price,
       filled: @filled(line),
-      shipped: 0,
+      shipped: @shipped(line),
       ready: @ready(line),
       place,
     }
@@ -436,7 +504,7 @@ pub fn Model.outstanding_json(self, run_id: Int) -> Text {
     to_come: if @run_size(part_id) == 0 { 0 } else { @queue(part_id).size },
     remakes: @remakes(part_id),
     spare: @spare(part_id),
-    shipped: 0,
+    shipped: @shipped_of(part_id),
   })
 
   pledges = @pledges.filter(pledge => pledge.run_id == run_id)
