@@ -9,7 +9,7 @@ import server/test_db
 import ./filling { Batch }
 import ./scene {
   add_backer, add_collector, add_run, correct, deliver, pay, pledge, ramp, record, refund, restorer,
-  start_run, void, want, with_server,
+  packed, set_address, ship, start_run, void, void_parcel, want, with_server,
 }
 
 with scenarios
@@ -57,6 +57,10 @@ fn take_run_through(collector: TestClient, run: Reply, ending: Str, limit: Durat
   _ = taken(limit, () => pay(id, 10, key: "pay {id}"))
   _ = taken(limit, () => correct(id, 1, key: "correct {id}"))
   _ = taken(limit, () => deliver(part_id, Batch { good: 3 }, key: "batch {id}"))
+  _ = taken(limit, () => set_address(id, "1 Elm St", by: collector))
+  _ = taken(limit, () => pay(id, 21, key: "first ramp {id}"))
+  shipment_id = taken(limit, () => ship(id, [packed(part_id, 1)], key: "ship {id}")).int_at("id")
+  _ = taken(limit, () => void_parcel(id, shipment_id))
   batch_id = restorer().get("/parts/{part_id}/batches").int_at("items.0.id")
   _ = taken(limit, () => void(part_id, batch_id))
   _ = taken(limit, () => restorer().post("/runs/{run_id}/{ending}", ""))

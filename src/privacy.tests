@@ -1,13 +1,13 @@
-// A top price is private. Each of these plays a scene twice, with different top prices for Ann, and
-// fails if another collector is sent anything different, by any route.
+// Top prices, addresses and shipments are private. Each of these plays a scene twice, with
+// different ones for Ann, and fails if another collector is sent anything different, by any route.
 import keys
 import server/scenarios { Reply, TestClient, anonymous }
 import server/two_worlds
 import ./filling { Batch }
 import ./money { Money }
 import ./scene {
-  add_backer, add_collector, add_run, amount, deliver, flap, pledge, ramp, record, restorer,
-  start_run, want, with_server,
+  add_backer, add_collector, add_run, amount, deliver, flap, pledge, ramp, record, restorer, packed,
+  set_address, ship, start_run, want, with_server,
 }
 
 with scenarios
@@ -85,4 +85,32 @@ test "after the start, others can't tell one top price from another that ends th
       _ = [bo, cy].map(outsider => outsider.post("/pledges/{id}/withdraw", ""))
     }
   })
+}
+
+test "nothing that a collector is told depends on another's address or tracking" {
+  set_time_limit(5m)
+  two_worlds.run(with_server, worlds => {
+    _ = add_run(deposit_percent: 100)
+    (ann, bo) = (add_backer("ann", [want(ramp, 2, 90)]), add_backer("bo", [want(ramp, 1, 90)]))
+    _ = (start_run(), deliver(ramp, Batch { good: 3 }, key: "a"), set_address(2, "Bo's house"))
+    _ = worlds.secretly_either(
+      owner: ann,
+      outsiders: [bo, anonymous()],
+      () => send_ann_a_ramp("1 Elm St", tracking: "1Z999"),
+      () => send_ann_a_ramp("Flat 2, 9 Oak St", tracking: "RR12"),
+    )
+
+    expect ship(2, [packed(ramp, 1)], key: "c").status() == 201
+    expect bo.get("/pledges/2/shipments").int_at("items.size") == 1
+    expect bo.get("/pledges/1/shipments").status() == 404
+    expect set_address(1, "Bo's house", by: bo).status() == 404
+    expect bo.post("/pledges/1/withdraw", "").status() == 404
+  })
+}
+
+fn send_ann_a_ramp(address: Str, tracking: Str) -> Reply {
+  expect set_address(1, address).status() == 200
+  sent = ship(1, [packed(ramp, 1)], key: "b", tracking)
+  expect sent.status() == 201
+  sent
 }

@@ -47,7 +47,7 @@ fn Books.transfer(edit self, kind: Str, due: Money) {
 
 type Ending = withdrawn | canceled | filled | closed
 
-test "no deposit, payment, correction, refund, batch or void is counted twice, however late it's repeated" {
+test "no deposit, payment, correction, refund, batch, shipment or void is counted twice, however late it's repeated" {
   // The order is for 270, and the deposit is nothing, or half as much, or the same, or a multiple.
   // So later amounts often equal earlier ones.
   (deposit_percent, top_price) = (each(0, 50, 100), each<Money>(90, 180, 360))
@@ -69,6 +69,16 @@ test "no deposit, payment, correction, refund, batch or void is counted twice, h
       books.record("/parts/1/batches", json.encode(batch))
       books.record("/parts/1/batches", json.encode(Batch { good: 40 }))
       books.record("/parts/1/batches/2/void", "")
+    }
+
+    if ending is :filled | :closed {
+      // Once the first parcel is voided, its ramp is ready again.
+      expect scene.set_address(1, "1 Elm St").status() == 200
+      books.transfer("payments", max(90 - amount(1, "applied"), 0))
+      parcel = `{"lines":[{"part_id":1,"quantity":1}]}`
+      books.record("/pledges/1/shipments", parcel)
+      books.record("/pledges/1/shipments/1/void", "")
+      books.record("/pledges/1/shipments", parcel)
     }
 
     if ending == :canceled { expect restorer().post("/runs/1/cancel", "").status() == 200 }

@@ -1,4 +1,5 @@
 import keys
+import tasks
 import server/scenarios
 import ./filling { Batch }
 import ./scene {
@@ -201,5 +202,72 @@ test "a run can be canceled once its shipments and its good pieces are all voide
     expect restorer().post("/runs/1/cancel", "").status() == 200 and amount(3, "refund_due") == 90
     expect is_refused(ship(3, one_ramp, key: "c"), "not_ready")
     expect shipments(3).int_at("items.size") == 1
+  })
+}
+
+// ## Races and failures
+
+test "of two shipments of the same pieces that come at once, one is refused" {
+  with_server(() => {
+    _ = (
+      start_addressed_orders(),
+      deliver(ramp, Batch { good: 4 }, key: "a"),
+      pay(2, 140, key: "b"),
+    )
+    replies =
+      simulate(only: [], () => tasks.map_index(2, i => ship(2, [packed(ramp, 2)], key: "{i}")))
+    expect replies.count(reply => reply.status() == 201) == 1
+    expect replies.count(reply => is_refused(reply, "not_ready")) == 1
+    expect ramps(2, "shipped") == 2 and shipments(2).int_at("items.size") == 1
+  })
+}
+
+test "a shipment that races its batch's void and a correction is wholly before them or refused" {
+  with_server(() => {
+    _ = (start_addressed_orders(), deliver(ramp, Batch { good: 4 }, key: "a"), pay(3, 70, key: "b"))
+    replies = simulate(only: [], () => tasks.map_index(3, i => match i {
+      0 => ship(3, one_ramp, key: "c")
+      1 => void(ramp, 1)
+      else => correct(3, 70, key: "d")
+    }))
+
+    expect replies[2].status() == 200
+    if replies[0].status() == 201 {
+      expect is_refused(replies[1], "already_shipped") and all_ramps("shipped") == [0, 0, 1]
+    } else {
+      expect is_refused(replies[0], "not_ready") or is_refused(replies[0], "not_paid")
+      expect replies[1].status() == 200 and all_ramps("filled") == [0, 0, 0]
+    }
+  })
+}
+
+test "two voids of a shipment that race a close take it out once, wholly before or after" {
+  with_server(() => {
+    _ = (ship_out_of_turn(), deliver(flap, Batch { good: 1 }, key: "c"))
+    statuses = simulate(only: [], () => tasks.map_index(3, i => {
+      if i == 0 { close().status() } else { void_parcel(3, 1).status() }
+    }))
+
+    expect statuses[0] == 200 and statuses.sorted() == [200, 200, 409]
+    is_kept = ramps(3, "filled") == 1
+    expect all_ramps("filled") == if is_kept { [1, 1, 1] } else { [1, 2, 0] }
+    expect all_ramps("shipped") == [0, 0, 0] and amount(3, "total") == if is_kept { 90 } else { 0 }
+  })
+}
+
+test "whatever fails, a shipment that's sent again is recorded once" {
+  set_time_limit(5m)
+  with_server(() => {
+    _ = (
+      start_addressed_orders(),
+      deliver(ramp, Batch { good: 4 }, key: "a"),
+      pay(2, 140, key: "b"),
+    )
+    reply = simulate(() => ship(2, one_ramp, key: "c"))
+    expect ramps(2, "shipped") == shipments(2).int_at("items.size")
+    expect ramps(2, "shipped") == 1 or reply.end is not :status(201)
+
+    expect ship(2, one_ramp, key: "c").status() == 201
+    expect ramps(2, "shipped") == 1 and shipments(2).int_at("items.size") == 1
   })
 }
