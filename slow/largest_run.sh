@@ -4,7 +4,7 @@
 set -e
 scratch=$(mktemp -d)
 trap 'rm -rf "$scratch"' EXIT
-for ending in close cancel; do
+for ending in close cancel ship; do
   DATABASE_URL= DATA="$scratch/$ending" PROGRAM="${PROGRAM:-tmp/main}" PORT="${PORT:-18200}" \
     ENDING=$ending sh kit/bin/with-database test/large_run.py
 done

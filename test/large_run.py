@@ -3,7 +3,8 @@
 
 Pledges of 20 lines arrive several at a time, and 180 of them drop out one by one, each because of
 the last, which is close to the longest that a decision can take. The run is then filled and
-closed, or canceled if ENDING is "cancel", while other runs come and go.
+closed, or canceled if ENDING is "cancel", while other runs come and go. If it's "ship", nobody
+drops out, and every order is paid and shipped before the close.
 """
 import itertools
 import json
@@ -18,7 +19,9 @@ from concurrent.futures import ThreadPoolExecutor
 from contextlib import contextmanager
 from decimal import Decimal
 
-PLEDGES, PARTS, DROPOUTS, QUANTITY = 2000, 20, 180, 400
+ENDING = os.environ.get("ENDING", "close")
+PLEDGES, PARTS, QUANTITY = 2000, 20, 400
+DROPOUTS = 0 if ENDING == "ship" else 180
 BUYERS = PLEDGES - DROPOUTS
 TOP_PRICE = 100_000
 OTHER_CALLERS = 4
@@ -129,7 +132,11 @@ def take_small_run_through(n):
     call("POST", f"{second}/payments", {"amount": 9})
     call("POST", f"{second}/corrections", {"amount": 1})
     call("POST", f"/parts/{part_id}/batches", {"good": 1}, 201)
+    call("POST", f"{second}/address", {"address": "1 Elm St"}, token=token, copy=n)
+    call("POST", f"{second}/payments", {"amount": 1})
+    sent = call("POST", f"{second}/shipments", {"lines": [{"part_id": part_id, "quantity": 1}]}, 201)
     if n % 2:
+        call("POST", f"{second}/shipments/{sent['id']}/void")
         void_first_batch(part_id)
         call("POST", f"{path}/cancel")
     else:
@@ -171,6 +178,59 @@ def gather_pledges(pool):
     return ids, tokens
 
 
+def read_packing_list():
+    page = call("GET", "/runs/1/packing")
+    orders = page["items"]
+    while page.get("next"):
+        page = call("GET", f"/runs/1/packing?after={page['next']}")
+        orders += page["items"]
+    return orders
+
+
+def make_ready_to_ship(order):
+    """Returns the path and the body for a shipment of all that's ready."""
+    path = f"/pledges/{order['pledge_id']}"
+    call("POST", f"{path}/address", {"address": "é" * 500}, copy=order["pledge_id"])
+    call("POST", f"{path}/payments", {"amount": float(order["to_pay"])})
+    lines = [{"part_id": line["part_id"], "quantity": line["ready"]} for line in order["lines"]]
+    return f"{path}/shipments", {"lines": lines, "tracking": "é" * 100}
+
+
+def ship_twice_at_once(pool, order):
+    path, parcel = make_ready_to_ship(order)
+    won, lost = sorted(pool.map(lambda copy: send("POST", path, parcel, copy=copy), range(2)))
+    assert (won[0], lost[0], json.loads(lost[1])["code"]) == (201, 409, "not_ready"), (won, lost)
+    with timed("that shipment's void"):
+        assert call("POST", f"{path}/{json.loads(won[1])['id']}/void")["is_void"]
+    with timed("the same shipment again"):
+        call("POST", path, parcel, 201)
+    assert [one["is_void"] for one in call("GET", path)["items"]] == [True, False]
+
+
+def ship_every_order(pool, in_line):
+    with timed("the whole packing list"):
+        orders = read_packing_list()
+    assert [order["pledge_id"] for order in orders] == in_line
+    assert all([line["ready"] for line in order["lines"]] == [QUANTITY] * PARTS for order in orders)
+    ship_twice_at_once(pool, orders.pop())
+
+    def pay_and_ship(order):
+        call("POST", *make_ready_to_ship(order), 201, copy=order["pledge_id"])
+
+    with timed("every other order's address, payment and shipment"):
+        list(pool.map(pay_and_ship, orders))
+    with timed("the empty packing list"):
+        assert read_packing_list() == []
+    with timed("close"):
+        assert call("POST", "/runs/1/close")["status"] == "closed"
+    with timed("outstanding"):
+        report = call("GET", "/runs/1/outstanding")
+    for part in report["parts"]:
+        assert (part["shipped"], part["spare"]) == (PLEDGES * QUANTITY, 7), part
+    assert report["money"]["applied"] == PLEDGES * PARTS * QUANTITY * TOP_PRICE
+    assert report["balances"] == []
+
+
 def start_and_finish(pool, ids, tokens):
     with timed("forecast"):
         forecast = call("GET", "/runs/1/forecast")
@@ -192,7 +252,7 @@ def start_and_finish(pool, ids, tokens):
         last = call("GET", f"/pledges/{in_line[-1]}", token=tokens[ids.index(in_line[-1])])
     assert last["lines"][0]["place"] == {"number": BUYERS, "pieces_ahead": (BUYERS - 1) * QUANTITY}
 
-    if os.environ.get("ENDING") == "cancel":
+    if ENDING == "cancel":
         with timed("cancel"):
             call("POST", "/runs/1/cancel")
         assert call("GET", "/runs/1/outstanding")["money"]["refund_due"] == money["received"]
@@ -210,6 +270,14 @@ def start_and_finish(pool, ids, tokens):
     with timed("the same batch again"):
         fill_every_order(1)
 
+    if ENDING == "ship":
+        list(pool.map(fill_every_order, range(2, PARTS)))
+        with timed("a packing list with no whole set"):
+            assert read_packing_list() == []
+        fill_every_order(PARTS)
+        ship_every_order(pool, in_line)
+        return
+
     with timed("16 batches at once"):
         batch = {"good": 150, "rejected": 1}
         list(pool.map(lambda n: call("POST", "/parts/2/batches", batch, 201, copy=n), range(16)))
@@ -220,6 +288,11 @@ def start_and_finish(pool, ids, tokens):
     # Only six sets can be finished, so the close takes back the pieces of almost every line.
     with timed("the other parts, at once"):
         list(pool.map(fill_every_order, range(3, PARTS + 1)))
+    with timed("packing list"):
+        orders = read_packing_list()
+    assert [order["pledge_id"] for order in orders] == in_line[:6]
+    with timed("one order's payment and two shipments at once"):
+        ship_twice_at_once(pool, orders[-1])
     with timed("close"):
         assert call("POST", "/runs/1/close")["status"] == "closed"
     report = call("GET", "/runs/1/outstanding")
@@ -227,7 +300,8 @@ def start_and_finish(pool, ids, tokens):
     assert [part["spare"] for part in report["parts"]] == [over, 0] + [over] * (PARTS - 2)
     assert report["money"]["total"] == 6 * PARTS * QUANTITY * TOP_PRICE
     assert report["money"]["refund_due"] == money["received"] - report["money"]["total"] / 10
-    assert [one["pledge_id"] for one in report["balances"] if one["balance_due"]] == in_line[:6]
+    assert [one["pledge_id"] for one in report["balances"] if one["balance_due"]] == in_line[:5]
+    assert [part["shipped"] for part in report["parts"]] == [QUANTITY] * PARTS
 
 
 servers = [
