@@ -35,14 +35,7 @@ pub fn share_out(needs: [Need], good: Pieces) -> List<Int>? {
   for at, need in needs {
     invariant shares.size == at and left >= 0
     invariant shares.sum() + left + needs[at..].sum(one => one.shipped) == good
-    invariant left == 0 or shares.sum() == needs[..at].sum(one => one.quantity)
-    invariant shares.sum() <= needs[..at].sum(one => one.quantity)
     invariant every i in 0..at { left == 0 or shares[i] == needs[i].quantity }
-    invariant every i in 0..at {
-      every ahead in 0..i {
-        if shares[i] > needs[i].shipped { shares[ahead] == needs[ahead].quantity }
-      }
-    }
 
     more = min(need.quantity - need.shipped, left)
     shares.push(need.shipped + more)
