@@ -2,8 +2,9 @@
 
 An HTTP service on Postgres for a restorer who has obsolete pinball parts remade. Collectors pledge
 quantities, top prices and sets. The service finds the largest run whose prices the remaining buyers
-accept, turns their pledges into orders, and fills those in line as good pieces arrive. It keeps
-track of deposits, balances and refunds, but the money itself changes hands elsewhere.
+accept, turns their pledges into orders, and fills those in line as good pieces arrive. It says
+what to pack, and records what has been shipped. It keeps track of deposits, balances and refunds,
+but the money itself changes hands elsewhere, as does postage.
 
 ## Running it
 With Postgres 14 or later installed, this builds it and serves it on a development database:
@@ -15,9 +16,9 @@ With Postgres 14 or later installed, this builds it and serves it on a developme
 ADMIN_TOKEN is the only token of account 1, the first restorer. To replace it, restart with another.
 The service listens on HOST and PORT, which are 127.0.0.1 and 8080 by default. In production, set
 DATABASE_URL, and put the names that it answers to in HOSTS. Before you upgrade from a build that
-can't close a run, stop every copy of it, since those don't lock a run to write to it.
+can't ship, stop every copy of it, since those don't know that a shipped piece has to stay put.
 
-Once it's up, this takes one run from its offer to its first batch:
+Once it's up, this takes one run from its offer to its first parcel:
 
     api() { token=$1 path=$2; shift 2; curl -s -w '\n' "127.0.0.1:8080$path" -H "Authorization: Bearer $token" "$@"; }
 
@@ -34,6 +35,12 @@ Once it's up, this takes one run from its offer to its first batch:
     api $ADMIN_TOKEN /parts/1/batches --json '{"good": 2, "rejected": 1}' -H 'Idempotency-Key: first-box'
     api $ANN /pledges/1                    # 2 filled, first in line for the third, and 210.00 to pay
     api $ADMIN_TOKEN /runs/1/outstanding   # that balance, and 1 remake
+
+    api $ANN /pledges/1/address --json '{"address": "1 Elm St, York"}'
+    api $ADMIN_TOKEN /runs/1/packing       # 2 ready, once Ann has paid 120.00 more
+    api $ADMIN_TOKEN /pledges/1/payments --json '{"amount": 120}' -H 'Idempotency-Key: first-check'
+    api $ADMIN_TOKEN /pledges/1/shipments --json '{"lines": [{"part_id": 1, "quantity": 2}]}' \
+      -H 'Idempotency-Key: first-parcel'
 
 ## Routes
 | Anyone who's signed in | |
@@ -83,23 +90,33 @@ For every input, of the functions that decide:
   refused after a refund. What's received leaves it out.
 - The restorer's totals are the sums over the pledges that were loaded, and the list of balances has
   each of those on which something is due, and no other.
-- Until a close, of the orders that a part's pieces are shared among, none gets one until those
-  ahead are filled, or more than it ordered, and no good piece is spare while one waits.
+- Until a close, each of the orders that a part's pieces are shared among has its shipped ones. None
+  gets any other until those ahead are filled, or more than it ordered, and no good piece is spare
+  while one waits. The sharing is refused just when there are fewer good pieces than are shipped.
 - After a batch, the remakes are exactly the awaited pieces that the maker has already tried. A
   remake batch is taken to retry those first. Only a good piece clears one, and only a reject adds
   one. However a batch is marked, each of its rejects is owed if a buyer is waiting for it.
-- After a void, a part's counts are the sums of the batches that were loaded, and its remakes are no
-  more than their rejects. That the remakes are exactly as if only those had come is only tested.
-- At a close, in the order given, a set takes all of its pieces if they're left and otherwise none,
-  and any other line takes what's left, up to its quantity. No piece is given out twice. Nobody ends
-  with fewer than filling in line gave them, unless their set wasn't complete and can't be finished.
+- After a batch's void, a part's counts are the sums of the batches that were loaded, and its
+  remakes are no more than their rejects. That the remakes are exactly as if only those had come is
+  only tested.
+- At a close, each line keeps its shipped pieces. Of the rest, in the order given, a set takes all
+  that it lacks if they're left and otherwise none, and any other line takes what's left, up to its
+  quantity. No piece is given out twice. Nobody ends with fewer than filling in line gave them,
+  unless their set wasn't complete and can't be finished.
 - Each order is then billed for just its pieces, which is no more than its lines came to at the
   start. All else that it paid is owed back or has been refunded, and with no pieces it's canceled.
+- A line's ready pieces are those that are filled and not shipped, or none while its set is short.
+  What's to pay is the shipped and ready pieces at the run's prices, less what's applied, or else 0.
+- A parcel is refused for the first of `not_ready`, `split_set`, `no_address` and `not_paid` that
+  applies, and for nothing else. One that's allowed takes no line past its filled pieces, finishes
+  each set that it has a piece of, and is paid for along with those before it. Nobody who has
+  nothing to pay is refused as `not_paid`.
 
 The proofs stop at the SQL and the handlers. That the right rows are loaded, that the answers are
 saved and sent, and when a request is refused for its run's or its pledge's status, are only tested.
-The compiler checks that a handler has locked a run before it writes parts, pledges, lines or
-batches. That it's the right run, and was locked before those were read, is only tested.
+So are which orders the packing list has, and what a shipment's void undoes.
+The compiler checks that a handler has locked a run before it writes parts, pledges, lines, batches
+or shipments. That it's the right run, and was locked before those were read, is only tested.
 
 ## What the database checks
 These are checked before each commit, whichever route made it. They aren't proved.
@@ -109,30 +126,35 @@ These are checked before each commit, whichever route made it. They aren't prove
 - No deposit is still held for a run that has started or been canceled, no more is refunded than was
   owed, and no update lowers a recorded deposit, payment, correction or refund.
 - A pledge's corrections are no more than its payments.
-- A part's good and rejected counts are the sums of its batches that aren't void, and its orders are
-  filled in line until a close.
+- A part's good and rejected counts are the sums of its batches that aren't void, and until a close
+  its orders are filled in line, apart from their shipped pieces.
 - Its remakes are no more than were rejected, or than are awaited. Their exact count isn't checked.
 - After a close, each total is for the pieces that were filled, each set has all of its pieces or
-  none, and no line outside a set is short while a piece is spare or has gone to someone behind it.
-- No batch is deleted, and the only change to one is to void it, once.
+  none, and no line outside a set is short while a piece is spare or has gone to someone behind it,
+  unless that one had been shipped by the close.
+- A line's shipped pieces are the sum of its shipments that aren't void, and are all filled.
+- A new shipment splits no set, and the pledge's money covers it and those before it.
+- No batch or shipment is deleted, and the only change to one is to void it, once.
 - No token is stored for account 1.
 
 ## What's only tested
-- **Places in line and forecasts.** src/agreement.tests takes two runs through random histories, on
-  the server and on a plain model. After each step, they have to agree on whether it was accepted,
-  and on every place, status, bill, forecast and total. Its runs have four collectors and two parts.
-- **That top prices are private.** src/privacy.tests plays each of five scenes twice, with different
-  top prices for one collector, and fails if any route sends another collector anything different.
-  It doesn't compare how long a reply takes.
+- **Places in line, forecasts and packing lists.** src/agreement.tests takes two runs through random
+  histories, on the server and on a plain model. After each step, they have to agree on whether it
+  was accepted, and on every place, status, bill, forecast, total, packing list and shipment. Its
+  runs have four collectors and two parts.
+- **That top prices, addresses and tracking are private.** src/privacy.tests plays each of six
+  scenes twice, with different ones for one collector, and fails if any route sends another
+  collector anything different. It doesn't compare how long a reply takes.
 - **Who may see or change what,** by calling every route as the wrong caller, and that a new token
   ends the last one.
 - **That no write is refused or held up by a write to another run.** src/busy.tests makes each kind
   of write slow, while other runs take theirs.
-- **Races, crashes and retries,** in simulations of starts, cancels, closes, payments, batches and
-  voids. src/repeats.tests also sends each deposit, payment, correction, refund, batch, void and
-  close again at every later stage.
+- **Races, crashes and retries,** in simulations of starts, cancels, closes, payments, batches,
+  shipments and voids. src/repeats.tests also sends each deposit, payment, correction, refund,
+  batch, shipment, void and close again at every later stage.
 
 test/large_run.py takes the largest run, of 2,000 pledges of 20 lines, through two copies of the
-server that are busy with other runs, and slow/largest_run.sh takes it to each of its endings. On
-four cores, its forecast took up to 0.4 s, a batch or a void 0.3 s, and its start, cancel or close
-3 to 4 s, in under 40 MB.
+server that are busy with other runs. slow/largest_run.sh takes it to each of its endings, in one of
+which every order is shipped. On four cores, its forecast or its whole packing list took up to 0.4 s,
+a batch or its void 0.3 s, a shipment 0.04 s, and its start, cancel or close 3 to 4 s, in about 40 MB.
+A shipment's void took 0.1 s, or 1.1 s if it moved pieces to 20,000 lines.

@@ -1,6 +1,6 @@
 #!/bin/sh
 # Takes the largest run that the limits allow to each of its endings, on a new database each time.
-# Build the program, and run this from the project's top. It takes about a minute.
+# Build the program, and run this from the project's top. It takes about three minutes.
 set -e
 scratch=$(mktemp -d)
 trap 'rm -rf "$scratch"' EXIT
