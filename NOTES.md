@@ -1,7 +1,10 @@
 # Notes
 
 ## Open questions
-None.
+- Should an order's new collector be shown the parcels that went out before the handover? They're
+  to see the order as one that they had made, but those shipments have the former collector's address
+  and tracking, which rule 7 keeps private. So they're left out of the new collector's list, and
+  only each line's `shipped` counts them. They could be listed without those two fields instead.
 
 ## Rules that must always hold
 1. Nobody is committed above their top price.
@@ -11,7 +14,7 @@ None.
 5. Every deposit is applied or refunded in full, and only once.
 6. Good pieces go to those who pledged first, except that a shipped piece stays with its buyer, and
    a close passes over a set that can't be finished. Nobody gets more than they ordered.
-7. No collector sees or changes another's pledge, address or shipments.
+7. No collector sees or changes another's pledge, address or shipments, even after a handover.
 8. Until a run starts, nothing that a collector is told about it depends on another's top price.
 9. Only a pledge whose deposit has come is ordered, and only for parts of its own run.
 10. A part's counts of good and rejected pieces are the sums of its batches that aren't void.
@@ -22,6 +25,9 @@ None.
 14. A void or a correction erases no record, and counts only once.
 15. No piece is shipped twice, or before it's filled and paid for, or without the rest of its set.
 16. Only the void of its own shipment lets a shipped piece be taken from its buyer, or off their bill.
+    A handover passes on the whole order, so its new collector is then the buyer.
+17. A handover moves no piece, no place in line and no cent.
+18. An order has one collector at a time, and only the restorer can change who that is.
 
 ## Other rules
 - A run's parts, tiers and deposit can't be changed once it's offered.
@@ -65,11 +71,11 @@ None.
   pieces is canceled. Run sizes and unit prices stay as they were at the start.
 - In a closed run, no line has a place, nothing is to come or to be remade, and the good pieces that
   nobody took are spare. It takes no pledge, start, batch, batch's void or cancel, but money,
-  addresses and shipments are recorded.
+  addresses, shipments and handovers are recorded.
 - A void, a correction, a refund or a close can't be taken back. A voided batch or shipment, or a
   corrected payment, can be recorded again. A batch that's found wrong after a close stays as it is.
 - A pledge's address has 1 to 500 characters, not all white space. Its collector or the restorer may
-  set it at any time, and it's kept just as it was sent. It can be replaced, but not removed.
+  set it at any time, and it's kept just as it was sent. Only a handover removes it.
 - A line's `ready` is its filled pieces less those shipped, but 0 while its set isn't filled whole.
 - A pledge's `to_pay` is its shipped and ready pieces at the run's prices, less its `applied` money,
   and never below 0.
@@ -81,6 +87,16 @@ None.
   has up to 100 characters. Postage stays outside the service.
 - A shipment can be voided, once (`already_void`). It stays in its list, and its pieces no longer
   count as shipped. After a close, that changes no fill and no bill.
+- The restorer can hand an `ordered` pledge to any account, even one that has another order in the
+  run, and can hand it on or back. It keeps its id, its lines and its money. Whatever is due on it,
+  either way, is the new collector's, and the former one gets 404 for it.
+- A handover is refused with the first of these that applies: 404 for the pledge, `unknown_account`,
+  and `not_ordered`. Otherwise one to the account that has the order changes nothing, not even its
+  address.
+- Any other handover removes the pledge's address, even if it hands the order back. So nothing is
+  shipped until an address is given again.
+- A shipment stays with the collector who had the order when it was recorded. They see it whenever
+  the order is theirs, and no other collector does. The restorer sees them all, and can void any.
 - Only the restorer sees a forecast, since it could give away other collectors' top prices.
 - A start may hint at top prices, since a collector who moves up can tell that someone was left out.
 - Restorers are trusted. Each sees every top price, and can add another restorer or take a new token
