@@ -268,7 +268,8 @@ pub fn batches_to_change(staff: Staff<Text>, _: Locked) -> sql.Writable<Batches,
 }
 
 // ## Shipments
-// A collector reads those of their own pledges, and only the restorer writes them.
+// A collector reads those of their own pledges that were sent to them, and not to someone who had
+// the pledge before. Only the restorer writes them.
 
 pub type Shipments {}
 
@@ -296,7 +297,9 @@ pub fn visible_shipments(user: MaybeStaff<Text>) -> sql.Rows<Shipments> {
     return Shipments.whole(Pledges.whole()).for_staff(staff).read_only()
   }
 
-  Shipments.under(Pledges.as_parents(user.caller.owner())).readable()
+  Shipments.under(Pledges.as_parents(user.caller.owner()))
+    .readable()
+    .where("collector_id::text = {user.caller.id}")
 }
 
 pub fn visible_shipment_lines(user: MaybeStaff<Text>) -> sql.Rows<ShipmentLines> {
@@ -304,7 +307,9 @@ pub fn visible_shipment_lines(user: MaybeStaff<Text>) -> sql.Rows<ShipmentLines>
     return ShipmentLines.whole(Pledges.whole()).for_staff(staff).read_only()
   }
 
-  ShipmentLines.under(Pledges.as_parents(user.caller.owner())).readable()
+  ShipmentLines.under(Pledges.as_parents(user.caller.owner()))
+    .readable()
+    .where("shipment_id in (select id from {visible_shipments(user)})")
 }
 
 pub fn shipments_to_change(staff: Staff<Text>, _: Locked) -> sql.Writable<Shipments, sql.Everyone> {

@@ -414,5 +414,30 @@ pub Migrations is db.Schema {
     db_rules.on_delete("a_shipment_is_never_deleted", "shipment", "false"),
     db_rules.on_update("shipment_lines_never_change", "shipment_line", "false"),
     db_rules.on_delete("shipment_lines_are_never_deleted", "shipment_line", "false"),
+    // This rule would refuse to have the new column filled in. It's put back below.
+    db_rules.drop("a_shipment_is_only_ever_voided"),
+    // An older build would show a shipment to whoever has its pledge now.
+    db.step(
+      "add_shipment_collectors",
+      """
+        alter table shipment add collector_id bigint;
+        update shipment set collector_id = (select collector_id from pledge where id = shipment.pledge_id)
+        """,
+    ).block_rollback(),
+    db.step("require_shipment_collectors", "alter table shipment alter collector_id set not null"),
+    db_rules.on_update(
+      "a_shipment_only_changes_by_its_void",
+      "shipment",
+      """
+        new.is_void and not old.is_void and new.tracking is not distinct from old.tracking
+        and (new.id, new.pledge_id, new.collector_id, new.address, new.shipped_at)
+          = (old.id, old.pledge_id, old.collector_id, old.address, old.shipped_at)
+        """,
+    ),
+    db_rules.on_insert(
+      "shipments_go_to_their_collectors",
+      "shipment",
+      "new.collector_id = (select collector_id from pledge where id = new.pledge_id)",
+    ),
   ]
 }

@@ -5,6 +5,7 @@ import server/db { Db }
 import server/scenarios
 import server/test_db
 import ./filling { Batch }
+import ./main
 import ./scene {
   packed, ship, start_addressed_orders, add_backer, add_run, correct, start_three_orders, deliver,
   flap, pay, ramp, refund, start_run, void, close, want, with_server,
@@ -180,12 +181,12 @@ test "the database only takes a shipment that's paid for and splits no set, and 
     expect ship(2, [packed(ramp, 1)], key: "e").status() == 201
 
     expect_broken("shipments_hold_whole_sets", [
-      "insert into shipment (id, pledge_id, address) values (9, 1, 'Here')",
+      "insert into shipment (id, pledge_id, collector_id, address) values (9, 1, 2, 'Here')",
       "insert into shipment_line values (1, 9, 1, 1)",
       "update line set shipped = 1 where pledge_id = 1 and part_id = 1",
     ])
     expect_broken("shipments_are_paid_for", [
-      "insert into shipment (id, pledge_id, address) values (9, 2, 'Here')",
+      "insert into shipment (id, pledge_id, collector_id, address) values (9, 2, 3, 'Here')",
       "insert into shipment_line values (2, 9, 1, 1)",
       "update line set shipped = 2 where pledge_id = 2",
     ])
@@ -193,7 +194,7 @@ test "the database only takes a shipment that's paid for and splits no set, and 
     expect_broken("shipped_pieces_are_filled", ["update line set filled = 0 where pledge_id = 2"])
     expect_broken("shipped_is_its_valid_shipments", ["update line set shipped = 0"])
     expect_broken("shipped_is_its_valid_shipments", ["update shipment set is_void = true"])
-    expect_broken("a_shipment_is_only_ever_voided", ["update shipment set address = 'There'"])
+    expect_broken("a_shipment_only_changes_by_its_void", ["update shipment set address = 'There'"])
 
     unshipped: Sql = "update line set shipped = 0"
     expect_broken("shipment_lines_are_never_deleted", [unshipped, "delete from shipment_line"])
@@ -202,16 +203,68 @@ test "the database only takes a shipment that's paid for and splits no set, and 
       "update line set shipped = 2 where pledge_id = 2",
     ])
     expect_broken("a_shipment_is_never_deleted", [
-      "insert into shipment (id, pledge_id, address) values (9, 1, 'Here')",
+      "insert into shipment (id, pledge_id, collector_id, address) values (9, 1, 2, 'Here')",
       "delete from shipment where id = 9",
     ])
 
     expect scene.void_parcel(2, 1).status() == 200
-    expect_broken("a_shipment_is_only_ever_voided", [
+    expect_broken("a_shipment_only_changes_by_its_void", [
       "update line set shipped = 1 where pledge_id = 2",
       "update shipment set is_void = false",
     ])
   })
+}
+
+test "the database records a shipment under its pledge's collector, and keeps it there" {
+  with_server(() => {
+    // Ann's is account 2, and Bo's is 3.
+    _ = (start_addressed_orders(), deliver(ramp, Batch { good: 4 }, key: "a"), pay(2, 50, key: "b"))
+    expect ship(2, [packed(ramp, 1)], key: "c").status() == 201
+
+    expect_broken("shipments_go_to_their_collectors", [
+      "insert into shipment (id, pledge_id, collector_id, address) values (9, 2, 2, 'Here')",
+    ])
+    expect_broken("a_shipment_only_changes_by_its_void", [
+      "update line set shipped = 0",
+      "update shipment set is_void = true, collector_id = 2",
+    ])
+  })
+}
+
+// The first build that could ship had this many migrations.
+const first_shipping_steps = 50
+
+// Ann has been sent one of her two ramps. Bo's parcel was recorded by mistake, and is void.
+// The rules only hold once all of these rows are in, so they're one statement.
+const first_shipping_rows: Sql = """
+  do $$ begin
+  insert into account (id, name, role) values (7, 'ann', 'collector'), (8, 'bo', 'collector');
+  insert into run (title, deposit_percent, status) values ('Fathom', 100, 'started');
+  insert into part (run_id, name, run_size, unit_price, good) values (1, 'Ramp', 3, 90, 3);
+  insert into tier values (1, 3, 90);
+  insert into pledge (run_id, collector_id, status, deposit_asked, deposit, total, payments, refunded)
+  values (1, 7, 'ordered', 180, 180, 180, 0, 0), (1, 8, 'ordered', 90, 90, 90, 0, 0);
+  insert into line (pledge_id, part_id, quantity, top_price, unit_price, filled, shipped)
+  values (1, 1, 2, 90, 90, 2, 1), (2, 1, 1, 90, 90, 1, 0);
+  insert into batch (part_id, good, rejected, is_remake) values (1, 3, 0, false);
+  insert into shipment (pledge_id, address, is_void) values (2, '2 Elm St', true), (1, '1 Elm St', false);
+  insert into shipment_line values (1, 2, 1, 1);
+  end $$
+  """
+
+test "the shipments that an older build recorded stay with their pledges' collectors" {
+  test_db.run(
+    main.main,
+    Migrations.steps[..first_shipping_steps],
+    inserts: [first_shipping_rows],
+    () => {
+      token = scene.restorer().post("/accounts/7/token", "").text_at("token")
+      listed = scene.with_token("ann", token).get("/pledges/1/shipments")
+      expect listed.text_at("items.0.address") == "1 Elm St"
+      expect listed.json_at("items.0.lines") == `[{"part_id":1,"quantity":1}]`
+      expect test_db.rows("select collector_id from shipment order by id") == [["8"], ["7"]]
+    },
+  )
 }
 
 test "the database lets only a shipped piece be out of turn, or one that was shipped at the close" {

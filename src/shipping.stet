@@ -122,8 +122,8 @@ fn add_shipment(
   if refusal is some(why) { fail conflict_for(why) }
 
   shipment = row.required(tx.execute_one<Shipment>("""
-    insert into {access.shipments_to_change(staff, locked)} (pledge_id, tracking, address)
-    values ({id}, {new.tracking}, {address}) returning *
+    insert into {access.shipments_to_change(staff, locked)} (pledge_id, collector_id, tracking, address)
+    values ({id}, {pledge.collector_id}, {new.tracking}, {address}) returning *
     """))
 
   lines = new.lines.sorted_by(item => item.part_id)
