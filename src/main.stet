@@ -14,6 +14,7 @@ import ./database
 import ./report
 import ./batches
 import ./closing
+import ./handover
 import ./payments
 import ./pledges
 import ./runs
@@ -27,6 +28,7 @@ fn add_routes(edit router: http.Router<Text>) {
   closing.add_routes(edit router)
   batches.add_routes(edit router)
   shipping.add_routes(edit router)
+  handover.add_routes(edit router)
   report.add_routes(edit router)
   router.health("/healthz", () => true)
 }

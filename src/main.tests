@@ -5,8 +5,8 @@ import server/request_search
 import server/scenarios
 import ./filling { Batch }
 import ./scene {
-  add_collector, add_run, correct, deliver, pay, pledge, record, refund, restorer, start_run, void,
-  packed, set_address, ship, void_parcel, want, with_server,
+  hand_over, add_collector, add_run, correct, deliver, pay, pledge, record, refund, restorer,
+  start_run, void, packed, set_address, ship, void_parcel, want, with_server,
 }
 
 with scenarios
@@ -18,7 +18,8 @@ fn set_up_collector(name: Str) -> Customer {
   for is_started in [true, false] {
     run = add_run()
     (run_id, part_id) = (run.int_at("id"), run.int_at("parts.0.id"))
-    id = pledge(collector, [want(part_id, 3, 100)], run_id).int_at("id")
+    added = pledge(collector, [want(part_id, 3, 100)], run_id)
+    id = added.int_at("id")
     _ = (record("deposit", id, 60), set_address(id, "{name}'s house", by: collector))
     if is_started {
       _ = (start_run(run_id), pay(id, 10, key: "pay {name}"), correct(id, 1, key: "correct {name}"))
@@ -26,6 +27,8 @@ fn set_up_collector(name: Str) -> Customer {
       _ = deliver(part_id, Batch { good: 40 }, key: "typo {name}")
       expect void(part_id, restorer().get("/parts/{part_id}/batches").int_at("items.1.id")).status()
         == 200
+
+      expect hand_over(id, added.int_at("collector_id")).status() == 200
 
       // One of their two ramps has gone, and the other is ready and paid for.
       _ = (
@@ -63,6 +66,7 @@ fn set_up_collector(name: Str) -> Customer {
       "/pledges/:id/payments",
       "/pledges/:id/refunds",
       "/pledges/:id/corrections",
+      "/pledges/:id/handover",
       "POST /pledges/:id/shipments",
       "/pledges/:id/shipments/:shipment_id/void",
       "/parts/*",

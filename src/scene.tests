@@ -105,16 +105,21 @@ pub fn add_backer(name: Str, lines: [Want], run_id: Int = 1) -> TestClient {
 
 pub fn start_run(id: Int = 1) -> Reply { restorer().post("/runs/{id}/start", "") }
 
-// Starts a run of four ramps at 90 and one flap at 10, and returns Ann. Her pledge 1 is for a set
-// of one of each, Bo's 2 is for two ramps, and Cy's 3 for one. Their deposits are 24, 40 and 20.
-pub fn start_three_orders() -> TestClient {
+// Offers ramps at 90 and flaps at 10, and returns Ann, Bo and Cy. Her pledge 1 is for a set of one
+// of each, Bo's 2 is for two ramps, and Cy's 3 for one. Their deposits of 24, 40 and 20 have come.
+pub fn offer_to_three() -> (TestClient, TestClient, TestClient) {
   ramps = `{"name":"Ramp","tiers":[{"min_quantity":3,"unit_price":90}]}`
   flaps = `{"name":"Flap","tiers":[{"min_quantity":1,"unit_price":10}]}`
   body = `{"title":"Fathom","deposit_percent":20,"parts":[` + ramps + "," + flaps + "]}"
   expect restorer().post("/runs", body).status() == 201
 
   ann = add_backer("ann", [want(ramp, 1, 100, set_number: 1), want(flap, 1, 20, set_number: 1)])
-  _ = (add_backer("bo", [want(ramp, 2, 100)]), add_backer("cy", [want(ramp, 1, 100)]))
+  (ann, add_backer("bo", [want(ramp, 2, 100)]), add_backer("cy", [want(ramp, 1, 100)]))
+}
+
+// Starts that run, of four ramps and one flap, and returns Ann.
+pub fn start_three_orders() -> TestClient {
+  (ann, _, _) = offer_to_three()
   expect start_run().status() == 200
   expect [1, 2, 3].map(id => amount(id, "total")) == [100, 180, 90]
   ann
@@ -158,4 +163,8 @@ pub fn ship(pledge_id: Int, lines: [Packed], key: Str, tracking: Text? = none) -
 
 pub fn void_parcel(pledge_id: Int, shipment_id: Int) -> Reply {
   restorer().post("/pledges/{pledge_id}/shipments/{shipment_id}/void", "")
+}
+
+pub fn hand_over(pledge_id: Int, collector_id: Int, by: TestClient = restorer()) -> Reply {
+  by.post("/pledges/{pledge_id}/handover", json.object().put("collector_id", collector_id).finish())
 }

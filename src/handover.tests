@@ -1,0 +1,189 @@
+import keys
+import server/scenarios { TestClient }
+import ./filling { Batch }
+import ./scene {
+  hand_over, add_collector, amount, close, deliver, is_refused, offer_to_three, packed, pay, ramp,
+  restorer, set_address, ship, start_run, void_parcel, with_server,
+}
+
+with scenarios
+with Keys, KeyChecks = scene.fake_keys()
+
+const ann_id = 2
+const bo_id = 3
+const cy_id = 4
+const di_id = 5
+
+// Ann, Bo and Cy have pledges 1, 2 and 3, and Di has none.
+data People { ann: TestClient, bo: TestClient, cy: TestClient, di: TestClient }
+
+fn gather() -> People {
+  (ann, bo, cy) = offer_to_three()
+  People { ann, bo, cy, di: add_collector("di") }
+}
+
+fn start() -> People {
+  people = gather()
+  expect start_run().status() == 200
+  people
+}
+
+fn pledge_ids(collector: TestClient) -> List<Int> {
+  listed = collector.get("/pledges")
+  List.filled_by(listed.int_at("items.size"), i => listed.int_at("items.{i}.id"))
+}
+
+// Returns a pledge's place in line for ramps, and the pieces ahead of it.
+fn place(collector: TestClient, id: Int) -> (Int, Int) {
+  shown = collector.get("/pledges/{id}")
+  (shown.int_at("lines.0.place.number"), shown.int_at("lines.0.place.pieces_ahead"))
+}
+
+fn outstanding() -> scenarios.Reply { restorer().get("/runs/1/outstanding") }
+
+const one_ramp = [packed(ramp, 1)]
+
+test "an order goes to its new collector, with its place in line and its money" {
+  with_server(() => {
+    People { bo, cy, di, .. } = start()
+    (order, report) = (bo.get("/pledges/2"), outstanding())
+
+    handed = hand_over(2, di_id)
+    expect handed.status() == 200 and handed.int_at("collector_id") == di_id
+    expect ["total", "applied", "balance_due"].map(field => handed.json_at("money.{field}"))
+      == ["180.00", "40.00", "140.00"]
+    expect di.get("/pledges").json_at("items") == "[{handed.body}]"
+    expect di.get("/pledges/2").body == order.body.replace(`"collector_id":3`, `"collector_id":5`)
+
+    expect pledge_ids(bo) == [] and bo.get("/pledges/2").status() == 404
+    expect bo.get("/pledges/2/shipments").status() == 404
+    expect set_address(2, "Bo's house", by: bo).status() == 404
+    expect bo.post("/pledges/2/withdraw", "").status() == 404
+
+    expect place(di, 2) == (2, 1) and place(cy, 3) == (3, 3)
+    expect outstanding().json_at("balances.1")
+      == `{"pledge_id":2,"collector":"di","deposit_due":0.00,"balance_due":140.00,"refund_due":0.00}`
+    expect outstanding().body == report.body.replace(`"bo"`, `"di"`)
+
+    expect set_address(2, "Di's house", by: di).status() == 200
+    shown = di.get("/pledges/2").body
+    again = hand_over(2, di_id)
+    expect again.status() == 200
+      and again.body == handed.body
+      and di.get("/pledges/2").body == shown
+  })
+}
+
+test "an order's pieces and payments go with it, and its new collector is sent them" {
+  with_server(() => {
+    di = start().di
+    _ = (deliver(ramp, Batch { good: 2 }, key: "a"), pay(2, 50, key: "b"))
+    expect hand_over(2, di_id).status() == 200
+
+    shown = di.get("/pledges/2")
+    expect shown.int_at("lines.0.filled") == 1 and shown.int_at("lines.0.ready") == 1
+    expect shown.json_at("to_pay") == "0.00" and shown.json_at("money.balance_due") == "90.00"
+    expect place(di, 2) == (1, 0)
+    expect restorer().get("/runs/1/packing").json_at("items")
+      == `[{"pledge_id":2,"collector":"di","to_pay":0.00,"lines":[{"part_id":1,"name":"Ramp","ready":1}]}]`
+
+    expect set_address(2, "Di's house", by: di).status() == 200
+    sent = ship(2, one_ramp, key: "c")
+    expect sent.status() == 201 and sent.text_at("address") == "Di's house"
+    expect di.get("/pledges/2/shipments").json_at("items") == "[{sent.body}]"
+  })
+}
+
+test "a collector can have two orders in a run, each at its own place, and hand one back" {
+  with_server(() => {
+    People { ann, bo, cy, .. } = start()
+    expect hand_over(3, ann_id).status() == 200 and pledge_ids(ann) == [1, 3]
+    expect [1, 3].map(id => ann.get("/pledges/{id}").json_at("money.total")) == ["100.00", "90.00"]
+    expect place(ann, 1) == (1, 0) and place(ann, 3) == (3, 3)
+
+    _ = deliver(ramp, Batch { good: 2 }, key: "a")
+    shown = [ann.get("/pledges/1"), bo.get("/pledges/2"), ann.get("/pledges/3")]
+    expect shown.map(one => one.int_at("lines.0.filled")) == [1, 1, 0]
+
+    expect hand_over(3, cy_id).status() == 200
+    expect place(cy, 3) == (2, 1) and pledge_ids(ann) == [1]
+  })
+}
+
+test "a refund that falls due later is the new collector's" {
+  with_server(() => {
+    _ = (start(), hand_over(2, di_id))
+    expect restorer().post("/runs/1/cancel", "").status() == 200
+    report = outstanding()
+    owed = List.filled_by(report.int_at("balances.size"), i => {
+      (report.text_at("balances.{i}.collector"), report.json_at("balances.{i}.refund_due"))
+    })
+
+    expect owed == [("ann", "24.00"), ("di", "40.00"), ("cy", "20.00")]
+    expect is_refused(hand_over(2, bo_id), "not_ordered")
+    expect is_refused(hand_over(2, di_id), "not_ordered")
+  })
+}
+
+test "an order in a closed run can be handed over, but not one that the close canceled" {
+  with_server(() => {
+    di = start().di
+    _ = (deliver(ramp, Batch { good: 2 }, key: "a"), close())
+    expect hand_over(2, di_id).status() == 200
+    shown = di.get("/pledges/2")
+    expect shown.int_at("lines.0.ready") == 2 and shown.json_at("money.total") == "180.00"
+    expect shown.json_at("to_pay") == "140.00"
+    expect is_refused(hand_over(3, di_id), "not_ordered")
+  })
+}
+
+test "only the restorer hands over, and only an order, to an account that exists" {
+  with_server(() => {
+    People { bo, di, .. } = gather()
+    expect is_refused(hand_over(2, di_id), "not_ordered")
+    for _ in 0..2 {
+      for account in [999, 0, -1, Int.max_value()] {
+        refusal = hand_over(2, account)
+        expect refusal.status() == 400 and refusal.text_at("code") == "unknown_account"
+      }
+
+      _ = start_run()
+    }
+
+    expect [bo, di].map(by => hand_over(2, di_id, by).status()) == [403, 403]
+    expect restorer().post("/pledges/2/handover", "\{}").status() == 400
+    expect [di_id, 999].map(account => hand_over(999, account).status()) == [404, 404]
+    expect bo.get("/pledges/2").text_at("status") == "ordered" and pledge_ids(di) == []
+
+    expect hand_over(2, access.admin_id).int_at("collector_id") == access.admin_id
+  })
+}
+
+test "a collector's address and shipments don't go with their order" {
+  with_server(() => {
+    People { bo, di, .. } = start()
+    _ = (deliver(ramp, Batch { good: 4 }, key: "a"), pay(2, 140, key: "b"))
+    _ = set_address(2, "Bo's house", by: bo)
+    to_bo = ship(2, one_ramp, key: "c", tracking: "1Z999")
+
+    expect hand_over(2, di_id).status() == 200
+    shown = di.get("/pledges/2")
+    expect not shown.contains("address") and shown.int_at("lines.0.shipped") == 1
+    expect di.get("/pledges/2/shipments").json_at("items") == "[]"
+    expect not restorer().get("/runs/1/packing").contains("Bo's house")
+    expect is_refused(ship(2, one_ramp, key: "d"), "no_address")
+
+    _ = set_address(2, "Di's house", by: di)
+    to_di = ship(2, one_ramp, key: "d")
+    expect di.get("/pledges/2/shipments?limit=1").json_at("items") == "[{to_di.body}]"
+
+    expect hand_over(2, bo_id).status() == 200 and not bo.get("/pledges/2").contains("address")
+    expect bo.get("/pledges/2/shipments").json_at("items") == "[{to_bo.body}]"
+    expect di.get("/pledges/2/shipments").status() == 404
+    expect restorer().get("/pledges/2/shipments").json_at("items") == "[{to_bo.body},{to_di.body}]"
+
+    // Di's parcel comes back, so that ramp is ready for Bo.
+    expect void_parcel(2, 2).status() == 200 and bo.get("/pledges/2").int_at("lines.0.ready") == 1
+    expect bo.get("/pledges/2/shipments").json_at("items") == "[{to_bo.body}]"
+  })
+}
