@@ -439,5 +439,15 @@ pub Migrations is db.Schema {
       "shipment",
       "new.collector_id = (select collector_id from pledge where id = new.pledge_id)",
     ),
+    db_rules.on_update(
+      "only_orders_change_hands",
+      "pledge",
+      """
+        new.collector_id = old.collector_id
+        or (old.status = 'ordered' and new.address is null
+          and (new.id, new.run_id, new.status, new.deposit, new.total, new.payments, new.corrected, new.refunded)
+            = (old.id, old.run_id, old.status, old.deposit, old.total, old.payments, old.corrected, old.refunded))
+        """,
+    ),
   ]
 }

@@ -284,6 +284,20 @@ test "the database lets only a shipped piece be out of turn, or one that was shi
   })
 }
 
+test "the database only lets an order change hands, with its money and without its address" {
+  with_server(() => {
+    // Bo has the only order that the close leaves, and Ann's is account 2.
+    _ = (start_addressed_orders(), deliver(ramp, Batch { good: 2 }, key: "a"), close())
+    expect_broken("only_orders_change_hands", [
+      "update pledge set collector_id = 2, address = null where id = 3",
+    ])
+    expect_broken("only_orders_change_hands", ["update pledge set collector_id = 2 where id = 2"])
+    expect_broken("only_orders_change_hands", [
+      "update pledge set collector_id = 2, address = null, payments = 0.01 where id = 2",
+    ])
+  })
+}
+
 test "the database stores no token for the admin" {
   with_server(() => {
     expect_broken("admin_has_no_stored_token", ["update account set token_hash = 'a' where id = 1"])
