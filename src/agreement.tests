@@ -1,6 +1,6 @@
 // Takes two runs through random histories, on the real server and on the model. They have to accept
-// the same steps, and show the same places in line, bills, forecasts, totals, packing lists and
-// shipments.
+// the same steps, and show the same places in line, bills, forecasts, totals, packing lists,
+// addresses and shipments, to the same collectors.
 import json
 import keys
 import random { Rng }
@@ -18,6 +18,9 @@ with Keys, KeyChecks = scene.fake_keys()
 
 const collector_count = 4
 const step_count = 80
+
+// The collectors are numbered from 0, and their accounts come after the admin's.
+fn account_of(collector: Int) -> Int { collector + 2 }
 
 // Most are at a tier's price, or a cent under it.
 const ramp_prices: List<Money> = [69.99, 70, 89.99, 90, 100.01, 500]
@@ -80,6 +83,7 @@ table Kind    | while_open: F64 | afterward: F64 | while_shipping: F64 {
   address     | 4               | 8              | 3
   ship        | 1               | 15             | 40
   void_parcel | 0               | 5              | 8
+  hand_over   | 1               | 10             | 12
 }
 
 fn draw_step(edit rng: Rng, state: Model, run_id: Int, is_shipping: Bool = false) -> Step {
@@ -125,6 +129,7 @@ fn draw_step(edit rng: Rng, state: Model, run_id: Int, is_shipping: Bool = false
       if shipments.is_empty() { return draw_step(edit rng, state, run_id, is_shipping) }
       :void_parcel(one_of(edit rng, shipments).id)
     }
+    :hand_over => :hand_over(chosen.id, rng.below(collector_count))
   }
 }
 
@@ -146,12 +151,11 @@ fn send(step: Step, state: Model, collectors: [TestClient], key: Str) -> Reply {
     :ship(id, lines) => scene.ship(id, lines, key)
     :void_parcel(shipment_id) =>
       scene.void_parcel(state.shipments[shipment_id - 1].pledge_id, shipment_id)
+    :hand_over(id, collector) => scene.hand_over(id, account_of(collector))
   }
 }
 
-fn compare_shipments(state: Model, collector: TestClient, pledge_id: Int) {
-  listed = collector.get("/pledges/{pledge_id}/shipments")
-  shipments = state.shipments.filter(one => one.pledge_id == pledge_id)
+fn compare_shipments(listed: Reply, shipments: [model.Shipment]) {
   expect listed.int_at("items.size") == shipments.size
   for i, one in shipments {
     expect listed.int_at("items.{i}.id") == one.id
@@ -174,9 +178,25 @@ fn compare(state: Model, collectors: [TestClient], run_id: Int) {
     expect shown.json_at("lines") == state.lines_json(one.id)
     expect shown.json_at("money") == json.encode(state.statement([one]))
     expect shown.json_at("to_pay") == "{state.to_pay(one)}"
-    if state.shipments.any(sent => sent.pledge_id == one.id) {
-      compare_shipments(state, collectors[one.collector], one.id)
-    }
+    expect (if shown.contains(`"address"`) { some(shown.text_at("address")) } else { none })
+      == one.address
+
+    all_sent = state.shipments.filter(sent => sent.pledge_id == one.id)
+    if all_sent.is_empty() { continue }
+    path = "/pledges/{one.id}/shipments"
+    own = all_sent.filter(sent => sent.collector == one.collector)
+    compare_shipments(collectors[one.collector].get(path), own)
+    if own != all_sent { compare_shipments(restorer().get(path), all_sent) }
+  }
+}
+
+// Each collector has just their own pledges, and only one of them can see the one with this id.
+fn compare_collectors(state: Model, collectors: [TestClient], id: Int) {
+  for number, collector in collectors {
+    listed = collector.get("/pledges")
+    own = state.pledges.filter(one => one.collector == number).map(one => one.id)
+    expect List.filled_by(listed.int_at("items.size"), i => listed.int_at("items.{i}.id")) == own
+    expect collector.get("/pledges/{id}").status() == if own.has(id) { 200 } else { 404 }
   }
 }
 
@@ -208,6 +228,8 @@ fn History.play(edit self, run_id: Int, step: Step) {
       expect some(reply.text_at("code")) == @state.why_not_shipped(id, lines)
     }
   }
+
+  if step is :hand_over(id, _) { compare_collectors(@state, @collectors, id) }
 }
 
 // Each collector pledges at a price that's accepted, and pays their deposit.

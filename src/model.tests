@@ -43,6 +43,7 @@ pub data Delivery { id: Int, part_id: Int, batch: Batch, is_void: Bool = false }
 pub data Shipment {
   id: Int,
   pledge_id: Int,
+  collector: Int,
   address: Text,
   lines: List<Packed>,
   is_void: Bool = false,
@@ -73,6 +74,7 @@ pub type Step =
   | address(id: Int, address: Text)
   | ship(id: Int, lines: List<Packed>)
   | void_parcel(shipment_id: Int)
+  | hand_over(id: Int, collector: Int)
 
 // Returns false, and changes nothing, if the step has to be refused.
 pub fn Model.apply(edit self, step: Step) -> Bool {
@@ -120,6 +122,7 @@ pub fn Model.apply(edit self, step: Step) -> Bool {
       @shipments.push(Shipment {
         id: @shipments.size + 1,
         pledge_id: id,
+        collector: @pledges[id - 1].collector,
         address,
         lines: lines.sorted_by(one => one.part_id),
       })
@@ -127,6 +130,12 @@ pub fn Model.apply(edit self, step: Step) -> Bool {
     :void_parcel(shipment_id) => {
       if @shipments[shipment_id - 1].is_void { return false }
       @shipments[shipment_id - 1].is_void = true
+    }
+    :hand_over(id, collector) => {
+      edit pledge = @pledges[id - 1]
+      if pledge.status != "ordered" { return false }
+      if pledge.collector != collector { pledge.address = none }
+      pledge.collector = collector
     }
   }
 
