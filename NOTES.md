@@ -97,6 +97,8 @@
   shipped until an address is given again.
 - A shipment stays with the collector who had the order when it was recorded. They see it whenever
   the order is theirs, and no other collector does. The restorer sees them all, and can void any.
+- If an address or a shipment is retried under its key once the order has another collector, it gets
+  409 `already_done` in place of its first reply.
 - Only the restorer sees a forecast, since it could give away other collectors' top prices.
 - A start may hint at top prices, since a collector who moves up can tell that someone was left out.
 - Restorers are trusted. Each sees every top price, and can add another restorer or take a new token

@@ -11,6 +11,7 @@ import ./scene {
   add_backer, add_collector, add_run, correct, deliver, pay, pledge, ramp, record, refund, restorer,
   packed, set_address, ship, start_run, void, void_parcel, want, with_server,
 }
+import ./access
 
 with scenarios
 with Keys, KeyChecks = scene.fake_keys()
@@ -61,6 +62,7 @@ fn take_run_through(collector: TestClient, run: Reply, ending: Str, limit: Durat
   _ = taken(limit, () => pay(id, 21, key: "first ramp {id}"))
   shipment_id = taken(limit, () => ship(id, [packed(part_id, 1)], key: "ship {id}")).int_at("id")
   _ = taken(limit, () => void_parcel(id, shipment_id))
+  _ = taken(limit, () => scene.hand_over(id, access.admin_id))
   batch_id = restorer().get("/parts/{part_id}/batches").int_at("items.0.id")
   _ = taken(limit, () => void(part_id, batch_id))
   _ = taken(limit, () => restorer().post("/runs/{run_id}/{ending}", ""))

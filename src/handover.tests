@@ -1,4 +1,5 @@
 import keys
+import tasks
 import server/scenarios { TestClient }
 import ./filling { Batch }
 import ./scene {
@@ -185,5 +186,97 @@ test "a collector's address and shipments don't go with their order" {
     // Di's parcel comes back, so that ramp is ready for Bo.
     expect void_parcel(2, 2).status() == 200 and bo.get("/pledges/2").int_at("lines.0.ready") == 1
     expect bo.get("/pledges/2/shipments").json_at("items") == "[{to_bo.body}]"
+  })
+}
+
+// ## Races, repeats and failures
+
+test "two handovers and a payment that come at once are all taken, and leave one collector" {
+  with_server(() => {
+    People { bo, cy, di, .. } = start()
+    statuses = simulate(only: [], () => tasks.map_index(3, i => match i {
+      0 => hand_over(2, di_id).status()
+      1 => hand_over(2, cy_id).status()
+      else => pay(2, 140, key: "a").status()
+    }))
+
+    expect statuses == [200, 200, 200] and bo.get("/pledges/2").status() == 404
+    expect [cy, di].map(one => one.get("/pledges/2").status()).sorted() == [200, 404]
+    expect amount(2, "balance_due") == 0
+  })
+}
+
+test "an address or a shipment that races a handover is never left with the new collector" {
+  with_server(() => {
+    People { bo, di, .. } = start()
+    _ = (deliver(ramp, Batch { good: 4 }, key: "a"), pay(2, 140, key: "b"))
+    _ = set_address(2, "Bo's house", by: bo)
+    replies = simulate(only: [], () => tasks.map_index(3, i => match i {
+      0 => set_address(2, "Bo's shop", by: bo)
+      1 => hand_over(2, di_id)
+      else => ship(2, one_ramp, key: "c")
+    }))
+
+    expect replies[0].status() is 200 | 404 and replies[1].status() == 200
+    expect replies[2].status() == 201 or is_refused(replies[2], "no_address")
+    shown = di.get("/pledges/2")
+    expect shown.int_at("lines.0.shipped") == if replies[2].status() == 201 { 1 } else { 0 }
+    expect not shown.contains("address") and di.get("/pledges/2/shipments").json_at("items") == "[]"
+  })
+}
+
+test "a handover that races a cancel is wholly before it or refused" {
+  with_server(() => {
+    _ = start()
+    replies = simulate(only: [], () => tasks.map_index(2, i => {
+      if i == 0 { hand_over(2, di_id) } else { restorer().post("/runs/1/cancel", "") }
+    }))
+
+    is_handed = replies[0].status() == 200
+    expect replies[1].status() == 200 and (is_handed or is_refused(replies[0], "not_ordered"))
+    expect outstanding().text_at("balances.1.collector") == if is_handed { "di" } else { "bo" }
+    expect amount(2, "refund_due") == 40
+  })
+}
+
+test "a request from before a handover does nothing if it's repeated under its key afterward" {
+  with_server(() => {
+    People { bo, di, .. } = start()
+    _ = deliver(ramp, Batch { good: 4 }, key: "a")
+    keyed_bo = bo.with_header("idempotency-key", "b")
+    keyed_restorer = restorer().with_header("idempotency-key", "c")
+    expect set_address(2, "Bo's house", by: keyed_bo).status() == 200
+    expect pay(2, 140, key: "d").status() == 200 and ship(2, one_ramp, key: "e").status() == 201
+    expect hand_over(2, cy_id, by: keyed_restorer).status() == 200
+
+    _ = (hand_over(2, di_id), set_address(2, "Di's house", by: di))
+    before = di.get("/pledges/2").body
+    repeats = [
+      set_address(2, "Bo's house", by: keyed_bo),
+      pay(2, 140, key: "d"),
+      ship(2, one_ramp, key: "e"),
+      hand_over(2, cy_id, by: keyed_restorer),
+    ]
+
+    expect di.get("/pledges/2").body == before
+    expect repeats[1].status() == 200 and repeats[3].status() == 200
+
+    // The first replies to these two had Bo's address, and aren't sent again.
+    expect is_refused(repeats[0], "already_done") and is_refused(repeats[2], "already_done")
+  })
+}
+
+test "whatever fails, an order has one collector, and only the first has the first's address" {
+  set_time_limit(5m)
+  with_server(() => {
+    People { bo, di, .. } = start()
+    _ = set_address(2, "Bo's house", by: bo)
+    reply = simulate(() => hand_over(2, di_id))
+    shown = restorer().get("/pledges/2")
+    expect shown.int_at("collector_id") == if shown.contains("Bo's house") { bo_id } else { di_id }
+    expect shown.int_at("collector_id") == di_id or reply.end is not :status(200)
+
+    expect hand_over(2, di_id).status() == 200
+    expect pledge_ids(bo) == [] and pledge_ids(di) == [2] and amount(2, "balance_due") == 140
   })
 }

@@ -108,6 +108,26 @@ test "nothing that a collector is told depends on another's address or tracking"
   })
 }
 
+test "nothing that an order's new collector is told depends on the last one's address or tracking" {
+  set_time_limit(5m)
+  two_worlds.run(with_server, worlds => {
+    _ = add_run(deposit_percent: 100)
+    (ann, bo) = (add_backer("ann", [want(ramp, 3, 90)]), add_collector("bo"))
+    _ = (start_run(), deliver(ramp, Batch { good: 3 }, key: "a"))
+    _ = worlds.secretly_either(
+      owner: ann,
+      outsiders: [bo],
+      () => send_ann_a_ramp("1 Elm St", tracking: "1Z999"),
+      () => send_ann_a_ramp("Flat 2, 9 Oak St", tracking: "RR12"),
+    )
+
+    expect ann.get("/pledges/1/shipments").int_at("items.size") == 1
+    expect scene.hand_over(1, collector_id: 3).status() == 200
+    expect bo.get("/pledges/1").int_at("lines.0.shipped") == 1
+    expect bo.get("/pledges/1/shipments").status() == 200
+  })
+}
+
 fn send_ann_a_ramp(address: Str, tracking: Str) -> Reply {
   expect set_address(1, address).status() == 200
   sent = ship(1, [packed(ramp, 1)], key: "b", tracking)
