@@ -4,7 +4,7 @@
 Pledges of 20 lines arrive several at a time, and 180 of them drop out one by one, each because of
 the last, which is close to the longest that a decision can take. The run is then filled and
 closed, or canceled if ENDING is "cancel", while other runs come and go. If it's "ship", nobody
-drops out, and every order is paid and shipped before the close.
+drops out, and every order is paid and shipped before the close, and handed to one buyer after it.
 """
 import itertools
 import json
@@ -26,6 +26,7 @@ BUYERS = PLEDGES - DROPOUTS
 TOP_PRICE = 100_000
 OTHER_CALLERS = 4
 PORTS = [int(os.environ["PORT"]) + i for i in range(2)]
+ADMIN_ID = 1
 RESTORER = uuid.uuid4().hex
 
 
@@ -135,6 +136,7 @@ def take_small_run_through(n):
     call("POST", f"{second}/address", {"address": "1 Elm St"}, token=token, copy=n)
     call("POST", f"{second}/payments", {"amount": 1})
     sent = call("POST", f"{second}/shipments", {"lines": [{"part_id": part_id, "quantity": 1}]}, 201)
+    call("POST", f"{second}/handover", {"collector_id": ADMIN_ID}, copy=n)
     if n % 2:
         call("POST", f"{second}/shipments/{sent['id']}/void")
         void_first_batch(part_id)
@@ -178,13 +180,17 @@ def gather_pledges(pool):
     return ids, tokens
 
 
-def read_packing_list():
-    page = call("GET", "/runs/1/packing")
-    orders = page["items"]
+def read_list(path, token=RESTORER):
+    page = call("GET", path, token=token)
+    items = page["items"]
     while page.get("next"):
-        page = call("GET", f"/runs/1/packing?after={page['next']}")
-        orders += page["items"]
-    return orders
+        page = call("GET", f"{path}?after={page['next']}", token=token)
+        items += page["items"]
+    return items
+
+
+def read_packing_list():
+    return read_list("/runs/1/packing")
 
 
 def make_ready_to_ship(order):
@@ -205,6 +211,50 @@ def ship_twice_at_once(pool, order):
     with timed("the same shipment again"):
         call("POST", path, parcel, 201)
     assert [one["is_void"] for one in call("GET", path)["items"]] == [True, False]
+
+
+def hand_over_twice_at_once(pool, id, tokens):
+    """`tokens` are those of the order's collector, and then of two others who have orders."""
+    path = f"/pledges/{id}"
+    order, report = call("GET", path), call("GET", "/runs/1/outstanding")
+    accounts = [call("GET", "/pledges", token=token)["items"][0]["collector_id"] for token in tokens]
+
+    def hand_to(n):
+        call("POST", f"{path}/handover", {"collector_id": accounts[n]}, copy=n)
+
+    list(pool.map(hand_to, [1, 2]))
+    statuses = [send("GET", path, token=token)[0] for token in tokens]
+    assert statuses in ([404, 200, 404], [404, 404, 200]), statuses
+    with timed("a handover"):
+        hand_to(0)
+    assert call("GET", path, token=tokens[0]) == order
+    assert call("GET", "/runs/1/outstanding") == report
+
+
+def hand_every_order_to_one(pool, in_line):
+    buyer = call("POST", "/accounts", {"name": "buyer", "role": "collector"}, 201)["id"]
+    token = call("POST", f"/accounts/{buyer}/token", status=201)["token"]
+    report = call("GET", "/runs/1/outstanding")
+
+    def hand_over(id):
+        call("POST", f"/pledges/{id}/handover", {"collector_id": buyer}, copy=id)
+
+    with timed("every order's handover"):
+        list(pool.map(hand_over, in_line))
+    assert call("GET", "/runs/1/outstanding") == report
+    with timed("their buyer's list of pledges"):
+        assert [one["id"] for one in read_list("/pledges", token)] == in_line
+
+    path = f"/pledges/{in_line[-1]}"
+    with timed("their buyer's list of shipments"):
+        assert read_list(f"{path}/shipments", token) == []
+    assert "address" not in call("GET", path, token=token)
+    call("POST", f"{path}/shipments/{read_list(f'{path}/shipments')[-1]['id']}/void")
+    call("POST", f"{path}/address", {"address": "9 Oak St"}, token=token)
+    parcel = {"lines": [{"part_id": part + 1, "quantity": QUANTITY} for part in range(PARTS)]}
+    sent = call("POST", f"{path}/shipments", parcel, 201)
+    with timed("the same list, with a shipment of their own"):
+        assert read_list(f"{path}/shipments", token) == [sent]
 
 
 def ship_every_order(pool, in_line):
@@ -252,6 +302,8 @@ def start_and_finish(pool, ids, tokens):
         last = call("GET", f"/pledges/{in_line[-1]}", token=tokens[ids.index(in_line[-1])])
     assert last["lines"][0]["place"] == {"number": BUYERS, "pieces_ahead": (BUYERS - 1) * QUANTITY}
 
+    hand_over_twice_at_once(pool, in_line[0], [tokens[ids.index(id)] for id in in_line[:3]])
+
     if ENDING == "cancel":
         with timed("cancel"):
             call("POST", "/runs/1/cancel")
@@ -276,6 +328,7 @@ def start_and_finish(pool, ids, tokens):
             assert read_packing_list() == []
         fill_every_order(PARTS)
         ship_every_order(pool, in_line)
+        hand_every_order_to_one(pool, in_line)
         return
 
     with timed("16 batches at once"):
