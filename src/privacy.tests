@@ -125,6 +125,7 @@ test "nothing that an order's new collector is told depends on the last one's ad
     expect scene.hand_over(1, collector_id: 3).status() == 200
     expect bo.get("/pledges/1").int_at("lines.0.shipped") == 1
     expect bo.get("/pledges/1/shipments").status() == 200
+    expect bo.post("/pledges/1/withdraw", "").status() == 409
   })
 }
 
