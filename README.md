@@ -3,8 +3,9 @@
 An HTTP service on Postgres for a restorer who has obsolete pinball parts remade. Collectors pledge
 quantities, top prices and sets. The service finds the largest run whose prices the remaining buyers
 accept, turns their pledges into orders, and fills those in line as good pieces arrive. It says
-what to pack, and records what has been shipped. It keeps track of deposits, balances and refunds,
-but the money itself changes hands elsewhere, as does postage.
+what to pack, records what has been shipped, and lets an order follow its machine to a new owner. It
+keeps track of deposits, balances and refunds, but the money itself changes hands elsewhere, as does
+postage.
 
 ## Running it
 With Postgres 14 or later installed, this builds it and serves it on a development database:
@@ -16,7 +17,8 @@ With Postgres 14 or later installed, this builds it and serves it on a developme
 ADMIN_TOKEN is the only token of account 1, the first restorer. To replace it, restart with another.
 The service listens on HOST and PORT, which are 127.0.0.1 and 8080 by default. In production, set
 DATABASE_URL, and put the names that it answers to in HOSTS. Before you upgrade from a build that
-can't ship, stop every copy of it, since those don't know that a shipped piece has to stay put.
+can't hand an order over, stop every copy of it. Those would show its new collector the last one's
+shipments, and can't record any on the upgraded database.
 
 Once it's up, this takes one run from its offer to its first parcel:
 
@@ -50,7 +52,7 @@ Once it's up, this takes one run from its offer to its first parcel:
 | `GET /pledges?run_id=`, `GET /pledges/:id` | Your pledges, and one's `address`, `to_pay` and lines, with what's `ready` and `shipped` and their places in line. The restorer sees everyone's |
 | `POST /pledges/:id/withdraw` | Withdraws your pledge, until its run starts |
 | `POST /pledges/:id/address` | Sets your pledge's `address`, at any time. The restorer may set anyone's |
-| `GET /pledges/:id/shipments` | What has been sent for your pledge, and to where. The restorer sees anyone's |
+| `GET /pledges/:id/shipments` | What has been sent to you for your pledge, and to where. The restorer sees all of anyone's |
 
 | The restorer | |
 |-|-|
@@ -61,6 +63,7 @@ Once it's up, this takes one run from its offer to its first parcel:
 | `POST /runs/:id/close` | Ends a started run with the pieces that have come, and bills for just those |
 | `POST /pledges/:id/deposit`, `/payments`, `/refunds` | Records an `amount` that has changed hands |
 | `POST /pledges/:id/corrections` | Takes an `amount` that was recorded by mistake off its payments |
+| `POST /pledges/:id/handover` | Gives an order to the account `collector_id`, with its place in line, its pieces and its money. Its address is removed, and the new collector isn't shown the shipments that went to others |
 | `POST /parts/:id/batches`, `GET /parts/:id/batches` | Records `good` and `rejected` pieces, with `is_remake` if they replace rejects, and says who gets them |
 | `POST /parts/:id/batches/:batch_id/void` | Takes a batch out of the counts and the fills, unless that leaves fewer good pieces than are shipped. It stays listed, with `is_void` |
 | `GET /runs/:id/packing` | The orders that have pieces ready, with each one's address and what's `to_pay` first |
@@ -111,10 +114,13 @@ For every input, of the functions that decide:
   applies, and for nothing else. One that's allowed takes no line past its filled pieces, finishes
   each set that it has a piece of, and is paid for along with those before it. Nobody who has
   nothing to pay is refused as `not_paid`.
+- Any order can be handed over, and no other pledge can. It keeps its id, its run, its status and
+  every cent. It loses its address if its collector changes, and only then.
 
 The proofs stop at the SQL and the handlers. That the right rows are loaded, that the answers are
 saved and sent, and when a request is refused for its run's or its pledge's status, are only tested.
-So are which orders the packing list has, and what a shipment's void undoes.
+So are which orders the packing list has, what a shipment's void undoes, and that a handover leaves
+lines, pieces and places in line alone.
 The compiler checks that a handler has locked a run before it writes parts, pledges, lines, batches
 or shipments. That it's the right run, and was locked before those were read, is only tested.
 
@@ -135,26 +141,31 @@ These are checked before each commit, whichever route made it. They aren't prove
 - A line's shipped pieces are the sum of its shipments that aren't void, and are all filled.
 - A new shipment splits no set, and the pledge's money covers it and those before it.
 - No batch or shipment is deleted, and the only change to one is to void it, once.
+- A shipment is recorded under the collector who has its pledge at the time.
+- A pledge has one collector. That only changes on an order, by an update that moves no money and
+  leaves no address.
 - No token is stored for account 1.
 
 ## What's only tested
 - **Places in line, forecasts and packing lists.** src/agreement.tests takes two runs through random
   histories, on the server and on a plain model. After each step, they have to agree on whether it
-  was accepted, and on every place, status, bill, forecast, total, packing list and shipment. Its
-  runs have four collectors and two parts.
-- **That top prices, addresses and tracking are private.** src/privacy.tests plays each of six
+  was accepted, and on every place, status, bill, forecast, total, packing list, address and
+  shipment, and after a handover on who has which pledges. Its runs have four collectors and two parts.
+- **That top prices, addresses and tracking are private.** src/privacy.tests plays each of seven
   scenes twice, with different ones for one collector, and fails if any route sends another
-  collector anything different. It doesn't compare how long a reply takes.
-- **Who may see or change what,** by calling every route as the wrong caller, and that a new token
-  ends the last one.
+  collector anything different. In one, that other is handed the order, so its top prices are the
+  same both times. It doesn't compare how long a reply takes.
+- **Who may see or change what,** by calling every route as the wrong caller. That includes that
+  only the restorer hands an order over, and that a new token ends the last one.
 - **That no write is refused or held up by a write to another run.** src/busy.tests makes each kind
   of write slow, while other runs take theirs.
 - **Races, crashes and retries,** in simulations of starts, cancels, closes, payments, batches,
-  shipments and voids. src/repeats.tests also sends each deposit, payment, correction, refund,
-  batch, shipment, void and close again at every later stage.
+  shipments, voids and handovers. src/repeats.tests also sends each deposit, payment, correction,
+  refund, batch, shipment, void and close again at every later stage.
 
 test/large_run.py takes the largest run, of 2,000 pledges of 20 lines, through two copies of the
 server that are busy with other runs. slow/largest_run.sh takes it to each of its endings, in one of
-which every order is shipped. On four cores, its forecast or its whole packing list took up to 0.4 s,
-a batch or its void 0.3 s, a shipment 0.04 s, and its start, cancel or close 3 to 4 s, in about 40 MB.
-A shipment's void took 0.1 s, or 1.1 s if it moved pieces to 20,000 lines.
+which every order is shipped and then handed over. On four cores, its forecast or its whole packing
+list took up to 0.4 s, a batch or its void 0.3 s, a shipment 0.04 s, a handover 0.01 s, and its start,
+cancel or close 3 to 4.5 s, in about 40 MB. A shipment's void took 0.1 s, or 1.1 s if it moved
+pieces to 20,000 lines.
