@@ -35,7 +35,7 @@ Once it's up, this takes one run from its offer to its first parcel:
     api $ADMIN_TOKEN /runs/1/start -X POST
 
     api $ADMIN_TOKEN /parts/1/batches --json '{"good": 2, "rejected": 1}' -H 'Idempotency-Key: first-box'
-    api $ANN /pledges/1                    # 2 filled, first in line for the third, and 210.00 to pay
+    api $ANN /pledges/1                    # 2 filled, first in line for the third, and a balance of 210.00
     api $ADMIN_TOKEN /runs/1/outstanding   # that balance, and 1 remake
 
     api $ANN /pledges/1/address --json '{"address": "1 Elm St, York"}'
@@ -76,51 +76,63 @@ batch or a shipment needs an `Idempotency-Key` header, so that a retry within a 
 twice. An error is `{"error": …}`, with a `code` if it's a conflict.
 
 ## What's proved
-For every input, of the functions that decide:
+These hold for every input of the functions that decide. The proofs stop at the SQL and the
+handlers, so it's only tested that those functions are given the right records, in pledge order, and
+that their answers are saved and sent.
+
+**Starting a run**
 - Nobody is committed above their top price.
 - A part's run size is exactly its committed quantity, and its price is the lowest that this earns.
 - A set is committed together or left out together, and nothing else ties two lines together.
-- Nobody whose deposit has come is left out who could be in any run that keeps those rules, nobody
-  else counts toward it, and the decision always ends.
-- A deposit is the run's percentage of the whole pledge at its top prices, rounded up to the cent.
-- At the start, a pledge lapses if its deposit hasn't come, is ordered if any of its lines is
-  committed, and is otherwise left out. Its bill is for just those lines, at the run's prices.
-- The whole deposit is then applied or owed back, and all of it is owed back unless something was
-  ordered. A pledge that's withdrawn or canceled is owed all that it paid and hasn't had back.
-- Every cent received on a pledge is held, applied, owed back or refunded. None is held once the
-  pledge is decided, no more is applied than the order's total, and a refund is for all that's owed.
-- A correction comes off the payments and never the deposit, leaves the payments on record, and is
-  refused after a refund. What's received leaves it out.
-- The restorer's totals are the sums over the pledges that were loaded, and the list of balances has
-  each of those on which something is due, and no other.
-- Until a close, each of the orders that a part's pieces are shared among has its shipped ones. None
-  gets any other until those ahead are filled, or more than it ordered, and no good piece is spare
-  while one waits. The sharing is refused just when there are fewer good pieces than are shipped.
-- After a batch, the remakes are exactly the awaited pieces that the maker has already tried. A
-  remake batch is taken to retry those first. Only a good piece clears one, and only a reject adds
-  one. However a batch is marked, each of its rejects is owed if a buyer is waiting for it.
-- After a batch's void, a part's counts are the sums of the batches that were loaded, and its
-  remakes are no more than their rejects. That the remakes are exactly as if only those had come is
-  only tested.
-- At a close, each line keeps its shipped pieces. Of the rest, in the order given, a set takes all
-  that it lacks if they're left and otherwise none, and any other line takes what's left, up to its
-  quantity. No piece is given out twice. Nobody ends with fewer than filling in line gave them,
-  unless their set wasn't complete and can't be finished.
-- Each order is then billed for just its pieces, which is no more than its lines came to at the
-  start. All else that it paid is owed back or has been refunded, and with no pieces it's canceled.
-- A line's ready pieces are those that are filled and not shipped, or none while its set is short.
-  What's to pay is the shipped and ready pieces at the run's prices, less what's applied, or else 0.
-- A parcel is refused for the first of `not_ready`, `split_set`, `no_address` and `not_paid` that
-  applies, and for nothing else. One that's allowed takes no line past its filled pieces, finishes
-  each set that it has a piece of, and is paid for along with those before it. Nobody who has
-  nothing to pay is refused as `not_paid`.
-- Any order can be handed over, and no other pledge can. It keeps its id, its run, its status and
-  every cent. It loses its address if its collector changes, and only then.
+- Only pledges whose deposits have come count toward a run. None of their lines is left out if any
+  run that keeps the rules above could include it. Working this out always ends.
+- A pledge lapses if its deposit hasn't come, is ordered if any of its lines is committed, and is
+  otherwise left out. It's billed for just its committed lines, at the run's prices.
 
-The proofs stop at the SQL and the handlers. That the right rows are loaded, that the answers are
-saved and sent, and when a request is refused for its run's or its pledge's status, are only tested.
-So are which orders the packing list has, what a shipment's void undoes, and that a handover leaves
-lines, pieces and places in line alone.
+**Money**
+- A deposit is the run's percentage of the whole pledge at its top prices, rounded up to the cent.
+- At the start, the whole deposit is applied or owed back. If nothing was ordered, it's all owed back.
+- A pledge that's withdrawn or canceled is owed all that it paid and hasn't had back.
+- Every cent received on a pledge is held, applied, owed back or refunded. It's only held while the
+  pledge waits for its run. No more is applied than the bill, and a refund is for all that's owed.
+- A correction comes off the payments and never the deposit, and is refused after a refund. The
+  payments stay on record, but the corrected amount no longer counts as received.
+- The outstanding report's money totals are the sums of its pledges' amounts. It lists each pledge
+  on which something is due, and no other.
+
+**Filling orders, until a close**
+- An order keeps its shipped pieces. It gets no others until the orders ahead of it are filled, and
+  never more than it ordered. No good piece is spare while someone waits for one.
+- A change is refused as `already_shipped` exactly when it would leave fewer good pieces than have
+  been shipped.
+- After a batch, the remakes are exactly the pieces that the maker has tried and buyers still wait
+  for. Only a reject adds one, and only a good piece clears one. A remake batch's pieces count first
+  as retries of those, and any beyond that as first tries.
+- After a batch's void, a part's good and rejected counts are the sums of its other batches, and it
+  has no more remakes than rejects. The exact number of remakes is then only tested.
+
+**Closing a run**
+- Each line keeps its shipped pieces, and the rest are dealt out to each order in turn. A set takes
+  all that it lacks if that many are left, and otherwise none. Any other line takes what's left, up
+  to its quantity. No piece is given out twice.
+- A line only loses pieces if its set wasn't complete and can't be finished.
+- Each order is billed for just the pieces that it gets, so never for more than it ordered. All else
+  that it paid is owed back or has been refunded. An order with no pieces is canceled.
+
+**Shipping and handing over**
+- A line's ready pieces are those that are filled and not shipped, or none while its set is short.
+- What's to pay is the shipped and ready pieces at the run's prices, less the money that's applied,
+  and is never below 0. Nobody who has nothing to pay is refused as `not_paid`.
+- A parcel is refused for the first of `not_ready`, `split_set`, `no_address` and `not_paid` that
+  applies, and for nothing else. One that's allowed has only filled pieces that haven't been shipped,
+  has the whole of any set in it, and is paid for along with those before it.
+- A pledge can be handed over if its status is `ordered`, and only then. It keeps its id, its run,
+  its status and every cent. It loses its address if its collector changes, and only then.
+
+These are only tested too: every other refusal for a run's or a pledge's status, the counts of
+pieces that the outstanding report shows, which orders the packing list has, what a shipment's void
+undoes, and that a handover leaves lines, pieces and places in line alone.
+
 The compiler checks that a handler has locked a run before it writes parts, pledges, lines, batches
 or shipments. That it's the right run, and was locked before those were read, is only tested.
 
