@@ -3,7 +3,7 @@ import tasks
 import server/scenarios
 import ./scene {
   add_backer, add_collector, pay, restorer, start_run, add_run, amount, is_refused, pledge, ramp,
-  record, refund, want, correct, start_three_orders, with_server,
+  record, refund, want, correct, offer_to_three, start_three_orders, with_server,
 }
 
 with scenarios
@@ -139,5 +139,49 @@ test "the largest balance can be paid again after it's corrected" {
     }
 
     expect amount(1, "corrected") == 4_000_000_000 and amount(1, "received") == 0
+  })
+}
+
+// ## A deposit that never came
+
+test "a deposit is taken back whole, and can then be recorded again, until it's an order's" {
+  with_server(() => {
+    (_, bo, _) = offer_to_three()
+    expect is_refused(correct(2, 39, key: "a"), "wrong_amount")
+    expect correct(2, 40, key: "b").status() == 200
+    expect ["received", "held", "corrected", "deposit_due"].map(field => amount(2, field))
+      == [0, 0, 40, 40]
+    shown = bo.get("/pledges/2")
+    expect shown.text_at("status") == "pledged" and shown.int_at("lines.0.place.number") == 2
+
+    expect is_refused(correct(2, 40, key: "c"), "wrong_amount")
+    forecast = restorer().get("/runs/1/forecast")
+    expect forecast.json_at("is_viable") == "false" and forecast.int_at("awaiting_deposit") == 1
+
+    expect record("deposit", 2, 40).status() == 200
+    expect amount(2, "received") == 40 and amount(2, "corrected") == 40
+    started = start_run()
+    expect started.int_at("parts.0.run_size") == 4 and started.int_at("parts.1.run_size") == 1
+    expect amount(2, "balance_due") == 140
+    expect is_refused(correct(2, 40, key: "d"), "wrong_amount")
+  })
+}
+
+test "a deposit that was taken back isn't ordered on, or owed back" {
+  with_server(() => {
+    _ = offer_to_three()
+    expect correct(3, 20, key: "a").status() == 200
+    started = start_run()
+    expect started.int_at("parts.0.run_size") == 3 and started.int_at("parts.1.run_size") == 1
+    expect restorer().get("/pledges/3").text_at("status") == "lapsed"
+    expect amount(3, "refund_due") == 0
+
+    expect restorer().post("/runs/1/cancel", "").status() == 200
+    expect correct(2, 40, key: "b").text_at("status") == "canceled"
+    report = restorer().get("/runs/1/outstanding")
+    expect report.json_at("money.received") == "24.00"
+      and report.json_at("money.corrected") == "60.00"
+    expect report.json_at("balances")
+      == `[{"pledge_id":1,"collector":"ann","deposit_due":0.00,"balance_due":0.00,"refund_due":24.00}]`
   })
 }
