@@ -74,7 +74,7 @@ table Kind    | while_open: F64 | afterward: F64 | while_shipping: F64 {
   deposit     | 40              | 8              | 0
   pay         | 2               | 20             | 20
   refund      | 5               | 18             | 2
-  correct     | 1               | 12             | 4
+  correct     | 8               | 12             | 4
   start       | 12              | 2              | 0
   cancel      | 1               | 6              | 0
   close       | 1               | 8              | 0
@@ -111,7 +111,9 @@ fn draw_step(edit rng: Rng, state: Model, run_id: Int, is_shipping: Bool = false
     :refund => :refund(chosen.id, draw_amount(edit rng, due.refund_due))
     :correct => {
       payments = chosen.paid - chosen.deposit
-      :correct(chosen.id, draw_amount(edit rng, payments.div(1 + rng.below(2), :down)))
+      is_for_deposit = rng.chance(if payments > 0 { 0.2 } else { 0.8 })
+      mistake = if is_for_deposit { chosen.deposit } else { payments.div(1 + rng.below(2), :down) }
+      :correct(chosen.id, draw_amount(edit rng, mistake))
     }
     :start => :start(run_id)
     :cancel => :cancel(run_id)

@@ -21,6 +21,9 @@ pub type Funds {
   // A correction never comes off the deposit.
   claim @corrected <= @payments
 
+  // Nobody is billed, or has a payment that counts, unless their deposit stands.
+  claim @deposit == @deposit_asked or ((@total else 0) == 0 and @payments == @corrected)
+
   // Nothing is refunded twice, or refunded when it was needed for the order.
   claim @refunded == 0 or @refunded <= @deposit + @payments - @corrected - (@total else 0)
 
@@ -132,7 +135,7 @@ pub fn Funds.receive_deposit(edit self, amount: Amount) {
 
 // The pledge has become an order.
 pub fn Funds.charge(edit self, total: Amount) {
-  require @total is none
+  require @total is none, @has_deposit()
   claim self == Funds { ..old self, total }
 
   @total = total
@@ -188,6 +191,23 @@ pub fn Funds.correct(edit self, amount: Amount) {
 
   @corrected = Corrections.of(@corrected + amount)
     else fail error.conflict("That's too much to count.", code: "too_much_corrected")
+}
+
+// Whatever has just been recorded as received can be taken back, which leaves the books as they
+// were. This is only here to be proved.
+pub fn mistakes_can_be_undone(funds: Funds, amount: Amount, is_deposit: Bool) -> Bool {
+  claim if funds.corrected + amount <= 997_000_000_000 { succeeds and result }
+
+  var after = copy funds
+  if is_deposit {
+    after.receive_deposit(amount) catch _ { return true }
+  } else {
+    after.receive_payment(amount) catch _ { return true }
+  }
+
+  after.correct(amount)
+  after.has_deposit() == funds.has_deposit()
+    and after.statement() == Statement { ..funds.statement(), corrected: funds.corrected + amount }
 }
 
 // A refund is always for all that's owed.

@@ -98,7 +98,9 @@ pub fn Model.apply(edit self, step: Step) -> Bool {
     }
     :correct(id, amount) => {
       edit pledge = @pledges[id - 1]
-      if pledge.refunded > 0 or pledge.paid - amount < pledge.deposit { return false }
+      is_the_deposit = amount == pledge.deposit == pledge.paid and pledge.status != "ordered"
+      is_of_payments = amount <= pledge.paid - pledge.deposit
+      if pledge.refunded > 0 or not (is_the_deposit or is_of_payments) { return false }
       pledge.paid -= amount
       pledge.corrected += amount
     }
