@@ -5,13 +5,16 @@
   to see the order as one that they had made, but those shipments have the former collector's address
   and tracking, which rule 7 keeps private. So they're left out of the new collector's list, and
   only each line's `shipped` counts them. They could be listed without those two fields instead.
+- Should recording a deposit again need an `Idempotency-Key`? A pledge whose deposit was taken back
+  is to be like one whose deposit hasn't come, so it doesn't. But then a late repeat of the mistaken
+  request, if it had no key, can't be told from the real deposit, and is recorded.
 
 ## Rules that must always hold
 1. Nobody is committed above their top price.
 2. A run starts only if the committed quantity earns its price.
 3. Parts ordered as a set are committed together or left out together.
 4. Nobody is left out of a run that could have included them.
-5. Every deposit is applied or refunded in full, and only once.
+5. Every deposit is applied or refunded in full, and only once, unless it's taken back as a mistake.
 6. Good pieces go to those who pledged first, except that a shipped piece stays with its buyer, and
    a close passes over a set that can't be finished. Nobody gets more than they ordered.
 7. No collector sees or changes another's pledge, address or shipments, even after a handover.
@@ -28,6 +31,7 @@
     A handover passes on the whole order, so its new collector is then the buyer.
 17. A handover moves no piece, no place in line and no cent.
 18. An order has one collector at a time, and only the restorer can change who that is.
+19. Nobody is ordered on a deposit that was taken back, or refunded more than they sent.
 
 ## Other rules
 - A run's parts, tiers and deposit can't be changed once it's offered.
@@ -51,9 +55,12 @@
 - A line that's alone in its set is still a set, so a close fills it whole or not at all, and it
   ships whole. A collector who would take some of its pieces should leave out `set_number`.
 - A balance can be paid in parts, but not overpaid. So a payment after a cancel is refused.
-- A correction comes off a pledge's payments, never its deposit. It's refused if it's more than the
-  payments less earlier corrections, or if the pledge has had a refund. `received` leaves it out.
-  It's taken even if it leaves shipped pieces unpaid.
+- A correction is for no more than a pledge's payments less their earlier corrections. If there are
+  none left and the pledge isn't `ordered`, it may be for exactly the deposit. Either way it counts
+  in `corrected`, and `received` leaves it out. It's taken even if it leaves shipped pieces unpaid.
+- A pledge whose deposit is taken back keeps its status and its place, and is like one whose deposit
+  hasn't come. So that can be recorded again.
+- A correction is refused if the pledge has had a refund.
 - Each piece that's rejected is a remake, unless it was itself one. Good pieces in a remake batch
   clear those, as do extra good pieces once the rest have come. Any beyond the run's size are spare.
 - A batch that's marked `is_remake` holds at most the remakes that were owed. Its other pieces are
@@ -72,8 +79,8 @@
 - In a closed run, no line has a place, nothing is to come or to be remade, and the good pieces that
   nobody took are spare. It takes no pledge, start, batch, batch's void or cancel, but money,
   addresses, shipments and handovers are recorded.
-- A void, a correction, a refund or a close can't be taken back. A voided batch or shipment, or a
-  corrected payment, can be recorded again. A batch that's found wrong after a close stays as it is.
+- A void, a correction, a refund or a close can't be taken back. A voided batch or shipment, or
+  corrected money, can be recorded again. A batch that's found wrong after a close stays as it is.
 - A pledge's address has 1 to 500 characters, not all white space. Its collector or the restorer may
   set it at any time, and it's kept just as it was sent. Only a handover removes it.
 - A line's `ready` is its filled pieces less those shipped, but 0 while its set isn't filled whole.

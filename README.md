@@ -62,7 +62,7 @@ Once it's up, this takes one run from its offer to its first parcel:
 | `POST /runs/:id/start`, `POST /runs/:id/cancel` | Makes orders of its pledges, or owes all of its money back |
 | `POST /runs/:id/close` | Ends a started run with the pieces that have come, and bills for just those |
 | `POST /pledges/:id/deposit`, `/payments`, `/refunds` | Records an `amount` that has changed hands |
-| `POST /pledges/:id/corrections` | Takes an `amount` that was recorded by mistake off its payments |
+| `POST /pledges/:id/corrections` | Takes an `amount` that was recorded by mistake off its payments. If it has none and isn't an order, takes back its whole deposit |
 | `POST /pledges/:id/handover` | Gives an order to the account `collector_id`, with its place in line, its pieces and its money. Its address is removed, and the new collector isn't shown the shipments that went to others |
 | `POST /parts/:id/batches`, `GET /parts/:id/batches` | Records `good` and `rejected` pieces, with `is_remake` if they replace rejects, and says who gets them |
 | `POST /parts/:id/batches/:batch_id/void` | Takes a batch out of the counts and the fills, unless that leaves fewer good pieces than are shipped. It stays listed, with `is_void` |
@@ -95,8 +95,11 @@ that their answers are saved and sent.
 - A pledge that's withdrawn or canceled is owed all that it paid and hasn't had back.
 - Every cent received on a pledge is held, applied, owed back or refunded. It's only held while the
   pledge waits for its run. No more is applied than the bill, and a refund is for all that's owed.
-- A correction comes off the payments and never the deposit, and is refused after a refund. The
-  payments stay on record, but the corrected amount no longer counts as received.
+- A correction comes off the payments, or is the whole deposit of a pledge that has none left and no
+  bill. It's refused after a refund. Its amount counts as corrected, and no longer as received.
+- A deposit or a payment that has just been recorded can be taken back, up to the limit on
+  corrections. That leaves every other amount as it was.
+- Nobody is billed unless their deposit stands, or refunded more than they sent.
 - The outstanding report's money totals are the sums of its pledges' amounts. It lists each pledge
   on which something is due, and no other.
 
@@ -142,8 +145,9 @@ These are checked before each commit, whichever route made it. They aren't prove
 - Each order's deposit has been paid, and each line is for a part of its pledge's own run.
 - A run makes some part if it stands as started or closed, and none if it's open or canceled.
 - No deposit is still held for a run that has started or been canceled, no more is refunded than was
-  owed, and no update lowers a recorded deposit, payment, correction or refund.
-- A pledge's corrections are no more than its payments.
+  owed, and no update lowers a recorded payment, correction or refund.
+- A deposit is only taken back whole, as a correction, from a pledge that isn't an order and has no
+  uncorrected payments. A pledge's corrections are no more than its payments and such deposits.
 - A part's good and rejected counts are the sums of its batches that aren't void, and until a close
   its orders are filled in line, apart from their shipped pieces.
 - Its remakes are no more than were rejected, or than are awaited. Their exact count isn't checked.

@@ -449,5 +449,19 @@ pub Migrations is db.Schema {
             = (old.id, old.run_id, old.status, old.deposit, old.total, old.payments, old.corrected, old.refunded))
         """,
     ),
+    // A deposit that's taken back stays on record, as a payment that has been corrected. An older
+    // build can't read a waiting pledge that has one.
+    db_rules.on_update(
+      "money_stays_on_record",
+      "pledge",
+      """
+        new.deposit_asked = old.deposit_asked
+        and new.payments >= old.payments and new.refunded >= old.refunded
+        and (new.deposit >= old.deposit
+          or (old.status <> 'ordered' and old.payments = old.corrected
+            and new.payments = old.payments + old.deposit and new.corrected = new.payments))
+        """,
+    ).block_rollback(),
+    db_rules.drop("money_is_never_forgotten"),
   ]
 }

@@ -110,14 +110,14 @@ test "the database ties orders to deposits, lines to runs, and counts to batches
     expect_broken("parts_follow_their_run", ["update run set status = 'open' where id = 1"])
     expect_broken("parts_follow_their_run", ["update run set status = 'started' where id = 2"])
 
-    expect_broken("money_is_never_forgotten", ["update pledge set refunded = 0 where id = 2"])
-    expect_broken("money_is_never_forgotten", ["update pledge set payments = 0 where id = 1"])
-    expect_broken("money_is_never_forgotten", [
+    expect_broken("money_stays_on_record", ["update pledge set refunded = 0 where id = 2"])
+    expect_broken("money_stays_on_record", ["update pledge set payments = 0 where id = 1"])
+    expect_broken("money_stays_on_record", [
       "update pledge set deposit_asked = 70, deposit = 70 where id = 1",
     ])
 
     _ = add_backer("cy", [want(3, 1, 100)], run_id: 2)
-    expect_broken("money_is_never_forgotten", ["update pledge set deposit = 0 where id = 3"])
+    expect_broken("money_stays_on_record", ["update pledge set deposit = 0 where id = 3"])
   })
 }
 
@@ -129,6 +129,31 @@ test "the database keeps each correction, and only takes one off payments that a
 
     expect scene.restorer().post("/runs/1/cancel", "").status() == 200
     expect_broken("refunds_were_owed", ["update pledge set refunded = 54.01 where id = 2"])
+  })
+}
+
+test "the database only lets a deposit go as a correction, and not an order's or ahead of a payment" {
+  with_server(() => {
+    _ = (start_three_orders(), pay(2, 140, key: "a"))
+    expect_broken("orders_have_their_deposits", [
+      "update pledge set deposit = 0, payments = 20, corrected = 20 where id = 3",
+    ])
+    expect_broken("money_stays_on_record", [
+      "update pledge set deposit = 0, payments = 20, corrected = 20, status = 'canceled', total = 0 where id = 3",
+      "update line set unit_price = null where pledge_id = 3",
+      "update part set run_size = 3 where id = 1",
+    ])
+
+    expect scene.restorer().post("/runs/1/cancel", "").status() == 200
+    expect_broken("money_stays_on_record", [
+      "update pledge set deposit = 0, payments = 20 where id = 3",
+    ])
+    expect_broken("money_stays_on_record", [
+      "update pledge set deposit = 0, payments = 19, corrected = 19 where id = 3",
+    ])
+    expect_broken("money_stays_on_record", [
+      "update pledge set deposit = 0, payments = 180, corrected = 180 where id = 2",
+    ])
   })
 }
 

@@ -5,8 +5,9 @@ import sql { Row }
 import ./money { Amount, Corrections, Money, Payments, Percent }
 
 // `total` is what the collector has to pay in all. It's none while the pledge waits for its run,
-// and zero if nothing came of it. `payments` are all that were recorded after the deposit, and
-// `corrected` is how much of them was a mistake.
+// and zero if nothing came of it. `payments` are all that were recorded but the deposit that
+// stands, and `corrected` is how much of them was a mistake. So a deposit that's taken back moves
+// to both.
 pub type Funds {
   pub readonly deposit_asked: Amount,
   pub readonly deposit: Amount = 0,
@@ -16,9 +17,7 @@ pub type Funds {
   pub readonly refunded: Amount = 0,
 }
   claim @deposit == 0 or @deposit == @deposit_asked
-  claim if @total is none { @payments == 0 and @refunded == 0 }
-
-  // A correction never comes off the deposit.
+  claim if @total is none { @payments == @corrected and @refunded == 0 }
   claim @corrected <= @payments
 
   // Nobody is billed, or has a payment that counts, unless their deposit stands.
@@ -169,28 +168,51 @@ pub fn Funds.receive_payment(edit self, amount: Amount) {
   @payments += amount
 }
 
-// Takes an amount that was recorded by mistake off the payments, which stay on record.
+// Takes back an amount that was recorded by mistake, which stays on record. It comes off the
+// payments, or is the whole deposit of a pledge that has none left and isn't an order.
 pub fn Funds.correct(edit self, amount: Amount) {
-  claim succeeds
-    == (@refunded == 0
-      and 0 < amount <= @payments - old @corrected
-      and old @corrected + amount <= 997_000_000_000)
-  claim self == Funds { ..old self, corrected: @corrected }
-  claim @corrected == old @corrected + if succeeds { amount } else { 0 }
+  claim {
+    before = (old self).statement()
+    is_of_payments = amount <= before.received - old @deposit
+    is_the_deposit = before.total == 0 and amount == old @deposit == before.received
+    succeeds
+      == (@refunded == 0
+        and amount > 0
+        and (is_of_payments or is_the_deposit)
+        and before.corrected + amount <= 997_000_000_000)
+  }
 
-  // The deposit still counts in full, and nobody is left having had back more than they sent.
-  claim @statement().received >= @deposit and @statement().received >= @refunded
+  claim if fails { self == old self }
+  claim self == Funds { ..old self, deposit: @deposit, payments: @payments, corrected: @corrected }
+  claim if succeeds {
+    @corrected == old @corrected + amount
+      and @statement().received == (old self).statement().received - amount
+  }
+
+  // The deposit counts in full for as long as anything that came is left.
+  claim @deposit == if @statement().received == 0 { 0 } else { old @deposit }
+
+  // Nobody is left having had back more than they sent.
+  claim @statement().received >= @refunded
 
   if @refunded > 0 {
     fail error.conflict("This pledge has had a refund.", code: "already_refunded")
   }
 
-  if not (0 < amount <= @payments - @corrected) {
-    fail error.conflict("That's more than this pledge's payments.", code: "wrong_amount")
+  is_deposit = amount == @deposit and @payments == @corrected and (@total else 0) == 0
+  if amount == 0 or not (is_deposit or amount <= @payments - @corrected) {
+    fail error.conflict(
+      "That's more than this pledge's payments, and isn't a deposit that can be taken back.",
+      code: "wrong_amount",
+    )
   }
 
   @corrected = Corrections.of(@corrected + amount)
     else fail error.conflict("That's too much to count.", code: "too_much_corrected")
+  if is_deposit {
+    @payments += amount
+    @deposit = 0
+  }
 }
 
 // Whatever has just been recorded as received can be taken back, which leaves the books as they

@@ -13,8 +13,8 @@ import ./pledges { Pledge, Summary }
 pub fn add_routes(edit router: http.Router<Text>) {
   router.change("POST /pledges/:id/deposit", record_deposit)
 
-  // A pledge has one deposit. But two of its payments, refunds or corrections may be for the same
-  // amount, so only a key can tell a retry from a second one.
+  // A pledge has one deposit at a time. But two of its payments, refunds or corrections may be for
+  // the same amount, so only a key can tell a retry from a second one.
   router.change("POST /pledges/:id/payments", record_payment, key: :required)
   router.change("POST /pledges/:id/refunds", record_refund, key: :required)
   router.change("POST /pledges/:id/corrections", record_correction, key: :required)

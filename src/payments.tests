@@ -185,3 +185,49 @@ test "a deposit that was taken back isn't ordered on, or owed back" {
       == `[{"pledge_id":1,"collector":"ann","deposit_due":0.00,"balance_due":0.00,"refund_due":24.00}]`
   })
 }
+
+test "a deposit can only be taken back after the payments, and not once it has been refunded" {
+  with_server(() => {
+    _ = (start_three_orders(), pay(2, 10, key: "a"), restorer().post("/runs/1/cancel", ""))
+    expect is_refused(correct(2, 40, key: "b"), "wrong_amount")
+    expect is_refused(correct(2, 50, key: "c"), "wrong_amount")
+    expect correct(2, 10, key: "d").status() == 200 and correct(2, 40, key: "e").status() == 200
+    expect is_refused(refund(2, 40, key: "f"), "no_refund_due")
+    expect record("deposit", 2, 40).json_at("money.refund_due") == "40.00"
+
+    expect refund(2, 40, key: "g").status() == 200
+    expect is_refused(correct(2, 40, key: "h"), "already_refunded")
+  })
+}
+
+test "a deposit and its correction each count once, however late they're retried under their keys" {
+  with_server(() => {
+    (ann, _) = (add_collector("ann"), add_run())
+    _ = pledge(ann, [want(ramp, 2, 100)])
+    keyed = restorer().with_header("idempotency-key", "a")
+    expect keyed.post("/pledges/1/deposit", `{"amount":40}`).status() == 200
+    _ = simulate(() => correct(1, 40, key: "b"))
+    expect correct(1, 40, key: "b").status() == 200
+
+    expect keyed.post("/pledges/1/deposit", `{"amount":40}`).status() == 200
+    expect amount(1, "received") == 0
+    expect record("deposit", 1, 40).status() == 200 and correct(1, 40, key: "b").status() == 200
+    expect amount(1, "received") == 40 and amount(1, "corrected") == 40
+  })
+}
+
+test "a deposit isn't both taken back and refunded, even if the two race" {
+  with_server(() => {
+    (_, bo, _) = offer_to_three()
+    expect bo.post("/pledges/2/withdraw", "").status() == 200
+    replies = simulate(only: [], () => tasks.map_index(2, i => {
+      if i == 0 { correct(2, 40, key: "a") } else { refund(2, 40, key: "b") }
+    }))
+
+    if replies[0].status() == 200 {
+      expect is_refused(replies[1], "no_refund_due") and amount(2, "received") == 0
+    } else {
+      expect is_refused(replies[0], "already_refunded") and amount(2, "refunded") == 40
+    }
+  })
+}

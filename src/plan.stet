@@ -104,7 +104,8 @@ fn settle(pledge: Pledge, decided: Decision, lines: [Line]) -> Pledge {
   claim result == Pledge { ..pledge, status: result.status, funds: result.funds }
   claim result.funds.deposit_asked == pledge.funds.deposit_asked
     and result.funds.deposit == pledge.funds.deposit
-    and result.funds.payments == 0
+    and result.funds.payments == pledge.funds.payments
+    and result.funds.corrected == pledge.funds.corrected
     and result.funds.refunded == 0
 
   // The whole deposit is applied or owed back, and none is kept unless something was ordered.
