@@ -1,9 +1,10 @@
 import keys
 import tasks
 import server/scenarios
+import ./filling { Batch }
 import ./scene {
   add_backer, add_collector, pay, restorer, start_run, add_run, amount, is_refused, pledge, ramp,
-  record, refund, want, correct, offer_to_three, start_three_orders, with_server,
+  record, refund, want, correct, deliver, flap, offer_to_three, start_three_orders, with_server,
 }
 
 with scenarios
@@ -229,5 +230,36 @@ test "a deposit isn't both taken back and refunded, even if the two race" {
     } else {
       expect is_refused(replies[0], "already_refunded") and amount(2, "refunded") == 40
     }
+  })
+}
+
+// ## Money that crosses with a cancel or a close
+
+test "a payment after a cancel is owed back, and can be corrected even after a refund" {
+  with_server(() => {
+    _ = (start_three_orders(), restorer().post("/runs/1/cancel", ""))
+    expect pay(2, 140, key: "a").status() == 200 and amount(2, "refund_due") == 180
+    expect is_refused(pay(2, 20.01, key: "b"), "wrong_amount")
+    expect refund(2, 180, key: "c").status() == 200
+
+    expect pay(2, 20, key: "d").status() == 200 and amount(2, "refund_due") == 20
+    expect is_refused(correct(2, 21, key: "e"), "already_refunded")
+    expect correct(2, 20, key: "f").json_at("money")
+      == `{"deposit_due":0.00,"received":180.00,"held":0.00,"applied":0.00,"refund_due":0.00,`
+        + `"refunded":180.00,"total":0.00,"balance_due":0.00,"corrected":20.00}`
+  })
+}
+
+test "a payment after a close goes toward the lower bill, and the rest is owed back" {
+  with_server(() => {
+    _ = start_three_orders()
+    expect is_refused(pay(2, 140.01, key: "a"), "wrong_amount")
+    _ = (deliver(ramp, Batch { good: 2 }, key: "b"), deliver(flap, Batch { good: 1 }, key: "c"))
+    expect scene.close().status() == 200 and amount(2, "total") == 90
+    expect restorer().get("/pledges/3").text_at("status") == "canceled"
+
+    expect pay(2, 140, key: "d").status() == 200
+    expect ["applied", "refund_due", "balance_due"].map(field => amount(2, field)) == [90, 90, 0]
+    expect pay(3, 70, key: "e").status() == 200 and amount(3, "refund_due") == 90
   })
 }
