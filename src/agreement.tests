@@ -107,12 +107,22 @@ fn draw_step(edit rng: Rng, state: Model, run_id: Int, is_shipping: Bool = false
   match kind {
     :pledge | :withdraw => :withdraw(chosen.id)
     :deposit => :deposit(chosen.id, draw_amount(edit rng, chosen.deposit))
-    :pay => :pay(chosen.id, draw_amount(edit rng, due.balance_due.div(1 + rng.below(2), :down)))
+    :pay => {
+      is_for_balance = rng.chance(if due.balance_due > 0 { 0.8 } else { 0.2 })
+      most = if is_for_balance {
+        due.balance_due
+      } else {
+        state.at_top_prices(chosen.id) - chosen.paid
+      }
+
+      :pay(chosen.id, draw_amount(edit rng, most.div(1 + rng.below(2), :down)))
+    }
     :refund => :refund(chosen.id, draw_amount(edit rng, due.refund_due))
     :correct => {
       payments = chosen.paid - chosen.deposit
       is_for_deposit = rng.chance(if payments > 0 { 0.2 } else { 0.8 })
-      mistake = if is_for_deposit { chosen.deposit } else { payments.div(1 + rng.below(2), :down) }
+      most = if chosen.refunded > 0 and rng.chance(0.7) { due.refund_due } else { payments }
+      mistake = if is_for_deposit { chosen.deposit } else { most.div(1 + rng.below(2), :down) }
       :correct(chosen.id, draw_amount(edit rng, mistake))
     }
     :start => :start(run_id)
@@ -311,6 +321,42 @@ test "they agree on runs that ship before a batch is voided, and before and afte
     for at in 0..35 {
       if at == close_at { history.play(1, :close(1)) }
       history.play(1, draw_step(edit rng, history.state, 1, is_shipping: true))
+    }
+  })
+}
+
+// Each collector sends what they were asked for, and it arrives once the run has ended. That it's
+// taken doesn't rest on the model, which would share a mistake in the rule.
+test "a balance that was due is taken after any cancel or close, and then they still agree" (
+  seed: u64,
+) {
+  set_time_limit(5m)
+  with_server(() => {
+    var rng = random.new(seed), history = History(edit rng)
+    for run_id in 1..=2 {
+      history.start_with_everyone(edit rng, run_id)
+      for _ in 0..8 {
+        step = draw_step(edit rng, history.state, run_id)
+        is_early = step is :cancel(_) | :close(_) or (run_id == 1 and step is :deliver(_, _))
+        if not is_early { history.play(run_id, step) }
+      }
+
+      ids = history.state.pledges.filter(one => one.run_id == run_id).map(one => one.id)
+      in_the_post = ids.map(id => (id, scene.amount(id, "balance_due")))
+      history.play(run_id, if run_id == 1 { :cancel(run_id) } else { :close(run_id) })
+      for (id, sent) in in_the_post {
+        if sent == 0 { continue }
+        owed_back = scene.amount(id, "refund_due")
+        if owed_back > 0 and rng.chance(0.5) { history.play(run_id, :refund(id, owed_back)) }
+
+        before = scene.amount(id, "received")
+        history.play(run_id, :pay(id, sent))
+        expect scene.amount(id, "received") == before + sent
+      }
+
+      for _ in 0..12 {
+        history.play(run_id, draw_step(edit rng, history.state, run_id))
+      }
     }
   })
 }

@@ -181,11 +181,10 @@ test "a payment and a refund that race a cancel leave the right amounts owed bac
       else => refund(2, 110, key: "refund")
     }))
 
-    (has_paid, has_refund) = (replies[1].status() == 200, replies[2].status() == 200)
-    expect replies[0].status() == 200
-    expect has_paid or is_refused(replies[1], "wrong_amount")
+    has_refund = replies[2].status() == 200
+    expect replies[0].status() == 200 and replies[1].status() == 200
     expect has_refund or is_refused(replies[2], "wrong_amount")
-    expect amount(1, "refund_due") == if has_paid { 160 } else { 60 }
+    expect amount(1, "refund_due") == 160
     expect amount(2, "refund_due") == if has_refund { 90 } else { 200 }
   })
 }
@@ -274,7 +273,7 @@ test "only the restorer closes a run, and only one that stands as started" {
   })
 }
 
-test "a batch, a void and a payment that race a close are each wholly before it or refused" {
+test "a batch and a void that race a close are wholly before it or refused, and a payment is taken" {
   with_server(() => {
     _ = (start_three_orders(), deliver(ramp, Batch { good: 1 }, key: "a"))
     statuses = simulate(only: [], () => tasks.map_index(4, i => match i {
@@ -285,10 +284,10 @@ test "a batch, a void and a payment that race a close are each wholly before it 
     }))
 
     expect statuses[0] == 200 and statuses[1] is 201 | 409
-    expect statuses[2] is 200 | 409 and statuses[3] is 200 | 409
+    expect statuses[2] is 200 | 409 and statuses[3] == 200
     ramps = (if statuses[1] == 201 { 1 } else { 0 }) + (if statuses[2] == 200 { 0 } else { 1 })
     expect filled(2) == ramps and amount(2, "total").units == 9000 * ramps
-    expect amount(3, "refund_due") == if statuses[3] == 200 { 90 } else { 20 }
+    expect amount(3, "refund_due") == 90
   })
 }
 

@@ -89,7 +89,7 @@ pub fn Model.apply(edit self, step: Step) -> Bool {
       @pledges[id - 1].paid += amount
     }
     :pay(id, amount) => {
-      if amount > @statement([@pledges[id - 1]]).balance_due { return false }
+      if amount > @most_to_take(@pledges[id - 1]) { return false }
       @pledges[id - 1].paid += amount
     }
     :refund(id, amount) => {
@@ -97,10 +97,12 @@ pub fn Model.apply(edit self, step: Step) -> Bool {
       @pledges[id - 1].refunded += amount
     }
     :correct(id, amount) => {
+      refund_due = @statement([@pledges[id - 1]]).refund_due
       edit pledge = @pledges[id - 1]
+      if pledge.refunded > 0 and amount > refund_due { return false }
       is_the_deposit = amount == pledge.deposit == pledge.paid and pledge.status != "ordered"
       is_of_payments = amount <= pledge.paid - pledge.deposit
-      if pledge.refunded > 0 or not (is_the_deposit or is_of_payments) { return false }
+      if not (is_the_deposit or is_of_payments) { return false }
       pledge.paid -= amount
       pledge.corrected += amount
     }
@@ -142,6 +144,20 @@ pub fn Model.apply(edit self, step: Step) -> Bool {
   }
 
   true
+}
+
+// Returns the largest payment that can be recorded.
+fn Model.most_to_take(self, pledge: Pledge) -> Money {
+  is_closed_order = pledge.status == "ordered" and @runs[pledge.run_id - 1].status == "closed"
+  if (pledge.status == "canceled" or is_closed_order) and pledge.paid >= pledge.deposit {
+    return @at_top_prices(pledge.id) - pledge.paid
+  }
+
+  @statement([pledge]).balance_due
+}
+
+pub fn Model.at_top_prices(self, pledge_id: Int) -> Money {
+  @lines_of(pledge_id).sum(line => line.want.top_price * line.want.quantity)
 }
 
 fn Model.add_pledge(edit self, collector: Int, run_id: Int, wants: [Want]) -> Bool {
