@@ -54,13 +54,16 @@
 - Each part has its own line, so a set may be filled part by part until a close.
 - A line that's alone in its set is still a set, so a close fills it whole or not at all, and it
   ships whole. A collector who would take some of its pieces should leave out `set_number`.
-- A balance can be paid in parts, but not overpaid. So a payment after a cancel is refused.
+- A balance can be paid in parts, but not overpaid, unless the money may have crossed with a cancel
+  or a close. So a pledge that's `canceled`, or is an order in a closed run, takes a payment if its
+  deposit has come and its `received` would be no more than the whole pledge at its top prices. That
+  counts lines that were left out, and money that was refunded. What exceeds the balance is owed back.
 - A correction is for no more than a pledge's payments less their earlier corrections. If there are
   none left and the pledge isn't `ordered`, it may be for exactly the deposit. Either way it counts
   in `corrected`, and `received` leaves it out. It's taken even if it leaves shipped pieces unpaid.
 - A pledge whose deposit is taken back keeps its status and its place, and is like one whose deposit
   hasn't come. So that can be recorded again.
-- A correction is refused if the pledge has had a refund.
+- After a refund, a correction that's more than the `refund_due` gets `already_refunded`.
 - Each piece that's rejected is a remake, unless it was itself one. Good pieces in a remake batch
   clear those, as do extra good pieces once the rest have come. Any beyond the run's size are spare.
 - A batch that's marked `is_remake` holds at most the remakes that were owed. Its other pieces are

@@ -96,7 +96,11 @@ that their answers are saved and sent.
 - Every cent received on a pledge is held, applied, owed back or refunded. It's only held while the
   pledge waits for its run. No more is applied than the bill, and a refund is for all that's owed.
 - A correction comes off the payments, or is the whole deposit of a pledge that has none left and no
-  bill. It's refused after a refund. Its amount counts as corrected, and no longer as received.
+  bill. After a refund, it's for no more than is still owed back. Its amount counts as corrected,
+  and no longer as received.
+- A payment that was due is still taken if the bill is lowered first, and leaves the same books.
+  What exceeds the balance is owed back. Which pledges may go past their balance, and the sum of top
+  prices that limits them, are only tested.
 - A deposit or a payment that has just been recorded can be taken back, up to the limit on
   corrections. That leaves every other amount as it was.
 - Nobody is billed unless their deposit stands, or refunded more than they sent.

@@ -156,12 +156,35 @@ pub fn Funds.release(edit self) {
   @total = 0
 }
 
-pub fn Funds.receive_payment(edit self, amount: Amount) {
-  claim succeeds == (0 < amount <= (old self).statement().balance_due)
+// A payment is for no more than the balance. But if it may have been sent before the bill was
+// lowered, pass what the pledge would cost at its top prices as `most`, and it may go up to that.
+pub fn Funds.receive_payment(edit self, amount: Amount, most: Amount? = none) {
+  require most is none or @total is not none
+
+  claim {
+    before = (old self).statement()
+    succeeds
+      == if most is some(limit) and @deposit == @deposit_asked {
+        amount > 0 and before.received + amount <= limit
+      } else {
+        0 < amount <= before.balance_due
+      }
+  }
+
   claim self == Funds { ..old self, payments: @payments }
   claim @payments == old @payments + if succeeds { amount } else { 0 }
 
-  if not (0 < amount <= @statement().balance_due) {
+  // Whatever exceeds the balance is owed back.
+  claim if succeeds {
+    before = (old self).statement()
+    @statement().refund_due == before.refund_due + max(amount - before.balance_due, 0)
+  }
+
+  if most is some(limit) and @has_deposit() {
+    if not (0 < amount <= limit - @statement().received) {
+      fail error.conflict("That's more than this pledge could have cost.", code: "wrong_amount")
+    }
+  } else if not (0 < amount <= @statement().balance_due) {
     fail error.conflict("That's more than the balance that's due.", code: "wrong_amount")
   }
 
@@ -176,7 +199,7 @@ pub fn Funds.correct(edit self, amount: Amount) {
     is_of_payments = amount <= before.received - old @deposit
     is_the_deposit = before.total == 0 and amount == old @deposit == before.received
     succeeds
-      == (@refunded == 0
+      == ((@refunded == 0 or amount <= before.refund_due)
         and amount > 0
         and (is_of_payments or is_the_deposit)
         and before.corrected + amount <= 997_000_000_000)
@@ -195,8 +218,8 @@ pub fn Funds.correct(edit self, amount: Amount) {
   // Nobody is left having had back more than they sent.
   claim @statement().received >= @refunded
 
-  if @refunded > 0 {
-    fail error.conflict("This pledge has had a refund.", code: "already_refunded")
+  if @refunded > 0 and amount > @statement().refund_due {
+    fail error.conflict("That's more than a refund has left owed back.", code: "already_refunded")
   }
 
   is_deposit = amount == @deposit and @payments == @corrected and (@total else 0) == 0
@@ -215,16 +238,41 @@ pub fn Funds.correct(edit self, amount: Amount) {
   }
 }
 
+// A payment that the bill would have taken is still taken if a cancel or a close comes first, and
+// leaves the same books. `most` is the pledge at its top prices. This is only here to be proved.
+pub fn a_lower_bill_refuses_nothing(
+  funds: Funds,
+  amount: Amount,
+  total: Amount,
+  most: Amount,
+) -> Bool {
+  require funds.total is some(charged) and total <= charged <= most
+  claim succeeds and result
+
+  var early = copy funds, late = copy funds
+  early.receive_payment(amount) catch _ { return true }
+  early.reduce(total)
+
+  late.reduce(total)
+  late.receive_payment(amount, most)
+  late == early
+}
+
 // Whatever has just been recorded as received can be taken back, which leaves the books as they
 // were. This is only here to be proved.
-pub fn mistakes_can_be_undone(funds: Funds, amount: Amount, is_deposit: Bool) -> Bool {
+pub fn mistakes_can_be_undone(
+  funds: Funds,
+  amount: Amount,
+  is_deposit: Bool,
+  most: Amount?,
+) -> Bool {
   claim if funds.corrected + amount <= 997_000_000_000 { succeeds and result }
 
   var after = copy funds
   if is_deposit {
     after.receive_deposit(amount) catch _ { return true }
   } else {
-    after.receive_payment(amount) catch _ { return true }
+    after.receive_payment(amount, most) catch _ { return true }
   }
 
   after.correct(amount)

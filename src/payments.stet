@@ -6,6 +6,7 @@ import server/db { Tx }
 import server/http { Staff }
 import server/verbs { Verbs }
 import ./access
+import ./decision { Line }
 import ./funds { Funds }
 import ./money { Amount }
 import ./pledges { Pledge, Summary }
@@ -28,7 +29,25 @@ fn record_deposit(staff: Staff<Text>, edit tx: Tx, id: Int, transfer: Transfer) 
 }
 
 fn record_payment(staff: Staff<Text>, edit tx: Tx, id: Int, transfer: Transfer) -> Summary {
-  change_funds(staff, edit tx, id, funds => funds.receive_payment(transfer.amount))
+  locked = access.lock_run_of_pledge(edit tx, access.pledges_for_staff(staff), id)
+  rows = access.pledges_to_change(staff, locked)
+  before = error.found(tx.find<Pledge>(rows, id))
+
+  // A cancel or a close may have lowered the bill while the money was on its way.
+  may_have_crossed =
+    before.status == :canceled or (before.status == :ordered and locked.run.status == :closed)
+  most: Amount? = if may_have_crossed { cost_at_top_prices(staff, edit tx, id) } else { none }
+
+  var after = copy before
+  after.funds.receive_payment(transfer.amount, most)
+  tx.save(rows, before, after)
+  after.summary()
+}
+
+// This counts the lines that were left out too.
+fn cost_at_top_prices(staff: Staff<Text>, edit tx: Tx, id: Int) -> Amount {
+  lines = tx.all<Line>("select * from {access.lines_for_staff(staff)} where pledge_id = {id}")
+  lines.sum(line => line.top_price * line.quantity)
 }
 
 fn record_refund(staff: Staff<Text>, edit tx: Tx, id: Int, transfer: Transfer) -> Summary {

@@ -263,3 +263,42 @@ test "a payment after a close goes toward the lower bill, and the rest is owed b
     expect pay(3, 70, key: "e").status() == 200 and amount(3, "refund_due") == 90
   })
 }
+
+test "a late payment may reach the whole pledge at its top prices, if it was cut short with its deposit" {
+  with_server(() => {
+    // Ann's flap is left out, and so is Bo's whole pledge. Cy withdraws, and Di's deposit is late.
+    _ = (add_run(), add_backer("ann", [want(ramp, 3, 100), want(flap, 1, 20)]))
+    _ = add_backer("bo", [want(ramp, 1, 70)])
+    _ = add_backer("cy", [want(ramp, 1, 100)]).post("/pledges/3/withdraw", "")
+    _ = (pledge(add_collector("di"), [want(ramp, 1, 100)]), start_run(), record("deposit", 4, 20))
+    _ = deliver(ramp, Batch { good: 3 }, key: "a")
+    expect scene.close().status() == 200
+    for id in 2..=4 { expect is_refused(pay(id, 0.01, key: "b"), "wrong_amount") }
+
+    expect is_refused(pay(1, 256.01, key: "c"), "wrong_amount")
+    statuses = tasks.map_index(2, i => pay(1, 256, key: "racing {i}").status())
+    expect statuses.sorted() == [200, 409]
+    expect amount(1, "received") == 320 and amount(1, "refund_due") == 50
+  })
+}
+
+test "a canceled pledge takes no payment while its deposit hasn't come, or has been taken back" {
+  with_server(() => {
+    _ = (add_run(), pledge(add_collector("ann"), [want(ramp, 1, 100)]))
+    expect restorer().post("/runs/1/cancel", "").status() == 200
+    expect is_refused(pay(1, 20, key: "a"), "wrong_amount")
+    expect record("deposit", 1, 20).status() == 200 and pay(1, 80, key: "b").status() == 200
+    expect correct(1, 80, key: "c").status() == 200 and correct(1, 20, key: "d").status() == 200
+    expect is_refused(pay(1, 20, key: "e"), "wrong_amount")
+  })
+}
+
+test "after a refund, a correction still can't reach into an order's deposit" {
+  with_server(() => {
+    // Ann's deposit of 540 is twice her order, and the close then leaves her one ramp.
+    _ = (add_run(deposit_percent: 100), add_backer("ann", [want(ramp, 3, 180)]), start_run())
+    _ = (refund(1, 270, key: "a"), deliver(ramp, Batch { good: 1 }, key: "b"), scene.close())
+    expect is_refused(correct(1, 180, key: "c"), "wrong_amount")
+    expect is_refused(correct(1, 180.01, key: "d"), "already_refunded")
+  })
+}

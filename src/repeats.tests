@@ -84,6 +84,12 @@ test "no deposit, payment, correction, refund, batch, shipment or void is counte
     if ending == :canceled { expect restorer().post("/runs/1/cancel", "").status() == 200 }
     if ending == :closed { books.record("/runs/1/close", "") }
     books.transfer("refunds", amount(1, "refund_due"))
+    if ending is :canceled | :closed {
+      late = (top_price * 3 - amount(1, "received")).div(3, :down)
+      books.transfer("payments", late)
+      books.transfer("corrections", late.div(3, :down))
+    }
+
     books.repeat_all()
   })
 }
