@@ -81,3 +81,31 @@ test "a new account's name has 1 to 100 characters, not all white space" {
     expect add(restorer(), " " + "é".repeat(99), :collector).status() == 201
   })
 }
+
+// `by` picks one of the tokens that have been gathered so far.
+type Few = Int where 0 <= it <= 6
+type Try = add(by: Few, role: Role) | take_token(by: Few, id: Few)
+
+test "whatever a restorer has tried, replacing their token shuts them out" (tries: List<Try>) {
+  with_server(() => {
+    // These are accounts 2 to 4.
+    var gathered: List<TestClient> = [scene.add_account("ed", :restorer)]
+    (flo, _) = (scene.add_account("flo", :restorer), add_collector("ann"))
+    for one in tries {
+      match one {
+        :add(by, role) => _ = add(gathered[by % gathered.size], "spare", role)
+        :take_token(by, id) => {
+          reply = gathered[by % gathered.size].post("/accounts/{id}/token", "")
+          if reply.status() == 201 { gathered.push(with_token("ed", reply.text_at("token"))) }
+        }
+      }
+    }
+
+    expect restorer().post("/accounts/2/token", "").status() == 201
+    for client in gathered {
+      expect add(client, "spare", :collector).status() is 401 | 403
+    }
+
+    expect add(flo, "spare", :collector).status() == 201
+  })
+}

@@ -3,6 +3,7 @@ import keys
 import server/access_test { Customer }
 import server/request_search
 import server/scenarios
+import server/test_db
 import ./filling { Batch }
 import ./scene {
   hand_over, add_collector, add_run, correct, deliver, pay, pledge, record, refund, restorer,
@@ -50,9 +51,13 @@ fn set_up_collector(name: Str) -> Customer {
   expect refund(id, 20, key: "refund {name}").status() == 200
 
   _ = collector.get("/pledges?after={collector.get("/pledges?limit=1").text_at("next")}")
+
+  // Whatever a restorer who isn't the admin sends, the restorers and their tokens stay as they are.
+  helper = scene.add_account("{name}'s restorer", :restorer)
   Customer {
     people: [collector],
-    staff: [restorer()],
+    staff: [restorer(), helper],
+    never_changes: [([helper], "select id, token_hash::text from account where role = 'restorer'")],
     staff_only: [
       "/accounts/*",
       "POST /runs",
@@ -76,12 +81,17 @@ fn set_up_collector(name: Str) -> Customer {
 
 test "each route keeps collectors apart, and out of the restorer's work" {
   set_time_limit(5m)
-  access_test.run(with_server, set_up_collector, [
-    :shared("/runs"),
-    :shared("/runs/:id"),
-    :shared_input("POST /runs/:run_id/pledges", "run_id"),
-    :shared_input("POST /runs/:run_id/pledges", "part_id"),
-  ])
+  access_test.run(
+    with_server,
+    set_up_collector,
+    [
+      :shared("/runs"),
+      :shared("/runs/:id"),
+      :shared_input("POST /runs/:run_id/pledges", "run_id"),
+      :shared_input("POST /runs/:run_id/pledges", "part_id"),
+    ],
+    read_rows: test_db.rows,
+  )
 }
 
 test "no sequence of requests breaks a rule or gets a 500" (seed: request_search.Seed) {
