@@ -32,6 +32,7 @@
 17. A handover moves no piece, no place in line and no cent.
 18. An order has one collector at a time, and only the restorer can change who that is.
 19. Nobody is ordered on a deposit that was taken back, or refunded more than they sent.
+20. Only the admin can make a restorer, or a token for one.
 
 ## Other rules
 - A run's parts, tiers and deposit can't be changed once it's offered.
@@ -111,8 +112,11 @@
   409 `already_done` in place of its first reply.
 - Only the restorer sees a forecast, since it could give away other collectors' top prices.
 - A start may hint at top prices, since a collector who moves up can tell that someone was left out.
-- Restorers are trusted. Each sees every top price, and can add another restorer or take a new token
-  for anyone but the admin. No route lists or closes accounts.
+- Restorers are trusted. Each sees every top price and every account, and can add a collector or
+  take a new token for one. Any but the admin gets 403 for adding a restorer, or for a restorer's
+  token, even their own. Account 1's token gets `token_is_a_setting`, whichever restorer asks.
+- A new account's name has 1 to 100 characters, not all white space. No route closes an account or
+  changes its role, so the admin shuts a restorer out by replacing their token.
 - All amounts are in one currency, with two decimal places.
 - A run has up to 20 parts of 10 tiers each, and 2,000 waiting pledges. A collector may pledge to it
   20 times. A line is for up to 1,000 pieces, at up to 100,000.00 each.

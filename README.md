@@ -14,11 +14,11 @@ With Postgres 14 or later installed, this builds it and serves it on a developme
     stet build
     sh kit/bin/with-database tmp/main &
 
-ADMIN_TOKEN is the only token of account 1, the first restorer. To replace it, restart with another.
-The service listens on HOST and PORT, which are 127.0.0.1 and 8080 by default. In production, set
-DATABASE_URL, and put the names that it answers to in HOSTS. Before you upgrade from a build that
-can't hand an order over, stop every copy of it. Those would show its new collector the last one's
-shipments, and can't record any on the upgraded database.
+ADMIN_TOKEN is the only token of account 1, the admin, who is the first restorer. To replace it,
+restart with another. The service listens on HOST and PORT, which are 127.0.0.1 and 8080 by default.
+In production, set DATABASE_URL, and put the names that it answers to in HOSTS. Before you upgrade
+from a build that can't hand an order over, stop every copy of it. Those would show its new
+collector the last one's shipments, and can't record any on the upgraded database.
 
 Once it's up, this takes one run from its offer to its first parcel:
 
@@ -56,7 +56,8 @@ Once it's up, this takes one run from its offer to its first parcel:
 
 | The restorer | |
 |-|-|
-| `POST /accounts`, `POST /accounts/:id/token` | Adds a `collector` or a `restorer`, and gives them a new token, which ends their last |
+| `POST /accounts`, `POST /accounts/:id/token` | Adds a `collector` or a `restorer`, and gives them a new token, which ends their last. Only the admin does either for a restorer |
+| `GET /accounts` | Each account's `id`, `name` and `role` |
 | `POST /runs` | Offers a run |
 | `GET /runs/:id/forecast` | What would be made, and at what prices, if it started now |
 | `POST /runs/:id/start`, `POST /runs/:id/cancel` | Makes orders of its pledges, or owes all of its money back |
@@ -176,7 +177,8 @@ These are checked before each commit, whichever route made it. They aren't prove
   collector anything different. In one, that other is handed the order, so its top prices are the
   same both times. It doesn't compare how long a reply takes.
 - **Who may see or change what,** by calling every route as the wrong caller. That includes that
-  only the restorer hands an order over, and that a new token ends the last one.
+  only the restorer hands an order over, that only the admin makes a restorer or a token for one,
+  and that a new token ends the last one.
 - **That no write is refused or held up by a write to another run.** src/busy.tests makes each kind
   of write slow, while other runs take theirs.
 - **Races, crashes and retries,** in simulations of starts, cancels, closes, payments, batches,

@@ -50,10 +50,18 @@ pub type Accounts {}
 Accounts is tables.OfMember {
   name = "account"
   member_column = "id"
+  fixed = ["role"]
 }
 
-pub fn accounts_for_staff(staff: Staff<Text>) -> sql.Writable<Accounts, sql.Everyone> {
-  Accounts.whole().for_staff(staff)
+pub fn accounts_for_staff(staff: Staff<Text>) -> sql.Rows<Accounts> {
+  Accounts.whole().for_staff(staff).read_only()
+}
+
+// Only the admin may add a restorer, or change one's token. Anyone else's write fails with 403.
+pub fn accounts_to_change(staff: Staff<Text>) -> sql.Writable<Accounts, sql.Everyone> {
+  accounts = Accounts.whole().for_staff(staff)
+  if staff.id == "{admin_id}" { return accounts }
+  accounts.restrict_to("true", after_write: "role = 'collector'")
 }
 
 // ## Runs

@@ -1,31 +1,42 @@
-// The restorer adds accounts, and hands out their tokens.
+// A restorer adds collectors, and hands out their tokens. Only the admin does that for restorers.
 import error
 import json { Json }
 import sql { Row }
 import server/auth
-import server/db { Tx }
+import server/db { Page, Tx }
 import server/http { Created, Staff }
 import server/row
 import server/verbs { Verbs }
 import ./access { Role }
+import ./runs { Paging }
 
 pub fn add_routes(edit router: http.Router<Text>) {
   router.change("POST /accounts", add_account)
+  router.read("GET /accounts", list_accounts)
 
   // A token is never stored, so a retry can't be sent the same one. It gets a new one.
   router.change("POST /accounts/:id/token", replace_token, key: :ignored)
 }
 
-type Name = Text where 1 <= it.char_count() <= 100
+type Name = Text
+  where 1 <= it.char_count() <= 100 and not it.is_blank(),
+    "must have 1 to 100 characters, not all white space"
 
 data NewAccount is Json { name: Name, role: Role }
 data Added is Json, Row { id: Int }
 
 fn add_account(staff: Staff<Text>, edit tx: Tx, new: NewAccount) -> Created<Added> {
   Created(row.required(tx.execute_one<Added>("""
-    insert into {access.accounts_for_staff(staff)} (name, role) values ({new.name}, {new.role})
+    insert into {access.accounts_to_change(staff)} (name, role) values ({new.name}, {new.role})
     returning *
     """)))
+}
+
+// An older build may have saved a name that's all white space.
+data Account is Json, Row { id: Int, name: Text, role: Role }
+
+fn list_accounts(staff: Staff<Text>, paging: Paging) -> Page<Account> {
+  db.page<Account>(access.accounts_for_staff(staff), "id", paging.page())
 }
 
 // The account's last token stops working. `must_change` fails with 404 if no row matches.
@@ -39,7 +50,7 @@ fn replace_token(staff: Staff<Text>, edit tx: Tx, id: Int) -> http.Response {
 
   token = auth.new_token()
   tx.must_change(
-    "update {access.accounts_for_staff(staff)} set token_hash = {token.hash} where id = {id}"
+    "update {access.accounts_to_change(staff)} set token_hash = {token.hash} where id = {id}"
   )
   http.json_with_token(201, "token", token)
 }
