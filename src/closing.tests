@@ -4,7 +4,8 @@ import server/scenarios
 import ./filling { Batch }
 import ./scene {
   add_backer, deliver, pay, add_collector, add_run, amount, flap, is_refused, pledge, ramp, record,
-  refund, restorer, start_run, close, correct, start_three_orders, void, want, with_server,
+  refund, restorer, start_run, close, correct, offer_to_three, start_three_orders, void, want,
+  with_server,
 }
 
 with scenarios
@@ -123,6 +124,66 @@ test "whatever fails, a run starts for everyone or for nobody" {
     expect amount(1, "balance_due") == 210 and amount(2, "refund_due") == 10
   })
 }
+
+// ## A start that names its run sizes
+
+fn start_with(run_sizes: Str) -> scenarios.Reply {
+  restorer().post("/runs/1/start?run_sizes={run_sizes}", "")
+}
+
+fn run_status() -> Text { restorer().get("/runs/1").text_at("status") }
+
+test "a start is refused if a withdrawal has changed the forecast that it names" {
+  with_server(() => {
+    (_, bo, _) = offer_to_three()
+    _ = add_backer("di", [want(flap, 1, 20)])
+    expect bo.post("/pledges/2/withdraw", "").status() == 200
+    for sizes in ["4,2", "0", "1,0"] { expect is_refused(start_with(sizes), "forecast_changed") }
+    expect start_with("0,x").status() == 400 and run_status() == "open"
+
+    started = start_with("0,1")
+    expect started.int_at("parts.0.run_size") == 0 and started.int_at("parts.1.run_size") == 1
+    expect status_of(4) == "ordered" and is_refused(start_with("4,2"), "not_open")
+  })
+}
+
+test "run sizes are whole numbers with commas between, and are compared before viability" {
+  with_server(() => {
+    _ = add_run()
+    for sizes in [
+      "", ",", "0,", ",0", "0,,0", "-0,0", "%2B0,0", "0,%200", "0.0,0", "0;0", "%D9%A0,0",
+      "0,0&run_sizes=0,0",
+    ] {
+      expect start_with(sizes).status() == 400
+    }
+
+    for sizes in ["3,0", "0", "0,0,0", "0,18446744073709551616"] {
+      expect is_refused(start_with(sizes), "forecast_changed")
+    }
+
+    for sizes in ["0,0", "0%2C0", "0," + "0".repeat(30)] {
+      expect is_refused(start_with(sizes), "not_viable")
+    }
+  })
+}
+
+test "a start and a deposit's correction that race are never both taken" {
+  with_server(() => {
+    _ = offer_to_three()
+    replies = simulate(only: [], () => tasks.map_index(2, i => {
+      if i == 0 { start_with("4,1") } else { correct(2, 40, key: "a") }
+    }))
+
+    if replies[0].status() == 200 {
+      expect is_refused(replies[1], "wrong_amount") and amount(2, "applied") == 40
+    } else {
+      expect is_refused(replies[0], "forecast_changed") and replies[1].status() == 200
+      expect run_status() == "open" and amount(2, "received") == 0
+    }
+  })
+}
+
+// ## Canceling
 
 fn cancel() -> scenarios.Reply { restorer().post("/runs/1/cancel", "") }
 
