@@ -47,6 +47,21 @@ fn draw_amount(edit rng: Rng, due: Money) -> Money {
   max(due + one_of<Money>(edit rng, [0, 0, 0, 0, 0, 0, -0.01, 0.01]), 0.01)
 }
 
+// These are usually left out, or the forecast's.
+fn draw_run_sizes(edit rng: Rng, forecast: [Int]) -> List<Int>? {
+  var sizes = copy forecast
+  match rng.below(12) {
+    0..=3 => return none
+    4 => sizes[rng.below(sizes.size)] += 1
+    5 => sizes.reverse()
+    6 => sizes.truncate(1)
+    7 => sizes.push(0)
+    else => {}
+  }
+
+  sizes
+}
+
 fn draw_batch(edit rng: Rng) -> Batch {
   good = Pieces(rng.below(4))
   rejected = Pieces(rng.below(3) + if good == 0 { 1 } else { 0 })
@@ -75,7 +90,7 @@ table Kind    | while_open: F64 | afterward: F64 | while_shipping: F64 {
   pay         | 2               | 20             | 20
   refund      | 5               | 18             | 2
   correct     | 8               | 12             | 4
-  start       | 12              | 2              | 0
+  start       | 16              | 2              | 0
   cancel      | 1               | 6              | 0
   close       | 1               | 8              | 0
   deliver     | 2               | 40             | 20
@@ -125,7 +140,7 @@ fn draw_step(edit rng: Rng, state: Model, run_id: Int, is_shipping: Bool = false
       mistake = if is_for_deposit { chosen.deposit } else { most.div(1 + rng.below(2), :down) }
       :correct(chosen.id, draw_amount(edit rng, mistake))
     }
-    :start => :start(run_id)
+    :start => :start(run_id, draw_run_sizes(edit rng, state.forecast_sizes(run_id)))
     :cancel => :cancel(run_id)
     :close => :close(run_id)
     :deliver => :deliver(one_of(edit rng, model.parts_of(run_id)), draw_batch(edit rng))
@@ -153,7 +168,8 @@ fn send(step: Step, state: Model, collectors: [TestClient], key: Str) -> Reply {
     :pay(id, amount) => pay(id, amount, key)
     :refund(id, amount) => refund(id, amount, key)
     :correct(id, amount) => correct(id, amount, key)
-    :start(run_id) => start_run(run_id)
+    :start(run_id, none) => start_run(run_id)
+    :start(run_id, some(sizes)) => scene.start_with(sizes.map(size => "{size}").join(","), run_id)
     :cancel(run_id) => restorer().post("/runs/{run_id}/cancel", "")
     :close(run_id) => scene.close(run_id)
     :deliver(part_id, batch) => deliver(part_id, batch, key)
@@ -239,21 +255,28 @@ fn History.play(edit self, run_id: Int, step: Step) {
     if step is :ship(id, lines) {
       expect some(reply.text_at("code")) == @state.why_not_shipped(id, lines)
     }
+
+    if step is :start(_, sizes) {
+      expect some(reply.text_at("code")) == @state.why_not_started(run_id, sizes)
+    }
   }
 
   if step is :hand_over(id, _) { compare_collectors(@state, @collectors, id) }
 }
 
 // Each collector pledges at a price that's accepted, and pays their deposit.
-fn History.start_with_everyone(edit self, edit rng: Rng, run_id: Int) {
+fn History.gather_everyone(edit self, edit rng: Rng, run_id: Int) {
   for collector in 0..collector_count {
     wants = draw_wants(edit rng, run_id).map(one => Want { ..one, top_price: 100 })
     @play(run_id, :pledge(collector, run_id, wants))
     added = @state.pledges.last() else panic("the run is open")
     if added.deposit > 0 { @play(run_id, :deposit(added.id, added.deposit)) }
   }
+}
 
-  @play(run_id, :start(run_id))
+fn History.start_with_everyone(edit self, edit rng: Rng, run_id: Int) {
+  @gather_everyone(edit rng, run_id)
+  @play(run_id, :start(run_id, none))
 }
 
 test "the server agrees with a plain model, after every step" (seed: u64) {
@@ -357,6 +380,36 @@ test "a balance that was due is taken after any cancel or close, and then they s
       for _ in 0..12 {
         history.play(run_id, draw_step(edit rng, history.state, run_id))
       }
+    }
+  })
+}
+
+// Returns each part's run size and any price, from a forecast or a run.
+fn terms_in(reply: Reply) -> List<(Int, Text)> {
+  [0, 1].map(i => {
+    size = reply.int_at("parts.{i}.run_size")
+    (size, if size == 0 { "" } else { reply.json_at("parts.{i}.unit_price") })
+  })
+}
+
+test "whatever happens after a forecast is read, a start that names it makes that or nothing" (
+  seed: u64,
+) {
+  set_time_limit(5m)
+  with_server(() => {
+    var rng = random.new(seed), history = History(edit rng)
+    for run_id in 1..=2 {
+      history.gather_everyone(edit rng, run_id)
+      forecast = terms_in(restorer().get("/runs/{run_id}/forecast"))
+      for _ in 0..10 {
+        step = draw_step(edit rng, history.state, run_id)
+        if step is not :start(_, _) { history.play(run_id, step) }
+      }
+
+      history.play(run_id, :start(run_id, forecast.map(terms => terms.0)))
+      run = restorer().get("/runs/{run_id}")
+      if run.text_at("status") == "started" { expect terms_in(run) == forecast }
+      compare(history.state, history.collectors, run_id)
     }
   })
 }

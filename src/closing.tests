@@ -4,7 +4,7 @@ import server/scenarios
 import ./filling { Batch }
 import ./scene {
   add_backer, deliver, pay, add_collector, add_run, amount, flap, is_refused, pledge, ramp, record,
-  refund, restorer, start_run, close, correct, offer_to_three, start_three_orders, void, want,
+  refund, restorer, start_run, close, correct, offer_to_three, start_with, start_three_orders, void, want,
   with_server,
 }
 
@@ -126,10 +126,6 @@ test "whatever fails, a run starts for everyone or for nobody" {
 }
 
 // ## A start that names its run sizes
-
-fn start_with(run_sizes: Str) -> scenarios.Reply {
-  restorer().post("/runs/1/start?run_sizes={run_sizes}", "")
-}
 
 fn run_status() -> Text { restorer().get("/runs/1").text_at("status") }
 

@@ -66,7 +66,7 @@ pub type Step =
   | pay(id: Int, amount: Money)
   | refund(id: Int, amount: Money)
   | correct(id: Int, amount: Money)
-  | start(run_id: Int)
+  | start(run_id: Int, run_sizes: List<Int>?)
   | cancel(run_id: Int)
   | close(run_id: Int)
   | deliver(part_id: Int, batch: Batch)
@@ -106,7 +106,10 @@ pub fn Model.apply(edit self, step: Step) -> Bool {
       pledge.paid -= amount
       pledge.corrected += amount
     }
-    :start(run_id) => return @start(run_id)
+    :start(run_id, run_sizes) => {
+      if @why_not_started(run_id, run_sizes) is not none { return false }
+      @start(run_id)
+    }
     :cancel(run_id) => return @cancel(run_id)
     :close(run_id) => return @close(run_id)
     :deliver(part_id, batch) => {
@@ -173,9 +176,20 @@ fn Model.add_pledge(edit self, collector: Int, run_id: Int, wants: [Want]) -> Bo
   true
 }
 
-fn Model.start(edit self, run_id: Int) -> Bool {
+// Returns the code that a start has to be refused with.
+pub fn Model.why_not_started(self, run_id: Int, run_sizes: List<Int>?) -> Text? {
+  if @runs[run_id - 1].status != "open" { return "not_open" }
+  if run_sizes is some(named) and named != @forecast_sizes(run_id) { return "forecast_changed" }
+  if @largest_run(run_id).is_empty() { "not_viable" } else { none }
+}
+
+pub fn Model.forecast_sizes(self, run_id: Int) -> List<Int> {
   chosen = @largest_run(run_id)
-  if @runs[run_id - 1].status != "open" or chosen.is_empty() { return false }
+  parts_of(run_id).map(part_id => pieces_of(chosen, part_id))
+}
+
+fn Model.start(edit self, run_id: Int) {
+  chosen = @largest_run(run_id)
   for edit line in @lines {
     if chosen.has(line) { line.unit_price = price_among(chosen, line.want.part_id) }
   }
@@ -192,7 +206,6 @@ fn Model.start(edit self, run_id: Int) -> Bool {
   }
 
   @runs[run_id - 1].status = "started"
-  true
 }
 
 fn Model.cancel(edit self, run_id: Int) -> Bool {

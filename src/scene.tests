@@ -105,6 +105,10 @@ pub fn add_backer(name: Str, lines: [Want], run_id: Int = 1) -> TestClient {
 
 pub fn start_run(id: Int = 1) -> Reply { restorer().post("/runs/{id}/start", "") }
 
+pub fn start_with(run_sizes: Str, id: Int = 1) -> Reply {
+  restorer().post("/runs/{id}/start?run_sizes={run_sizes}", "")
+}
+
 // Offers ramps at 90 and flaps at 10, and returns Ann, Bo and Cy. Her pledge 1 is for a set of one
 // of each, Bo's 2 is for two ramps, and Cy's 3 for one. Their deposits of 24, 40 and 20 have come.
 pub fn offer_to_three() -> (TestClient, TestClient, TestClient) {
