@@ -33,12 +33,16 @@
 18. An order has one collector at a time, and only the restorer can change who that is.
 19. Nobody is ordered on a deposit that was taken back, or refunded more than they sent.
 20. Only the admin can make a restorer, or a token for one.
+21. A start that names its run sizes makes exactly those, or nothing.
 
 ## Other rules
 - A run's parts, tiers and deposit can't be changed once it's offered.
 - A top price is for one piece of one part. A set is left out if any of its parts costs too much.
 - The service says whether a run is viable, and the restorer starts it. There's no deadline.
 - A run is viable if any one of its parts is. Starting it drops the others for good.
+- A start is refused with the first of these that applies: 400 if its `run_sizes` is empty or isn't
+  whole numbers with commas between, `not_open`, `forecast_changed` if that isn't each part's run
+  size in the forecast's order, and `not_viable`. Only sizes are compared, and not who the buyers are.
 - Nothing is added to a run to reach a cheaper tier. The restorer may pledge like anyone else.
 - The deposit is the run's percentage of the pledge at its top prices, rounded up to the cent, and
   is paid in one piece.

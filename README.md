@@ -32,7 +32,7 @@ Once it's up, this takes one run from its offer to its first parcel:
     api $ANN /runs/1/pledges --json '{"lines": [{"part_id": 1, "quantity": 3, "top_price": 100}]}'
     api $ADMIN_TOKEN /pledges/1/deposit --json '{"amount": 60}'
     api $ADMIN_TOKEN /runs/1/forecast
-    api $ADMIN_TOKEN /runs/1/start -X POST
+    api $ADMIN_TOKEN '/runs/1/start?run_sizes=3' -X POST
 
     api $ADMIN_TOKEN /parts/1/batches --json '{"good": 2, "rejected": 1}' -H 'Idempotency-Key: first-box'
     api $ANN /pledges/1                    # 2 filled, first in line for the third, and a balance of 210.00
@@ -60,7 +60,8 @@ Once it's up, this takes one run from its offer to its first parcel:
 | `GET /accounts` | Each account's `id`, `name` and `role` |
 | `POST /runs` | Offers a run |
 | `GET /runs/:id/forecast` | What would be made, and at what prices, if it started now |
-| `POST /runs/:id/start`, `POST /runs/:id/cancel` | Makes orders of its pledges, or owes all of its money back |
+| `POST /runs/:id/start?run_sizes=` | Makes orders of its pledges. Give it the forecast's run sizes, as in `4,2`, and it makes exactly those or gets `forecast_changed` |
+| `POST /runs/:id/cancel` | Owes all of its money back |
 | `POST /runs/:id/close` | Ends a started run with the pieces that have come, and bills for just those |
 | `POST /pledges/:id/deposit`, `/payments`, `/refunds` | Records an `amount` that has changed hands |
 | `POST /pledges/:id/corrections` | Takes an `amount` that was recorded by mistake off its payments. If it has none and isn't an order, takes back its whole deposit |
@@ -172,6 +173,8 @@ These are checked before each commit, whichever route made it. They aren't prove
   histories, on the server and on a plain model. After each step, they have to agree on whether it
   was accepted, and on every place, status, bill, forecast, total, packing list, address and
   shipment, and after a handover on who has which pledges. Its runs have four collectors and two parts.
+- **That a start makes the run sizes that it names, or nothing,** in those histories, and in a race
+  with a deposit's correction.
 - **That top prices, addresses and tracking are private.** src/privacy.tests plays each of seven
   scenes twice, with different ones for one collector, and fails if any route sends another
   collector anything different. In one, that other is handed the order, so its top prices are the

@@ -44,13 +44,35 @@ fn show_forecast(staff: Staff<Text>, edit tx: Tx, id: Int) -> Forecast {
   Forecast {
     is_viable: plan.decision.is_viable(),
     awaiting_deposit: plan.waiting.count(pledge => not pledge.funds.has_deposit()),
-    parts: runs.parts_of(edit tx, id).map(part => plan.forecast_of(part.id.value)),
+    parts: forecast_parts(edit tx, id, plan),
   }
 }
 
-fn commit_run(staff: Staff<Text>, edit tx: Tx, id: Int) -> RunView {
+fn forecast_parts(edit tx: Tx, run_id: Int, plan: Plan) -> List<PartForecast> {
+  runs.parts_of(edit tx, run_id).map(part => plan.forecast_of(part.id.value))
+}
+
+// Each part's run size, in the forecast's order.
+type RunSizes = Text
+  where it.split(',').all(size => not size.is_empty() and size.bytes.all(byte => byte.is_digit())),
+    "must be whole numbers from 0, with commas between"
+
+// An empty `run_sizes` is refused, since taking it as left out would start the run unchecked.
+data Expected { run_sizes: RunSizes? = none }
+Expected is http.Query { null_is_none = false }
+
+// A number that's too large to read matches no part.
+fn matches(run_sizes: RunSizes, parts: [PartForecast]) -> Bool {
+  run_sizes.split(',').map(size => size.to_int()) == parts.map(part => some(part.run_size))
+}
+
+fn commit_run(staff: Staff<Text>, edit tx: Tx, id: Int, expected: Expected) -> RunView {
   locked = access.lock_run(edit tx, id)
   plan = plan_for(staff, edit tx, locked.run)
+  if expected.run_sizes is some(sizes) and not matches(sizes, forecast_parts(edit tx, id, plan)) {
+    fail error.conflict("Those aren't the run sizes that would be made.", code: "forecast_changed")
+  }
+
   if not plan.decision.is_viable() {
     fail error.conflict(
       "No part has enough buyers at a price that they accept.",

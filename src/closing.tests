@@ -4,8 +4,8 @@ import server/scenarios
 import ./filling { Batch }
 import ./scene {
   add_backer, deliver, pay, add_collector, add_run, amount, flap, is_refused, pledge, ramp, record,
-  refund, restorer, start_run, close, correct, offer_to_three, start_with, start_three_orders, void, want,
-  with_server,
+  refund, restorer, start_run, close, correct, offer_to_three, start_with, start_three_orders, void,
+  want, with_server,
 }
 
 with scenarios

@@ -7,7 +7,7 @@ import server/test_db
 import ./filling { Batch }
 import ./scene {
   hand_over, add_collector, add_run, correct, deliver, pay, pledge, record, refund, restorer,
-  start_run, void, packed, set_address, ship, void_parcel, want, with_server,
+  start_with, void, packed, set_address, ship, void_parcel, want, with_server,
 }
 
 with scenarios
@@ -23,7 +23,11 @@ fn set_up_collector(name: Str) -> Customer {
     id = added.int_at("id")
     _ = (record("deposit", id, 60), set_address(id, "{name}'s house", by: collector))
     if is_started {
-      _ = (start_run(run_id), pay(id, 10, key: "pay {name}"), correct(id, 1, key: "correct {name}"))
+      _ = (
+        start_with("3,0", run_id),
+        pay(id, 10, key: "pay {name}"),
+        correct(id, 1, key: "correct {name}"),
+      )
       _ = deliver(part_id, Batch { good: 1, rejected: 1 }, key: "batch {name}")
       _ = deliver(part_id, Batch { good: 40 }, key: "typo {name}")
       expect void(part_id, restorer().get("/parts/{part_id}/batches").int_at("items.1.id")).status()
