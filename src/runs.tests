@@ -20,7 +20,8 @@ test "the restorer offers a run, and collectors see its quotes" {
     shown = ann.get("/runs/1")
     expect shown.body == added.body and shown.text_at("status") == "open"
     expect shown.json_at("parts.0.tiers.1") == `{"min_quantity":5,"unit_price":70.00}`
-    expect shown.json_at("parts.1.tiers") == `[{"min_quantity":2,"unit_price":12.50}]`
+    expect shown.json_at("parts.1.tiers")
+      == `[{"min_quantity":2,"unit_price":12.50},{"min_quantity":9000,"unit_price":10.00}]`
     expect ann.get("/runs").text_at("items.0.title") == "Fathom"
     expect ann.get("/runs/2").status() == 404 and anonymous().get("/runs/1").status() == 401
   })

@@ -34,9 +34,13 @@ pub fn add_account(name: Str, role: Role) -> TestClient {
 }
 
 // Adds a run of a ramp and a flap. On a new server, it's run 1, and they're parts 1 and 2.
+// No test reaches either's last tier, so a top price that needs it is left out at the start.
 pub fn add_run(deposit_percent: Int = 20, title: Str = "Fathom") -> Reply {
-  ramps = `{"name":"Ramp","tiers":[{"min_quantity":3,"unit_price":90},{"min_quantity":5,"unit_price":70}]}`
-  flaps = `{"name":"Flap","tiers":[{"min_quantity":2,"unit_price":12.50}]}`
+  ramps =
+    `{"name":"Ramp","tiers":[{"min_quantity":3,"unit_price":90},{"min_quantity":5,"unit_price":70},`
+      + `{"min_quantity":9000,"unit_price":50}]}`
+  flaps = `{"name":"Flap","tiers":[{"min_quantity":2,"unit_price":12.50},`
+    + `{"min_quantity":9000,"unit_price":10}]}`
   body = `{"title":"TITLE","deposit_percent":PERCENT,"parts":[` + ramps + "," + flaps + "]}"
   added =
     restorer().post("/runs", body.replace("TITLE", title).replace("PERCENT", "{deposit_percent}"))
