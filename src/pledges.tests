@@ -65,6 +65,31 @@ test "a pledge that makes no sense is refused" {
   })
 }
 
+fn is_bad(reply: scenarios.Reply, code: Str) -> Bool {
+  reply.status() == 400 and reply.text_at("code") == code
+}
+
+test "a top price below every tier is refused, and one at the cheapest is taken" {
+  with_server(() => {
+    (_, di) = (scene.offer_to_three(), add_collector("di"))
+    expect is_bad(pledge(di, [want(ramp, 1, 89.99), want(flap, 1, 20)]), "below_every_tier")
+    expect di.get("/pledges").int_at("items.size") == 0
+
+    added = pledge(di, [want(ramp, 1, 90), want(flap, 1, 20)])
+    expect added.status() == 201 and added.json_at("money.deposit_due") == "22.00"
+  })
+}
+
+test "top prices are checked after the run and the parts, and before the room for a pledge" {
+  with_server(() => {
+    (ann, _, _) = scene.offer_to_three()
+    expect is_bad(pledge(ann, [want(ramp, 1, 9), want(3, 1, 20)]), "unknown_part")
+    expect is_bad(pledge(ann, [want(ramp, 1, 90), want(flap, 1, 9.99)]), "below_every_tier")
+    expect start_run().status() == 200
+    expect is_refused(pledge(ann, [want(ramp, 1, 9)]), "not_open")
+  })
+}
+
 test "a collector has one pledge at a time in a run, even if they send two at once" {
   with_server(() => {
     (ann, _) = (add_collector("ann"), add_run())
