@@ -26,6 +26,16 @@ fn account_of(collector: Int) -> Int { collector + 2 }
 const ramp_prices: List<Money> = [69.99, 70, 89.99, 90, 100.01, 500]
 const flap_prices: List<Money> = [12.49, 12.50, 15.01, 200]
 
+// Now and then, one is at the cheapest tier's, or a cent under that.
+fn draw_top_price(edit rng: Rng, part_id: Int) -> Money {
+  is_ramp = model.is_ramp(part_id)
+  if rng.chance(0.15) {
+    return (if is_ramp { Money(50) } else { 10 }) - one_of<Money>(edit rng, [0, 0.01])
+  }
+
+  one_of(edit rng, if is_ramp { ramp_prices } else { flap_prices })
+}
+
 fn one_of<T: Copy>(edit rng: Rng, items: [T]) -> T { items[rng.below(items.size)] }
 
 fn draw_wants(edit rng: Rng, run_id: Int) -> List<Want> {
@@ -36,7 +46,7 @@ fn draw_wants(edit rng: Rng, run_id: Int) -> List<Want> {
     part_id => want(
       part_id,
       1 + rng.below(3),
-      one_of(edit rng, if model.is_ramp(part_id) { ramp_prices } else { flap_prices }),
+      draw_top_price(edit rng, part_id),
       one_of<Int?>(edit rng, [none, 1, 1, 2]),
     )
   )
@@ -250,6 +260,10 @@ fn History.play(edit self, run_id: Int, step: Step) {
   if @state.apply(step) {
     expect status == if step is :pledge(_, _, _) | :deliver(_, _) | :ship(_, _) { 201 } else { 200 }
     compare(@state, @collectors, run_id)
+  } else if step is :pledge(_, _, wants)
+      and @state.runs[run_id - 1].status == "open"
+      and not wants.all(one => model.could_be_met(one)) {
+    expect status == 400 and reply.text_at("code") == "below_every_tier"
   } else {
     expect status == 409
     if step is :ship(id, lines) {

@@ -463,5 +463,11 @@ pub Migrations is db.Schema {
         """,
     ).block_rollback(),
     db_rules.drop("money_is_never_forgotten"),
+    // This is only checked as a line is added, since an older build saved some that break it.
+    db_rules.on_insert(
+      "top_prices_can_be_met",
+      "line",
+      "exists (select 1 from tier where part_id = new.part_id and unit_price <= new.top_price)",
+    ),
   ]
 }

@@ -323,6 +323,15 @@ test "the database only lets an order change hands, with its money and without i
   })
 }
 
+test "the database takes no new line whose top price is below every tier" {
+  with_server(() => {
+    _ = scene.offer_to_three()
+    expect_broken("top_prices_can_be_met", [
+      "insert into line (pledge_id, part_id, quantity, top_price) values (2, 2, 1, 9.99)",
+    ])
+  })
+}
+
 test "the database stores no token for the admin" {
   with_server(() => {
     expect_broken("admin_has_no_stored_token", ["update account set token_hash = 'a' where id = 1"])

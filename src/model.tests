@@ -14,10 +14,15 @@ pub fn is_ramp(part_id: Int) -> Bool { part_id % 2 == 1 }
 
 fn price_at(part_id: Int, quantity: Int) -> Money? {
   if not is_ramp(part_id) {
-    return if quantity >= 2 { 12.50 } else { none }
+    return if quantity >= 9000 { 10 } else if quantity >= 2 { 12.50 } else { none }
   }
 
-  if quantity >= 5 { 70 } else if quantity >= 3 { 90 } else { none }
+  if quantity >= 9000 { 50 } else if quantity >= 5 { 70 } else if quantity >= 3 { 90 } else { none }
+}
+
+// Whether the maker would make the part at this top price, if enough were wanted.
+pub fn could_be_met(want: Want) -> Bool {
+  price_at(want.part_id, Int.max_value()) is some(price) and price <= want.top_price
 }
 
 pub data Run { deposit_percent: Int, status: Text = "open" }
@@ -168,6 +173,8 @@ fn Model.add_pledge(edit self, collector: Int, run_id: Int, wants: [Want]) -> Bo
   if run.status != "open" or @waiting(run_id).any(pledge => pledge.collector == collector) {
     return false
   }
+
+  if not wants.all(want => could_be_met(want)) { return false }
 
   hundredths = wants.sum(want => want.quantity * want.top_price.units) * run.deposit_percent
   id = @pledges.size + 1
