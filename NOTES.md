@@ -38,6 +38,8 @@
 ## Other rules
 - A run's parts, tiers and deposit can't be changed once it's offered.
 - A top price is for one piece of one part. A set is left out if any of its parts costs too much.
+- A new pledge with a top price below its part's cheapest tier gets 400 `below_every_tier`. That's
+  checked after `not_open` and `unknown_part`, and before `already_pledged` and the limits on pledges.
 - The service says whether a run is viable, and the restorer starts it. There's no deadline.
 - A run is viable if any one of its parts is. Starting it drops the others for good.
 - A start is refused with the first of these that applies: 400 if its `run_sizes` is empty or isn't

@@ -48,7 +48,7 @@ Once it's up, this takes one run from its offer to its first parcel:
 | Anyone who's signed in | |
 |-|-|
 | `GET /runs`, `GET /runs/:id` | The runs, and one's parts, tiers and final prices |
-| `POST /runs/:id/pledges` | Pledges `lines` of `part_id`, `quantity` and `top_price`. Lines with the same `set_number` are a set |
+| `POST /runs/:id/pledges` | Pledges `lines` of `part_id`, `quantity` and `top_price`. Lines with the same `set_number` are a set. No top price may be below its part's cheapest tier |
 | `GET /pledges?run_id=`, `GET /pledges/:id` | Your pledges, and one's `address`, `to_pay` and lines, with what's `ready` and `shipped` and their places in line. The restorer sees everyone's |
 | `POST /pledges/:id/withdraw` | Withdraws your pledge, until its run starts |
 | `POST /pledges/:id/address` | Sets your pledge's `address`, at any time. The restorer may set anyone's |
@@ -82,7 +82,8 @@ These hold for every input of the functions that decide. The proofs stop at the 
 handlers, so it's only tested that those functions are given the right records, in pledge order, and
 that their answers are saved and sent.
 
-**Starting a run**
+**Pledging and starting a run**
+- A top price is refused as `below_every_tier` exactly when no run of any size could meet it.
 - Nobody is committed above their top price.
 - A part's run size is exactly its committed quantity, and its price is the lowest that this earns.
 - A set is committed together or left out together, and nothing else ties two lines together.
@@ -148,6 +149,7 @@ or shipments. That it's the right run, and was locked before those were read, is
 ## What the database checks
 These are checked before each commit, whichever route made it. They aren't proved.
 - Top prices, earned prices, sets and order totals.
+- A new line's top price is at least its part's cheapest tier.
 - Each order's deposit has been paid, and each line is for a part of its pledge's own run.
 - A run makes some part if it stands as started or closed, and none if it's open or canceled.
 - No deposit is still held for a run that has started or been canceled, no more is refunded than was

@@ -332,6 +332,36 @@ test "the database takes no new line whose top price is below every tier" {
   })
 }
 
+// The first build that could hand an order over had this many migrations.
+const first_handover_steps = 56
+
+// It took a name that's a space, and a top price below every tier. Both deposits have come.
+const first_handover_rows: Sql = """
+  do $$ begin
+  insert into account (id, name, role) values (7, 'ann', 'collector'), (8, ' ', 'collector');
+  insert into run (title, deposit_percent) values ('Fathom', 100);
+  insert into part (run_id, name) values (1, 'Ramp');
+  insert into tier values (1, 3, 90);
+  insert into pledge (run_id, collector_id, status, deposit_asked, deposit, payments, refunded)
+  values (1, 7, 'pledged', 270, 270, 0, 0), (1, 8, 'pledged', 9, 9, 0, 0);
+  insert into line (pledge_id, part_id, quantity, top_price) values (1, 1, 3, 90), (2, 1, 1, 9);
+  end $$
+  """
+
+test "a name and a top price that an older build took still work, and its deposits can be taken back" {
+  steps = Migrations.steps[..first_handover_steps]
+  test_db.run(main.main, steps, inserts: [first_handover_rows], () => {
+    expect scene.restorer().get("/accounts").text_at("items.2.name") == " "
+    expect correct(2, 9, key: "a").text_at("status") == "pledged"
+    expect scene.record("deposit", 2, 9).status() == 200
+
+    expect scene.start_with("3").status() == 200
+    shown = scene.restorer().get("/pledges/2")
+    expect shown.text_at("status") == "left_out" and shown.json_at("lines.0.top_price") == "9.00"
+    expect refund(2, 9, key: "b").status() == 200
+  })
+}
+
 test "the database stores no token for the admin" {
   with_server(() => {
     expect_broken("admin_has_no_stored_token", ["update account set token_hash = 'a' where id = 1"])

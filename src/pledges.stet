@@ -13,6 +13,7 @@ import ./decision { Quantity }
 import ./funds { Funds, Statement, is_share }
 import ./money { Amount, Money, Percent, Price }
 import ./packing
+import ./quote
 import ./access { Ahead, Lines, Pledges }
 import ./runs { Paging, max_parts }
 
@@ -83,9 +84,16 @@ fn add_pledge(
 ) -> Created<Summary> {
   locked = access.lock_run(edit tx, run_id)
   runs.check_open(locked.run)
-  part_ids = runs.parts_of(edit tx, run_id).map(part => part.id.value)
-  if not new.lines.all(line => part_ids.has(line.part_id)) {
+  quotes = runs.quotes_of(edit tx, run_id)
+  if not new.lines.all(line => quotes.has(line.part_id)) {
     fail error.bad_request("Each line has to be for one of this run's parts.", code: "unknown_part")
+  }
+
+  if not new.lines.all(line => quote.can_be_met(quotes[line.part_id], line.top_price)) {
+    fail error.bad_request(
+      "A top price is below its part's cheapest tier.",
+      code: "below_every_tier",
+    )
   }
 
   check_room(edit tx, collector, run_id)

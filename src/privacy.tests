@@ -38,12 +38,12 @@ test "before the start, nothing that a collector is told depends on another's to
     bo = add_backer("bo", [want(ramp, 1, 80)])
     (ann, cy, di) = (add_collector("ann"), add_collector("cy"), add_collector("di"))
 
-    // One is below every tier and everyone else's price, and the other above them. Once Ann has
-    // paid, that decides whether the run is viable, and whether Bo and Cy would be in it.
+    // One is the least that's taken, and under everyone else's price, and the other is over them.
+    // Once Ann has paid, that decides whether the run is viable, and whether Bo and Cy are in it.
     _ = worlds.secretly_either(
       owner: ann,
       outsiders: [bo, cy, di, anonymous()],
-      () => pledge_at(ann, 0.01, 0.01),
+      () => pledge_at(ann, 50, 10),
       () => pledge_at(ann, 100_000, 100_000),
     )
 

@@ -36,6 +36,17 @@ pub spec fn earns(tiers: [Tier], quantity: Int, price: Price) -> Bool {
     })
 }
 
+pub fn can_be_met(tiers: [Tier], top_price: Price) -> Bool {
+  // A top price is only turned away if no run of any size could be had for it.
+  claim result == any quantity: Int { allows(tiers, quantity, top_price) }
+
+  prove every tier in tiers {
+    if tier.unit_price <= top_price { allows(tiers, tier.min_quantity, top_price) }
+  }
+
+  tiers.any(tier => tier.unit_price <= top_price)
+}
+
 // Returns the unit price for a run of this many pieces, or none if the maker won't make so few.
 pub fn price_for(tiers: [Tier], quantity: Int) -> Price? {
   claim (result is none) == (every tier in tiers { quantity < tier.min_quantity })
