@@ -173,10 +173,17 @@ def gather_pledges(pool):
     call("POST", "/runs", {"title": "Largest", "deposit_percent": 10, "parts": parts}, 201)
     with timed("accounts"):
         tokens = list(pool.map(add_collector, range(PLEDGES + 1)))
+    with timed("the list of accounts"):
+        assert [one["id"] for one in read_list("/accounts")] == list(range(1, PLEDGES + 3))
     with timed("pledges and deposits"):
         ids = list(pool.map(back, range(PLEDGES), tokens))
     refusal = call("POST", "/runs/1/pledges", lines_for(PLEDGES), 409, token=tokens[-1])
     assert refusal["code"] == "run_full"
+
+    too_low = lines_for(PLEDGES)
+    too_low["lines"][-1]["top_price"] = 999.99
+    refusal = call("POST", "/runs/1/pledges", too_low, 400, token=tokens[-1])
+    assert refusal["code"] == "below_every_tier"
     return ids, tokens
 
 
@@ -281,11 +288,34 @@ def ship_every_order(pool, in_line):
     assert report["balances"] == []
 
 
+def start_without_a_deposit(start, id):
+    """The deposit is taken back after the forecast that `start` names, and then recorded again."""
+    path = f"/pledges/{id}"
+    deposit = {"amount": float(call("GET", path)["money"]["received"])}
+    with timed("a deposit's correction"):
+        assert call("POST", f"{path}/corrections", deposit, copy=1)["money"]["received"] == 0
+    with timed("a start that's refused"):
+        assert call("POST", start, status=409)["code"] == "forecast_changed"
+    call("POST", f"{path}/deposit", deposit, copy=1)
+
+
+def pay_too_late(pool, id):
+    """A canceled order's balance is recorded on both copies at once, and only fits once."""
+    path, whole = f"/pledges/{id}", PARTS * QUANTITY * TOP_PRICE
+    balance = {"amount": whole * 9 // 10}
+    with timed("a late payment, twice at once"):
+        replies = pool.map(lambda copy: send("POST", f"{path}/payments", balance, copy=copy), range(2))
+        assert sorted(status for status, _ in replies) == [200, 409]
+    assert call("GET", path)["money"]["refund_due"] == whole
+
+
 def start_and_finish(pool, ids, tokens):
     with timed("forecast"):
         forecast = call("GET", "/runs/1/forecast")
+    start = "/runs/1/start?run_sizes=" + ",".join(str(part["run_size"]) for part in forecast["parts"])
+    start_without_a_deposit(start, ids[-1])
     with timed("start"):
-        started = call("POST", "/runs/1/start")
+        started = call("POST", start)
     for part in forecast["parts"] + started["parts"]:
         assert (part["run_size"], part["unit_price"]) == (BUYERS * QUANTITY, TOP_PRICE), part
 
@@ -308,6 +338,7 @@ def start_and_finish(pool, ids, tokens):
         with timed("cancel"):
             call("POST", "/runs/1/cancel")
         assert call("GET", "/runs/1/outstanding")["money"]["refund_due"] == money["received"]
+        pay_too_late(pool, in_line[-1])
         return
 
     def fill_every_order(part_id):
@@ -355,6 +386,7 @@ def start_and_finish(pool, ids, tokens):
     assert report["money"]["refund_due"] == money["received"] - report["money"]["total"] / 10
     assert [one["pledge_id"] for one in report["balances"] if one["balance_due"]] == in_line[:5]
     assert [part["shipped"] for part in report["parts"]] == [QUANTITY] * PARTS
+    pay_too_late(pool, in_line[-1])
 
 
 servers = [
