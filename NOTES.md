@@ -1,10 +1,6 @@
 # Notes
 
 ## Open questions
-- Should an order's new collector be shown the parcels that went out before the handover? They're
-  to see the order as one that they had made, but those shipments have the former collector's address
-  and tracking, which rule 7 keeps private. So they're left out of the new collector's list, and
-  only each line's `shipped` counts them. They could be listed without those two fields instead.
 - Should recording a deposit again need an `Idempotency-Key`? A pledge whose deposit was taken back
   is to be like one whose deposit hasn't come, so it doesn't. But then a late repeat of the mistaken
   request, if it had no key, can't be told from the real deposit, and is recorded.
@@ -114,6 +110,7 @@
   shipped until an address is given again.
 - A shipment stays with the collector who had the order when it was recorded. They see it whenever
   the order is theirs, and no other collector does. The restorer sees them all, and can void any.
+  For a new collector, only each line's `shipped` counts the earlier parcels.
 - If an address or a shipment is retried under its key once the order has another collector, it gets
   409 `already_done` in place of its first reply.
 - Only the restorer sees a forecast, since it could give away other collectors' top prices.

@@ -16,9 +16,11 @@ With Postgres 14 or later installed, this builds it and serves it on a developme
 
 ADMIN_TOKEN is the only token of account 1, the admin, who is the first restorer. To replace it,
 restart with another. The service listens on HOST and PORT, which are 127.0.0.1 and 8080 by default.
-In production, set DATABASE_URL, and put the names that it answers to in HOSTS. Before you upgrade
-from a build that can't hand an order over, stop every copy of it. Those would show its new
-collector the last one's shipments, and can't record any on the upgraded database.
+In production, set DATABASE_URL, and put the names that it answers to in HOSTS.
+
+Before you upgrade from a build that has no `GET /accounts`, stop every copy of it. Those can't read
+a pledge whose deposit was taken back, and let any restorer make another or take their token.
+Afterward, have the admin look through that list, and replace each restorer's token.
 
 Once it's up, this takes one run from its offer to its first parcel:
 
@@ -63,7 +65,7 @@ Once it's up, this takes one run from its offer to its first parcel:
 | `POST /runs/:id/start?run_sizes=` | Makes orders of its pledges. Give it the forecast's run sizes, as in `4,2`, and it makes exactly those or gets `forecast_changed` |
 | `POST /runs/:id/cancel` | Owes all of its money back |
 | `POST /runs/:id/close` | Ends a started run with the pieces that have come, and bills for just those |
-| `POST /pledges/:id/deposit`, `/payments`, `/refunds` | Records an `amount` that has changed hands |
+| `POST /pledges/:id/deposit`, `/payments`, `/refunds` | Records an `amount` that has changed hands. After a cancel or a close, a payment may exceed the balance, and the rest is owed back |
 | `POST /pledges/:id/corrections` | Takes an `amount` that was recorded by mistake off its payments. If it has none and isn't an order, takes back its whole deposit |
 | `POST /pledges/:id/handover` | Gives an order to the account `collector_id`, with its place in line, its pieces and its money. Its address is removed, and the new collector isn't shown the shipments that went to others |
 | `POST /parts/:id/batches`, `GET /parts/:id/batches` | Records `good` and `rejected` pieces, with `is_remake` if they replace rejects, and says who gets them |
@@ -76,6 +78,13 @@ Once it's up, this takes one run from its offer to its first parcel:
 A list takes `limit`, and `after` with the last page's `next`. A payment, a correction, a refund, a
 batch or a shipment needs an `Idempotency-Key` header, so that a retry within a day isn't counted
 twice. An error is `{"error": …}`, with a `code` if it's a conflict.
+
+## Limits
+- An order's deposit can't be corrected, nor can money that has been refunded.
+- A restorer who has been shut out may still hold tokens that they took for collectors. Each works
+  until that collector is given a new one.
+- A deposit needs no `Idempotency-Key`, but send one. Once a deposit has been taken back, a repeat
+  of it that has no key records it again.
 
 ## What's proved
 These hold for every input of the functions that decide. The proofs stop at the SQL and the
@@ -187,8 +196,8 @@ These are checked before each commit, whichever route made it. They aren't prove
 - **That no write is refused or held up by a write to another run.** src/busy.tests makes each kind
   of write slow, while other runs take theirs.
 - **Races, crashes and retries,** in simulations of starts, cancels, closes, payments, batches,
-  shipments, voids and handovers. src/repeats.tests also sends each deposit, payment, correction,
-  refund, batch, shipment, void and close again at every later stage.
+  corrections, shipments, voids and handovers. src/repeats.tests also sends each deposit that stands,
+  payment, correction, refund, batch, shipment, void and close again at every later stage.
 
 test/large_run.py takes the largest run, of 2,000 pledges of 20 lines, through two copies of the
 server that are busy with other runs. slow/largest_run.sh takes it to each of its endings, in one of
