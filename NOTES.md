@@ -35,7 +35,7 @@
 - A run's parts, tiers and deposit can't be changed once it's offered.
 - A top price is for one piece of one part. A set is left out if any of its parts costs too much.
 - A new pledge with a top price below its part's cheapest tier gets 400 `below_every_tier`. That's
-  checked after `not_open` and `unknown_part`, and before `already_pledged` and the limits on pledges.
+  checked after `not_open` and `unknown_part`, and before `already_pledged` and a run's limits.
 - The service says whether a run is viable, and the restorer starts it. There's no deadline.
 - A run is viable if any one of its parts is. Starting it drops the others for good.
 - A start is refused with the first of these that applies: 400 if its `run_sizes` is empty or isn't
@@ -60,7 +60,7 @@
 - A balance can be paid in parts, but not overpaid, unless the money may have crossed with a cancel
   or a close. So a pledge that's `canceled`, or is an order in a closed run, takes a payment if its
   deposit has come and its `received` would be no more than the whole pledge at its top prices. That
-  counts lines that were left out, and money that was refunded. What exceeds the balance is owed back.
+  counts lines that were left out, and money that was refunded. Any beyond the balance is owed back.
 - A correction is for no more than a pledge's payments less their earlier corrections. If there are
   none left and the pledge isn't `ordered`, it may be for exactly the deposit. Either way it counts
   in `corrected`, and `received` leaves it out. It's taken even if it leaves shipped pieces unpaid.

@@ -19,8 +19,8 @@ restart with another. The service listens on HOST and PORT, which are 127.0.0.1 
 In production, set DATABASE_URL, and put the names that it answers to in HOSTS.
 
 Before you upgrade from a build that has no `GET /accounts`, stop every copy of it. Those can't read
-a pledge whose deposit was taken back, and let any restorer make another or take their token.
-Afterward, have the admin look through that list, and replace each restorer's token.
+a waiting pledge whose deposit was taken back, and let any restorer make another or take their
+token. Afterward, have the admin look through that list, and replace each restorer's token.
 
 Once it's up, this takes one run from its offer to its first parcel:
 

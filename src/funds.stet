@@ -266,6 +266,7 @@ pub fn mistakes_can_be_undone(
   is_deposit: Bool,
   most: Amount?,
 ) -> Bool {
+  require most is none or funds.total is not none
   claim if funds.corrected + amount <= 997_000_000_000 { succeeds and result }
 
   var after = copy funds
