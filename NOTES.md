@@ -1,35 +1,33 @@
 # Notes
 
 ## Open questions
-- Should recording a deposit again need an `Idempotency-Key`? A pledge whose deposit was taken back
-  is to be like one whose deposit hasn't come, so it doesn't. But then a late repeat of the mistaken
-  request, if it had no key, can't be told from the real deposit, and is recorded.
+There are none.
 
 ## Rules that must always hold
 1. Nobody is committed above their top price.
 2. A run starts only if the committed quantity earns its price.
 3. Parts ordered as a set are committed together or left out together.
 4. Nobody is left out of a run that could have included them.
-5. Every deposit is applied or refunded in full, and only once, unless it's taken back as a mistake.
-6. Good pieces go to those who pledged first, except that a shipped piece stays with its buyer, and
-   a close passes over a set that can't be finished. Nobody gets more than they ordered.
-7. No collector sees or changes another's pledge, address or shipments, even after a handover.
-8. Until a run starts, nothing that a collector is told about it depends on another's top price.
-9. Only a pledge whose deposit has come is ordered, and only for parts of its own run.
-10. A part's counts of good and rejected pieces are the sums of its batches that aren't void.
-11. An account has at most one token that works.
-12. After a close, nobody is billed for a piece that they don't get, or for part of a set, and all
-    else that they paid is owed back or refunded.
-13. A close never raises a bill, and takes pieces only from a set that can't be finished.
-14. A void or a correction erases no record, and counts only once.
-15. No piece is shipped twice, or before it's filled and paid for, or without the rest of its set.
-16. Only the void of its own shipment lets a shipped piece be taken from its buyer, or off their bill.
-    A handover passes on the whole order, so its new collector is then the buyer.
-17. A handover moves no piece, no place in line and no cent.
-18. An order has one collector at a time, and only the restorer can change who that is.
-19. Nobody is ordered on a deposit that was taken back, or refunded more than they sent.
-20. Only the admin can make a restorer, or a token for one.
-21. A start that names its run sizes makes exactly those, or nothing.
+5. A pledge is only ordered if its deposit has come and hasn't been taken back, and only for parts
+   of its own run.
+6. A start that names its run sizes makes exactly those, or nothing.
+7. Every deposit is applied or refunded in full, and only once, unless it's taken back as a mistake.
+   Nobody is refunded more than they sent.
+8. A part's counts of good and rejected pieces are the sums of its batches that aren't void.
+9. Good pieces go to those who pledged first, except that a close passes over a set that can't be
+   finished, and a shipped piece stays with its order, and on its bill, until its own shipment is
+   voided. Nobody gets more than they ordered.
+10. A close never raises a bill, and takes pieces only from a set that can't be finished. After it,
+    nobody is billed for a piece that they don't get, or for part of a set, and all else that they
+    paid is owed back or refunded.
+11. No piece is shipped twice, or before it's filled and paid for, or without the rest of its set.
+12. A void or a correction erases no record, and counts only once.
+13. An order has one collector at a time, and only the restorer can change who that is. A handover
+    passes on the whole order, and moves no piece, no place in line and no cent.
+14. No collector sees or changes another's pledge, address or shipments, even after a handover.
+15. Until a run starts, nothing that a collector is told about it depends on another's top price.
+16. An account has at most one token that works. Only the admin can make a restorer, or a token for
+    one.
 
 ## Other rules
 - A run's parts, tiers and deposit can't be changed once it's offered.
@@ -65,7 +63,7 @@
   none left and the pledge isn't `ordered`, it may be for exactly the deposit. Either way it counts
   in `corrected`, and `received` leaves it out. It's taken even if it leaves shipped pieces unpaid.
 - A pledge whose deposit is taken back keeps its status and its place, and is like one whose deposit
-  hasn't come. So that can be recorded again.
+  hasn't come. So that can be recorded again, and still needs no `Idempotency-Key`.
 - After a refund, a correction that's more than the `refund_due` gets `already_refunded`.
 - Each piece that's rejected is a remake, unless it was itself one. Good pieces in a remake batch
   clear those, as do extra good pieces once the rest have come. Any beyond the run's size are spare.
