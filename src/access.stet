@@ -13,6 +13,7 @@ import server/row_ids { Id }
 import server/tables
 import ./filling { Progress }
 import ./money { Percent, Price }
+import ./orders { is_committed }
 import ./quote { Tier }
 
 // ## Callers
@@ -255,7 +256,7 @@ pub fn ahead_of(edit tx: Tx, run_id: Int, pledge_id: Int) -> List<Ahead> {
   tx.all<Ahead>("""
     select line.part_id, count(*) as collectors, sum(line.quantity - line.filled) as pieces
     from {lines} join {earlier} on pledge.id = line.pledge_id
-    where pledge.status = 'pledged' or line.unit_price is not null
+    where pledge.status = 'pledged' or {is_committed}
     group by line.part_id
     """)
 }

@@ -8,6 +8,7 @@ import server/http { Created, Staff }
 import server/verbs { Verbs }
 import ./access { Locked, Part }
 import ./filling { Batch, Need, Pieces }
+import ./orders { is_committed }
 import ./runs { Paging }
 
 pub fn add_routes(edit router: http.Router<Text>) {
@@ -83,7 +84,7 @@ pub fn fill_orders(
 ) -> List<Fill> {
   queue = tx.all<Queued>("""
     select * from {access.lines_for_staff(staff)}
-    where part_id = {part_id} and unit_price is not null order by pledge_id
+    where part_id = {part_id} and {is_committed} order by pledge_id
     """)
 
   shares = filling.share_out(queue.map(order => order.need), good) else fail error.conflict(

@@ -8,7 +8,8 @@ import server/verbs { Verbs }
 import ./access { Locked, Part, Run }
 import ./batches { Fill }
 import ./dealing
-import ./decision { Line }
+import ./decision { PledgedLine }
+import ./orders { CommittedLine, is_committed }
 import ./plan { PartForecast, Plan }
 import ./pledges { Pledge }
 import ./runs { RunView }
@@ -33,7 +34,9 @@ fn plan_for(staff: Staff<Text>, edit tx: Tx, run: Run) -> Plan {
     """)
 
   ids = waiting.map(pledge => pledge.id)
-  lines = tx.all<Line>("select * from {access.lines_for_staff(staff)} where pledge_id = any({ids})")
+  lines = tx.all<PledgedLine>(
+    "select * from {access.lines_for_staff(staff)} where pledge_id = any({ids})"
+  )
   Plan(runs.quotes_of(edit tx, run_id), waiting, lines)
 }
 
@@ -124,7 +127,7 @@ fn cancel_run(staff: Staff<Text>, edit tx: Tx, id: Int) -> RunView {
 
   tx.execute("""
     update {access.lines_to_change(staff, locked)} set unit_price = null
-    where part_id = any({parts.map(part => part.id.value)}) and unit_price is not null
+    where part_id = any({parts.map(part => part.id.value)}) and {is_committed}
     """)
   tx.must_change("""
     update {access.parts_to_change(staff, locked)} set run_size = 0, unit_price = null, remakes = 0
@@ -142,9 +145,9 @@ fn close_run(staff: Staff<Text>, edit tx: Tx, id: Int) -> RunView {
   rows = access.pledges_to_change(staff, locked)
   ordered =
     tx.all<Pledge>("select * from {rows} where run_id = {id} and status = 'ordered' order by id")
-  lines = tx.all<dealing.Line>("""
+  lines = tx.all<CommittedLine>("""
     select * from {access.lines_for_staff(staff)}
-    where part_id = any({parts.map(part => part.id.value)}) and unit_price is not null
+    where part_id = any({parts.map(part => part.id.value)}) and {is_committed}
     """)
     .group_by(line => line.pledge_id)
 
@@ -168,8 +171,8 @@ fn close_part(
   locked: Locked,
   edit tx: Tx,
   part: Part,
-  orders: [List<dealing.Line>],
-  dealt: [List<dealing.Line>],
+  orders: [List<CommittedLine>],
+  dealt: [List<CommittedLine>],
 ) {
   var fills = List<Fill>(), taken = 0
   for at, order in dealt {

@@ -1,27 +1,14 @@
 // What a close does: who keeps the good pieces, now that no more will come, and what they pay.
-import sql { Row }
-import ./decision { Quantity }
 import ./filling { Pieces }
-import ./money { Price }
+import ./orders { CommittedLine }
 import ./pledges { Pledge }
-
-// A committed line. An order is a list of these, which are for different parts.
-pub data Line is Row {
-  pledge_id: Int,
-  part_id: Int,
-  quantity: Quantity,
-  set_number: Int?,
-  unit_price: Price,
-  filled: Pieces,
-  shipped: Pieces,
-} where shipped <= filled <= quantity
 
 // Good pieces, by their part's id.
 pub type Stock = Map<Int, Pieces>
 
 // Returns the orders with their lines filled afresh. They're in the order of their pledges. Each
 // line keeps its shipped pieces, and the rest are dealt out.
-pub fn deal(good: Stock, orders: [List<Line>]) -> List<List<Line>> {
+pub fn deal(good: Stock, orders: [List<CommittedLine>]) -> List<List<CommittedLine>> {
   require orders.all(order => has_no_split_set(order))
   claim result.size == orders.size
   claim every at in 0..orders.size {
@@ -52,7 +39,7 @@ pub fn deal(good: Stock, orders: [List<Line>]) -> List<List<Line>> {
   }
 
   rest = unshipped(good, orders)
-  var stock = copy rest, dealt = List<List<Line>>()
+  var stock = copy rest, dealt = List<List<CommittedLine>>()
   for at, order in orders {
     invariant dealt.size == at
     invariant every part_id: Int { (stock.get(part_id) else 0) == left(rest, dealt, part_id) }
@@ -69,7 +56,7 @@ pub fn deal(good: Stock, orders: [List<Line>]) -> List<List<Line>> {
 
     invariant every i in 0..at { keeps_its_pieces(rest, orders[..i], orders[i], dealt[i]) }
 
-    lines = order.map(line => Line { ..line, filled: share_of(stock, order, line) })
+    lines = order.map(line => CommittedLine { ..line, filled: share_of(stock, order, line) })
     prove every part_id: Int { gained_in(lines, part_id) <= lacking_in(order, part_id) }
     prove every part_id: Int {
       filled_in(lines, part_id) == gained_in(lines, part_id) + shipped_in(order, part_id)
@@ -84,7 +71,7 @@ pub fn deal(good: Stock, orders: [List<Line>]) -> List<List<Line>> {
 }
 
 // Whether each of the order's sets has been shipped whole or not at all.
-fn has_no_split_set(order: [Line]) -> Bool {
+fn has_no_split_set(order: [CommittedLine]) -> Bool {
   order.all(
     line => line.shipped == 0
       or line.set_number is none
@@ -92,7 +79,7 @@ fn has_no_split_set(order: [Line]) -> Bool {
   )
 }
 
-fn unshipped(good: Stock, orders: [List<Line>]) -> Stock {
+fn unshipped(good: Stock, orders: [List<CommittedLine>]) -> Stock {
   claim every part_id: Int {
     (result.get(part_id) else 0)
       == (good.get(part_id) else 0) - orders.sum(order => shipped_in(order, part_id))
@@ -106,10 +93,7 @@ fn unshipped(good: Stock, orders: [List<Line>]) -> Stock {
   rest
 }
 
-// The pieces that it ordered and hasn't been sent.
-fn Line.lacking(self) -> Int { @quantity - @shipped }
-
-fn share_of(stock: Stock, order: [Line], line: Line) -> Pieces {
+fn share_of(stock: Stock, order: [CommittedLine], line: CommittedLine) -> Pieces {
   // Nobody loses a shipped piece, or gets more than they ordered.
   claim line.shipped <= result <= line.quantity
 
@@ -120,7 +104,7 @@ fn share_of(stock: Stock, order: [Line], line: Line) -> Pieces {
   line.shipped + if is_short { 0 } else { min(line.lacking(), stock[line.part_id]) }
 }
 
-fn take_out(edit stock: Stock, lines: [Line]) {
+fn take_out(edit stock: Stock, lines: [CommittedLine]) {
   claim every part_id: Int {
     (stock.get(part_id) else 0) == ((old stock).get(part_id) else 0) - gained_in(lines, part_id)
   }
@@ -135,24 +119,29 @@ fn take_out(edit stock: Stock, lines: [Line]) {
   }
 }
 
-spec fn filled_in(lines: [Line], part_id: Int) -> Int {
+spec fn filled_in(lines: [CommittedLine], part_id: Int) -> Int {
   lines.sum(line => if line.part_id == part_id { line.filled } else { 0 })
 }
 
-spec fn shipped_in(lines: [Line], part_id: Int) -> Int {
+spec fn shipped_in(lines: [CommittedLine], part_id: Int) -> Int {
   lines.sum(line => if line.part_id == part_id { line.shipped } else { 0 })
 }
 
-spec fn gained_in(lines: [Line], part_id: Int) -> Int {
+spec fn gained_in(lines: [CommittedLine], part_id: Int) -> Int {
   lines.sum(line => if line.part_id == part_id { line.filled - line.shipped } else { 0 })
 }
 
 // The unshipped pieces of a part that none of these orders took.
-spec fn left(rest: Stock, ahead: [List<Line>], part_id: Int) -> Int {
+spec fn left(rest: Stock, ahead: [List<CommittedLine>], part_id: Int) -> Int {
   (rest.get(part_id) else 0) - ahead.sum(order => gained_in(order, part_id))
 }
 
-spec fn keeps_its_pieces(rest: Stock, ahead: [List<Line>], order: [Line], dealt: [Line]) -> Bool {
+spec fn keeps_its_pieces(
+  rest: Stock,
+  ahead: [List<CommittedLine>],
+  order: [CommittedLine],
+  dealt: [CommittedLine],
+) -> Bool {
   dealt.size == order.size and every i, line in order {
     dealt[i].filled >= min(line.quantity, line.shipped + reaching(rest, ahead, line.part_id))
       or any one in set_of(order, line) {
@@ -162,21 +151,26 @@ spec fn keeps_its_pieces(rest: Stock, ahead: [List<Line>], order: [Line], dealt:
 }
 
 // The unshipped pieces of a part that are over once each of these orders has all that it asked for.
-spec fn reaching(rest: Stock, ahead: [List<Line>], part_id: Int) -> Int {
+spec fn reaching(rest: Stock, ahead: [List<CommittedLine>], part_id: Int) -> Int {
   (rest.get(part_id) else 0) - ahead.sum(order => lacking_in(order, part_id))
 }
 
-spec fn lacking_in(lines: [Line], part_id: Int) -> Int {
+spec fn lacking_in(lines: [CommittedLine], part_id: Int) -> Int {
   lines.sum(line => if line.part_id == part_id { line.quantity - line.shipped } else { 0 })
 }
 
 // This is empty if the line is in no set.
-spec fn set_of(order: [Line], line: Line) -> [Line] {
+spec fn set_of(order: [CommittedLine], line: CommittedLine) -> [CommittedLine] {
   order.filter(other => other.set_number is not none and other.set_number == line.set_number)
 }
 
 // Whether the line is in a set that can't be filled whole from what those ahead have left.
-spec fn cannot_finish(rest: Stock, ahead: [List<Line>], order: [Line], line: Line) -> Bool {
+spec fn cannot_finish(
+  rest: Stock,
+  ahead: [List<CommittedLine>],
+  order: [CommittedLine],
+  line: CommittedLine,
+) -> Bool {
   line.set_number is not none and any other in order {
     other.set_number == line.set_number
       and other.shipped + left(rest, ahead, other.part_id) < other.quantity
@@ -185,10 +179,15 @@ spec fn cannot_finish(rest: Stock, ahead: [List<Line>], order: [Line], line: Lin
 
 // Each line has its shipped pieces. Such a set takes no others, and any other line takes what's
 // left, up to its quantity.
-spec fn is_dealt(rest: Stock, ahead: [List<Line>], order: [Line], dealt: [Line]) -> Bool {
+spec fn is_dealt(
+  rest: Stock,
+  ahead: [List<CommittedLine>],
+  order: [CommittedLine],
+  dealt: [CommittedLine],
+) -> Bool {
   dealt.size == order.size and every i, line in order {
     line.shipped <= dealt[i].filled <= line.quantity
-      and dealt[i] == Line { ..line, filled: dealt[i].filled }
+      and dealt[i] == CommittedLine { ..line, filled: dealt[i].filled }
       and dealt[i].filled
         == if cannot_finish(rest, ahead, order, line) {
           line.shipped
@@ -199,7 +198,7 @@ spec fn is_dealt(rest: Stock, ahead: [List<Line>], order: [Line], dealt: [Line])
 }
 
 // Returns the order as the close leaves it. `lines` are its own, as they were dealt.
-pub fn settle(order: Pledge, lines: [Line]) -> Pledge {
+pub fn settle(order: Pledge, lines: [CommittedLine]) -> Pledge {
   // It's billed for the pieces that it gets, and for no others.
   claim result.funds.total is some(total)
     and total.units == lines.sum(line => line.filled * line.unit_price.units)

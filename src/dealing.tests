@@ -1,19 +1,28 @@
+import ./decision { Quantity }
 import ./funds { Funds }
 
 const ramp = 1
 const flap = 2
 
-fn line(part_id: Int, quantity: Quantity, set_number: Int? = none) -> Line {
-  Line { pledge_id: 1, part_id, quantity, set_number, unit_price: 10, filled: 0, shipped: 0 }
+fn line(part_id: Int, quantity: Quantity, set_number: Int? = none) -> CommittedLine {
+  CommittedLine {
+    pledge_id: 1,
+    part_id,
+    quantity,
+    set_number,
+    unit_price: 10,
+    filled: 0,
+    shipped: 0,
+  }
 }
 
-fn fills(ramps: Pieces, flaps: Pieces, orders: [List<Line>]) -> List<List<Int>> {
+fn fills(ramps: Pieces, flaps: Pieces, orders: [List<CommittedLine>]) -> List<List<Int>> {
   dealt = deal(Map.of_pairs([(ramp, ramps), (flap, flaps)]), orders)
   dealt.map(order => order.map(one => Int(one.filled)))
 }
 
 test "a set takes all of its pieces, or leaves them to those behind" {
-  orders: List<List<Line>> = [
+  orders: List<List<CommittedLine>> = [
     [line(ramp, 2, 1), line(flap, 1, 1)],
     [line(ramp, 3)],
     [line(ramp, 1)],
@@ -35,10 +44,12 @@ test "nothing ties lines together but a set's number, even if a set has one line
   expect fills(1, 1, [[line(ramp, 2, 1), line(flap, 1)]]) == [[0, 1]]
 }
 
-fn sent(wanted: Line, pieces: Pieces) -> Line { Line { ..wanted, filled: pieces, shipped: pieces } }
+fn sent(wanted: CommittedLine, pieces: Pieces) -> CommittedLine {
+  CommittedLine { ..wanted, filled: pieces, shipped: pieces }
+}
 
 test "each line keeps its shipped pieces, and only the rest are dealt out" {
-  orders: List<List<Line>> = [
+  orders: List<List<CommittedLine>> = [
     [line(ramp, 1, 1), line(flap, 1, 1)],
     [sent(line(ramp, 3), 1)],
     [sent(line(ramp, 1, 1), 1), sent(line(flap, 1, 1), 1)],
@@ -56,7 +67,7 @@ test "an order is billed for its pieces, and is owed the rest that it hasn't had
   funds.refund(20)
   order = Pledge { id: 1, run_id: 1, collector_id: 1, status: :ordered, funds }
 
-  some_filled = settle(order, [Line { ..line(ramp, 3), filled: 1 }])
+  some_filled = settle(order, [CommittedLine { ..line(ramp, 3), filled: 1 }])
   expect some_filled.status == :ordered and some_filled.funds.statement().refund_due == 20
   none_filled = settle(order, [line(ramp, 3)])
   expect none_filled.status == :canceled and none_filled.funds.statement().refund_due == 30

@@ -10,8 +10,9 @@ import ./quote { Tier, allows, earns }
 
 pub type Quantity = Int where 1 <= it <= 1000
 
-// One part of one pledge. A pledge's lines that have the same `set_number` are a set.
-pub data Line is Row {
+// One part of a pledge, whether or not it's committed. A pledge's lines that have the same
+// `set_number` are a set.
+pub data PledgedLine is Row {
   pledge_id: Int,
   part_id: Int,
   quantity: Quantity,
@@ -29,34 +30,34 @@ pub data Terms { quantity: Int, unit_price: Price }
 type Bundle = set(pledge_id: Int, number: Int) | single(pledge_id: Int, part_id: Int)
 
 // Nothing ties two lines together but being in one collector's set.
-pub proof fn only_sets_are_tied(a: Line, b: Line) {
+pub proof fn only_sets_are_tied(a: PledgedLine, b: PledgedLine) {
   require a.bundle() == b.bundle(), a.pledge_id != b.pledge_id or a.part_id != b.part_id
   claim a.pledge_id == b.pledge_id and a.set_number is not none and a.set_number == b.set_number
 }
 
-fn Line.bundle(self) -> Bundle {
+fn PledgedLine.bundle(self) -> Bundle {
   if @set_number is some(number) { :set(@pledge_id, number) } else { :single(@pledge_id, @part_id) }
 }
 
 // `terms` has the parts that can be made, by their ids.
 pub type Decision { left_out: Set<Bundle>, pub readonly terms: Map<Int, Terms> }
 
-pub fn Decision.includes(self, line: Line) -> Bool { not @left_out.has(line.bundle()) }
+pub fn Decision.includes(self, line: PledgedLine) -> Bool { not @left_out.has(line.bundle()) }
 
 // A set is committed together or left out together.
-pub proof fn sets_stay_together(decision: Decision, a: Line, b: Line) {
+pub proof fn sets_stay_together(decision: Decision, a: PledgedLine, b: PledgedLine) {
   require a.pledge_id == b.pledge_id, a.set_number is not none, a.set_number == b.set_number
   claim decision.includes(a) == decision.includes(b)
 }
 
 // What the line's collector has to pay for it, which is nothing if it's left out.
-pub fn Decision.cost_of(self, line: Line) -> Money {
+pub fn Decision.cost_of(self, line: PledgedLine) -> Money {
   claim result.units == @cents_for(line)
 
   if @includes(line) { @terms[line.part_id].unit_price * line.quantity } else { 0 }
 }
 
-pub spec fn Decision.cents_for(self, line: Line) -> Int {
+pub spec fn Decision.cents_for(self, line: PledgedLine) -> Int {
   if @includes(line) and @terms.get(line.part_id) is some(terms) {
     line.quantity * terms.unit_price.units
   } else {
@@ -66,7 +67,7 @@ pub spec fn Decision.cents_for(self, line: Line) -> Int {
 
 pub fn Decision.is_viable(self) -> Bool { not @terms.is_empty() }
 
-pub fn decide(quotes: Quotes, lines: [Line]) -> Decision {
+pub fn decide(quotes: Quotes, lines: [PledgedLine]) -> Decision {
   // Nobody is committed above their top price.
   claim every line in lines {
     if result.includes(line) {
@@ -117,19 +118,24 @@ pub fn decide(quotes: Quotes, lines: [Line]) -> Decision {
 }
 
 // Whether all who aren't left out can have their pieces within their top prices.
-spec fn could_run(quotes: Quotes, lines: [Line], left_out: Set<Bundle>) -> Bool {
+spec fn could_run(quotes: Quotes, lines: [PledgedLine], left_out: Set<Bundle>) -> Bool {
   every line in lines {
     left_out.has(line.bundle()) or can_afford(quotes, lines, left_out, line)
   }
 }
 
-spec fn can_afford(quotes: Quotes, lines: [Line], left_out: Set<Bundle>, line: Line) -> Bool {
+spec fn can_afford(
+  quotes: Quotes,
+  lines: [PledgedLine],
+  left_out: Set<Bundle>,
+  line: PledgedLine,
+) -> Bool {
   quotes.get(line.part_id) is some(tiers)
     and allows(tiers, demand(lines, left_out, line.part_id), line.top_price)
 }
 
 // Whether `left_out` keeps every line that `others` keeps.
-spec fn keeps_as_many(lines: [Line], left_out: Set<Bundle>, others: Set<Bundle>) -> Bool {
+spec fn keeps_as_many(lines: [PledgedLine], left_out: Set<Bundle>, others: Set<Bundle>) -> Bool {
   every line in lines {
     if left_out.has(line.bundle()) { others.has(line.bundle()) }
   }
@@ -137,7 +143,7 @@ spec fn keeps_as_many(lines: [Line], left_out: Set<Bundle>, others: Set<Bundle>)
 
 proof fn larger_runs_cost_no_more(
   quotes: Quotes,
-  lines: [Line],
+  lines: [PledgedLine],
   left_out: Set<Bundle>,
   others: Set<Bundle>,
 ) {
@@ -153,30 +159,35 @@ proof fn larger_runs_cost_no_more(
   }
 }
 
-spec fn remaining(lines: [Line], left_out: Set<Bundle>) -> Int {
+spec fn remaining(lines: [PledgedLine], left_out: Set<Bundle>) -> Int {
   lines.count(line => not left_out.has(line.bundle()))
 }
 
-proof fn fewer_remain(lines: [Line], before: Set<Bundle>, after: Set<Bundle>, gone: Line) {
+proof fn fewer_remain(
+  lines: [PledgedLine],
+  before: Set<Bundle>,
+  after: Set<Bundle>,
+  gone: PledgedLine,
+) {
   require keeps_as_many(lines, before, after)
   require lines.has(gone), after.has(gone.bundle()), not before.has(gone.bundle())
   claim remaining(lines, after) < remaining(lines, before)
 }
 
 // How many pieces of a part are wanted by those who aren't left out.
-spec fn demand(lines: [Line], left_out: Set<Bundle>, part_id: Int) -> Int {
+spec fn demand(lines: [PledgedLine], left_out: Set<Bundle>, part_id: Int) -> Int {
   lines.sum(line => pieces(line, left_out, part_id))
 }
 
-spec fn pieces(line: Line, left_out: Set<Bundle>, part_id: Int) -> Int {
+spec fn pieces(line: PledgedLine, left_out: Set<Bundle>, part_id: Int) -> Int {
   if line.part_id == part_id and not left_out.has(line.bundle()) { line.quantity } else { 0 }
 }
 
-fn accepts(line: Line, terms: Map<Int, Terms>) -> Bool {
+fn accepts(line: PledgedLine, terms: Map<Int, Terms>) -> Bool {
   terms.get(line.part_id) is some(offer) and offer.unit_price <= line.top_price
 }
 
-fn terms_without(quotes: Quotes, lines: [Line], left_out: Set<Bundle>) -> Map<Int, Terms> {
+fn terms_without(quotes: Quotes, lines: [PledgedLine], left_out: Set<Bundle>) -> Map<Int, Terms> {
   claim every part_id, terms in result {
     terms.quantity == demand(lines, left_out, part_id)
       and quotes.get(part_id) is some(tiers)
@@ -209,7 +220,7 @@ fn terms_without(quotes: Quotes, lines: [Line], left_out: Set<Bundle>) -> Map<In
   terms
 }
 
-fn count_pieces(lines: [Line], left_out: Set<Bundle>) -> Map<Int, Int> {
+fn count_pieces(lines: [PledgedLine], left_out: Set<Bundle>) -> Map<Int, Int> {
   claim every part_id: Int {
     (result.get(part_id) else 0) == demand(lines, left_out, part_id)
   }

@@ -11,13 +11,13 @@ fn quotes() -> Quotes {
   Map.of_pairs([(ramp, tiers([(3, 90), (5, 70), (8, 50)])), (flap, tiers([(2, 20), (4, 10)]))])
 }
 
-fn wants(pledge_id: Int, part_id: Int, quantity: Quantity, top_price: Price) -> Line {
-  Line { pledge_id, part_id, quantity, top_price, set_number: none }
+fn wants(pledge_id: Int, part_id: Int, quantity: Quantity, top_price: Price) -> PledgedLine {
+  PledgedLine { pledge_id, part_id, quantity, top_price, set_number: none }
 }
 
-fn Line.in_set(self) -> Line { Line { ..self, set_number: 1 } }
+fn PledgedLine.in_set(self) -> PledgedLine { PledgedLine { ..self, set_number: 1 } }
 
-fn who_is_in(lines: [Line]) -> List<Bool> {
+fn who_is_in(lines: [PledgedLine]) -> List<Bool> {
   decision = decide(quotes(), lines)
   lines.map(line => decision.includes(line))
 }
@@ -58,8 +58,8 @@ type Limit = Int where 1 <= it <= 10
 data Wish { quantity: Few, tens: Limit, is_in_set: Bool }
 data Collector { ramps: Wish?, flaps: Wish? }
 
-fn lines_of(collectors: [Collector]) -> List<Line> {
-  var lines = List<Line>()
+fn lines_of(collectors: [Collector]) -> List<PledgedLine> {
+  var lines = List<PledgedLine>()
   for id, collector in collectors {
     for (part_id, wanted) in [(ramp, collector.ramps), (flap, collector.flaps)] {
       wish = wanted else continue
@@ -71,7 +71,7 @@ fn lines_of(collectors: [Collector]) -> List<Line> {
   lines
 }
 
-fn could_run(lines: [Line], chosen: [Line]) -> Bool {
+fn could_run(lines: [PledgedLine], chosen: [PledgedLine]) -> Bool {
   chosen.all(line => {
     quantity = chosen.filter(other => other.part_id == line.part_id).sum(other => other.quantity)
     set = lines.filter(other => other.pledge_id == line.pledge_id and other.set_number is not none)
@@ -83,9 +83,9 @@ fn could_run(lines: [Line], chosen: [Line]) -> Bool {
 
 test "the run is the largest that any choice of lines could make" (collectors: [Collector; 5]) {
   lines = lines_of(collectors)
-  var largest = List<Line>()
+  var largest = List<PledgedLine>()
   for mask in 0..(1 << lines.size) {
-    var chosen = List<Line>()
+    var chosen = List<PledgedLine>()
     for i, line in lines {
       if ((mask >> i) & 1) == 1 { chosen.push(line) }
     }

@@ -1,10 +1,9 @@
-// What may be sent to a collector, and what they have to pay first. An order is its committed
-// lines.
-import ./dealing { Line }
+// What may be sent to a collector, and what they have to pay first.
 import ./money { Amount, Money }
+import ./orders { CommittedLine }
 
 // Returns how many of the line's pieces could be packed.
-pub fn ready(order: [Line], line: Line) -> Int {
+pub fn ready(order: [CommittedLine], line: CommittedLine) -> Int {
   claim result == if has_whole_set(order, line) { line.filled - line.shipped } else { 0 }
 
   is_short = line.set_number is not none
@@ -12,19 +11,19 @@ pub fn ready(order: [Line], line: Line) -> Int {
   if is_short { 0 } else { line.filled - line.shipped }
 }
 
-spec fn are_a_set(a: Line, b: Line) -> Bool {
+spec fn are_a_set(a: CommittedLine, b: CommittedLine) -> Bool {
   a.set_number is not none and a.set_number == b.set_number
 }
 
 // This is true of a line that's in no set.
-spec fn has_whole_set(order: [Line], line: Line) -> Bool {
+spec fn has_whole_set(order: [CommittedLine], line: CommittedLine) -> Bool {
   every other in order {
     if are_a_set(line, other) { other.filled == other.quantity }
   }
 }
 
 // Returns what's still unpaid of the pieces that are shipped or ready.
-pub fn to_pay(order: [Line], applied: Amount) -> Money {
+pub fn to_pay(order: [CommittedLine], applied: Amount) -> Money {
   claim {
     cents = order.sum(
       line => line.unit_price.units
@@ -44,7 +43,12 @@ pub type Parcel = Map<Int, Count>
 pub type Refusal = not_ready | split_set | no_address | not_paid
 
 // Returns the first reason that the parcel can't be sent, if there is one.
-pub fn refusal(order: [Line], parcel: Parcel, has_address: Bool, applied: Amount) -> Refusal? {
+pub fn refusal(
+  order: [CommittedLine],
+  parcel: Parcel,
+  has_address: Bool,
+  applied: Amount,
+) -> Refusal? {
   claim (result is :not_ready) == not is_ready(order, parcel)
   claim (result is :split_set) == (is_ready(order, parcel) and splits_a_set(order, parcel))
   claim if is_ready(order, parcel) and not splits_a_set(order, parcel) {
@@ -96,9 +100,9 @@ pub fn refusal(order: [Line], parcel: Parcel, has_address: Bool, applied: Amount
   none
 }
 
-fn packed(line: Line, parcel: Parcel) -> Int { parcel.get(line.part_id) else 0 }
+fn packed(line: CommittedLine, parcel: Parcel) -> Int { parcel.get(line.part_id) else 0 }
 
-spec fn is_ready(order: [Line], parcel: Parcel) -> Bool {
+spec fn is_ready(order: [CommittedLine], parcel: Parcel) -> Bool {
   (every part_id, _ in parcel {
     any line in order { line.part_id == part_id }
   })
@@ -109,7 +113,7 @@ spec fn is_ready(order: [Line], parcel: Parcel) -> Bool {
     }
 }
 
-spec fn splits_a_set(order: [Line], parcel: Parcel) -> Bool {
+spec fn splits_a_set(order: [CommittedLine], parcel: Parcel) -> Bool {
   any line in order {
     parcel.has(line.part_id) and any other in order {
       are_a_set(line, other) and (parcel.get(other.part_id) else 0) < other.quantity
@@ -118,8 +122,10 @@ spec fn splits_a_set(order: [Line], parcel: Parcel) -> Bool {
 }
 
 // The line's pieces that have gone, once this parcel has.
-spec fn sent(line: Line, parcel: Parcel) -> Int { line.shipped + (parcel.get(line.part_id) else 0) }
+spec fn sent(line: CommittedLine, parcel: Parcel) -> Int {
+  line.shipped + (parcel.get(line.part_id) else 0)
+}
 
-spec fn cents_sent(order: [Line], parcel: Parcel) -> Int {
+spec fn cents_sent(order: [CommittedLine], parcel: Parcel) -> Int {
   order.sum(line => line.unit_price.units * sent(line, parcel))
 }

@@ -8,11 +8,11 @@ fn line(
   filled: Pieces,
   shipped: Pieces = 0,
   set_number: Int? = none,
-) -> Line {
-  Line { pledge_id: 1, part_id, quantity, set_number, unit_price: 10, filled, shipped }
+) -> CommittedLine {
+  CommittedLine { pledge_id: 1, part_id, quantity, set_number, unit_price: 10, filled, shipped }
 }
 
-fn all_ready(order: [Line]) -> List<Int> { order.map(one => ready(order, one)) }
+fn all_ready(order: [CommittedLine]) -> List<Int> { order.map(one => ready(order, one)) }
 
 test "a filled piece is ready until it's shipped, but not before its own set is whole" {
   expect all_ready([line(1, 5, filled: 3, shipped: 1), line(2, 1, filled: 0)]) == [2, 0]
@@ -32,7 +32,7 @@ test "what's to pay is for the shipped and ready pieces, and is never below 0" {
 }
 
 fn refusal_of(
-  order: [Line],
+  order: [CommittedLine],
   pieces: [(Int, Count)],
   applied: Amount,
   has_address: Bool = true,

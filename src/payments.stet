@@ -6,7 +6,7 @@ import server/db { Tx }
 import server/http { Staff }
 import server/verbs { Verbs }
 import ./access
-import ./decision { Line }
+import ./decision { PledgedLine }
 import ./funds { Funds }
 import ./money { Amount }
 import ./pledges { Pledge, Summary }
@@ -46,7 +46,8 @@ fn record_payment(staff: Staff<Text>, edit tx: Tx, id: Int, transfer: Transfer) 
 
 // This counts the lines that were left out too.
 fn cost_at_top_prices(staff: Staff<Text>, edit tx: Tx, id: Int) -> Amount {
-  lines = tx.all<Line>("select * from {access.lines_for_staff(staff)} where pledge_id = {id}")
+  lines =
+    tx.all<PledgedLine>("select * from {access.lines_for_staff(staff)} where pledge_id = {id}")
   lines.sum(line => line.top_price * line.quantity)
 }
 

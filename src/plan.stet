@@ -1,13 +1,13 @@
 // What would happen if an open run started now: whose lines count, and what becomes of each pledge
 // and its deposit.
-import ./decision { Decision, Line, Quotes }
+import ./decision { Decision, PledgedLine, Quotes }
 import ./money { Price }
 import ./pledges { Pledge }
 
 // `lines` are those whose deposits have come.
 pub type Plan {
   pub readonly waiting: List<Pledge>,
-  pub readonly lines: List<Line>,
+  pub readonly lines: List<PledgedLine>,
   pub readonly decision: Decision,
 }
   // Nobody is committed above their top price.
@@ -18,7 +18,7 @@ pub type Plan {
   }
 
 // `lines` are those of all the waiting pledges.
-pub fn Plan.new(quotes: Quotes, take waiting: List<Pledge>, lines: [Line]) -> Plan {
+pub fn Plan.new(quotes: Quotes, take waiting: List<Pledge>, lines: [PledgedLine]) -> Plan {
   claim result.waiting == old waiting
 
   // A line counts toward the run if its deposit has come, and only then.
@@ -33,7 +33,7 @@ pub fn Plan.new(quotes: Quotes, take waiting: List<Pledge>, lines: [Line]) -> Pl
   Plan { waiting, lines: counted, decision: decided }
 }
 
-spec fn is_backed(waiting: [Pledge], line: Line) -> Bool {
+spec fn is_backed(waiting: [Pledge], line: PledgedLine) -> Bool {
   any pledge in waiting { pledge.id == line.pledge_id and has_paid(pledge) }
 }
 
@@ -81,12 +81,12 @@ pub fn Plan.settled(self) -> List<Pledge> {
   @waiting.map(pledge => settle(pledge, @decision, lines_by_pledge.get(pledge.id) else []))
 }
 
-spec fn Plan.lines_of(self, pledge: Pledge) -> [Line] {
+spec fn Plan.lines_of(self, pledge: Pledge) -> [PledgedLine] {
   @lines.filter(line => line.pledge_id == pledge.id)
 }
 
 // `lines` are the pledge's own.
-fn settle(pledge: Pledge, decided: Decision, lines: [Line]) -> Pledge {
+fn settle(pledge: Pledge, decided: Decision, lines: [PledgedLine]) -> Pledge {
   require pledge.funds.total is none
 
   claim result.status

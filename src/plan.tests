@@ -15,8 +15,8 @@ fn pledge_of(id: Int, deposit: Amount, is_paid: Bool) -> Pledge {
   Pledge { id, run_id: 1, collector_id: id, status: :pledged, funds }
 }
 
-fn ramps(pledge_id: Int, quantity: Quantity, top_price: Price) -> Line {
-  Line { pledge_id, part_id: ramp, quantity, top_price, set_number: none }
+fn ramps(pledge_id: Int, quantity: Quantity, top_price: Price) -> PledgedLine {
+  PledgedLine { pledge_id, part_id: ramp, quantity, top_price, set_number: none }
 }
 
 test "pledges and lines are matched by their ids, in whatever order they come" {

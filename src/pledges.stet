@@ -8,13 +8,13 @@ import server/http { Created, MaybeStaff, SignedIn }
 import server/row
 import server/row_ids { Id }
 import server/verbs { Verbs }
-import ./dealing { Line }
 import ./decision { Quantity }
 import ./funds { Funds, Statement, is_share }
 import ./money { Amount, Money, Percent, Price }
+import ./orders { CommittedLine }
 import ./packing
 import ./quote
-import ./access { Ahead, Lines, Pledges }
+import ./access { Ahead, Pledges }
 import ./runs { Paging, max_parts }
 
 pub fn add_routes(edit router: http.Router<Text>) {
@@ -172,13 +172,6 @@ fn change_address(
 
 pub data AddressedPledge is Row { pledge: Pledge, address: Text? }
 
-// Returns the pledge's committed lines.
-pub fn order_of(edit tx: Tx, lines: sql.Rows<Lines>, id: Int) -> List<Line> {
-  tx.all<Line>(
-    "select * from {lines} where pledge_id = {id} and unit_price is not null order by part_id"
-  )
-}
-
 // ## What a caller is shown
 
 pub data Summary is Json {
@@ -219,6 +212,18 @@ data SavedLine is Row {
   shipped: Int,
 }
 
+fn SavedLine.as_committed(self, pledge_id: Int) -> CommittedLine? {
+  CommittedLine {
+    pledge_id,
+    part_id: @part_id,
+    quantity: @quantity,
+    set_number: @set_number,
+    unit_price: try @unit_price,
+    filled: @filled,
+    shipped: @shipped,
+  }
+}
+
 // `number` is 1 for whoever gets the part's next good piece.
 data Place { number: Int, pieces_ahead: Int }
 
@@ -238,13 +243,12 @@ fn show_pledge(user: MaybeStaff<Text>, edit tx: Tx, id: Int) -> PledgeView {
   saved = tx.all<SavedLine>(
     "select * from {access.visible_lines(user)} where pledge_id = {pledge.id} order by part_id"
   )
-  order = order_of(edit tx, access.visible_lines(user), pledge.id)
-  ready = Map.of(order, line => (line.part_id, packing.ready(order, line)))
+  order = saved.filter_map(line => line.as_committed(pledge.id))
   ahead = access.ahead_of(edit tx, pledge.run_id, pledge.id)
   is_closed = runs.find(edit tx, pledge.run_id).status == :closed
   lines = saved.map(line => LineView {
     line: format.Flat(line),
-    ready: if line.unit_price is none { 0 } else { ready[line.part_id] },
+    ready: if line.as_committed(pledge.id) is some(one) { packing.ready(order, one) } else { 0 },
     place: if is_closed { none } else { line.place(pledge.status, ahead) },
   })
 

@@ -11,8 +11,8 @@ import server/row_ids { Id }
 import server/verbs { Verbs }
 import ./access { Locked, Part, Shipments }
 import ./batches
-import ./dealing { Line }
 import ./money { Money }
+import ./orders { CommittedLine, is_committed }
 import ./packing { Count, Refusal }
 import ./pledges { AddressedPledge, Pledge }
 import ./runs { Paging }
@@ -54,9 +54,9 @@ fn list_packing(staff: Staff<Text>, edit tx: Tx, id: Int, paging: Paging) -> Pag
     """
 
   page = tx.page<ReadyOrder>(rows, "id", paging.page())
-  orders = tx.all<Line>("""
+  orders = tx.all<CommittedLine>("""
     select * from {lines}
-    where pledge_id = any({page.items.map(one => one.pledge.id)}) and unit_price is not null
+    where pledge_id = any({page.items.map(one => one.pledge.id)}) and {is_committed}
     order by part_id
     """)
     .group_by(line => line.pledge_id)
@@ -65,7 +65,7 @@ fn list_packing(staff: Staff<Text>, edit tx: Tx, id: Int, paging: Paging) -> Pag
   Page { items: page.items.map(one => one.to_pack(orders[one.pledge.id], names)), next: page.next }
 }
 
-fn ReadyOrder.to_pack(self, order: [Line], part_names: Map<Int, Text>) -> ToPack {
+fn ReadyOrder.to_pack(self, order: [CommittedLine], part_names: Map<Int, Text>) -> ToPack {
   lines = order.map(line => ReadyLine {
     part_id: line.part_id,
     name: part_names[line.part_id],
@@ -113,8 +113,13 @@ fn add_shipment(
   locked = access.lock_run_of_pledge(edit tx, access.pledges_for_staff(staff), id)
   AddressedPledge { pledge, address } =
     error.found(tx.find<AddressedPledge>(access.pledges_for_staff(staff), id))
+  order = tx.all<CommittedLine>("""
+    select * from {access.lines_for_staff(staff)}
+    where pledge_id = {id} and {is_committed} order by part_id
+    """)
+
   refusal = packing.refusal(
-    pledges.order_of(edit tx, access.lines_for_staff(staff), id),
+    order,
     Map.of(new.lines, item => (item.part_id, item.quantity)),
     has_address: address is not none,
     applied: pledge.funds.statement().applied,
