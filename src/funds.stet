@@ -2,7 +2,7 @@
 import error
 import json { Json }
 import sql { Row }
-import ./money { Amount, Corrections, Money, Payments, Percent }
+import ./money { Amount, Corrections, Money, Payments, Percent, max_corrected }
 
 // `total` is what the collector has to pay in all. It's none while the pledge waits for its run,
 // and zero if nothing came of it. `payments` are all that were recorded but the deposit that
@@ -28,16 +28,17 @@ pub type Funds {
 
 pub Funds is Row
 
-// `most` is what the pledge would cost at its top prices.
-pub fn Funds.new(most: Amount, deposit_percent: Percent) -> Funds {
-  claim is_share(result.deposit_asked, most.units, deposit_percent)
+// `top_cost` is what the pledge would cost at its top prices.
+pub fn Funds.new(top_cost: Amount, deposit_percent: Percent) -> Funds {
+  claim is_share(result.deposit_asked, top_cost.units, deposit_percent)
   claim result == Funds { deposit_asked: result.deposit_asked }
 
   // Nobody puts down more than their pledge could cost, or gets in free when a deposit is asked.
-  claim result.deposit_asked <= most
-  claim (result.deposit_asked == 0) == (most == 0 or deposit_percent == 0)
+  claim result.deposit_asked <= top_cost
+  claim (result.deposit_asked == 0) == (top_cost == 0 or deposit_percent == 0)
 
-  deposit_asked = most.mul_div(deposit_percent, 100, :up) else panic("a share is at most the whole")
+  deposit_asked =
+    top_cost.mul_div(deposit_percent, 100, :up) else panic("a share is at most the whole")
   Funds { deposit_asked }
 }
 
@@ -156,21 +157,26 @@ pub fn Funds.release(edit self) {
   @total = 0
 }
 
-// A payment is for no more than the balance. But if it may have been sent before the bill was
-// lowered, pass what the pledge would cost at its top prices as `most`, and it may go up to that.
-pub fn Funds.receive_payment(edit self, amount: Amount, most: Amount? = none) {
-  require most is none or @total is not none
+// A payment is for no more than the balance.
+pub fn Funds.receive_payment(edit self, amount: Amount) {
+  claim succeeds == (0 < amount <= (old self).statement().balance_due)
+  claim self == Funds { ..old self, payments: @payments }
+  claim @payments == old @payments + if succeeds { amount } else { 0 }
+  claim @statement().refund_due == (old self).statement().refund_due
 
-  claim {
-    before = (old self).statement()
-    succeeds
-      == if most is some(limit) and @deposit == @deposit_asked {
-        amount > 0 and before.received + amount <= limit
-      } else {
-        0 < amount <= before.balance_due
-      }
-  }
+  if not (0 < amount <= @statement().balance_due) { fail over_the_balance() }
+  @payments += amount
+}
 
+// A late payment may have been sent before the bill was lowered. So it may take the pledge up to
+// `top_cost`, which is what it would cost at its top prices.
+pub fn Funds.receive_late_payment(edit self, amount: Amount, top_cost: Amount) {
+  require @total is not none
+
+  claim succeeds
+    == (@deposit == @deposit_asked
+      and amount > 0
+      and (old self).statement().received + amount <= top_cost)
   claim self == Funds { ..old self, payments: @payments }
   claim @payments == old @payments + if succeeds { amount } else { 0 }
 
@@ -180,15 +186,17 @@ pub fn Funds.receive_payment(edit self, amount: Amount, most: Amount? = none) {
     @statement().refund_due == before.refund_due + max(amount - before.balance_due, 0)
   }
 
-  if most is some(limit) and @has_deposit() {
-    if not (0 < amount <= limit - @statement().received) {
-      fail error.conflict("That's more than this pledge could have cost.", code: "wrong_amount")
-    }
-  } else if not (0 < amount <= @statement().balance_due) {
-    fail error.conflict("That's more than the balance that's due.", code: "wrong_amount")
+  // Without its deposit, the pledge has no bill that this could have been meant for.
+  if not @has_deposit() { fail over_the_balance() }
+  if not (0 < amount <= top_cost - @statement().received) {
+    fail error.conflict("That's more than this pledge could have cost.", code: "wrong_amount")
   }
 
   @payments += amount
+}
+
+fn over_the_balance() -> error.Error {
+  error.conflict("That's more than the balance that's due.", code: "wrong_amount")
 }
 
 // Takes back an amount that was recorded by mistake, which stays on record. It comes off the
@@ -202,7 +210,7 @@ pub fn Funds.correct(edit self, amount: Amount) {
       == ((@refunded == 0 or amount <= before.refund_due)
         and amount > 0
         and (is_of_payments or is_the_deposit)
-        and before.corrected + amount <= 997_000_000_000)
+        and before.corrected + amount <= max_corrected)
   }
 
   claim if fails { self == old self }
@@ -238,49 +246,6 @@ pub fn Funds.correct(edit self, amount: Amount) {
   }
 }
 
-// A payment that the bill would have taken is still taken if a cancel or a close comes first, and
-// leaves the same books. `most` is the pledge at its top prices. This is only here to be proved.
-pub fn a_lower_bill_refuses_nothing(
-  funds: Funds,
-  amount: Amount,
-  total: Amount,
-  most: Amount,
-) -> Bool {
-  require funds.total is some(charged) and total <= charged <= most
-  claim succeeds and result
-
-  var early = copy funds, late = copy funds
-  early.receive_payment(amount) catch _ { return true }
-  early.reduce(total)
-
-  late.reduce(total)
-  late.receive_payment(amount, most)
-  late == early
-}
-
-// Whatever has just been recorded as received can be taken back, which leaves the books as they
-// were. This is only here to be proved.
-pub fn mistakes_can_be_undone(
-  funds: Funds,
-  amount: Amount,
-  is_deposit: Bool,
-  most: Amount?,
-) -> Bool {
-  require most is none or funds.total is not none
-  claim if funds.corrected + amount <= 997_000_000_000 { succeeds and result }
-
-  var after = copy funds
-  if is_deposit {
-    after.receive_deposit(amount) catch _ { return true }
-  } else {
-    after.receive_payment(amount, most) catch _ { return true }
-  }
-
-  after.correct(amount)
-  after.has_deposit() == funds.has_deposit()
-    and after.statement() == Statement { ..funds.statement(), corrected: funds.corrected + amount }
-}
-
 // A refund is always for all that's owed.
 pub fn Funds.refund(edit self, amount: Amount) {
   claim succeeds == (0 < amount == (old self).statement().refund_due)
@@ -298,4 +263,47 @@ pub fn Funds.refund(edit self, amount: Amount) {
   }
 
   @refunded += amount
+}
+
+// ## Promises that span several steps
+// Nothing calls these. They're only here to be proved.
+
+// A payment that the bill would have taken is still taken if a cancel or a close comes first, and
+// leaves the same books.
+pub fn a_lower_bill_refuses_nothing(
+  funds: Funds,
+  amount: Amount,
+  total: Amount,
+  top_cost: Amount,
+) -> Bool {
+  require funds.total is some(charged) and total <= charged <= top_cost
+  claim succeeds and result
+
+  var early = copy funds, late = copy funds
+  early.receive_payment(amount) catch _ { return true }
+  early.reduce(total)
+
+  late.reduce(total)
+  late.receive_late_payment(amount, top_cost)
+  late == early
+}
+
+pub type Receipt = deposit | payment | late_payment(top_cost: Amount)
+
+// Whatever has just been recorded as received can be taken back, which leaves the books as they
+// were.
+pub fn mistakes_can_be_undone(funds: Funds, amount: Amount, receipt: Receipt) -> Bool {
+  require receipt is not :late_payment(_) or funds.total is not none
+  claim if funds.corrected + amount <= max_corrected { succeeds and result }
+
+  var after = copy funds
+  match receipt {
+    :deposit => after.receive_deposit(amount) catch _ { return true }
+    :payment => after.receive_payment(amount) catch _ { return true }
+    :late_payment(top_cost) => after.receive_late_payment(amount, top_cost) catch _ { return true }
+  }
+
+  after.correct(amount)
+  after.has_deposit() == funds.has_deposit()
+    and after.statement() == Statement { ..funds.statement(), corrected: funds.corrected + amount }
 }

@@ -54,6 +54,7 @@ test "corrections stop while there's still room to pay the balance" {
   funds.receive_payment(most)
   expect funds.correct(most) fails error.Error { status: 409, .. }
   funds.correct(1_000_000_000)
+  expect funds.correct(0.01) fails error.Error { status: 409, .. }
   funds.receive_payment(1_000_000_000)
   expect funds.statement().balance_due == 0
 }

@@ -1,15 +1,14 @@
-// The restorer records money that has changed hands. Each call names its amount, so that one which
-// rests on a stale balance is refused.
+// The restorer records money that has changed hands. Each call names its amount, and is refused if
+// that doesn't fit what's due. The exception is a late payment, which may have been sent before a
+// cancel or a close lowered the bill. That's taken, and what exceeds the balance is owed back.
 import error
 import json { Json }
 import server/db { Tx }
 import server/http { Staff }
 import server/verbs { Verbs }
-import ./access
-import ./decision { PledgedLine }
-import ./funds { Funds }
+import ./access { Run }
 import ./money { Amount }
-import ./pledges { Pledge, Summary }
+import ./pledges { Pledge, Summary, WantedLine }
 
 pub fn add_routes(edit router: http.Router<Text>) {
   router.change("POST /pledges/:id/deposit", record_deposit)
@@ -24,52 +23,48 @@ pub fn add_routes(edit router: http.Router<Text>) {
 type Positive = Amount where it > 0, "must be more than zero"
 data Transfer is Json { amount: Positive }
 
+type Kind = deposit | payment | refund | correction
+
 fn record_deposit(staff: Staff<Text>, edit tx: Tx, id: Int, transfer: Transfer) -> Summary {
-  change_funds(staff, edit tx, id, funds => funds.receive_deposit(transfer.amount))
+  change_funds(staff, edit tx, id, :deposit, transfer.amount)
 }
 
 fn record_payment(staff: Staff<Text>, edit tx: Tx, id: Int, transfer: Transfer) -> Summary {
-  locked = access.lock_run_of_pledge(edit tx, access.pledges_for_staff(staff), id)
-  rows = access.pledges_to_change(staff, locked)
-  before = error.found(tx.find<Pledge>(rows, id))
-
-  // A cancel or a close may have lowered the bill while the money was on its way.
-  may_have_crossed =
-    before.status == :canceled or (before.status == :ordered and locked.run.status == :closed)
-  most: Amount? = if may_have_crossed { cost_at_top_prices(staff, edit tx, id) } else { none }
-
-  var after = copy before
-  after.funds.receive_payment(transfer.amount, most)
-  tx.save(rows, before, after)
-  after.summary()
-}
-
-// This counts the lines that were left out too.
-fn cost_at_top_prices(staff: Staff<Text>, edit tx: Tx, id: Int) -> Amount {
-  lines =
-    tx.all<PledgedLine>("select * from {access.lines_for_staff(staff)} where pledge_id = {id}")
-  lines.sum(line => line.top_price * line.quantity)
+  change_funds(staff, edit tx, id, :payment, transfer.amount)
 }
 
 fn record_refund(staff: Staff<Text>, edit tx: Tx, id: Int, transfer: Transfer) -> Summary {
-  change_funds(staff, edit tx, id, funds => funds.refund(transfer.amount))
+  change_funds(staff, edit tx, id, :refund, transfer.amount)
 }
 
 fn record_correction(staff: Staff<Text>, edit tx: Tx, id: Int, transfer: Transfer) -> Summary {
-  change_funds(staff, edit tx, id, funds => funds.correct(transfer.amount))
+  change_funds(staff, edit tx, id, :correction, transfer.amount)
 }
 
-fn change_funds(
-  staff: Staff<Text>,
-  edit tx: Tx,
-  id: Int,
-  change: fn(edit Funds) fails error.Error,
-) -> Summary {
+fn change_funds(staff: Staff<Text>, edit tx: Tx, id: Int, kind: Kind, amount: Amount) -> Summary {
   locked = access.lock_run_of_pledge(edit tx, access.pledges_for_staff(staff), id)
   rows = access.pledges_to_change(staff, locked)
   before = error.found(tx.find<Pledge>(rows, id))
+
   var after = copy before
-  change(edit after.funds)
+  match kind {
+    :deposit => after.funds.receive_deposit(amount)
+    :payment if takes_late_payments(before, locked.run) => {
+      // This counts the lines that were left out too.
+      lines =
+        tx.all<WantedLine>("select * from {access.lines_for_staff(staff)} where pledge_id = {id}")
+      after.funds.receive_late_payment(amount, pledges.cost_at_top_prices(lines))
+    }
+    :payment => after.funds.receive_payment(amount)
+    :refund => after.funds.refund(amount)
+    :correction => after.funds.correct(amount)
+  }
+
   tx.save(rows, before, after)
   after.summary()
+}
+
+// Whether a cancel or a close may have lowered the bill while money was on its way.
+fn takes_late_payments(pledge: Pledge, run: Run) -> Bool {
+  pledge.status == :canceled or (pledge.status == :ordered and run.status == :closed)
 }

@@ -58,16 +58,17 @@ pub fn Pledge.billed(self, total: Amount) -> Pledge {
   order
 }
 
-type SetNumber = Int where 1 <= it <= max_parts
+pub type SetNumber = Int where 1 <= it <= max_parts
 
-data NewLine is Row {
+// A line as its collector asks for it.
+pub data WantedLine is Row {
   part_id: Int,
   quantity: Quantity,
   top_price: Price,
   set_number: SetNumber? = none,
 }
 
-type NewLines = List<NewLine>
+type NewLines = List<WantedLine>
   where 1 <= it.size <= max_parts and Set.of(it.map(line => line.part_id)).size == it.size,
     "must have 1 to 20 lines, for different parts"
 
@@ -120,7 +121,13 @@ fn opening_funds(lines: NewLines, deposit_percent: Percent) -> Funds {
   )
   claim result.total is none and result.deposit == 0
 
-  Funds(lines.sum(line => line.top_price * line.quantity), deposit_percent)
+  Funds(cost_at_top_prices(lines), deposit_percent)
+}
+
+pub fn cost_at_top_prices(lines: [WantedLine]) -> Amount {
+  claim result.units == lines.sum(line => line.quantity * line.top_price.units)
+
+  lines.sum(line => line.top_price * line.quantity)
 }
 
 fn check_room(edit tx: Tx, collector: SignedIn<Text>, run_id: Int) {

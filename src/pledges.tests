@@ -29,7 +29,7 @@ test "a pledge asks for a share of its top prices, and only its collector and th
 }
 
 test "a deposit is rounded up for the whole pledge, and not for each line" {
-  lines = [ramp, flap].map(part_id => NewLine { part_id, quantity: 1, top_price: 0.01 })
+  lines = [ramp, flap].map(part_id => WantedLine { part_id, quantity: 1, top_price: 0.01 })
   expect opening_funds(lines, 50).deposit_asked == 0.01
   expect opening_funds(lines, 51).deposit_asked == 0.02
 }
