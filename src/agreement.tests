@@ -10,7 +10,7 @@ import ./model { Model, Step }
 import ./money { Money }
 import ./scene {
   Packed, Want, add_collector, add_run, correct, deliver, pay, pledge, record, refund, restorer,
-  start_run, void, want, with_server,
+  start, void, want, with_server,
 }
 
 with scenarios
@@ -178,7 +178,7 @@ fn send(step: Step, state: Model, collectors: [TestClient], key: Str) -> Reply {
     :pay(id, amount) => pay(id, amount, key)
     :refund(id, amount) => refund(id, amount, key)
     :correct(id, amount) => correct(id, amount, key)
-    :start(run_id, none) => start_run(run_id)
+    :start(run_id, none) => start(run_id)
     :start(run_id, some(sizes)) => scene.start_with(sizes.map(size => "{size}").join(","), run_id)
     :cancel(run_id) => restorer().post("/runs/{run_id}/cancel", "")
     :close(run_id) => scene.close(run_id)

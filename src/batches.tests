@@ -2,7 +2,7 @@ import keys
 import tasks
 import server/scenarios
 import ./scene {
-  add_backer, add_collector, pledge, add_run, deliver, flap, is_refused, ramp, restorer, start_run,
+  add_backer, add_collector, pledge, add_run, deliver, flap, is_refused, ramp, restorer, start,
   amount, start_three_orders, void, want, with_server,
 }
 
@@ -16,7 +16,7 @@ fn start_six_ramps() {
   _ = add_backer("bo", [want(ramp, 1, 50)])
   _ = add_backer("cy", [want(ramp, 3, 500)])
   _ = add_backer("di", [want(ramp, 1, 70)])
-  expect start_run().int_at("parts.0.run_size") == 6
+  expect start().int_at("parts.0.run_size") == 6
 }
 
 fn filled() -> List<Int> {
@@ -62,7 +62,7 @@ test "whatever fails, two batches that come at once are each counted once" {
   set_time_limit(120s)
   with_server(() => {
     (ann, _) = (add_collector("ann"), add_run(deposit_percent: 0))
-    _ = (pledge(ann, [want(ramp, 9, 90)]), start_run())
+    _ = (pledge(ann, [want(ramp, 9, 90)]), start())
     _ = simulate(() => tasks.map_index(2, i => deliver(ramp, Batch { good: 2 }, key: "{i}")))
     for i in 0..2 {
       expect deliver(ramp, Batch { good: 2 }, key: "{i}").status() == 201

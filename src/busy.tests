@@ -9,7 +9,7 @@ import server/test_db
 import ./filling { Batch }
 import ./scene {
   add_backer, add_collector, add_run, correct, deliver, pay, pledge, ramp, record, refund, restorer,
-  packed, set_address, ship, start_run, void, void_parcel, want, with_server,
+  packed, set_address, ship, start, void, void_parcel, want, with_server,
 }
 import ./access
 
@@ -54,7 +54,7 @@ fn take_run_through(collector: TestClient, run: Reply, ending: Str, limit: Durat
 
   id = taken(limit, () => pledge(collector, wants, run_id)).int_at("id")
   _ = taken(limit, () => record("deposit", id, 60))
-  _ = taken(limit, () => start_run(run_id))
+  _ = taken(limit, () => start(run_id))
   _ = taken(limit, () => pay(id, 10, key: "pay {id}"))
   _ = taken(limit, () => correct(id, 1, key: "correct {id}"))
   _ = taken(limit, () => deliver(part_id, Batch { good: 3 }, key: "batch {id}"))
@@ -100,7 +100,7 @@ test "slow batches are taken just after a slow start, while other runs take writ
   with_server(() => {
     _ = (add_run(), add_backer("ann", [want(ramp, 3, 100)]))
     while_busy(() => {
-      expect start_run().status() == 200
+      expect start().status() == 200
       for key in ["a", "b", "c"] {
         _ = tasks.sleep(100ms)
         expect deliver(ramp, Batch { good: 1 }, key).status() == 201

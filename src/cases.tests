@@ -6,7 +6,7 @@ import ./filling { Batch }
 import ./scene {
   add_account, add_backer, add_collector, amount, close, correct, deliver, flap, hand_over,
   is_refused, offer_to_three, packed, pay, pledge, ramp, record, refund, restorer, set_address,
-  ship, start_run, start_with, void, void_parcel, want, with_server,
+  ship, start, start_with, void, void_parcel, want, with_server,
 }
 
 with scenarios
@@ -43,7 +43,7 @@ test "an order whose ramp is left out is billed for its flaps, and only those ar
 test "a lapsed pledge stays lapsed through a cancel, and takes no late payment" {
   with_server(() => {
     (_, di) = (offer_to_three(), add_collector("di"))
-    expect pledge(di, [want(ramp, 1, 100)]).status() == 201 and start_run().status() == 200
+    expect pledge(di, [want(ramp, 1, 100)]).status() == 201 and start().status() == 200
     expect record("deposit", 4, 20).status() == 200
     expect restorer().post("/runs/1/cancel", "").status() == 200
 
@@ -81,7 +81,7 @@ test "a key only stops a repeat by the restorer who sent it" {
 
 test "late payments on an order that was closed and handed over are owed to its new collector" {
   with_server(() => {
-    _ = (offer_to_three(), add_collector("di"), start_run())
+    _ = (offer_to_three(), add_collector("di"), start())
     _ = (deliver(ramp, Batch { good: 2 }, key: "a"), deliver(flap, Batch { good: 1 }, key: "b"))
     expect close().status() == 200 and amount(2, "total") == 90
     expect hand_over(2, di_id).status() == 200
@@ -102,7 +102,7 @@ fn filled_ramps() -> List<Int> {
 test "a voided shipment whose piece passes to someone ahead can't be recorded again" {
   with_server(() => {
     (_, _, cy) = offer_to_three()
-    _ = start_run()
+    _ = start()
     _ = (deliver(ramp, Batch { good: 3 }, key: "a"), deliver(ramp, Batch { good: 1 }, key: "b"))
     _ = (pay(3, 70, key: "c"), set_address(3, "3 Elm St", by: cy))
     expect ship(3, [packed(ramp, 1)], key: "d").status() == 201
@@ -116,7 +116,7 @@ test "a voided shipment whose piece passes to someone ahead can't be recorded ag
 test "a shipment is saved under the address and the collector of the moment when it's recorded" {
   with_server(() => {
     ((_, bo, _), di) = (offer_to_three(), add_collector("di"))
-    _ = (start_run(), deliver(ramp, Batch { good: 4 }, key: "a"), pay(2, 140, key: "b"))
+    _ = (start(), deliver(ramp, Batch { good: 4 }, key: "a"), pay(2, 140, key: "b"))
     _ = set_address(2, "Old St", by: bo)
     expect restorer().get("/runs/1/packing").text_at("items.0.address") == "Old St"
     _ = set_address(2, "New St", by: bo)

@@ -8,7 +8,7 @@ import ./filling { Batch }
 import ./main
 import ./scene {
   packed, ship, start_addressed_orders, add_backer, add_run, correct, start_three_orders, deliver,
-  flap, pay, ramp, refund, start_run, void, close, want, with_server,
+  flap, pay, ramp, refund, start, void, close, want, with_server,
 }
 
 with scenarios
@@ -34,7 +34,7 @@ test "the database refuses a write that breaks a rule" {
     _ = add_backer("ann", [want(ramp, 3, 100), want(flap, 2, 20)])
     _ = add_backer("bo", [want(ramp, 2, 100, set_number: 1), want(flap, 1, 20, set_number: 1)])
     _ = add_backer("cy", [want(ramp, 1, 60)])
-    _ = (start_run(), deliver(ramp, Batch { good: 1 }, key: "a"))
+    _ = (start(), deliver(ramp, Batch { good: 1 }, key: "a"))
 
     expect_broken("within_top_price", ["update line set unit_price = 70 where pledge_id = 3"])
     expect_broken("one_price_for_all", ["update line set unit_price = 50 where pledge_id = 3"])
@@ -78,7 +78,7 @@ test "the database ties orders to deposits, lines to runs, and counts to batches
     _ = (add_run(), add_run())
     _ = add_backer("ann", [want(ramp, 3, 100)])
     _ = add_backer("bo", [want(ramp, 1, 60)])
-    _ = (start_run(), deliver(ramp, Batch { good: 1, rejected: 1 }, key: "a"))
+    _ = (start(), deliver(ramp, Batch { good: 1, rejected: 1 }, key: "a"))
     expect pay(1, 10, key: "b").status() == 200 and refund(2, 12, key: "refund").status() == 200
 
     expect_broken("orders_have_their_deposits", ["update pledge set deposit = 0 where id = 1"])

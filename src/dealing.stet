@@ -198,7 +198,7 @@ spec fn is_dealt(
 }
 
 // Returns the order as the close leaves it. `lines` are its own, as they were dealt.
-pub fn settle(order: Pledge, lines: [CommittedLine]) -> Pledge {
+pub fn order_after_close(order: Pledge, lines: [CommittedLine]) -> Pledge {
   // It's billed for the pieces that it gets, and for no others.
   claim result.funds.total is some(total)
     and total.units == lines.sum(line => line.filled * line.unit_price.units)

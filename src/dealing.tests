@@ -67,8 +67,8 @@ test "an order is billed for its pieces, and is owed the rest that it hasn't had
   funds.refund(20)
   order = Pledge { id: 1, run_id: 1, collector_id: 1, status: :ordered, funds }
 
-  some_filled = settle(order, [CommittedLine { ..line(ramp, 3), filled: 1 }])
+  some_filled = order_after_close(order, [CommittedLine { ..line(ramp, 3), filled: 1 }])
   expect some_filled.status == :ordered and some_filled.funds.statement().refund_due == 20
-  none_filled = settle(order, [line(ramp, 3)])
+  none_filled = order_after_close(order, [line(ramp, 3)])
   expect none_filled.status == :canceled and none_filled.funds.statement().refund_due == 30
 }

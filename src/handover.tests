@@ -4,7 +4,7 @@ import server/scenarios { TestClient }
 import ./filling { Batch }
 import ./scene {
   hand_over, add_collector, amount, close, deliver, is_refused, offer_to_three, packed, pay, ramp,
-  restorer, set_address, ship, start_run, void_parcel, with_server,
+  restorer, set_address, ship, start, void_parcel, with_server,
 }
 
 with scenarios
@@ -23,9 +23,9 @@ fn gather() -> People {
   People { ann, bo, cy, di: add_collector("di") }
 }
 
-fn start() -> People {
+fn gather_and_start() -> People {
   people = gather()
-  expect start_run().status() == 200
+  expect start().status() == 200
   people
 }
 
@@ -46,7 +46,7 @@ const one_ramp = [packed(ramp, 1)]
 
 test "an order goes to its new collector, with its place in line and its money" {
   with_server(() => {
-    People { bo, cy, di, .. } = start()
+    People { bo, cy, di, .. } = gather_and_start()
     (order, report) = (bo.get("/pledges/2"), outstanding())
 
     handed = hand_over(2, di_id)
@@ -77,7 +77,7 @@ test "an order goes to its new collector, with its place in line and its money" 
 
 test "an order's pieces and payments go with it, and its new collector is sent them" {
   with_server(() => {
-    di = start().di
+    di = gather_and_start().di
     _ = (deliver(ramp, Batch { good: 2 }, key: "a"), pay(2, 50, key: "b"))
     expect hand_over(2, di_id).status() == 200
 
@@ -97,7 +97,7 @@ test "an order's pieces and payments go with it, and its new collector is sent t
 
 test "a collector can have two orders in a run, each at its own place, and hand one back" {
   with_server(() => {
-    People { ann, bo, cy, .. } = start()
+    People { ann, bo, cy, .. } = gather_and_start()
     expect hand_over(3, ann_id).status() == 200 and pledge_ids(ann) == [1, 3]
     expect [1, 3].map(id => ann.get("/pledges/{id}").json_at("money.total")) == ["100.00", "90.00"]
     expect place(ann, 1) == (1, 0) and place(ann, 3) == (3, 3)
@@ -113,7 +113,7 @@ test "a collector can have two orders in a run, each at its own place, and hand 
 
 test "a refund that falls due later is the new collector's" {
   with_server(() => {
-    _ = (start(), hand_over(2, di_id))
+    _ = (gather_and_start(), hand_over(2, di_id))
     expect restorer().post("/runs/1/cancel", "").status() == 200
     report = outstanding()
     owed = List.filled_by(report.int_at("balances.size"), i => {
@@ -128,7 +128,7 @@ test "a refund that falls due later is the new collector's" {
 
 test "an order in a closed run can be handed over, but not one that the close canceled" {
   with_server(() => {
-    di = start().di
+    di = gather_and_start().di
     _ = (deliver(ramp, Batch { good: 2 }, key: "a"), close())
     expect hand_over(2, di_id).status() == 200
     shown = di.get("/pledges/2")
@@ -148,7 +148,7 @@ test "only the restorer hands over, and only an order, to an account that exists
         expect refusal.status() == 400 and refusal.text_at("code") == "unknown_account"
       }
 
-      _ = start_run()
+      _ = start()
     }
 
     expect [bo, di].map(by => hand_over(2, di_id, by).status()) == [403, 403]
@@ -162,7 +162,7 @@ test "only the restorer hands over, and only an order, to an account that exists
 
 test "a collector's address and shipments don't go with their order" {
   with_server(() => {
-    People { bo, di, .. } = start()
+    People { bo, di, .. } = gather_and_start()
     _ = (deliver(ramp, Batch { good: 4 }, key: "a"), pay(2, 140, key: "b"))
     _ = set_address(2, "Bo's house", by: bo)
     to_bo = ship(2, one_ramp, key: "c", tracking: "1Z999")
@@ -193,7 +193,7 @@ test "a collector's address and shipments don't go with their order" {
 
 test "two handovers and a payment that come at once are all taken, and leave one collector" {
   with_server(() => {
-    People { bo, cy, di, .. } = start()
+    People { bo, cy, di, .. } = gather_and_start()
     statuses = simulate(only: [], () => tasks.map_index(3, i => match i {
       0 => hand_over(2, di_id).status()
       1 => hand_over(2, cy_id).status()
@@ -208,7 +208,7 @@ test "two handovers and a payment that come at once are all taken, and leave one
 
 test "an address or a shipment that races a handover is never left with the new collector" {
   with_server(() => {
-    People { bo, di, .. } = start()
+    People { bo, di, .. } = gather_and_start()
     _ = (deliver(ramp, Batch { good: 4 }, key: "a"), pay(2, 140, key: "b"))
     _ = set_address(2, "Bo's house", by: bo)
     replies = simulate(only: [], () => tasks.map_index(3, i => match i {
@@ -227,7 +227,7 @@ test "an address or a shipment that races a handover is never left with the new 
 
 test "a handover that races a cancel is wholly before it or refused" {
   with_server(() => {
-    _ = start()
+    _ = gather_and_start()
     replies = simulate(only: [], () => tasks.map_index(2, i => {
       if i == 0 { hand_over(2, di_id) } else { restorer().post("/runs/1/cancel", "") }
     }))
@@ -241,7 +241,7 @@ test "a handover that races a cancel is wholly before it or refused" {
 
 test "a request from before a handover does nothing if it's repeated under its key afterward" {
   with_server(() => {
-    People { bo, di, .. } = start()
+    People { bo, di, .. } = gather_and_start()
     _ = deliver(ramp, Batch { good: 4 }, key: "a")
     keyed_bo = bo.with_header("idempotency-key", "b")
     keyed_restorer = restorer().with_header("idempotency-key", "c")
@@ -269,7 +269,7 @@ test "a request from before a handover does nothing if it's repeated under its k
 test "whatever fails, an order has one collector, and only the first has the first's address" {
   set_time_limit(5m)
   with_server(() => {
-    People { bo, di, .. } = start()
+    People { bo, di, .. } = gather_and_start()
     _ = set_address(2, "Bo's house", by: bo)
     reply = simulate(() => hand_over(2, di_id))
     shown = restorer().get("/pledges/2")

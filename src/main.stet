@@ -13,18 +13,22 @@ import ./accounts
 import ./database
 import ./report
 import ./batches
+import ./canceling
 import ./closing
 import ./handover
 import ./payments
 import ./pledges
 import ./runs
 import ./shipping
+import ./starting
 
 fn add_routes(edit router: http.Router<Text>) {
   accounts.add_routes(edit router)
   runs.add_routes(edit router)
   pledges.add_routes(edit router)
   payments.add_routes(edit router)
+  starting.add_routes(edit router)
+  canceling.add_routes(edit router)
   closing.add_routes(edit router)
   batches.add_routes(edit router)
   shipping.add_routes(edit router)

@@ -3,7 +3,7 @@ import tasks
 import server/scenarios
 import ./filling { Batch }
 import ./scene {
-  add_backer, add_collector, pay, restorer, start_run, add_run, amount, is_refused, pledge, ramp,
+  add_backer, add_collector, pay, restorer, start, add_run, amount, is_refused, pledge, ramp,
   record, refund, want, correct, deliver, flap, offer_to_three, start_three_orders, with_server,
 }
 
@@ -46,7 +46,7 @@ test "a balance is paid in parts once the run has started, and never overpaid" {
   with_server(() => {
     _ = (add_run(), add_backer("ann", [want(ramp, 3, 100)]))
     expect is_refused(pay(1, 10, key: "early"), "wrong_amount")
-    _ = start_run()
+    _ = start()
     expect record("payments", 1, 10).status() == 400  // It has no key.
     expect pay(1, 10, key: "a").json_at("money.balance_due") == "200.00"
 
@@ -59,7 +59,7 @@ test "a balance is paid in parts once the run has started, and never overpaid" {
 
 test "whatever fails, a payment that's sent again is counted once" {
   with_server(() => {
-    _ = (add_run(), add_backer("ann", [want(ramp, 3, 100)]), start_run())
+    _ = (add_run(), add_backer("ann", [want(ramp, 3, 100)]), start())
     _ = simulate(() => pay(1, 10, key: "a"))
     expect pay(1, 10, key: "a").status() == 200
     expect amount(1, "balance_due") == 200
@@ -69,7 +69,7 @@ test "whatever fails, a payment that's sent again is counted once" {
 test "a refund that's sent again after a cancel doesn't pass for a second one" {
   with_server(() => {
     // Ann's deposit of 540 is twice her order, so she's owed 270 at the start and 270 at a cancel.
-    _ = (add_run(deposit_percent: 100), add_backer("ann", [want(ramp, 3, 180)]), start_run())
+    _ = (add_run(deposit_percent: 100), add_backer("ann", [want(ramp, 3, 180)]), start())
     client = if each(true, false) {
       restorer().with_header("idempotency-key", "a")
     } else {
@@ -133,7 +133,7 @@ test "the largest balance can be paid again after it's corrected" {
     parts = List.filled_by(20, i => "\{\"name\":\"{i}\",{tiers}\}").join(",")
     _ = restorer().post("/runs", `{"title":"Gold","deposit_percent":0,"parts":[` + parts + "]}")
     _ = pledge(add_collector("ann"), List.filled_by(20, i => want(i + 1, 1000, 100_000)))
-    _ = start_run()
+    _ = start()
     for i in 0..2 {
       expect pay(1, 2_000_000_000, key: "pay {i}").status() == 200
       expect correct(1, 2_000_000_000, key: "correct {i}").status() == 200
@@ -161,7 +161,7 @@ test "a deposit is taken back whole, and can then be recorded again, until it's 
 
     expect record("deposit", 2, 40).status() == 200
     expect amount(2, "received") == 40 and amount(2, "corrected") == 40
-    started = start_run()
+    started = start()
     expect started.int_at("parts.0.run_size") == 4 and started.int_at("parts.1.run_size") == 1
     expect amount(2, "balance_due") == 140
     expect is_refused(correct(2, 40, key: "d"), "wrong_amount")
@@ -172,7 +172,7 @@ test "a deposit that was taken back isn't ordered on, or owed back" {
   with_server(() => {
     _ = offer_to_three()
     expect correct(3, 20, key: "a").status() == 200
-    started = start_run()
+    started = start()
     expect started.int_at("parts.0.run_size") == 3 and started.int_at("parts.1.run_size") == 1
     expect restorer().get("/pledges/3").text_at("status") == "lapsed"
     expect amount(3, "refund_due") == 0
@@ -270,7 +270,7 @@ test "a late payment may reach the whole pledge at its top prices, if it was cut
     _ = (add_run(), add_backer("ann", [want(ramp, 3, 100), want(flap, 1, 20)]))
     _ = add_backer("bo", [want(ramp, 1, 70)])
     _ = add_backer("cy", [want(ramp, 1, 100)]).post("/pledges/3/withdraw", "")
-    _ = (pledge(add_collector("di"), [want(ramp, 1, 100)]), start_run(), record("deposit", 4, 20))
+    _ = (pledge(add_collector("di"), [want(ramp, 1, 100)]), start(), record("deposit", 4, 20))
     _ = deliver(ramp, Batch { good: 3 }, key: "a")
     expect scene.close().status() == 200
     for id in 2..=4 { expect is_refused(pay(id, 0.01, key: "b"), "wrong_amount") }
@@ -296,7 +296,7 @@ test "a canceled pledge takes no payment while its deposit hasn't come, or has b
 test "after a refund, a correction still can't reach into an order's deposit" {
   with_server(() => {
     // Ann's deposit of 540 is twice her order, and the close then leaves her one ramp.
-    _ = (add_run(deposit_percent: 100), add_backer("ann", [want(ramp, 3, 180)]), start_run())
+    _ = (add_run(deposit_percent: 100), add_backer("ann", [want(ramp, 3, 180)]), start())
     _ = (refund(1, 270, key: "a"), deliver(ramp, Batch { good: 1 }, key: "b"), scene.close())
     expect is_refused(correct(1, 180, key: "c"), "wrong_amount")
     expect is_refused(correct(1, 180.01, key: "d"), "already_refunded")

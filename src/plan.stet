@@ -66,9 +66,11 @@ pub fn Plan.buyers_of(self, part_id: Int) -> List<Int> {
 }
 
 // Returns each of the waiting pledges as the start would leave it.
-pub fn Plan.settled(self) -> List<Pledge> {
+pub fn Plan.pledges_after_start(self) -> List<Pledge> {
   claim result.size == @waiting.size
-  claim every at, pledge in @waiting { result[at] == settle(pledge, @decision, @lines_of(pledge)) }
+  claim every at, pledge in @waiting {
+    result[at] == pledge_after_start(pledge, @decision, @lines_of(pledge))
+  }
 
   // Nobody is billed more than their own lines come to at their top prices.
   claim every at, pledge in @waiting {
@@ -78,7 +80,9 @@ pub fn Plan.settled(self) -> List<Pledge> {
 
   // A pledge whose deposit hasn't come has no lines here.
   lines_by_pledge = @lines.group_by(line => line.pledge_id)
-  @waiting.map(pledge => settle(pledge, @decision, lines_by_pledge.get(pledge.id) else []))
+  @waiting.map(
+    pledge => pledge_after_start(pledge, @decision, lines_by_pledge.get(pledge.id) else [])
+  )
 }
 
 spec fn Plan.lines_of(self, pledge: Pledge) -> [PledgedLine] {
@@ -86,7 +90,7 @@ spec fn Plan.lines_of(self, pledge: Pledge) -> [PledgedLine] {
 }
 
 // `lines` are the pledge's own.
-fn settle(pledge: Pledge, decided: Decision, lines: [PledgedLine]) -> Pledge {
+fn pledge_after_start(pledge: Pledge, decided: Decision, lines: [PledgedLine]) -> Pledge {
   require pledge.funds.total is none
 
   claim result.status

@@ -24,7 +24,7 @@ test "pledges and lines are matched by their ids, in whatever order they come" {
   plan = Plan(quotes(), waiting, [ramps(7, 3, 90), ramps(4, 5, 100), ramps(9, 1, 89.99)])
   expect plan.buyers_of(ramp) == [7] and plan.forecast_of(ramp).pledged == 4
 
-  settled = plan.settled()
+  settled = plan.pledges_after_start()
   expect settled.map(pledge => pledge.status) == [:left_out, :lapsed, :ordered]
   expect settled.map(pledge => pledge.funds.statement().applied) == [0, 0, 270]
   expect settled.map(pledge => pledge.funds.statement().refund_due) == [50, 0, 130]

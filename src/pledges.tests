@@ -3,7 +3,7 @@ import tasks
 import server/scenarios
 import ./filling { Batch }
 import ./scene {
-  add_backer, add_collector, deliver, start_run, add_run, flap, is_refused, pledge, ramp, restorer,
+  add_backer, add_collector, deliver, start, add_run, flap, is_refused, pledge, ramp, restorer,
   set_address, want, with_server,
 }
 
@@ -40,7 +40,7 @@ test "the dearest pledge that the limits allow can be ordered" {
     parts = List.filled_by(max_parts, i => "\{\"name\":\"{i}\",{tiers}}").join(",")
     _ = restorer().post("/runs", `{"title":"Gold","deposit_percent":100,"parts":[` + parts + "]}")
     ann = add_backer("ann", List.filled_by(max_parts, i => want(i + 1, 1000, 100_000)))
-    expect start_run().status() == 200
+    expect start().status() == 200
     expect ann.get("/pledges/1").json_at("money.applied") == "2000000000.00"
   })
 }
@@ -85,7 +85,7 @@ test "top prices are checked after the run and the parts, and before the room fo
     (ann, _, _) = scene.offer_to_three()
     expect is_bad(pledge(ann, [want(ramp, 1, 9), want(3, 1, 20)]), "unknown_part")
     expect is_bad(pledge(ann, [want(ramp, 1, 90), want(flap, 1, 9.99)]), "below_every_tier")
-    expect start_run().status() == 200
+    expect start().status() == 200
     expect is_refused(pledge(ann, [want(ramp, 1, 9)]), "not_open")
   })
 }
@@ -132,7 +132,7 @@ test "a collector moves up as those ahead withdraw, are left out and are filled"
     _ = ann.post("/pledges/1/withdraw", "")
     expect place_of(ann, 1) is none and place_of(di, 4) == some((3, 6))
 
-    _ = start_run()
+    _ = start()
     expect place_of(bo, 2) is none and place_of(di, 4) == some((2, 4))
 
     _ = deliver(ramp, Batch { good: 3, rejected: 1 }, key: "a")

@@ -6,8 +6,8 @@ import server/two_worlds
 import ./filling { Batch }
 import ./money { Money }
 import ./scene {
-  add_backer, add_collector, add_run, amount, deliver, flap, pledge, ramp, record, restorer, packed,
-  set_address, ship, start_run, want, with_server,
+  add_backer, add_collector, add_run, amount, deliver, flap, packed, pledge, ramp, record,
+  set_address, ship, start, want, with_server,
 }
 
 with scenarios
@@ -77,7 +77,7 @@ test "after the start, others can't tell one top price from another that ends th
     pay_anns_deposit()
     expect pledge(cy, [want(ramp, 1, 90)]).int_at("id") == 3
       and record("deposit", 3, 18).status() == 200
-    expect start_run().int_at("parts.0.run_size") == if is_ordered { 7 } else { 4 }
+    expect start().int_at("parts.0.run_size") == if is_ordered { 7 } else { 4 }
     expect deliver(ramp, Batch { good: 3, rejected: 1 }, key: "a").status() == 201
     expect cy.get("/pledges/3").int_at("lines.0.place.pieces_ahead")
       == if is_ordered { 3 } else { 0 }
@@ -92,7 +92,7 @@ test "nothing that a collector is told depends on another's address or tracking"
   two_worlds.run(with_server, worlds => {
     _ = add_run(deposit_percent: 100)
     (ann, bo) = (add_backer("ann", [want(ramp, 2, 90)]), add_backer("bo", [want(ramp, 1, 90)]))
-    _ = (start_run(), deliver(ramp, Batch { good: 3 }, key: "a"), set_address(2, "Bo's house"))
+    _ = (start(), deliver(ramp, Batch { good: 3 }, key: "a"), set_address(2, "Bo's house"))
     _ = worlds.secretly_either(
       owner: ann,
       outsiders: [bo, anonymous()],
@@ -113,7 +113,7 @@ test "nothing that an order's new collector is told depends on the last one's ad
   two_worlds.run(with_server, worlds => {
     _ = add_run(deposit_percent: 100)
     (ann, bo) = (add_backer("ann", [want(ramp, 3, 90)]), add_collector("bo"))
-    _ = (start_run(), deliver(ramp, Batch { good: 3 }, key: "a"))
+    _ = (start(), deliver(ramp, Batch { good: 3 }, key: "a"))
     _ = worlds.secretly_either(
       owner: ann,
       outsiders: [bo],

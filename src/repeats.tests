@@ -6,7 +6,7 @@ import server/scenarios { TestClient }
 import ./filling { Batch }
 import ./money { Money }
 import ./scene {
-  add_collector, add_run, amount, pledge, ramp, restorer, start_run, want, with_server,
+  add_collector, add_run, amount, pledge, ramp, record, restorer, start, want, with_server,
 }
 
 with scenarios
@@ -60,7 +60,7 @@ test "no deposit, payment, correction, refund, batch, shipment or void is counte
     if ending == :withdrawn {
       expect ann.post("/pledges/1/withdraw", "").status() == 200
     } else {
-      expect start_run().status() == 200
+      expect start().status() == 200
       books.transfer("refunds", amount(1, "refund_due"))
       payment = amount(1, "balance_due").div(2, :down)
       books.transfer("payments", payment)

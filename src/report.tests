@@ -2,7 +2,7 @@ import keys
 import server/scenarios
 import ./filling { Batch }
 import ./scene {
-  add_backer, add_collector, add_run, deliver, pay, pledge, ramp, refund, restorer, start_run, want,
+  add_backer, add_collector, add_run, deliver, pay, pledge, ramp, refund, restorer, start, want,
   with_server,
 }
 
@@ -23,7 +23,7 @@ test "the restorer sees what's outstanding until everything is settled" {
     expect outstanding("balances")
       == `[{"pledge_id":3,"collector":"cy","deposit_due":20.00,"balance_due":0.00,"refund_due":0.00}]`
 
-    _ = (start_run(), deliver(ramp, Batch { good: 1, rejected: 1 }, key: "a"))
+    _ = (start(), deliver(ramp, Batch { good: 1, rejected: 1 }, key: "a"))
     expect outstanding("parts.0")
       == `{"part_id":1,"name":"Ramp","run_size":3,"good":1,"rejected":1,"to_come":2,"remakes":1,"spare":0,"shipped":0}`
     expect outstanding("balances.0.balance_due") == "210.00"

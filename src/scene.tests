@@ -99,6 +99,10 @@ pub fn amount(pledge_id: Int, field: Str) -> Money {
   Money.read(text) else panic("it's an amount")
 }
 
+pub fn status_of(pledge_id: Int) -> Text {
+  restorer().get("/pledges/{pledge_id}").text_at("status")
+}
+
 // Adds a collector who pledges and pays the deposit.
 pub fn add_backer(name: Str, lines: [Want], run_id: Int = 1) -> TestClient {
   collector = add_collector(name)
@@ -107,7 +111,7 @@ pub fn add_backer(name: Str, lines: [Want], run_id: Int = 1) -> TestClient {
   collector
 }
 
-pub fn start_run(id: Int = 1) -> Reply { restorer().post("/runs/{id}/start", "") }
+pub fn start(id: Int = 1) -> Reply { restorer().post("/runs/{id}/start", "") }
 
 pub fn start_with(run_sizes: Str, id: Int = 1) -> Reply {
   restorer().post("/runs/{id}/start?run_sizes={run_sizes}", "")
@@ -128,7 +132,7 @@ pub fn offer_to_three() -> (TestClient, TestClient, TestClient) {
 // Starts that run, of four ramps and one flap, and returns Ann.
 pub fn start_three_orders() -> TestClient {
   (ann, _, _) = offer_to_three()
-  expect start_run().status() == 200
+  expect start().status() == 200
   expect [1, 2, 3].map(id => amount(id, "total")) == [100, 180, 90]
   ann
 }
@@ -143,6 +147,7 @@ pub fn void(part_id: Int, batch_id: Int) -> Reply {
   restorer().post("/parts/{part_id}/batches/{batch_id}/void", "")
 }
 
+pub fn cancel(id: Int = 1) -> Reply { restorer().post("/runs/{id}/cancel", "") }
 pub fn close(id: Int = 1) -> Reply { restorer().post("/runs/{id}/close", "") }
 
 pub fn set_address(pledge_id: Int, address: Str, by: TestClient = restorer()) -> Reply {
