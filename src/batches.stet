@@ -9,7 +9,8 @@ import server/verbs { Verbs }
 import ./access { Locked, Part }
 import ./filling { Batch, Need, Pieces }
 import ./orders { is_committed }
-import ./runs { Paging }
+import ./paging { Paging }
+import ./runs
 
 pub fn add_routes(edit router: http.Router<Text>) {
   // Two batches may be alike, so only a key can tell a retry from a second one.

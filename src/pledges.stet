@@ -8,14 +8,15 @@ import server/http { Created, MaybeStaff, SignedIn }
 import server/row
 import server/row_ids { Id }
 import server/verbs { Verbs }
+import ./access { Ahead, Pledges }
 import ./decision { Quantity }
 import ./funds { Funds, Statement, is_share }
 import ./money { Amount, Money, Percent, Price }
 import ./orders { CommittedLine }
 import ./packing
+import ./paging { Paging }
 import ./quote
-import ./access { Ahead, Pledges }
-import ./runs { Paging, max_parts }
+import ./runs { max_parts }
 
 pub fn add_routes(edit router: http.Router<Text>) {
   router.change("POST /runs/:run_id/pledges", add_pledge)

@@ -4,13 +4,13 @@ import error
 import json { Json }
 import server/db { Page, Tx }
 import server/http { Created, SignedIn, Staff }
-import server/owned
 import server/row
 import server/row_ids { Id }
 import server/verbs { Verbs }
 import ./access { Part, PartTier, Parts, Run, RunStatus, Runs }
 import ./decision { Quotes }
 import ./money { Percent, Price }
+import ./paging { Paging }
 import ./quote { Quote, Tier }
 
 pub fn add_routes(edit router: http.Router<Text>) {
@@ -20,9 +20,6 @@ pub fn add_routes(edit router: http.Router<Text>) {
 }
 
 pub const max_parts = 20
-
-// Reads a list's `after` and `limit` from the query string.
-pub type Paging = owned.Wanted<100>
 
 type Name = Text
   where 1 <= it.char_count() <= 200 and not it.is_blank(), "must have 1 to 200 characters"

@@ -14,8 +14,9 @@ import ./batches
 import ./money { Money }
 import ./orders { CommittedLine, is_committed }
 import ./packing { Count, Refusal }
+import ./paging { Paging }
 import ./pledges { AddressedPledge, Pledge }
-import ./runs { Paging }
+import ./runs
 
 pub fn add_routes(edit router: http.Router<Text>) {
   router.query("GET /runs/:id/packing", list_packing)
