@@ -9,8 +9,9 @@ import ./filling { Batch, Pieces }
 import ./model { Model, Step }
 import ./money { Money }
 import ./scene {
-  Packed, Want, add_collector, add_run, correct, deliver, pay, pledge, record, refund, restorer,
-  start, void, want, with_server,
+  Packed, Want, add_collector, add_run, amount, cancel, close, correct, deliver, deposit, hand_over,
+  packed, pay, pledge, refund, restorer, set_address, ship, start, start_with, void_batch,
+  void_shipment, want, with_server, withdraw,
 }
 
 with scenarios
@@ -80,7 +81,7 @@ fn draw_batch(edit rng: Rng) -> Batch {
 
 // This is usually all that the pledge has ready, or else some other pieces.
 fn draw_parcel(edit rng: Rng, state: Model, chosen: model.Pledge) -> List<Packed> {
-  ready = state.lines_of(chosen.id).map(line => scene.packed(line.want.part_id, state.ready(line)))
+  ready = state.lines_of(chosen.id).map(line => packed(line.want.part_id, state.ready(line)))
   if ready.any(one => one.quantity > 0) and rng.chance(0.6) {
     return ready.filter(one => one.quantity > 0)
   }
@@ -88,27 +89,27 @@ fn draw_parcel(edit rng: Rng, state: Model, chosen: model.Pledge) -> List<Packed
   var parts = model.parts_of(chosen.run_id)
   rng.shuffle(edit parts)
   if rng.chance(0.7) { parts.truncate(1) }
-  parts.map(part_id => scene.packed(part_id, one_of(edit rng, [1, 1, 1, 2, 3])))
+  parts.map(part_id => packed(part_id, one_of(edit rng, [1, 1, 1, 2, 3])))
 }
 
 // The odds of each kind of step. Any can come at any time, but those that take a run further are
 // likelier. The last column is for histories that are mostly about shipments.
-table Kind    | while_open: F64 | afterward: F64 | while_shipping: F64 {
-  pledge      | 30              | 2              | 0
-  withdraw    | 5               | 2              | 0
-  deposit     | 40              | 8              | 0
-  pay         | 2               | 20             | 20
-  refund      | 5               | 18             | 2
-  correct     | 8               | 12             | 4
-  start       | 16              | 2              | 0
-  cancel      | 1               | 6              | 0
-  close       | 1               | 8              | 0
-  deliver     | 2               | 40             | 20
-  void        | 0               | 12             | 20
-  address     | 4               | 8              | 3
-  ship        | 1               | 15             | 40
-  void_parcel | 0               | 5              | 8
-  hand_over   | 1               | 10             | 12
+table Kind      | while_open: F64 | afterward: F64 | while_shipping: F64 {
+  pledge        | 30              | 2              | 0
+  withdraw      | 5               | 2              | 0
+  deposit       | 40              | 8              | 0
+  pay           | 2               | 20             | 20
+  refund        | 5               | 18             | 2
+  correct       | 8               | 12             | 4
+  start         | 16              | 2              | 0
+  cancel        | 1               | 6              | 0
+  close         | 1               | 8              | 0
+  deliver       | 2               | 40             | 20
+  void_batch    | 0               | 12             | 20
+  address       | 4               | 8              | 3
+  ship          | 1               | 15             | 40
+  void_shipment | 0               | 5              | 8
+  hand_over     | 1               | 10             | 12
 }
 
 fn draw_step(edit rng: Rng, state: Model, run_id: Int, is_shipping: Bool = false) -> Step {
@@ -154,17 +155,17 @@ fn draw_step(edit rng: Rng, state: Model, run_id: Int, is_shipping: Bool = false
     :cancel => :cancel(run_id)
     :close => :close(run_id)
     :deliver => :deliver(one_of(edit rng, model.parts_of(run_id)), draw_batch(edit rng))
-    :void => {
+    :void_batch => {
       batches = state.batches.filter(one => model.run_of(one.part_id) == run_id)
       if batches.is_empty() { return draw_step(edit rng, state, run_id, is_shipping) }
-      :void(one_of(edit rng, batches).id)
+      :void_batch(one_of(edit rng, batches).id)
     }
     :address => :address(chosen.id, "{rng.below(100)} Elm St")
     :ship => :ship(chosen.id, draw_parcel(edit rng, state, chosen))
-    :void_parcel => {
+    :void_shipment => {
       shipments = state.shipments.filter(one => state.pledges[one.pledge_id - 1].run_id == run_id)
       if shipments.is_empty() { return draw_step(edit rng, state, run_id, is_shipping) }
-      :void_parcel(one_of(edit rng, shipments).id)
+      :void_shipment(one_of(edit rng, shipments).id)
     }
     :hand_over => :hand_over(chosen.id, rng.below(collector_count))
   }
@@ -173,23 +174,23 @@ fn draw_step(edit rng: Rng, state: Model, run_id: Int, is_shipping: Bool = false
 fn send(step: Step, state: Model, collectors: [TestClient], key: Str) -> Reply {
   match step {
     :pledge(collector, run_id, wants) => pledge(collectors[collector], wants, run_id)
-    :withdraw(id) => collectors[state.pledges[id - 1].collector].post("/pledges/{id}/withdraw", "")
-    :deposit(id, amount) => record("deposit", id, amount)
+    :withdraw(id) => withdraw(id, by: collectors[state.pledges[id - 1].collector])
+    :deposit(id, amount) => deposit(id, amount)
     :pay(id, amount) => pay(id, amount, key)
     :refund(id, amount) => refund(id, amount, key)
     :correct(id, amount) => correct(id, amount, key)
     :start(run_id, none) => start(run_id)
-    :start(run_id, some(sizes)) => scene.start_with(sizes.map(size => "{size}").join(","), run_id)
-    :cancel(run_id) => restorer().post("/runs/{run_id}/cancel", "")
-    :close(run_id) => scene.close(run_id)
+    :start(run_id, some(sizes)) => start_with(sizes.map(size => "{size}").join(","), run_id)
+    :cancel(run_id) => cancel(run_id)
+    :close(run_id) => close(run_id)
     :deliver(part_id, batch) => deliver(part_id, batch, key)
-    :void(batch_id) => void(state.batches[batch_id - 1].part_id, batch_id)
+    :void_batch(batch_id) => void_batch(state.batches[batch_id - 1].part_id, batch_id)
     :address(id, address) =>
-      scene.set_address(id, address, by: collectors[state.pledges[id - 1].collector])
-    :ship(id, lines) => scene.ship(id, lines, key)
-    :void_parcel(shipment_id) =>
-      scene.void_parcel(state.shipments[shipment_id - 1].pledge_id, shipment_id)
-    :hand_over(id, collector) => scene.hand_over(id, account_of(collector))
+      set_address(id, address, by: collectors[state.pledges[id - 1].collector])
+    :ship(id, lines) => ship(id, lines, key)
+    :void_shipment(shipment_id) =>
+      void_shipment(state.shipments[shipment_id - 1].pledge_id, shipment_id)
+    :hand_over(id, collector) => hand_over(id, account_of(collector))
   }
 }
 
@@ -351,7 +352,7 @@ test "they agree on runs that ship before a batch is voided, and before and afte
       part_id = history.state.batches[batch_id - 1].part_id
       good = Pieces(history.state.shipped_of(part_id) + rng.below(4))
       history.play(1, :deliver(part_id, Batch { good, rejected: 1 }))
-      history.play(1, :void(batch_id))
+      history.play(1, :void_batch(batch_id))
     }
 
     close_at = rng.below(25)
@@ -379,16 +380,16 @@ test "a balance that was due is taken after any cancel or close, and then they s
       }
 
       ids = history.state.pledges.filter(one => one.run_id == run_id).map(one => one.id)
-      in_the_post = ids.map(id => (id, scene.amount(id, "balance_due")))
+      in_the_post = ids.map(id => (id, amount(id, "balance_due")))
       history.play(run_id, if run_id == 1 { :cancel(run_id) } else { :close(run_id) })
       for (id, sent) in in_the_post {
         if sent == 0 { continue }
-        owed_back = scene.amount(id, "refund_due")
+        owed_back = amount(id, "refund_due")
         if owed_back > 0 and rng.chance(0.5) { history.play(run_id, :refund(id, owed_back)) }
 
-        before = scene.amount(id, "received")
+        before = amount(id, "received")
         history.play(run_id, :pay(id, sent))
-        expect scene.amount(id, "received") == before + sent
+        expect amount(id, "received") == before + sent
       }
 
       for _ in 0..12 {

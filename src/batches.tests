@@ -2,8 +2,8 @@ import keys
 import tasks
 import server/scenarios
 import ./scene {
-  add_backer, add_collector, pledge, add_run, deliver, flap, is_refused, ramp, restorer, start,
-  amount, start_three_orders, void, want, with_server,
+  add_backer, add_collector, add_run, amount, cancel, deliver, flap, is_refused, pledge, ramp,
+  restorer, start, start_three_orders, want, with_server,
 }
 
 with scenarios
@@ -90,10 +90,10 @@ test "after a void, all is as if only the other batches had come" {
     _ = deliver(ramp, Batch { good: 10 }, key: "typo")
     _ = deliver(ramp, Batch { good: 1, is_remake: true }, key: "b")
     expect ann.post("/parts/1/batches/2/void", "").status() == 403
-    voided = void(ramp, 2)
+    voided = scene.void_batch(ramp, 2)
     expect voided.status() == 200 and voided.body == `{"to_come":2,"remakes":1,"spare":0}`
-    expect is_refused(void(ramp, 2), "already_void")
-    expect void(flap, 1).status() == 404 and void(ramp, 4).status() == 404
+    expect is_refused(scene.void_batch(ramp, 2), "already_void")
+    expect scene.void_batch(flap, 1).status() == 404 and scene.void_batch(ramp, 4).status() == 404
 
     // A late retry of the voided batch doesn't bring it back.
     expect deliver(ramp, Batch { good: 10 }, key: "typo").status() == 201
@@ -115,10 +115,10 @@ test "a run can be canceled again once its only good pieces are voided" {
   with_server(() => {
     _ = (start_three_orders(), deliver(ramp, Batch { good: 20 }, key: "typo"))
     _ = deliver(flap, Batch { good: 0, rejected: 1 }, key: "a")
-    expect is_refused(restorer().post("/runs/1/cancel", ""), "already_filling")
-    expect void(ramp, 1).status() == 200 and restorer().post("/runs/1/cancel", "").status() == 200
+    expect is_refused(cancel(), "already_filling")
+    expect scene.void_batch(ramp, 1).status() == 200 and cancel().status() == 200
     expect [1, 2, 3].map(id => amount(id, "refund_due")) == [24, 40, 20]
-    expect is_refused(void(flap, 2), "not_started")
+    expect is_refused(scene.void_batch(flap, 2), "not_started")
   })
 }
 
@@ -130,7 +130,7 @@ test "two voids of a batch that race another batch take it out just once" {
       if i == 0 {
         deliver(ramp, Batch { good: 3 }, key: "a").status()
       } else {
-        void(ramp, 1).status()
+        scene.void_batch(ramp, 1).status()
       }
     }))
 

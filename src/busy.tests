@@ -8,8 +8,9 @@ import server/scenarios { Reply, TestClient }
 import server/test_db
 import ./filling { Batch }
 import ./scene {
-  add_backer, add_collector, add_run, correct, deliver, pay, pledge, ramp, record, refund, restorer,
-  packed, set_address, ship, start, void, void_parcel, want, with_server,
+  add_backer, add_collector, add_run, correct, deliver, deposit, hand_over, packed, pay, pledge,
+  ramp, refund, restorer, set_address, ship, start, void_batch, void_shipment, want, with_server,
+  withdraw,
 }
 import ./access
 
@@ -48,12 +49,12 @@ fn take_run_through(collector: TestClient, run: Reply, ending: Str, limit: Durat
   wants = [want(part_id, 3, 100)]
 
   first = taken(limit, () => pledge(collector, wants, run_id)).int_at("id")
-  _ = taken(limit, () => record("deposit", first, 60))
-  _ = taken(limit, () => collector.post("/pledges/{first}/withdraw", ""))
+  _ = taken(limit, () => deposit(first, 60))
+  _ = taken(limit, () => withdraw(first, by: collector))
   _ = taken(limit, () => refund(first, 60, key: "refund {first}"))
 
   id = taken(limit, () => pledge(collector, wants, run_id)).int_at("id")
-  _ = taken(limit, () => record("deposit", id, 60))
+  _ = taken(limit, () => deposit(id, 60))
   _ = taken(limit, () => start(run_id))
   _ = taken(limit, () => pay(id, 10, key: "pay {id}"))
   _ = taken(limit, () => correct(id, 1, key: "correct {id}"))
@@ -61,10 +62,10 @@ fn take_run_through(collector: TestClient, run: Reply, ending: Str, limit: Durat
   _ = taken(limit, () => set_address(id, "1 Elm St", by: collector))
   _ = taken(limit, () => pay(id, 21, key: "first ramp {id}"))
   shipment_id = taken(limit, () => ship(id, [packed(part_id, 1)], key: "ship {id}")).int_at("id")
-  _ = taken(limit, () => void_parcel(id, shipment_id))
-  _ = taken(limit, () => scene.hand_over(id, access.admin_id))
+  _ = taken(limit, () => void_shipment(id, shipment_id))
+  _ = taken(limit, () => hand_over(id, access.admin_id))
   batch_id = restorer().get("/parts/{part_id}/batches").int_at("items.0.id")
-  _ = taken(limit, () => void(part_id, batch_id))
+  _ = taken(limit, () => void_batch(part_id, batch_id))
   _ = taken(limit, () => restorer().post("/runs/{run_id}/{ending}", ""))
 }
 

@@ -4,9 +4,9 @@ import keys
 import server/scenarios
 import ./filling { Batch }
 import ./scene {
-  add_account, add_backer, add_collector, amount, close, correct, deliver, flap, hand_over,
-  is_refused, offer_to_three, packed, pay, pledge, ramp, record, refund, restorer, set_address,
-  ship, start, start_with, void, void_parcel, want, with_server,
+  add_account, add_backer, add_collector, amount, cancel, close, correct, deliver, deposit, flap,
+  hand_over, is_refused, offer_to_three, packed, pay, pledge, ramp, refund, restorer, set_address,
+  ship, start, start_with, void_batch, void_shipment, want, with_server, withdraw,
 }
 
 with scenarios
@@ -20,8 +20,8 @@ test "an order whose ramp is left out is billed for its flaps, and only those ar
     (_, bo, cy) = offer_to_three()
     di = add_backer("di", [want(ramp, 1, 100), want(flap, 2, 20)])
     expect amount(4, "received") == 28
-    expect bo.post("/pledges/2/withdraw", "").status() == 200
-    expect cy.post("/pledges/3/withdraw", "").status() == 200
+    expect withdraw(2, by: bo).status() == 200
+    expect withdraw(3, by: cy).status() == 200
     expect start_with("0,2").status() == 200
     expect deliver(flap, Batch { good: 2 }, key: "a").status() == 201
 
@@ -44,8 +44,8 @@ test "a lapsed pledge stays lapsed through a cancel, and takes no late payment" 
   with_server(() => {
     (_, di) = (offer_to_three(), add_collector("di"))
     expect pledge(di, [want(ramp, 1, 100)]).status() == 201 and start().status() == 200
-    expect record("deposit", 4, 20).status() == 200
-    expect restorer().post("/runs/1/cancel", "").status() == 200
+    expect deposit(4, 20).status() == 200
+    expect cancel().status() == 200
 
     expect di.get("/pledges/4").text_at("status") == "lapsed" and amount(4, "refund_due") == 20
     expect is_refused(pay(4, 1, key: "a"), "wrong_amount")
@@ -57,8 +57,8 @@ test "the admin pledges like anyone else, and can't withdraw another's pledge" {
   with_server(() => {
     _ = offer_to_three()
     expect pledge(restorer(), [want(flap, 1, 20)]).status() == 201
-    expect record("deposit", 4, 4).status() == 200
-    expect restorer().post("/pledges/2/withdraw", "").status() == 404
+    expect deposit(4, 4).status() == 200
+    expect withdraw(2, by: restorer()).status() == 404
 
     expect start_with("4,2").status() == 200
     expect amount(4, "total") == 10 and amount(4, "balance_due") == 6
@@ -107,8 +107,8 @@ test "a voided shipment whose piece passes to someone ahead can't be recorded ag
     _ = (pay(3, 70, key: "c"), set_address(3, "3 Elm St", by: cy))
     expect ship(3, [packed(ramp, 1)], key: "d").status() == 201
 
-    expect void(ramp, 2).status() == 200 and filled_ramps() == [1, 1, 1]
-    expect void_parcel(3, 1).status() == 200 and filled_ramps() == [1, 2, 0]
+    expect void_batch(ramp, 2).status() == 200 and filled_ramps() == [1, 1, 1]
+    expect void_shipment(3, 1).status() == 200 and filled_ramps() == [1, 2, 0]
     expect is_refused(ship(3, [packed(ramp, 1)], key: "e"), "not_ready")
   })
 }
@@ -123,7 +123,7 @@ test "a shipment is saved under the address and the collector of the moment when
     expect ship(2, [packed(ramp, 1)], key: "c").text_at("address") == "New St"
 
     expect hand_over(2, di_id).status() == 200
-    voided = void_parcel(2, 1)
+    voided = void_shipment(2, 1)
     expect voided.status() == 200 and voided.json_at("is_void") == "true"
     expect is_refused(ship(2, [packed(ramp, 1)], key: "d"), "no_address")
     _ = set_address(2, "Oak St", by: di)

@@ -4,7 +4,7 @@ import server/scenarios
 import ./filling { Batch }
 import ./scene {
   add_run, amount, cancel, close, correct, deliver, flap, is_refused, pay, pledge, ramp, refund,
-  restorer, start, start_three_orders, status_of, void, want, with_server,
+  restorer, start, start_three_orders, status_of, void_batch, want, with_server,
 }
 
 with scenarios
@@ -50,7 +50,7 @@ test "a close bills for what was filled, and then the run takes nothing but mone
     expect amount(3, "refund_due") == 20 and ramp_report().contains(`"to_come":0,"remakes":0`)
 
     expect is_refused(deliver(ramp, Batch { good: 1 }, key: "d"), "not_being_made")
-    expect is_refused(void(ramp, 1), "not_started") and is_refused(close(), "not_started")
+    expect is_refused(void_batch(ramp, 1), "not_started") and is_refused(close(), "not_started")
     expect is_refused(cancel(), "already_closed") and is_refused(start(), "not_open")
     expect is_refused(pledge(ann, [want(ramp, 1, 100)]), "not_open")
     expect refund(2, 90, key: "e").status() == 200
@@ -90,7 +90,7 @@ test "a batch and a void that race a close are wholly before it or refused, and 
     statuses = simulate(only: [], () => tasks.map_index(4, i => match i {
       0 => close().status()
       1 => deliver(ramp, Batch { good: 1 }, key: "b").status()
-      2 => void(ramp, 1).status()
+      2 => void_batch(ramp, 1).status()
       else => pay(3, 70, key: "c").status()
     }))
 

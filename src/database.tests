@@ -7,8 +7,9 @@ import server/test_db
 import ./filling { Batch }
 import ./main
 import ./scene {
-  packed, ship, start_addressed_orders, add_backer, add_run, correct, start_three_orders, deliver,
-  flap, pay, ramp, refund, start, void, close, want, with_server,
+  add_backer, add_run, cancel, close, correct, deliver, deposit, flap, offer_to_three, packed, pay,
+  ramp, refund, restorer, ship, start, start_addressed_orders, start_three_orders, start_with,
+  void_batch, void_shipment, want, with_server, with_token,
 }
 
 with scenarios
@@ -127,7 +128,7 @@ test "the database keeps each correction, and only takes one off payments that a
     expect_broken("only_payments_are_corrected", ["update pledge set corrected = 141 where id = 2"])
     expect_broken("corrections_are_never_forgotten", ["update pledge set corrected = 0"])
 
-    expect scene.restorer().post("/runs/1/cancel", "").status() == 200
+    expect cancel().status() == 200
     expect_broken("refunds_were_owed", ["update pledge set refunded = 54.01 where id = 2"])
   })
 }
@@ -144,7 +145,7 @@ test "the database only lets a deposit go as a correction, and not an order's or
       "update part set run_size = 3 where id = 1",
     ])
 
-    expect scene.restorer().post("/runs/1/cancel", "").status() == 200
+    expect cancel().status() == 200
     expect_broken("money_stays_on_record", [
       "update pledge set deposit = 0, payments = 20 where id = 3",
     ])
@@ -162,7 +163,7 @@ test "the database keeps each batch as it was recorded, and a void one void" {
     _ = (start_three_orders(), deliver(ramp, Batch { good: 0, rejected: 1 }, key: "a"))
     expect_broken("counts_are_its_valid_batches", ["update batch set is_void = true"])
 
-    expect void(ramp, 1).status() == 200
+    expect void_batch(ramp, 1).status() == 200
     expect_broken("a_batch_is_never_deleted", ["delete from batch"])
     expect_broken("a_batch_is_only_ever_voided", ["update batch set rejected = 2"])
     expect_broken("a_batch_is_only_ever_voided", [
@@ -232,7 +233,7 @@ test "the database only takes a shipment that's paid for and splits no set, and 
       "delete from shipment where id = 9",
     ])
 
-    expect scene.void_parcel(2, 1).status() == 200
+    expect void_shipment(2, 1).status() == 200
     expect_broken("a_shipment_only_changes_by_its_void", [
       "update line set shipped = 1 where pledge_id = 2",
       "update shipment set is_void = false",
@@ -283,8 +284,8 @@ test "the shipments that an older build recorded stay with their pledges' collec
     Migrations.steps[..first_shipping_steps],
     inserts: [first_shipping_rows],
     () => {
-      token = scene.restorer().post("/accounts/7/token", "").text_at("token")
-      listed = scene.with_token("ann", token).get("/pledges/1/shipments")
+      token = restorer().post("/accounts/7/token", "").text_at("token")
+      listed = with_token("ann", token).get("/pledges/1/shipments")
       expect listed.text_at("items.0.address") == "1 Elm St"
       expect listed.json_at("items.0.lines") == `[{"part_id":1,"quantity":1}]`
       expect test_db.rows("select collector_id from shipment order by id") == [["8"], ["7"]]
@@ -297,7 +298,7 @@ test "the database lets only a shipped piece be out of turn, or one that was shi
     // Cy is sent a ramp, and then it turns out that only three came.
     _ = (start_addressed_orders(), deliver(ramp, Batch { good: 4 }, key: "a"), pay(3, 70, key: "b"))
     _ = (ship(3, [packed(ramp, 1)], key: "c"), deliver(ramp, Batch { good: 3 }, key: "d"))
-    expect void(ramp, 1).status() == 200
+    expect void_batch(ramp, 1).status() == 200
     expect_broken("unshipped_pieces_go_in_line", [
       "update shipment set is_void = true",
       "update line set shipped = 0",
@@ -325,7 +326,7 @@ test "the database only lets an order change hands, with its money and without i
 
 test "the database takes no new line whose top price is below every tier" {
   with_server(() => {
-    _ = scene.offer_to_three()
+    _ = offer_to_three()
     expect_broken("top_prices_can_be_met", [
       "insert into line (pledge_id, part_id, quantity, top_price) values (2, 2, 1, 9.99)",
     ])
@@ -351,12 +352,12 @@ const first_handover_rows: Sql = """
 test "a name and a top price that an older build took still work, and its deposits can be taken back" {
   steps = Migrations.steps[..first_handover_steps]
   test_db.run(main.main, steps, inserts: [first_handover_rows], () => {
-    expect scene.restorer().get("/accounts").text_at("items.2.name") == " "
+    expect restorer().get("/accounts").text_at("items.2.name") == " "
     expect correct(2, 9, key: "a").text_at("status") == "pledged"
-    expect scene.record("deposit", 2, 9).status() == 200
+    expect deposit(2, 9).status() == 200
 
-    expect scene.start_with("3").status() == 200
-    shown = scene.restorer().get("/pledges/2")
+    expect start_with("3").status() == 200
+    shown = restorer().get("/pledges/2")
     expect shown.text_at("status") == "left_out" and shown.json_at("lines.0.top_price") == "9.00"
     expect refund(2, 9, key: "b").status() == 200
   })

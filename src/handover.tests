@@ -3,8 +3,8 @@ import tasks
 import server/scenarios { TestClient }
 import ./filling { Batch }
 import ./scene {
-  hand_over, add_collector, amount, close, deliver, is_refused, offer_to_three, packed, pay, ramp,
-  restorer, set_address, ship, start, void_parcel, with_server,
+  add_collector, amount, cancel, close, deliver, hand_over, is_refused, offer_to_three, packed, pay,
+  ramp, restorer, set_address, ship, start, void_shipment, with_server, withdraw,
 }
 
 with scenarios
@@ -59,7 +59,7 @@ test "an order goes to its new collector, with its place in line and its money" 
     expect pledge_ids(bo) == [] and bo.get("/pledges/2").status() == 404
     expect bo.get("/pledges/2/shipments").status() == 404
     expect set_address(2, "Bo's house", by: bo).status() == 404
-    expect bo.post("/pledges/2/withdraw", "").status() == 404
+    expect withdraw(2, by: bo).status() == 404
 
     expect place(di, 2) == (2, 1) and place(cy, 3) == (3, 3)
     expect outstanding().json_at("balances.1")
@@ -114,7 +114,7 @@ test "a collector can have two orders in a run, each at its own place, and hand 
 test "a refund that falls due later is the new collector's" {
   with_server(() => {
     _ = (gather_and_start(), hand_over(2, di_id))
-    expect restorer().post("/runs/1/cancel", "").status() == 200
+    expect cancel().status() == 200
     report = outstanding()
     owed = List.filled_by(report.int_at("balances.size"), i => {
       (report.text_at("balances.{i}.collector"), report.json_at("balances.{i}.refund_due"))
@@ -184,7 +184,7 @@ test "a collector's address and shipments don't go with their order" {
     expect restorer().get("/pledges/2/shipments").json_at("items") == "[{to_bo.body},{to_di.body}]"
 
     // Di's parcel comes back, so that ramp is ready for Bo.
-    expect void_parcel(2, 2).status() == 200 and bo.get("/pledges/2").int_at("lines.0.ready") == 1
+    expect void_shipment(2, 2).status() == 200 and bo.get("/pledges/2").int_at("lines.0.ready") == 1
     expect bo.get("/pledges/2/shipments").json_at("items") == "[{to_bo.body}]"
   })
 }
@@ -229,7 +229,7 @@ test "a handover that races a cancel is wholly before it or refused" {
   with_server(() => {
     _ = gather_and_start()
     replies = simulate(only: [], () => tasks.map_index(2, i => {
-      if i == 0 { hand_over(2, di_id) } else { restorer().post("/runs/1/cancel", "") }
+      if i == 0 { hand_over(2, di_id) } else { cancel() }
     }))
 
     is_handed = replies[0].status() == 200

@@ -6,8 +6,9 @@ import server/scenarios
 import server/test_db
 import ./filling { Batch }
 import ./scene {
-  hand_over, add_collector, add_run, correct, deliver, pay, pledge, record, refund, restorer,
-  start_with, void, packed, set_address, ship, void_parcel, want, with_server,
+  add_account, add_collector, add_run, correct, deliver, deposit, hand_over, packed, pay, pledge,
+  refund, restorer, set_address, ship, start_with, void_batch, void_shipment, want, with_server,
+  withdraw,
 }
 
 with scenarios
@@ -21,7 +22,7 @@ fn set_up_collector(name: Str) -> Customer {
     (run_id, part_id) = (run.int_at("id"), run.int_at("parts.0.id"))
     added = pledge(collector, [want(part_id, 3, 100)], run_id)
     id = added.int_at("id")
-    _ = (record("deposit", id, 60), set_address(id, "{name}'s house", by: collector))
+    _ = (deposit(id, 60), set_address(id, "{name}'s house", by: collector))
     if is_started {
       _ = (
         start_with("3,0", run_id),
@@ -30,7 +31,8 @@ fn set_up_collector(name: Str) -> Customer {
       )
       _ = deliver(part_id, Batch { good: 1, rejected: 1 }, key: "batch {name}")
       _ = deliver(part_id, Batch { good: 40 }, key: "typo {name}")
-      expect void(part_id, restorer().get("/parts/{part_id}/batches").int_at("items.1.id")).status()
+      expect void_batch(part_id, restorer().get("/parts/{part_id}/batches").int_at("items.1.id"))
+          .status()
         == 200
 
       expect hand_over(id, added.int_at("collector_id")).status() == 200
@@ -41,7 +43,7 @@ fn set_up_collector(name: Str) -> Customer {
         pay(id, 150, key: "more {name}"),
       )
       returned = ship(id, [packed(part_id, 1)], key: "returned {name}").int_at("id")
-      expect void_parcel(id, returned).status() == 200
+      expect void_shipment(id, returned).status() == 200
       expect ship(id, [packed(part_id, 1)], key: "ship {name}", tracking: "{name}'s parcel")
           .status()
         == 201
@@ -51,13 +53,13 @@ fn set_up_collector(name: Str) -> Customer {
   // They also have a withdrawn pledge, whose deposit has been refunded.
   run = add_run()
   id = pledge(collector, [want(run.int_at("parts.0.id"), 1, 100)], run.int_at("id")).int_at("id")
-  _ = (record("deposit", id, 20), collector.post("/pledges/{id}/withdraw", ""))
+  _ = (deposit(id, 20), withdraw(id, by: collector))
   expect refund(id, 20, key: "refund {name}").status() == 200
 
   _ = collector.get("/pledges?after={collector.get("/pledges?limit=1").text_at("next")}")
 
   // Whatever a restorer who isn't the admin sends, the restorers and their tokens stay as they are.
-  helper = scene.add_account("{name}'s restorer", :restorer)
+  helper = add_account("{name}'s restorer", :restorer)
   Customer {
     people: [collector],
     staff: [restorer(), helper],

@@ -75,10 +75,10 @@ pub type Step =
   | cancel(run_id: Int)
   | close(run_id: Int)
   | deliver(part_id: Int, batch: Batch)
-  | void(batch_id: Int)
+  | void_batch(batch_id: Int)
   | address(id: Int, address: Text)
   | ship(id: Int, lines: List<Packed>)
-  | void_parcel(shipment_id: Int)
+  | void_shipment(shipment_id: Int)
   | hand_over(id: Int, collector: Int)
 
 // Returns false, and changes nothing, if the step has to be refused.
@@ -121,7 +121,7 @@ pub fn Model.apply(edit self, step: Step) -> Bool {
       if @run_size(part_id) == 0 or @is_closed(part_id) { return false }
       @batches.push(Delivery { id: @batches.size + 1, part_id, batch })
     }
-    :void(batch_id) => {
+    :void_batch(batch_id) => {
       Delivery { part_id, batch, is_void, .. } = @batches[batch_id - 1]
       if is_void or @runs[run_of(part_id) - 1].status != "started" { return false }
       if @good(part_id) - batch.good < @shipped_of(part_id) { return false }
@@ -139,7 +139,7 @@ pub fn Model.apply(edit self, step: Step) -> Bool {
         lines: lines.sorted_by(one => one.part_id),
       })
     }
-    :void_parcel(shipment_id) => {
+    :void_shipment(shipment_id) => {
       if @shipments[shipment_id - 1].is_void { return false }
       @shipments[shipment_id - 1].is_void = true
     }

@@ -1,29 +1,36 @@
+import json
 import keys
 import tasks
-import server/scenarios
+import server/scenarios { Reply }
 import ./filling { Batch }
+import ./money { Money }
 import ./scene {
-  add_backer, add_collector, pay, restorer, start, add_run, amount, is_refused, pledge, ramp,
-  record, refund, want, correct, deliver, flap, offer_to_three, start_three_orders, with_server,
+  add_backer, add_collector, add_run, amount, cancel, close, correct, deliver, deposit, flap,
+  is_refused, offer_to_three, pay, pledge, ramp, refund, restorer, start, start_three_orders, want,
+  with_server, withdraw,
 }
 
 with scenarios
 with Keys, KeyChecks = scene.fake_keys()
+
+fn without_a_key(kind: Str, pledge_id: Int, sent: Money) -> Reply {
+  restorer().post("/pledges/{pledge_id}/{kind}", json.object().put("amount", sent).finish())
+}
 
 test "a deposit is recorded once, held, and refunded in full after a withdrawal" {
   with_server(() => {
     (ann, _) = (add_collector("ann"), add_run())
     _ = pledge(ann, [want(ramp, 2, 100)])
     expect ann.post("/pledges/1/deposit", `{"amount":40}`).status() == 403
-    expect record("deposit", 1, 0).status() == 400 and record("deposit", 2, 40).status() == 404
-    expect is_refused(record("deposit", 1, 39.99), "wrong_amount")
-    expect record("deposit", 1, 40).json_at("money.held") == "40.00"
-    expect is_refused(record("deposit", 1, 40), "no_deposit_due")
+    expect deposit(1, 0).status() == 400 and deposit(2, 40).status() == 404
+    expect is_refused(deposit(1, 39.99), "wrong_amount")
+    expect deposit(1, 40).json_at("money.held") == "40.00"
+    expect is_refused(deposit(1, 40), "no_deposit_due")
     expect is_refused(refund(1, 40, key: "early"), "no_refund_due")
 
-    expect ann.post("/pledges/1/withdraw", "").json_at("money.refund_due") == "40.00"
+    expect withdraw(1, by: ann).json_at("money.refund_due") == "40.00"
     expect is_refused(refund(1, 20, key: "half"), "wrong_amount")
-    expect record("refunds", 1, 40).status() == 400  // It has no key.
+    expect without_a_key("refunds", 1, 40).status() == 400
     statuses = tasks.map_index(2, i => refund(1, 40, key: "racing {i}").status())
     expect statuses.sorted() == [200, 409]
     expect amount(1, "refunded") == 40 and amount(1, "refund_due") == 0
@@ -35,7 +42,7 @@ test "a deposit that crosses a withdrawal is owed back, whichever comes first" {
     (ann, _) = (add_collector("ann"), add_run())
     _ = pledge(ann, [want(ramp, 2, 100)])
     replies = tasks.map_index(2, i => {
-      if i == 0 { ann.post("/pledges/1/withdraw", "") } else { record("deposit", 1, 40) }
+      if i == 0 { withdraw(1, by: ann) } else { deposit(1, 40) }
     })
 
     expect replies.all(reply => reply.status() == 200) and amount(1, "refund_due") == 40
@@ -47,7 +54,7 @@ test "a balance is paid in parts once the run has started, and never overpaid" {
     _ = (add_run(), add_backer("ann", [want(ramp, 3, 100)]))
     expect is_refused(pay(1, 10, key: "early"), "wrong_amount")
     _ = start()
-    expect record("payments", 1, 10).status() == 400  // It has no key.
+    expect without_a_key("payments", 1, 10).status() == 400
     expect pay(1, 10, key: "a").json_at("money.balance_due") == "200.00"
 
     statuses = tasks.map_index(2, i => pay(1, 150, key: "racing {i}").status())
@@ -79,7 +86,7 @@ test "a refund that's sent again after a cancel doesn't pass for a second one" {
     _ = client.post("/pledges/1/refunds", `{"amount":270}`)
     refunded = amount(1, "refunded")
 
-    expect restorer().post("/runs/1/cancel", "").status() == 200
+    expect cancel().status() == 200
     _ = client.post("/pledges/1/refunds", `{"amount":270}`)
     expect amount(1, "refunded") == refunded and amount(1, "refund_due") == 540 - refunded
   })
@@ -102,7 +109,7 @@ test "a payment that was typed too high is corrected, once, and the rest can the
 
     expect is_refused(correct(2, 14.01, key: "b"), "wrong_amount")
     expect is_refused(correct(1, 0.01, key: "c"), "wrong_amount")  // Ann has only paid her deposit.
-    expect record("corrections", 2, 1).status() == 400             // It has no key.
+    expect without_a_key("corrections", 2, 1).status() == 400
     expect correct(2, 0, key: "d").status() == 400 and correct(4, 1, key: "e").status() == 404
     expect ann.with_header("idempotency-key", "f")
         .post("/pledges/1/corrections", `{"amount":1}`)
@@ -114,7 +121,7 @@ test "a payment that was typed too high is corrected, once, and the rest can the
 
 test "a correction and a refund that race never give back money that didn't come" {
   with_server(() => {
-    _ = (start_three_orders(), pay(2, 140, key: "typo"), restorer().post("/runs/1/cancel", ""))
+    _ = (start_three_orders(), pay(2, 140, key: "typo"), cancel())
     replies = simulate(only: [], () => tasks.map_index(2, i => {
       if i == 0 { correct(2, 126, key: "a") } else { refund(2, 180, key: "b") }
     }))
@@ -159,7 +166,7 @@ test "a deposit is taken back whole, and can then be recorded again, until it's 
     forecast = restorer().get("/runs/1/forecast")
     expect forecast.json_at("is_viable") == "false" and forecast.int_at("awaiting_deposit") == 1
 
-    expect record("deposit", 2, 40).status() == 200
+    expect deposit(2, 40).status() == 200
     expect amount(2, "received") == 40 and amount(2, "corrected") == 40
     started = start()
     expect started.int_at("parts.0.run_size") == 4 and started.int_at("parts.1.run_size") == 1
@@ -177,7 +184,7 @@ test "a deposit that was taken back isn't ordered on, or owed back" {
     expect restorer().get("/pledges/3").text_at("status") == "lapsed"
     expect amount(3, "refund_due") == 0
 
-    expect restorer().post("/runs/1/cancel", "").status() == 200
+    expect cancel().status() == 200
     expect correct(2, 40, key: "b").text_at("status") == "canceled"
     report = restorer().get("/runs/1/outstanding")
     expect report.json_at("money.received") == "24.00"
@@ -189,12 +196,12 @@ test "a deposit that was taken back isn't ordered on, or owed back" {
 
 test "a deposit can only be taken back after the payments, and not once it has been refunded" {
   with_server(() => {
-    _ = (start_three_orders(), pay(2, 10, key: "a"), restorer().post("/runs/1/cancel", ""))
+    _ = (start_three_orders(), pay(2, 10, key: "a"), cancel())
     expect is_refused(correct(2, 40, key: "b"), "wrong_amount")
     expect is_refused(correct(2, 50, key: "c"), "wrong_amount")
     expect correct(2, 10, key: "d").status() == 200 and correct(2, 40, key: "e").status() == 200
     expect is_refused(refund(2, 40, key: "f"), "no_refund_due")
-    expect record("deposit", 2, 40).json_at("money.refund_due") == "40.00"
+    expect deposit(2, 40).json_at("money.refund_due") == "40.00"
 
     expect refund(2, 40, key: "g").status() == 200
     expect is_refused(correct(2, 40, key: "h"), "already_refunded")
@@ -212,7 +219,7 @@ test "a deposit and its correction each count once, however late they're retried
 
     expect keyed.post("/pledges/1/deposit", `{"amount":40}`).status() == 200
     expect amount(1, "received") == 0
-    expect record("deposit", 1, 40).status() == 200 and correct(1, 40, key: "b").status() == 200
+    expect deposit(1, 40).status() == 200 and correct(1, 40, key: "b").status() == 200
     expect amount(1, "received") == 40 and amount(1, "corrected") == 40
   })
 }
@@ -220,7 +227,7 @@ test "a deposit and its correction each count once, however late they're retried
 test "a deposit isn't both taken back and refunded, even if the two race" {
   with_server(() => {
     (_, bo, _) = offer_to_three()
-    expect bo.post("/pledges/2/withdraw", "").status() == 200
+    expect withdraw(2, by: bo).status() == 200
     replies = simulate(only: [], () => tasks.map_index(2, i => {
       if i == 0 { correct(2, 40, key: "a") } else { refund(2, 40, key: "b") }
     }))
@@ -237,7 +244,7 @@ test "a deposit isn't both taken back and refunded, even if the two race" {
 
 test "a payment after a cancel is owed back, and can be corrected even after a refund" {
   with_server(() => {
-    _ = (start_three_orders(), restorer().post("/runs/1/cancel", ""))
+    _ = (start_three_orders(), cancel())
     expect pay(2, 140, key: "a").status() == 200 and amount(2, "refund_due") == 180
     expect is_refused(pay(2, 20.01, key: "b"), "wrong_amount")
     expect refund(2, 180, key: "c").status() == 200
@@ -255,7 +262,7 @@ test "a payment after a close goes toward the lower bill, and the rest is owed b
     _ = start_three_orders()
     expect is_refused(pay(2, 140.01, key: "a"), "wrong_amount")
     _ = (deliver(ramp, Batch { good: 2 }, key: "b"), deliver(flap, Batch { good: 1 }, key: "c"))
-    expect scene.close().status() == 200 and amount(2, "total") == 90
+    expect close().status() == 200 and amount(2, "total") == 90
     expect restorer().get("/pledges/3").text_at("status") == "canceled"
 
     expect pay(2, 140, key: "d").status() == 200
@@ -269,10 +276,10 @@ test "a late payment may reach the whole pledge at its top prices, if it was cut
     // Ann's flap is left out, and so is Bo's whole pledge. Cy withdraws, and Di's deposit is late.
     _ = (add_run(), add_backer("ann", [want(ramp, 3, 100), want(flap, 1, 20)]))
     _ = add_backer("bo", [want(ramp, 1, 70)])
-    _ = add_backer("cy", [want(ramp, 1, 100)]).post("/pledges/3/withdraw", "")
-    _ = (pledge(add_collector("di"), [want(ramp, 1, 100)]), start(), record("deposit", 4, 20))
+    _ = withdraw(3, by: add_backer("cy", [want(ramp, 1, 100)]))
+    _ = (pledge(add_collector("di"), [want(ramp, 1, 100)]), start(), deposit(4, 20))
     _ = deliver(ramp, Batch { good: 3 }, key: "a")
-    expect scene.close().status() == 200
+    expect close().status() == 200
     for id in 2..=4 { expect is_refused(pay(id, 0.01, key: "b"), "wrong_amount") }
 
     expect is_refused(pay(1, 256.01, key: "c"), "wrong_amount")
@@ -285,9 +292,9 @@ test "a late payment may reach the whole pledge at its top prices, if it was cut
 test "a canceled pledge takes no payment while its deposit hasn't come, or has been taken back" {
   with_server(() => {
     _ = (add_run(), pledge(add_collector("ann"), [want(ramp, 1, 100)]))
-    expect restorer().post("/runs/1/cancel", "").status() == 200
+    expect cancel().status() == 200
     expect is_refused(pay(1, 20, key: "a"), "wrong_amount")
-    expect record("deposit", 1, 20).status() == 200 and pay(1, 80, key: "b").status() == 200
+    expect deposit(1, 20).status() == 200 and pay(1, 80, key: "b").status() == 200
     expect correct(1, 80, key: "c").status() == 200 and correct(1, 20, key: "d").status() == 200
     expect is_refused(pay(1, 20, key: "e"), "wrong_amount")
   })
@@ -297,7 +304,7 @@ test "after a refund, a correction still can't reach into an order's deposit" {
   with_server(() => {
     // Ann's deposit of 540 is twice her order, and the close then leaves her one ramp.
     _ = (add_run(deposit_percent: 100), add_backer("ann", [want(ramp, 3, 180)]), start())
-    _ = (refund(1, 270, key: "a"), deliver(ramp, Batch { good: 1 }, key: "b"), scene.close())
+    _ = (refund(1, 270, key: "a"), deliver(ramp, Batch { good: 1 }, key: "b"), close())
     expect is_refused(correct(1, 180, key: "c"), "wrong_amount")
     expect is_refused(correct(1, 180.01, key: "d"), "already_refunded")
   })

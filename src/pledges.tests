@@ -3,8 +3,8 @@ import tasks
 import server/scenarios
 import ./filling { Batch }
 import ./scene {
-  add_backer, add_collector, deliver, start, add_run, flap, is_refused, pledge, ramp, restorer,
-  set_address, want, with_server,
+  add_backer, add_collector, add_run, cancel, deliver, flap, is_refused, offer_to_three, pledge,
+  ramp, restorer, set_address, start, want, with_server,
 }
 
 with scenarios
@@ -22,7 +22,7 @@ test "a pledge asks for a share of its top prices, and only its collector and th
       and shown.int_at("lines.1.set_number") == 1
     expect restorer().get("/pledges/1").body == shown.body
     expect bo.get("/pledges/1").status() == 404 and bo.get("/pledges").int_at("items.size") == 0
-    expect bo.post("/pledges/1/withdraw", "").status() == 404
+    expect scene.withdraw(1, by: bo).status() == 404
     expect restorer().get("/pledges?run_id=1").int_at("items.size") == 1
     expect restorer().get("/pledges?run_id=2").int_at("items.size") == 0
   })
@@ -71,7 +71,7 @@ fn is_bad(reply: scenarios.Reply, code: Str) -> Bool {
 
 test "a top price below every tier is refused, and one at the cheapest is taken" {
   with_server(() => {
-    (_, di) = (scene.offer_to_three(), add_collector("di"))
+    (_, di) = (offer_to_three(), add_collector("di"))
     expect is_bad(pledge(di, [want(ramp, 1, 89.99), want(flap, 1, 20)]), "below_every_tier")
     expect di.get("/pledges").int_at("items.size") == 0
 
@@ -82,7 +82,7 @@ test "a top price below every tier is refused, and one at the cheapest is taken"
 
 test "top prices are checked after the run and the parts, and before the room for a pledge" {
   with_server(() => {
-    (ann, _, _) = scene.offer_to_three()
+    (ann, _, _) = offer_to_three()
     expect is_bad(pledge(ann, [want(ramp, 1, 9), want(3, 1, 20)]), "unknown_part")
     expect is_bad(pledge(ann, [want(ramp, 1, 90), want(flap, 1, 9.99)]), "below_every_tier")
     expect start().status() == 200
@@ -104,10 +104,10 @@ test "a collector can withdraw and pledge again, but not without end" {
     for id in 1..=max_pledges_each {
       expect pledge(ann, [want(ramp, 1, 80)]).int_at("id") == id
       expect is_refused(pledge(ann, [want(flap, 1, 20)]), "already_pledged")
-      expect ann.post("/pledges/{id}/withdraw", "").text_at("status") == "withdrawn"
+      expect scene.withdraw(id, by: ann).text_at("status") == "withdrawn"
     }
 
-    expect is_refused(ann.post("/pledges/1/withdraw", ""), "not_pledged")
+    expect is_refused(scene.withdraw(1, by: ann), "not_pledged")
     expect is_refused(pledge(ann, [want(ramp, 1, 80)]), "too_many_pledges")
   })
 }
@@ -129,7 +129,7 @@ test "a collector moves up as those ahead withdraw, are left out and are filled"
     expect place_of(ann, 1) == some((1, 0)) and place_of(di, 4) == some((4, 7))
     expect place_of(di, 4, line: 1) == some((2, 2))
 
-    _ = ann.post("/pledges/1/withdraw", "")
+    _ = scene.withdraw(1, by: ann)
     expect place_of(ann, 1) is none and place_of(di, 4) == some((3, 6))
 
     _ = start()
@@ -157,7 +157,7 @@ test "a pledge's collector or the restorer sets its address, at any time, and no
     expect ann.get("/pledges/1").text_at("address") == " 1 Elm St\nYork"
     expect not bo.get("/pledges/2").contains("address")
 
-    expect restorer().post("/runs/1/cancel", "").status() == 200
+    expect cancel().status() == 200
     expect set_address(1, "2 Oak St").status() == 200
     expect ann.get("/pledges/1").text_at("address") == "2 Oak St"
   })

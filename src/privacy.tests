@@ -6,8 +6,8 @@ import server/two_worlds
 import ./filling { Batch }
 import ./money { Money }
 import ./scene {
-  add_backer, add_collector, add_run, amount, deliver, flap, packed, pledge, ramp, record,
-  set_address, ship, start, want, with_server,
+  add_backer, add_collector, add_run, amount, deliver, deposit, flap, hand_over, packed, pledge,
+  ramp, set_address, ship, start, want, with_server, withdraw,
 }
 
 with scenarios
@@ -23,9 +23,7 @@ fn pledge_at(ann: TestClient, ramp_price: Money, flap_price: Money) -> Reply {
   added
 }
 
-fn pay_anns_deposit() {
-  expect record("deposit", 2, amount(2, "deposit_due")).status() == 200
-}
+fn pay_anns_deposit() { expect deposit(2, amount(2, "deposit_due")).status() == 200 }
 
 type Stage = unpaid | paid | withdrawn
 
@@ -49,14 +47,13 @@ test "before the start, nothing that a collector is told depends on another's to
 
     if stage != :unpaid { pay_anns_deposit() }
     expect pledge(cy, [want(ramp, 1, 75), want(flap, 1, 15)]).int_at("id") == 3
-    expect record("deposit", 3, 18).status() == 200
-    if stage == :withdrawn { expect ann.post("/pledges/2/withdraw", "").status() == 200 }
+    expect deposit(3, 18).status() == 200
+    if stage == :withdrawn { expect withdraw(2, by: ann).status() == 200 }
 
     expect cy.get("/pledges/3").int_at("lines.0.place.number")
       == if stage == :withdrawn { 2 } else { 3 }
     expect pledge(di, [want(ramp, 1, 90)]).int_at("id") == 4
-    expect di.get("/pledges/4").status() == 200
-      and di.post("/pledges/4/withdraw", "").status() == 200
+    expect di.get("/pledges/4").status() == 200 and withdraw(4, by: di).status() == 200
   })
 }
 
@@ -75,15 +72,12 @@ test "after the start, others can't tell one top price from another that ends th
     )
 
     pay_anns_deposit()
-    expect pledge(cy, [want(ramp, 1, 90)]).int_at("id") == 3
-      and record("deposit", 3, 18).status() == 200
+    expect pledge(cy, [want(ramp, 1, 90)]).int_at("id") == 3 and deposit(3, 18).status() == 200
     expect start().int_at("parts.0.run_size") == if is_ordered { 7 } else { 4 }
     expect deliver(ramp, Batch { good: 3, rejected: 1 }, key: "a").status() == 201
     expect cy.get("/pledges/3").int_at("lines.0.place.pieces_ahead")
       == if is_ordered { 3 } else { 0 }
-    for id in 1..=3 {
-      _ = [bo, cy].map(outsider => outsider.post("/pledges/{id}/withdraw", ""))
-    }
+    for id in 1..=3 { _ = [bo, cy].map(outsider => withdraw(id, by: outsider)) }
   })
 }
 
@@ -104,7 +98,7 @@ test "nothing that a collector is told depends on another's address or tracking"
     expect bo.get("/pledges/2/shipments").int_at("items.size") == 1
     expect bo.get("/pledges/1/shipments").status() == 404
     expect set_address(1, "Bo's house", by: bo).status() == 404
-    expect bo.post("/pledges/1/withdraw", "").status() == 404
+    expect withdraw(1, by: bo).status() == 404
   })
 }
 
@@ -122,10 +116,10 @@ test "nothing that an order's new collector is told depends on the last one's ad
     )
 
     expect ann.get("/pledges/1/shipments").int_at("items.size") == 1
-    expect scene.hand_over(1, collector_id: 3).status() == 200
+    expect hand_over(1, collector_id: 3).status() == 200
     expect bo.get("/pledges/1").int_at("lines.0.shipped") == 1
     expect bo.get("/pledges/1/shipments").status() == 200
-    expect bo.post("/pledges/1/withdraw", "").status() == 409
+    expect withdraw(1, by: bo).status() == 409
   })
 }
 

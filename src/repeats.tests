@@ -6,7 +6,8 @@ import server/scenarios { TestClient }
 import ./filling { Batch }
 import ./money { Money }
 import ./scene {
-  add_collector, add_run, amount, pledge, ramp, record, restorer, start, want, with_server,
+  add_collector, add_run, amount, cancel, pledge, ramp, restorer, set_address, start, want,
+  with_server, withdraw,
 }
 
 with scenarios
@@ -58,7 +59,7 @@ test "no deposit, payment, correction, refund, batch, shipment or void is counte
     var books = Books {}
     books.transfer("deposit", amount(1, "deposit_due"))
     if ending == :withdrawn {
-      expect ann.post("/pledges/1/withdraw", "").status() == 200
+      expect withdraw(1, by: ann).status() == 200
     } else {
       expect start().status() == 200
       books.transfer("refunds", amount(1, "refund_due"))
@@ -73,7 +74,7 @@ test "no deposit, payment, correction, refund, batch, shipment or void is counte
 
     if ending is :filled | :closed {
       // Once the first parcel is voided, its ramp is ready again.
-      expect scene.set_address(1, "1 Elm St").status() == 200
+      expect set_address(1, "1 Elm St").status() == 200
       books.transfer("payments", max(90 - amount(1, "applied"), 0))
       parcel = `{"lines":[{"part_id":1,"quantity":1}]}`
       books.record("/pledges/1/shipments", parcel)
@@ -81,7 +82,7 @@ test "no deposit, payment, correction, refund, batch, shipment or void is counte
       books.record("/pledges/1/shipments", parcel)
     }
 
-    if ending == :canceled { expect restorer().post("/runs/1/cancel", "").status() == 200 }
+    if ending == :canceled { expect cancel().status() == 200 }
     if ending == :closed { books.record("/runs/1/close", "") }
     books.transfer("refunds", amount(1, "refund_due"))
     if ending is :canceled | :closed {

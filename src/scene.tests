@@ -67,18 +67,17 @@ pub fn pledge(collector: TestClient, lines: [Want], run_id: Int = 1) -> Reply {
   collector.post("/runs/{run_id}/pledges", json.object().put("lines", lines).finish())
 }
 
+pub fn withdraw(pledge_id: Int, by: TestClient) -> Reply {
+  by.post("/pledges/{pledge_id}/withdraw", "")
+}
+
 pub fn is_refused(reply: Reply, code: Str) -> Bool {
   reply.status() == 409 and reply.text_at("code") == code
 }
 
-// This sends no key, so of the kinds of transfer, only "deposit" is accepted.
-pub fn record(kind: Str, pledge_id: Int, amount: Money) -> Reply {
-  restorer().post("/pledges/{pledge_id}/{kind}", json.object().put("amount", amount).finish())
-}
-
-fn record_with_key(kind: Str, pledge_id: Int, amount: Money, key: Str) -> Reply {
-  body = json.object().put("amount", amount).finish()
-  restorer().with_header("idempotency-key", key).post("/pledges/{pledge_id}/{kind}", body)
+// A deposit needs no key, and this sends none.
+pub fn deposit(pledge_id: Int, amount: Money) -> Reply {
+  restorer().post("/pledges/{pledge_id}/deposit", json.object().put("amount", amount).finish())
 }
 
 pub fn pay(pledge_id: Int, amount: Money, key: Str) -> Reply {
@@ -91,6 +90,11 @@ pub fn refund(pledge_id: Int, amount: Money, key: Str) -> Reply {
 
 pub fn correct(pledge_id: Int, amount: Money, key: Str) -> Reply {
   record_with_key("corrections", pledge_id, amount, key)
+}
+
+fn record_with_key(kind: Str, pledge_id: Int, amount: Money, key: Str) -> Reply {
+  body = json.object().put("amount", amount).finish()
+  restorer().with_header("idempotency-key", key).post("/pledges/{pledge_id}/{kind}", body)
 }
 
 // Returns one of the amounts on a pledge's statement.
@@ -107,7 +111,7 @@ pub fn status_of(pledge_id: Int) -> Text {
 pub fn add_backer(name: Str, lines: [Want], run_id: Int = 1) -> TestClient {
   collector = add_collector(name)
   id = pledge(collector, lines, run_id).int_at("id")
-  expect record("deposit", id, amount(id, "deposit_due")).status() == 200
+  expect deposit(id, amount(id, "deposit_due")).status() == 200
   collector
 }
 
@@ -143,7 +147,7 @@ pub fn deliver(part_id: Int, batch: Batch, key: Str) -> Reply {
     .post("/parts/{part_id}/batches", json.encode(batch))
 }
 
-pub fn void(part_id: Int, batch_id: Int) -> Reply {
+pub fn void_batch(part_id: Int, batch_id: Int) -> Reply {
   restorer().post("/parts/{part_id}/batches/{batch_id}/void", "")
 }
 
@@ -174,7 +178,7 @@ pub fn ship(pledge_id: Int, lines: [Packed], key: Str, tracking: Text? = none) -
     .post("/pledges/{pledge_id}/shipments", json.encode(ShipmentBody { lines, tracking }))
 }
 
-pub fn void_parcel(pledge_id: Int, shipment_id: Int) -> Reply {
+pub fn void_shipment(pledge_id: Int, shipment_id: Int) -> Reply {
   restorer().post("/pledges/{pledge_id}/shipments/{shipment_id}/void", "")
 }
 

@@ -3,8 +3,8 @@ import tasks
 import server/scenarios
 import ./filling { Batch }
 import ./scene {
-  amount, close, correct, deliver, flap, is_refused, packed, pay, ship, start_addressed_orders,
-  ramp, restorer, set_address, start_three_orders, void, void_parcel, with_server,
+  amount, cancel, close, correct, deliver, flap, is_refused, packed, pay, ramp, restorer,
+  set_address, ship, start_addressed_orders, start_three_orders, void_batch, with_server,
 }
 
 with scenarios
@@ -154,10 +154,10 @@ fn ship_out_of_turn() -> scenarios.TestClient {
   ann = start_addressed_orders()
   _ = (deliver(ramp, Batch { good: 4 }, key: "typo"), pay(3, 70, key: "a"))
   expect ship(3, one_ramp, key: "b").status() == 201
-  expect is_refused(void(ramp, 1), "already_shipped") and all_ramps("filled") == [1, 2, 1]
+  expect is_refused(void_batch(ramp, 1), "already_shipped") and all_ramps("filled") == [1, 2, 1]
 
   expect deliver(ramp, Batch { good: 3 }, key: "right").status() == 201
-  expect void(ramp, 1).int_at("to_come") == 1
+  expect void_batch(ramp, 1).int_at("to_come") == 1
   ann
 }
 
@@ -166,13 +166,14 @@ test "a shipped piece stays with its buyer until its own shipment is voided" {
     ann = ship_out_of_turn()
     expect all_ramps("filled") == [1, 1, 1] and ramps(2, "place.number") == 1
     expect ann.post("/pledges/3/shipments/1/void", "").status() == 403
-    expect void_parcel(2, 1).status() == 404 and void_parcel(3, 2).status() == 404
+    expect scene.void_shipment(2, 1).status() == 404 and scene.void_shipment(3, 2).status() == 404
 
-    voided = void_parcel(3, 1)
+    voided = scene.void_shipment(3, 1)
     expect voided.status() == 200 and voided.json_at("is_void") == "true"
     expect all_ramps("filled") == [1, 2, 0] and all_ramps("shipped") == [0, 0, 0]
     expect ramps(3, "place.number") == 1 and shipments(3).json_at("items") == "[{voided.body}]"
-    expect is_refused(void_parcel(3, 1), "already_void") and void_parcel(2, 1).status() == 404
+    expect is_refused(scene.void_shipment(3, 1), "already_void")
+      and scene.void_shipment(2, 1).status() == 404
 
     // A late retry of the voided shipment doesn't bring it back.
     expect ship(3, one_ramp, key: "b").status() == 201 and ramps(3, "shipped") == 0
@@ -187,7 +188,7 @@ test "a close leaves a shipped piece with its buyer, and a void after it changes
       and [1, 2, 3].map(id => amount(id, "total")) == [100, 90, 90]
     expect [1, 2, 3].map(id => to_pay(id)) == ["76.00", "50.00", "0.00"]
 
-    expect void_parcel(3, 1).status() == 200 and ramps(3, "ready") == 1
+    expect scene.void_shipment(3, 1).status() == 200 and ramps(3, "ready") == 1
     expect all_ramps("filled") == [1, 1, 1]
       and [1, 2, 3].map(id => amount(id, "total")) == [100, 90, 90]
     expect ship(3, one_ramp, key: "again").status() == 201
@@ -197,9 +198,9 @@ test "a close leaves a shipped piece with its buyer, and a void after it changes
 test "a run can be canceled once its shipments and its good pieces are all voided" {
   with_server(() => {
     _ = ship_out_of_turn()
-    expect is_refused(void(ramp, 2), "already_shipped")
-    expect void_parcel(3, 1).status() == 200 and void(ramp, 2).status() == 200
-    expect restorer().post("/runs/1/cancel", "").status() == 200 and amount(3, "refund_due") == 90
+    expect is_refused(void_batch(ramp, 2), "already_shipped")
+    expect scene.void_shipment(3, 1).status() == 200 and void_batch(ramp, 2).status() == 200
+    expect cancel().status() == 200 and amount(3, "refund_due") == 90
     expect is_refused(ship(3, one_ramp, key: "c"), "not_ready")
     expect shipments(3).int_at("items.size") == 1
   })
@@ -227,7 +228,7 @@ test "a shipment that races its batch's void and a correction is wholly before t
     _ = (start_addressed_orders(), deliver(ramp, Batch { good: 4 }, key: "a"), pay(3, 70, key: "b"))
     replies = simulate(only: [], () => tasks.map_index(3, i => match i {
       0 => ship(3, one_ramp, key: "c")
-      1 => void(ramp, 1)
+      1 => void_batch(ramp, 1)
       else => correct(3, 70, key: "d")
     }))
 
@@ -245,7 +246,7 @@ test "two voids of a shipment that race a close take it out once, wholly before 
   with_server(() => {
     _ = (ship_out_of_turn(), deliver(flap, Batch { good: 1 }, key: "c"))
     statuses = simulate(only: [], () => tasks.map_index(3, i => {
-      if i == 0 { close().status() } else { void_parcel(3, 1).status() }
+      if i == 0 { close().status() } else { scene.void_shipment(3, 1).status() }
     }))
 
     expect statuses[0] == 200 and statuses.sorted() == [200, 200, 409]

@@ -2,8 +2,8 @@ import keys
 import tasks
 import server/scenarios
 import ./scene {
-  add_backer, add_collector, add_run, amount, correct, flap, is_refused, offer_to_three, pledge,
-  ramp, record, restorer, start, start_with, status_of, want, with_server,
+  add_backer, add_collector, add_run, amount, correct, deposit, flap, is_refused, offer_to_three,
+  pledge, ramp, restorer, start, start_with, status_of, want, with_server, withdraw,
 }
 
 with scenarios
@@ -17,14 +17,14 @@ test "a run stays open until enough deposits have come" {
     expect restorer().get("/runs/1/forecast").json_at("is_viable") == "false"
     expect is_refused(start(), "not_viable") and status_of(1) == "pledged"
 
-    _ = record("deposit", 1, 60)
+    _ = deposit(1, 60)
     expect restorer().get("/runs/1/forecast").json_at("is_viable") == "true"
     expect start().text_at("status") == "started"
 
     expect is_refused(start(), "not_open")
       and is_refused(restorer().get("/runs/1/forecast"), "not_open")
     expect is_refused(pledge(ann, [want(ramp, 1, 100)]), "not_open")
-    expect is_refused(ann.post("/pledges/1/withdraw", ""), "not_pledged")
+    expect is_refused(withdraw(1, by: ann), "not_pledged")
   })
 }
 
@@ -56,7 +56,7 @@ test "starting a run makes orders of the pledges that accept its price, and free
     expect amount(2, "applied") == 0 and amount(2, "refund_due") == 16
     expect amount(3, "applied") == 21 and amount(3, "balance_due") == 4
     expect amount(4, "applied") == 12.50 and amount(4, "refund_due") == 128.50
-    expect record("deposit", 5, 100).json_at("money.refund_due") == "100.00"
+    expect deposit(5, 100).json_at("money.refund_due") == "100.00"
   })
 }
 
@@ -77,7 +77,7 @@ test "a withdrawal and a pledge that race the start are each wholly before it or
     _ = (pledge(ann, [want(ramp, 3, 90)]), pledge(bo, [want(ramp, 2, 90)]))
     replies = simulate(only: [], () => tasks.map_index(3, i => match i {
       0 => start()
-      1 => bo.post("/pledges/2/withdraw", "")
+      1 => withdraw(2, by: bo)
       else => pledge(cy, [want(ramp, 1, 90)])
     }))
 
@@ -96,7 +96,7 @@ test "a deposit that races the start either counts toward the run or is owed bac
     _ = (add_run(), add_backer("ann", [want(ramp, 3, 100)]))
     _ = pledge(add_collector("bo"), [want(ramp, 2, 100)])
     replies = simulate(only: [], () => tasks.map_index(2, i => {
-      if i == 0 { start() } else { record("deposit", 2, 40) }
+      if i == 0 { start() } else { deposit(2, 40) }
     }))
 
     is_in_time = replies[1].text_at("status") == "pledged"
@@ -129,7 +129,7 @@ test "a start is refused if a withdrawal has changed the forecast that it names"
   with_server(() => {
     (_, bo, _) = offer_to_three()
     _ = add_backer("di", [want(flap, 1, 20)])
-    expect bo.post("/pledges/2/withdraw", "").status() == 200
+    expect withdraw(2, by: bo).status() == 200
     for sizes in ["4,2", "0", "1,0"] { expect is_refused(start_with(sizes), "forecast_changed") }
     expect start_with("0,x").status() == 400 and run_status() == "open"
 
