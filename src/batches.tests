@@ -2,8 +2,8 @@ import keys
 import tasks
 import server/scenarios
 import ./scene {
-  add_backer, add_collector, add_run, amount, cancel, deliver, flap, is_refused, pledge, ramp,
-  restorer, start, start_three_orders, want, with_server,
+  add_backer, add_collector, add_run, all_ramps, amount, cancel, deliver, flap, is_refused,
+  outstanding, pledge, ramp, restorer, start, start_three_orders, want, with_server,
 }
 
 with scenarios
@@ -19,16 +19,12 @@ fn start_six_ramps() {
   expect start().int_at("parts.0.run_size") == 6
 }
 
-fn filled() -> List<Int> {
-  [1, 2, 3, 4].map(id => restorer().get("/pledges/{id}").int_at("lines.0.filled"))
-}
-
 test "uneven batches fill the orders in the order of their pledges" {
   with_server(() => {
     start_six_ramps()
     expect deliver(ramp, Batch { good: 3, rejected: 2 }, key: "a").body
       == `{"fills":[{"pledge_id":1,"pieces":2},{"pledge_id":3,"pieces":1}],"to_come":3,"remakes":2,"spare":0}`
-    expect filled() == [2, 0, 1, 0]
+    expect all_ramps("filled") == [2, 0, 1, 0]
 
     expect deliver(ramp, Batch { good: 1, rejected: 1, is_remake: true }, key: "b").body
       == `{"fills":[{"pledge_id":3,"pieces":1}],"to_come":2,"remakes":1,"spare":0}`
@@ -36,7 +32,9 @@ test "uneven batches fill the orders in the order of their pledges" {
       == `{"fills":[],"to_come":2,"remakes":2,"spare":0}`
 
     last = deliver(ramp, Batch { good: 5 }, key: "d")
-    expect last.int_at("spare") == 3 and last.int_at("remakes") == 0 and filled() == [2, 0, 3, 1]
+    expect last.int_at("spare") == 3
+      and last.int_at("remakes") == 0
+      and all_ramps("filled") == [2, 0, 3, 1]
     expect deliver(ramp, Batch { good: 1 }, key: "e").int_at("spare") == 4
 
     listed = restorer().get("/parts/1/batches")
@@ -54,7 +52,7 @@ test "a batch that makes no sense is refused" {
     expect restorer().post("/parts/1/batches", `{"good":1}`).status() == 400  // It has no key.
     expect deliver(ramp, Batch { good: 0, rejected: 1_000_000_000 }, key: "d").status() == 201
     expect is_refused(deliver(ramp, Batch { good: 1, rejected: 1 }, key: "e"), "too_many_pieces")
-    expect filled() == [0, 0, 0, 0]
+    expect all_ramps("filled") == [0, 0, 0, 0]
   })
 }
 
@@ -97,7 +95,7 @@ test "after a void, all is as if only the other batches had come" {
 
     // A late retry of the voided batch doesn't bring it back.
     expect deliver(ramp, Batch { good: 10 }, key: "typo").status() == 201
-    expect restorer().get("/runs/1/outstanding").json_at("parts.0")
+    expect outstanding().json_at("parts.0")
       == `{"part_id":1,"name":"Ramp","run_size":4,"good":2,"rejected":2,"to_come":2,"remakes":1,"spare":0,"shipped":0}`
 
     shown = [1, 2, 3].map(id => restorer().get("/pledges/{id}"))
@@ -134,6 +132,6 @@ test "two voids of a batch that race another batch take it out just once" {
       }
     }))
 
-    expect statuses.sorted() == [200, 201, 409] and filled() == [2, 0, 1, 0]
+    expect statuses.sorted() == [200, 201, 409] and all_ramps("filled") == [2, 0, 1, 0]
   })
 }

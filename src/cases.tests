@@ -4,9 +4,10 @@ import keys
 import server/scenarios
 import ./filling { Batch }
 import ./scene {
-  add_account, add_backer, add_collector, amount, cancel, close, correct, deliver, deposit, flap,
-  hand_over, is_refused, offer_to_three, packed, pay, pledge, ramp, refund, restorer, set_address,
-  ship, start, start_with, void_batch, void_shipment, want, with_server, withdraw,
+  add_account, add_backer, add_collector, all_ramps, amount, cancel, close, correct, deliver,
+  deposit, flap, hand_over, is_refused, offer_to_three, one_ramp, outstanding, pay, pledge, ramp,
+  refund, restorer, set_address, ship, start, start_with, status_of, void_batch, void_shipment,
+  want, with_server, withdraw,
 }
 
 with scenarios
@@ -31,9 +32,9 @@ test "an order whose ramp is left out is billed for its flaps, and only those ar
     expect shown.int_at("lines.1.filled") == 2 and shown.int_at("lines.1.ready") == 2
     expect shown.json_at("lines.0")
       == `{"part_id":1,"quantity":1,"top_price":100.00,"filled":0,"shipped":0,"ready":0}`
-    expect is_refused(ship(4, [packed(ramp, 1)], key: "b"), "not_ready")
+    expect is_refused(ship(4, one_ramp, key: "b"), "not_ready")
 
-    expect restorer().get("/pledges/1").text_at("status") == "left_out"
+    expect status_of(1) == "left_out"
     corrected = correct(1, 24, key: "c")
     expect corrected.status() == 200 and corrected.text_at("status") == "left_out"
     expect amount(1, "received") == 0 and amount(1, "refund_due") == 0
@@ -88,15 +89,11 @@ test "late payments on an order that was closed and handed over are owed to its 
 
     expect is_refused(pay(2, 160.01, key: "c"), "wrong_amount")
     expect pay(2, 100, key: "d").status() == 200 and pay(2, 60, key: "e").status() == 200
-    expect restorer().get("/runs/1/outstanding").json_at("balances.1")
+    expect outstanding().json_at("balances.1")
       == `{"pledge_id":2,"collector":"di","deposit_due":0.00,"balance_due":0.00,"refund_due":110.00}`
     expect is_refused(refund(2, 50, key: "f"), "wrong_amount")
     expect refund(2, 110, key: "g").status() == 200
   })
-}
-
-fn filled_ramps() -> List<Int> {
-  [1, 2, 3].map(id => restorer().get("/pledges/{id}").int_at("lines.0.filled"))
 }
 
 test "a voided shipment whose piece passes to someone ahead can't be recorded again" {
@@ -105,11 +102,11 @@ test "a voided shipment whose piece passes to someone ahead can't be recorded ag
     _ = start()
     _ = (deliver(ramp, Batch { good: 3 }, key: "a"), deliver(ramp, Batch { good: 1 }, key: "b"))
     _ = (pay(3, 70, key: "c"), set_address(3, "3 Elm St", by: cy))
-    expect ship(3, [packed(ramp, 1)], key: "d").status() == 201
+    expect ship(3, one_ramp, key: "d").status() == 201
 
-    expect void_batch(ramp, 2).status() == 200 and filled_ramps() == [1, 1, 1]
-    expect void_shipment(3, 1).status() == 200 and filled_ramps() == [1, 2, 0]
-    expect is_refused(ship(3, [packed(ramp, 1)], key: "e"), "not_ready")
+    expect void_batch(ramp, 2).status() == 200 and all_ramps("filled") == [1, 1, 1]
+    expect void_shipment(3, 1).status() == 200 and all_ramps("filled") == [1, 2, 0]
+    expect is_refused(ship(3, one_ramp, key: "e"), "not_ready")
   })
 }
 
@@ -120,14 +117,14 @@ test "a shipment is saved under the address and the collector of the moment when
     _ = set_address(2, "Old St", by: bo)
     expect restorer().get("/runs/1/packing").text_at("items.0.address") == "Old St"
     _ = set_address(2, "New St", by: bo)
-    expect ship(2, [packed(ramp, 1)], key: "c").text_at("address") == "New St"
+    expect ship(2, one_ramp, key: "c").text_at("address") == "New St"
 
     expect hand_over(2, di_id).status() == 200
     voided = void_shipment(2, 1)
     expect voided.status() == 200 and voided.json_at("is_void") == "true"
-    expect is_refused(ship(2, [packed(ramp, 1)], key: "d"), "no_address")
+    expect is_refused(ship(2, one_ramp, key: "d"), "no_address")
     _ = set_address(2, "Oak St", by: di)
-    sent = ship(2, [packed(ramp, 1)], key: "d")
+    sent = ship(2, one_ramp, key: "d")
     expect sent.status() == 201 and sent.text_at("address") == "Oak St"
 
     expect di.get("/pledges/2/shipments").json_at("items") == "[{sent.body}]"

@@ -3,18 +3,15 @@ import tasks
 import server/scenarios
 import ./filling { Batch }
 import ./scene {
-  add_run, amount, cancel, close, correct, deliver, flap, is_refused, pay, pledge, ramp, refund,
-  restorer, start, start_three_orders, status_of, void_batch, want, with_server,
+  add_run, amount, cancel, close, correct, count_on, deliver, flap, is_refused, outstanding, pay,
+  pledge, ramp, refund, restorer, start, start_three_orders, status_of, void_batch, want,
+  with_server,
 }
 
 with scenarios
 with Keys, KeyChecks = scene.fake_keys()
 
-fn filled(pledge_id: Int, line: Int = 0) -> Int {
-  restorer().get("/pledges/{pledge_id}").int_at("lines.{line}.filled")
-}
-
-fn ramp_report() -> Text { restorer().get("/runs/1/outstanding").json_at("parts.0") }
+fn ramp_report() -> Text { outstanding().json_at("parts.0") }
 
 test "a close passes the pieces of a set that can't be finished to those behind" {
   with_server(() => {
@@ -27,7 +24,9 @@ test "a close passes the pieces of a set that can't be finished to those behind"
     expect [1, 2, 3].map(id => status_of(id)) == ["canceled", "ordered", "canceled"]
     expect restorer().get("/pledges/1").json_at("lines.0")
       == `{"part_id":1,"quantity":1,"top_price":100.00,"set_number":1,"unit_price":90.00,"filled":0,"shipped":0,"ready":0}`
-    expect filled(2) == 2 and amount(2, "total") == 180 and amount(2, "balance_due") == 140
+    expect count_on(2, "filled") == 2
+      and amount(2, "total") == 180
+      and amount(2, "balance_due") == 140
     expect amount(1, "refund_due") == 24 and amount(3, "refund_due") == 20
     expect ramp_report()
       == `{"part_id":1,"name":"Ramp","run_size":4,"good":2,"rejected":0,"to_come":0,"remakes":0,"spare":0,"shipped":0}`
@@ -42,7 +41,7 @@ test "a close bills for what was filled, and then the run takes nothing but mone
     _ = deliver(flap, Batch { good: 1 }, key: "c")
     expect close().status() == 200
 
-    expect [filled(1), filled(1, line: 1)] == [1, 1]
+    expect [count_on(1, "filled"), count_on(1, "filled", line: 1)] == [1, 1]
     expect amount(1, "total") == 100 and amount(1, "balance_due") == 76
     expect status_of(2) == "ordered" and amount(2, "total") == 90 and amount(2, "refund_due") == 90
     expect restorer().get("/pledges/2").json_at("lines.0")
@@ -62,7 +61,8 @@ test "the good pieces that nobody takes at a close are spare" {
   with_server(() => {
     _ = (start_three_orders(), deliver(ramp, Batch { good: 4 }, key: "a"), close())
     expect status_of(1) == "canceled" and amount(1, "refund_due") == 24
-    expect [1, 2, 3].map(id => (filled(id), amount(id, "total"))) == [(0, 0), (2, 180), (1, 90)]
+    expect [1, 2, 3].map(id => (count_on(id, "filled"), amount(id, "total")))
+      == [(0, 0), (2, 180), (1, 90)]
     expect ramp_report().contains(`"to_come":0,"remakes":0,"spare":1`)
   })
 }
@@ -97,7 +97,7 @@ test "a batch and a void that race a close are wholly before it or refused, and 
     expect statuses[0] == 200 and statuses[1] is 201 | 409
     expect statuses[2] is 200 | 409 and statuses[3] == 200
     ramps = (if statuses[1] == 201 { 1 } else { 0 }) + (if statuses[2] == 200 { 0 } else { 1 })
-    expect filled(2) == ramps and amount(2, "total").units == 9000 * ramps
+    expect count_on(2, "filled") == ramps and amount(2, "total").units == 9000 * ramps
     expect amount(3, "refund_due") == 90
   })
 }
@@ -109,7 +109,7 @@ test "whatever fails, a run closes for everyone or for nobody" {
     reply = simulate(() => close())
     is_closed = restorer().get("/runs/1").text_at("status") == "closed"
     expect is_closed or reply.end is not :status(200)
-    expect [filled(1), filled(2)] == if is_closed { [0, 2] } else { [1, 1] }
+    expect [count_on(1, "filled"), count_on(2, "filled")] == if is_closed { [0, 2] } else { [1, 1] }
     expect close().status() == if is_closed { 409 } else { 200 }
     expect amount(1, "refund_due") == 24
   })

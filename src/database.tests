@@ -7,8 +7,8 @@ import server/test_db
 import ./filling { Batch }
 import ./main
 import ./scene {
-  add_backer, add_run, cancel, close, correct, deliver, deposit, flap, offer_to_three, packed, pay,
-  ramp, refund, restorer, ship, start, start_addressed_orders, start_three_orders, start_with,
+  add_backer, add_run, cancel, close, correct, deliver, deposit, flap, offer_to_three, one_ramp,
+  pay, ramp, refund, restorer, ship, start, start_addressed_orders, start_three_orders, start_with,
   void_batch, void_shipment, want, with_server, with_token,
 }
 
@@ -204,7 +204,7 @@ test "the database only takes a shipment that's paid for and splits no set, and 
     // Every piece has come. Ann has paid for her set, and Bo for the one ramp that he's been sent.
     _ = (start_addressed_orders(), pay(1, 76, key: "a"), pay(2, 50, key: "b"))
     _ = (deliver(ramp, Batch { good: 4 }, key: "c"), deliver(flap, Batch { good: 1 }, key: "d"))
-    expect ship(2, [packed(ramp, 1)], key: "e").status() == 201
+    expect ship(2, one_ramp, key: "e").status() == 201
 
     expect_broken("shipments_hold_whole_sets", [
       "insert into shipment (id, pledge_id, collector_id, address) values (9, 1, 2, 'Here')",
@@ -245,7 +245,7 @@ test "the database records a shipment under its pledge's collector, and keeps it
   with_server(() => {
     // Ann's is account 2, and Bo's is 3.
     _ = (start_addressed_orders(), deliver(ramp, Batch { good: 4 }, key: "a"), pay(2, 50, key: "b"))
-    expect ship(2, [packed(ramp, 1)], key: "c").status() == 201
+    expect ship(2, one_ramp, key: "c").status() == 201
 
     expect_broken("shipments_go_to_their_collectors", [
       "insert into shipment (id, pledge_id, collector_id, address) values (9, 2, 2, 'Here')",
@@ -297,7 +297,7 @@ test "the database lets only a shipped piece be out of turn, or one that was shi
   with_server(() => {
     // Cy is sent a ramp, and then it turns out that only three came.
     _ = (start_addressed_orders(), deliver(ramp, Batch { good: 4 }, key: "a"), pay(3, 70, key: "b"))
-    _ = (ship(3, [packed(ramp, 1)], key: "c"), deliver(ramp, Batch { good: 3 }, key: "d"))
+    _ = (ship(3, one_ramp, key: "c"), deliver(ramp, Batch { good: 3 }, key: "d"))
     expect void_batch(ramp, 1).status() == 200
     expect_broken("unshipped_pieces_go_in_line", [
       "update shipment set is_void = true",

@@ -3,8 +3,9 @@ import tasks
 import server/scenarios { TestClient }
 import ./filling { Batch }
 import ./scene {
-  add_collector, amount, cancel, close, deliver, hand_over, is_refused, offer_to_three, packed, pay,
-  ramp, restorer, set_address, ship, start, void_shipment, with_server, withdraw,
+  add_collector, amount, cancel, close, deliver, hand_over, is_refused, offer_to_three, one_ramp,
+  outstanding, pay, place_of, ramp, restorer, set_address, ship, start, void_shipment, with_server,
+  withdraw,
 }
 
 with scenarios
@@ -34,16 +35,6 @@ fn pledge_ids(collector: TestClient) -> List<Int> {
   List.filled_by(listed.int_at("items.size"), i => listed.int_at("items.{i}.id"))
 }
 
-// Returns a pledge's place in line for ramps, and the pieces ahead of it.
-fn place(collector: TestClient, id: Int) -> (Int, Int) {
-  shown = collector.get("/pledges/{id}")
-  (shown.int_at("lines.0.place.number"), shown.int_at("lines.0.place.pieces_ahead"))
-}
-
-fn outstanding() -> scenarios.Reply { restorer().get("/runs/1/outstanding") }
-
-const one_ramp = [packed(ramp, 1)]
-
 test "an order goes to its new collector, with its place in line and its money" {
   with_server(() => {
     People { bo, cy, di, .. } = gather_and_start()
@@ -61,7 +52,7 @@ test "an order goes to its new collector, with its place in line and its money" 
     expect set_address(2, "Bo's house", by: bo).status() == 404
     expect withdraw(2, by: bo).status() == 404
 
-    expect place(di, 2) == (2, 1) and place(cy, 3) == (3, 3)
+    expect place_of(di, 2) == some((2, 1)) and place_of(cy, 3) == some((3, 3))
     expect outstanding().json_at("balances.1")
       == `{"pledge_id":2,"collector":"di","deposit_due":0.00,"balance_due":140.00,"refund_due":0.00}`
     expect outstanding().body == report.body.replace(`"bo"`, `"di"`)
@@ -84,7 +75,7 @@ test "an order's pieces and payments go with it, and its new collector is sent t
     shown = di.get("/pledges/2")
     expect shown.int_at("lines.0.filled") == 1 and shown.int_at("lines.0.ready") == 1
     expect shown.json_at("to_pay") == "0.00" and shown.json_at("money.balance_due") == "90.00"
-    expect place(di, 2) == (1, 0)
+    expect place_of(di, 2) == some((1, 0))
     expect restorer().get("/runs/1/packing").json_at("items")
       == `[{"pledge_id":2,"collector":"di","to_pay":0.00,"lines":[{"part_id":1,"name":"Ramp","ready":1}]}]`
 
@@ -100,14 +91,14 @@ test "a collector can have two orders in a run, each at its own place, and hand 
     People { ann, bo, cy, .. } = gather_and_start()
     expect hand_over(3, ann_id).status() == 200 and pledge_ids(ann) == [1, 3]
     expect [1, 3].map(id => ann.get("/pledges/{id}").json_at("money.total")) == ["100.00", "90.00"]
-    expect place(ann, 1) == (1, 0) and place(ann, 3) == (3, 3)
+    expect place_of(ann, 1) == some((1, 0)) and place_of(ann, 3) == some((3, 3))
 
     _ = deliver(ramp, Batch { good: 2 }, key: "a")
     shown = [ann.get("/pledges/1"), bo.get("/pledges/2"), ann.get("/pledges/3")]
     expect shown.map(one => one.int_at("lines.0.filled")) == [1, 1, 0]
 
     expect hand_over(3, cy_id).status() == 200
-    expect place(cy, 3) == (2, 1) and pledge_ids(ann) == [1]
+    expect place_of(cy, 3) == some((2, 1)) and pledge_ids(ann) == [1]
   })
 }
 

@@ -5,9 +5,9 @@ import server/scenarios { Reply }
 import ./filling { Batch }
 import ./money { Money }
 import ./scene {
-  add_backer, add_collector, add_run, amount, cancel, close, correct, deliver, deposit, flap,
-  is_refused, offer_to_three, pay, pledge, ramp, refund, restorer, start, start_three_orders, want,
-  with_server, withdraw,
+  add_backer, add_collector, add_dearest_run, add_run, amount, cancel, close, correct,
+  dearest_lines, deliver, deposit, flap, is_refused, offer_to_three, outstanding, pay, pledge, ramp,
+  refund, restorer, start, start_three_orders, status_of, want, with_server, withdraw,
 }
 
 with scenarios
@@ -103,7 +103,7 @@ test "a payment that was typed too high is corrected, once, and the rest can the
         + `"refunded":0.00,"total":180.00,"balance_due":126.00,"corrected":126.00}`
 
     expect correct(2, 126, key: "a").body == corrected.body
-    totals = restorer().get("/runs/1/outstanding")
+    totals = outstanding()
     expect totals.json_at("money.received") == "98.00"
       and totals.json_at("money.corrected") == "126.00"
 
@@ -136,11 +136,11 @@ test "a correction and a refund that race never give back money that didn't come
 
 test "the largest balance can be paid again after it's corrected" {
   with_server(() => {
-    tiers = `"tiers":[{"min_quantity":1,"unit_price":100000}]`
-    parts = List.filled_by(20, i => "\{\"name\":\"{i}\",{tiers}\}").join(",")
-    _ = restorer().post("/runs", `{"title":"Gold","deposit_percent":0,"parts":[` + parts + "]}")
-    _ = pledge(add_collector("ann"), List.filled_by(20, i => want(i + 1, 1000, 100_000)))
-    _ = start()
+    _ = (
+      add_dearest_run(deposit_percent: 0),
+      pledge(add_collector("ann"), dearest_lines()),
+      start(),
+    )
     for i in 0..2 {
       expect pay(1, 2_000_000_000, key: "pay {i}").status() == 200
       expect correct(1, 2_000_000_000, key: "correct {i}").status() == 200
@@ -181,12 +181,12 @@ test "a deposit that was taken back isn't ordered on, or owed back" {
     expect correct(3, 20, key: "a").status() == 200
     started = start()
     expect started.int_at("parts.0.run_size") == 3 and started.int_at("parts.1.run_size") == 1
-    expect restorer().get("/pledges/3").text_at("status") == "lapsed"
+    expect status_of(3) == "lapsed"
     expect amount(3, "refund_due") == 0
 
     expect cancel().status() == 200
     expect correct(2, 40, key: "b").text_at("status") == "canceled"
-    report = restorer().get("/runs/1/outstanding")
+    report = outstanding()
     expect report.json_at("money.received") == "24.00"
       and report.json_at("money.corrected") == "60.00"
     expect report.json_at("balances")
@@ -263,7 +263,7 @@ test "a payment after a close goes toward the lower bill, and the rest is owed b
     expect is_refused(pay(2, 140.01, key: "a"), "wrong_amount")
     _ = (deliver(ramp, Batch { good: 2 }, key: "b"), deliver(flap, Batch { good: 1 }, key: "c"))
     expect close().status() == 200 and amount(2, "total") == 90
-    expect restorer().get("/pledges/3").text_at("status") == "canceled"
+    expect status_of(3) == "canceled"
 
     expect pay(2, 140, key: "d").status() == 200
     expect ["applied", "refund_due", "balance_due"].map(field => amount(2, field)) == [90, 90, 0]

@@ -3,8 +3,9 @@ import tasks
 import server/scenarios
 import ./filling { Batch }
 import ./scene {
-  add_backer, add_collector, add_run, cancel, deliver, flap, is_refused, offer_to_three, pledge,
-  ramp, restorer, set_address, start, want, with_server,
+  add_backer, add_collector, add_dearest_run, add_run, cancel, dearest_lines, deliver, flap,
+  is_refused, offer_to_three, place_of, pledge, ramp, restorer, set_address, start, want,
+  with_server,
 }
 
 with scenarios
@@ -36,10 +37,8 @@ test "a deposit is rounded up for the whole pledge, and not for each line" {
 
 test "the dearest pledge that the limits allow can be ordered" {
   with_server(() => {
-    tiers = `"tiers":[{"min_quantity":1,"unit_price":100000}]`
-    parts = List.filled_by(max_parts, i => "\{\"name\":\"{i}\",{tiers}}").join(",")
-    _ = restorer().post("/runs", `{"title":"Gold","deposit_percent":100,"parts":[` + parts + "]}")
-    ann = add_backer("ann", List.filled_by(max_parts, i => want(i + 1, 1000, 100_000)))
+    _ = add_dearest_run(deposit_percent: 100)
+    ann = add_backer("ann", dearest_lines())
     expect start().status() == 200
     expect ann.get("/pledges/1").json_at("money.applied") == "2000000000.00"
   })
@@ -110,13 +109,6 @@ test "a collector can withdraw and pledge again, but not without end" {
     expect is_refused(scene.withdraw(1, by: ann), "not_pledged")
     expect is_refused(pledge(ann, [want(ramp, 1, 80)]), "too_many_pledges")
   })
-}
-
-// Returns the place of a pledge's line, and the pieces ahead of it.
-fn place_of(collector: scenarios.TestClient, pledge_id: Int, line: Int = 0) -> (Int, Int)? {
-  shown = collector.get("/pledges/{pledge_id}")
-  if not shown.json_at("lines.{line}").contains("place") { return none }
-  (shown.int_at("lines.{line}.place.number"), shown.int_at("lines.{line}.place.pieces_ahead"))
 }
 
 test "a collector moves up as those ahead withdraw, are left out and are filled" {

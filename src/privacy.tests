@@ -6,7 +6,7 @@ import server/two_worlds
 import ./filling { Batch }
 import ./money { Money }
 import ./scene {
-  add_backer, add_collector, add_run, amount, deliver, deposit, flap, hand_over, packed, pledge,
+  add_backer, add_collector, add_run, amount, deliver, deposit, flap, hand_over, one_ramp, pledge,
   ramp, set_address, ship, start, want, with_server, withdraw,
 }
 
@@ -94,7 +94,7 @@ test "nothing that a collector is told depends on another's address or tracking"
       () => send_ann_a_ramp("Flat 2, 9 Oak St", tracking: "RR12"),
     )
 
-    expect ship(2, [packed(ramp, 1)], key: "c").status() == 201
+    expect ship(2, one_ramp, key: "c").status() == 201
     expect bo.get("/pledges/2/shipments").int_at("items.size") == 1
     expect bo.get("/pledges/1/shipments").status() == 404
     expect set_address(1, "Bo's house", by: bo).status() == 404
@@ -125,7 +125,7 @@ test "nothing that an order's new collector is told depends on the last one's ad
 
 fn send_ann_a_ramp(address: Str, tracking: Str) -> Reply {
   expect set_address(1, address).status() == 200
-  sent = ship(1, [packed(ramp, 1)], key: "b", tracking)
+  sent = ship(1, one_ramp, key: "b", tracking)
   expect sent.status() == 201
   sent
 }

@@ -6,8 +6,8 @@ import server/scenarios { TestClient }
 import ./filling { Batch }
 import ./money { Money }
 import ./scene {
-  add_collector, add_run, amount, cancel, pledge, ramp, restorer, set_address, start, want,
-  with_server, withdraw,
+  add_collector, add_run, amount, cancel, outstanding, pledge, ramp, restorer, set_address, start,
+  want, with_server, withdraw,
 }
 
 with scenarios
@@ -20,10 +20,10 @@ fn Request.send(self) -> Int { @client.post(@path, @body).status() }
 type Books { recorded: List<Request> = [] }
 
 fn Books.repeat_all(self) {
-  before = restorer().get("/runs/1/outstanding").body
+  before = outstanding().body
   for request in @recorded {
     _ = request.send()
-    expect restorer().get("/runs/1/outstanding").body == before
+    expect outstanding().body == before
   }
 }
 

@@ -3,8 +3,9 @@ import tasks
 import server/scenarios
 import ./filling { Batch }
 import ./scene {
-  amount, cancel, close, correct, deliver, flap, is_refused, packed, pay, ramp, restorer,
-  set_address, ship, start_addressed_orders, start_three_orders, void_batch, with_server,
+  all_ramps, amount, cancel, close, correct, count_on, deliver, flap, is_refused, one_ramp,
+  outstanding, packed, pay, ramp, restorer, set_address, ship, start_addressed_orders,
+  start_three_orders, void_batch, with_server,
 }
 
 with scenarios
@@ -34,20 +35,13 @@ test "the packing list has each order with a ready piece, in pledge order, a pag
   })
 }
 
-// Returns one of the counts on a pledge's line for ramps.
-fn ramps(pledge_id: Int, field: Str) -> Int {
-  restorer().get("/pledges/{pledge_id}").int_at("lines.0.{field}")
-}
-
 fn to_pay(pledge_id: Int) -> Text { restorer().get("/pledges/{pledge_id}").json_at("to_pay") }
 fn shipments(pledge_id: Int) -> scenarios.Reply { restorer().get("/pledges/{pledge_id}/shipments") }
-
-const one_ramp = [packed(ramp, 1)]
 
 test "a piece is shipped once it's ready and paid for, and only once" {
   with_server(() => {
     _ = (start_addressed_orders(), deliver(ramp, Batch { good: 2 }, key: "a"))
-    expect ramps(1, "filled") == 1 and ramps(1, "ready") == 0 and to_pay(1) == "0.00"
+    expect count_on(1, "filled") == 1 and count_on(1, "ready") == 0 and to_pay(1) == "0.00"
     expect packing_list()
       == `[{"pledge_id":2,"collector":"bo","address":"2 Elm St","to_pay":50.00,`
         + `"lines":[{"part_id":1,"name":"Ramp","ready":1}]}]`
@@ -60,9 +54,11 @@ test "a piece is shipped once it's ready and paid for, and only once" {
     expect sent.status() == 201 and ship(2, one_ramp, key: "d").body == sent.body
     expect shipments(2).json_at("items") == "[{sent.body}]" and not sent.contains("tracking")
 
-    expect ramps(2, "shipped") == 1 and ramps(2, "ready") == 0 and ramps(2, "place.number") == 1
+    expect count_on(2, "shipped") == 1
+      and count_on(2, "ready") == 0
+      and count_on(2, "place.number") == 1
     expect to_pay(2) == "0.00" and amount(2, "balance_due") == 90 and packing_list() == "[]"
-    expect restorer().get("/runs/1/outstanding").int_at("parts.0.shipped") == 1
+    expect outstanding().int_at("parts.0.shipped") == 1
   })
 }
 
@@ -99,7 +95,7 @@ test "a closed run ships, and a correction is still taken afterward" {
     expect pay(2, 140, key: "b").status() == 200
       and ship(2, [packed(ramp, 2)], key: "c").status() == 201
 
-    expect correct(2, 126, key: "d").status() == 200 and ramps(2, "shipped") == 2
+    expect correct(2, 126, key: "d").status() == 200 and count_on(2, "shipped") == 2
     expect amount(2, "balance_due") == 126 and to_pay(2) == "126.00" and packing_list() == "[]"
   })
 }
@@ -122,7 +118,7 @@ test "a shipment needs an address, and one that makes no sense is refused" {
     expect is_refused(ship(3, [packed(ramp, Int.max_value())], key: "b"), "not_ready")
     expect is_refused(ship(3, List.filled_by(2000, i => packed(i + 1, 1)), key: "b"), "not_ready")
 
-    expect shipments(3).json_at("items") == "[]" and ramps(3, "shipped") == 0
+    expect shipments(3).json_at("items") == "[]" and count_on(3, "shipped") == 0
     expect ship(3, one_ramp, key: "b", tracking: "é".repeat(100)).status() == 201
   })
 }
@@ -147,8 +143,6 @@ test "a pledge's shipments are listed oldest first, and only for its collector a
 
 // ## Voids
 
-fn all_ramps(field: Str) -> List<Int> { [1, 2, 3].map(id => ramps(id, field)) }
-
 // Three ramps come, but are typed as four, and Cy is sent one before that's mended. Returns Ann.
 fn ship_out_of_turn() -> scenarios.TestClient {
   ann = start_addressed_orders()
@@ -164,19 +158,19 @@ fn ship_out_of_turn() -> scenarios.TestClient {
 test "a shipped piece stays with its buyer until its own shipment is voided" {
   with_server(() => {
     ann = ship_out_of_turn()
-    expect all_ramps("filled") == [1, 1, 1] and ramps(2, "place.number") == 1
+    expect all_ramps("filled") == [1, 1, 1] and count_on(2, "place.number") == 1
     expect ann.post("/pledges/3/shipments/1/void", "").status() == 403
     expect scene.void_shipment(2, 1).status() == 404 and scene.void_shipment(3, 2).status() == 404
 
     voided = scene.void_shipment(3, 1)
     expect voided.status() == 200 and voided.json_at("is_void") == "true"
     expect all_ramps("filled") == [1, 2, 0] and all_ramps("shipped") == [0, 0, 0]
-    expect ramps(3, "place.number") == 1 and shipments(3).json_at("items") == "[{voided.body}]"
+    expect count_on(3, "place.number") == 1 and shipments(3).json_at("items") == "[{voided.body}]"
     expect is_refused(scene.void_shipment(3, 1), "already_void")
       and scene.void_shipment(2, 1).status() == 404
 
     // A late retry of the voided shipment doesn't bring it back.
-    expect ship(3, one_ramp, key: "b").status() == 201 and ramps(3, "shipped") == 0
+    expect ship(3, one_ramp, key: "b").status() == 201 and count_on(3, "shipped") == 0
   })
 }
 
@@ -188,7 +182,7 @@ test "a close leaves a shipped piece with its buyer, and a void after it changes
       and [1, 2, 3].map(id => amount(id, "total")) == [100, 90, 90]
     expect [1, 2, 3].map(id => to_pay(id)) == ["76.00", "50.00", "0.00"]
 
-    expect scene.void_shipment(3, 1).status() == 200 and ramps(3, "ready") == 1
+    expect scene.void_shipment(3, 1).status() == 200 and count_on(3, "ready") == 1
     expect all_ramps("filled") == [1, 1, 1]
       and [1, 2, 3].map(id => amount(id, "total")) == [100, 90, 90]
     expect ship(3, one_ramp, key: "again").status() == 201
@@ -219,7 +213,7 @@ test "of two shipments of the same pieces that come at once, one is refused" {
       simulate(only: [], () => tasks.map_index(2, i => ship(2, [packed(ramp, 2)], key: "{i}")))
     expect replies.count(reply => reply.status() == 201) == 1
     expect replies.count(reply => is_refused(reply, "not_ready")) == 1
-    expect ramps(2, "shipped") == 2 and shipments(2).int_at("items.size") == 1
+    expect count_on(2, "shipped") == 2 and shipments(2).int_at("items.size") == 1
   })
 }
 
@@ -250,7 +244,7 @@ test "two voids of a shipment that race a close take it out once, wholly before 
     }))
 
     expect statuses[0] == 200 and statuses.sorted() == [200, 200, 409]
-    is_kept = ramps(3, "filled") == 1
+    is_kept = count_on(3, "filled") == 1
     expect all_ramps("filled") == if is_kept { [1, 1, 1] } else { [1, 2, 0] }
     expect all_ramps("shipped") == [0, 0, 0] and amount(3, "total") == if is_kept { 90 } else { 0 }
   })
@@ -265,10 +259,10 @@ test "whatever fails, a shipment that's sent again is recorded once" {
       pay(2, 140, key: "b"),
     )
     reply = simulate(() => ship(2, one_ramp, key: "c"))
-    expect ramps(2, "shipped") == shipments(2).int_at("items.size")
-    expect ramps(2, "shipped") == 1 or reply.end is not :status(201)
+    expect count_on(2, "shipped") == shipments(2).int_at("items.size")
+    expect count_on(2, "shipped") == 1 or reply.end is not :status(201)
 
     expect ship(2, one_ramp, key: "c").status() == 201
-    expect ramps(2, "shipped") == 1 and shipments(2).int_at("items.size") == 1
+    expect count_on(2, "shipped") == 1 and shipments(2).int_at("items.size") == 1
   })
 }
