@@ -1,4 +1,57 @@
 // The tables, and the rules that the database keeps whichever route writes to them.
+//
+// The steps below are a history, and some of its rules have been dropped since. Each of those is
+// marked "Dropped". These are the rules and the named constraints that stand today, so keep this
+// list true when you add a step.
+//
+// account
+//   admin_has_no_stored_token            Account 1's token is only ever a setting.
+// run
+//   parts_follow_their_run               Its status agrees with whether parts are made or closed.
+//   no_deposit_is_stranded               No pledge still waits once the run isn't open.
+// part
+//   part_price                           Lets a line refer to its part's price.
+//   made_parts_have_a_price              It has a price if any are made, and only then.
+//   price_is_earned                      Its size is what's committed, at the best price for that.
+//   counts_are_its_valid_batches         Its counts are the sums of the batches that aren't void.
+//   remakes_are_awaited_rejects          Remakes are no more than were rejected, or are awaited.
+//   good_pieces_are_filled_or_spare      Its lines hold just the good pieces that buyers get.
+//   unshipped_pieces_go_in_line          Only a shipment or a close puts a piece out of turn.
+//   closed_parts_await_nothing           A close gives out only good pieces, and ends the remakes.
+// pledge
+//   one_pledge_each                      A collector has one waiting pledge in a run.
+//   lines_are_for_its_own_run            Each line is for one of its run's parts.
+//   sets_stay_together                   A set is committed whole or not at all.
+//   closed_sets_are_whole                After a close, a set is filled whole or not at all.
+//   deposit_is_whole                     The deposit has come in full or not at all.
+//   orders_have_their_deposits           An order's deposit has come.
+//   held_only_while_pledged              It has no total while it waits, and only then.
+//   only_orders_are_charged              Its total is above 0 if it's an order, and only then.
+//   total_is_for_its_pieces              The total is for what's committed, or filled at a close.
+//   refunds_were_owed                    No more is refunded than came in beyond the total.
+//   only_payments_are_corrected          No more is corrected than was recorded.
+//   corrections_are_never_forgotten      What's corrected never falls.
+//   money_stays_on_record                Recorded money never falls, but for a corrected deposit.
+//   shipped_is_its_valid_shipments       What's shipped is the sum of shipments that aren't void.
+//   only_orders_change_hands             A handover is of an order, with its money and no address.
+// line
+//   top_prices_can_be_met                A new line's top price is at least its cheapest tier.
+//   within_top_price                     Its price is no more than its top price.
+//   one_price_for_all                    Its price is its part's.
+//   filled_as_ordered                    It's only filled if committed, and up to its quantity.
+//   shipped_pieces_are_filled            No more is shipped than is filled.
+// batch
+//   a_batch_is_only_ever_voided          The only change is to void it, once.
+//   a_batch_is_never_deleted
+// shipment
+//   shipments_go_to_their_collectors     A new one is under its pledge's collector.
+//   a_shipment_only_changes_by_its_void  The only change is to void it, once.
+//   a_shipment_is_never_deleted
+// shipment_line
+//   shipments_are_paid_for               The pledge's money covers a new one and those before it.
+//   shipments_hold_whole_sets            A new one splits no set.
+//   shipment_lines_never_change
+//   shipment_lines_are_never_deleted
 import server/db
 import server/db_rules
 import server/idempotency_sql
@@ -44,6 +97,7 @@ pub Migrations is db.Schema {
           primary key (part_id, min_quantity))
         """,
     ),
+    // Its refunds_were_owed is replaced, under the same name, in add_corrections.
     db.step(
       "create_pledge",
       """
@@ -108,6 +162,7 @@ pub Migrations is db.Schema {
           group by set_number having count(unit_price) not in (0, count(*)))
         """,
     ),
+    // Dropped. Today's rule is total_is_for_its_pieces.
     db_rules.always(
       "total_adds_up",
       "pledge",
@@ -145,6 +200,7 @@ pub Migrations is db.Schema {
             filled = 0 or (unit_price is not null and filled between 0 and quantity))
         """,
     ),
+    // Dropped. Today's rule is good_pieces_are_filled_or_spare.
     db_rules.always(
       "good_pieces_are_given_out",
       "part",
@@ -153,6 +209,7 @@ pub Migrations is db.Schema {
           where part_id = part.id and unit_price is not null)
         """,
     ),
+    // Dropped. Today's rule is unshipped_pieces_go_in_line.
     db_rules.always(
       "nobody_jumps_the_line",
       "part",
@@ -178,6 +235,7 @@ pub Migrations is db.Schema {
           where line.pledge_id = pledge.id and part.run_id <> pledge.run_id)
         """,
     ),
+    // Dropped. Today's rule is counts_are_its_valid_batches.
     db_rules.always(
       "counts_are_its_batches",
       "part",
@@ -193,12 +251,13 @@ pub Migrations is db.Schema {
           remakes between 0 and least(rejected, greatest(run_size - good, 0)))
         """,
     ),
+    // Dropped. Today's rule is parts_follow_their_run.
     db_rules.always(
       "only_started_runs_make_parts",
       "run",
       "(status = 'started') = exists (select 1 from part where run_id = run.id and run_size > 0)",
     ),
-    // The other rules see one moment, so they'd allow a refund to be erased and then made again.
+    // Dropped. Today's rule is money_stays_on_record.
     db_rules.on_update(
       "money_is_never_forgotten",
       "pledge",
@@ -303,8 +362,7 @@ pub Migrations is db.Schema {
         """,
     ),
     db_rules.drop("good_pieces_are_given_out"),
-    // After a close, a set may have been passed over. While any other line is short, no piece has
-    // gone to those behind it, and none is spare.
+    // Dropped. Today's rule is unshipped_pieces_go_in_line.
     db_rules.always(
       "only_a_close_passes_over_a_set",
       "part",
@@ -333,8 +391,9 @@ pub Migrations is db.Schema {
       "add_shipped_at_close",
       "alter table line add shipped_at_close integer not null default 0",
     ),
-    // As the last rule, but a line may have its shipped pieces out of turn. A close settles the
-    // fills, so from then on those are the pieces that had been shipped when it came.
+    // While a line is short, no piece is spare, and those behind it have only their shipped pieces.
+    // A close may pass over a set. It also settles the fills, so from then on the pieces that may
+    // be out of turn are those that had been shipped when it came.
     db_rules.always(
       "unshipped_pieces_go_in_line",
       "part",
@@ -402,6 +461,7 @@ pub Migrations is db.Schema {
           group by line.set_number having sum(shipment_line.quantity) <> sum(line.quantity))
         """,
     ),
+    // Dropped. Today's rule is a_shipment_only_changes_by_its_void.
     db_rules.on_update(
       "a_shipment_is_only_ever_voided",
       "shipment",
@@ -449,6 +509,7 @@ pub Migrations is db.Schema {
             = (old.id, old.run_id, old.status, old.deposit, old.total, old.payments, old.corrected, old.refunded))
         """,
     ),
+    // The other rules see one moment, so they'd allow a refund to be erased and then made again.
     // A deposit that's taken back stays on record, as a payment that has been corrected. An older
     // build can't read a waiting pledge that has one.
     db_rules.on_update(
