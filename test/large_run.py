@@ -309,11 +309,12 @@ def pay_too_late(pool, id):
     assert call("GET", path)["money"]["refund_due"] == whole
 
 
-def start_and_finish(pool, ids, tokens):
+def start_run(last_id):
+    """Returns the money that has been received, which is every deposit."""
     with timed("forecast"):
         forecast = call("GET", "/runs/1/forecast")
     start = "/runs/1/start?run_sizes=" + ",".join(str(part["run_size"]) for part in forecast["parts"])
-    start_without_a_deposit(start, ids[-1])
+    start_without_a_deposit(start, last_id)
     with timed("start"):
         started = call("POST", start)
     for part in forecast["parts"] + started["parts"]:
@@ -326,42 +327,56 @@ def start_and_finish(pool, ids, tokens):
     assert money["applied"] == money["total"] / 10
     assert money["applied"] + money["refund_due"] == money["received"]
     assert sum(1 for balance in report["balances"] if balance["refund_due"]) == DROPOUTS
+    return money["received"]
 
-    in_line = sorted(ids[DROPOUTS:])
+
+def check_last_place(id, token):
     with timed("last place in line"):
-        last = call("GET", f"/pledges/{in_line[-1]}", token=tokens[ids.index(in_line[-1])])
+        last = call("GET", f"/pledges/{id}", token=token)
     assert last["lines"][0]["place"] == {"number": BUYERS, "pieces_ahead": (BUYERS - 1) * QUANTITY}
 
-    hand_over_twice_at_once(pool, in_line[0], [tokens[ids.index(id)] for id in in_line[:3]])
 
-    if ENDING == "cancel":
-        with timed("cancel"):
-            call("POST", "/runs/1/cancel")
-        assert call("GET", "/runs/1/outstanding")["money"]["refund_due"] == money["received"]
-        pay_too_late(pool, in_line[-1])
-        return
+def fill_every_order(in_line, part_id):
+    batch = call("POST", f"/parts/{part_id}/batches", {"good": BUYERS * QUANTITY + 7}, 201)
+    assert batch["fills"] == [{"pledge_id": id, "pieces": QUANTITY} for id in in_line]
+    assert batch["spare"] == 7
 
-    def fill_every_order(part_id):
-        batch = call("POST", f"/parts/{part_id}/batches", {"good": BUYERS * QUANTITY + 7}, 201)
-        assert batch["fills"] == [{"pledge_id": id, "pieces": QUANTITY} for id in in_line]
-        assert batch["spare"] == 7
 
+def fill_at_once(pool, in_line, part_ids):
+    list(pool.map(lambda part_id: fill_every_order(in_line, part_id), part_ids))
+
+
+def fill_first_part_twice(in_line):
     with timed("one batch that fills every order"):
-        fill_every_order(1)
+        fill_every_order(in_line, 1)
     with timed("its void"):
         assert void_first_batch(1) == {"to_come": BUYERS * QUANTITY, "remakes": 0, "spare": 0}
     with timed("the same batch again"):
-        fill_every_order(1)
+        fill_every_order(in_line, 1)
 
-    if ENDING == "ship":
-        list(pool.map(fill_every_order, range(2, PARTS)))
-        with timed("a packing list with no whole set"):
-            assert read_packing_list() == []
-        fill_every_order(PARTS)
-        ship_every_order(pool, in_line)
-        hand_every_order_to_one(pool, in_line)
-        return
 
+# Each ending is given the orders' ids, from the front of the line, and the money that was received.
+
+
+def end_by_canceling(pool, in_line, received):
+    with timed("cancel"):
+        call("POST", "/runs/1/cancel")
+    assert call("GET", "/runs/1/outstanding")["money"]["refund_due"] == received
+    pay_too_late(pool, in_line[-1])
+
+
+def end_by_shipping(pool, in_line, _received):
+    fill_first_part_twice(in_line)
+    fill_at_once(pool, in_line, range(2, PARTS))
+    with timed("a packing list with no whole set"):
+        assert read_packing_list() == []
+    fill_every_order(in_line, PARTS)
+    ship_every_order(pool, in_line)
+    hand_every_order_to_one(pool, in_line)
+
+
+def end_by_closing(pool, in_line, received):
+    fill_first_part_twice(in_line)
     with timed("16 batches at once"):
         batch = {"good": 150, "rejected": 1}
         list(pool.map(lambda n: call("POST", "/parts/2/batches", batch, 201, copy=n), range(16)))
@@ -371,7 +386,7 @@ def start_and_finish(pool, ids, tokens):
 
     # Only six sets can be finished, so the close takes back the pieces of almost every line.
     with timed("the other parts, at once"):
-        list(pool.map(fill_every_order, range(3, PARTS + 1)))
+        fill_at_once(pool, in_line, range(3, PARTS + 1))
     with timed("packing list"):
         orders = read_packing_list()
     assert [order["pledge_id"] for order in orders] == in_line[:6]
@@ -383,10 +398,23 @@ def start_and_finish(pool, ids, tokens):
     over = (BUYERS - 6) * QUANTITY + 7
     assert [part["spare"] for part in report["parts"]] == [over, 0] + [over] * (PARTS - 2)
     assert report["money"]["total"] == 6 * PARTS * QUANTITY * TOP_PRICE
-    assert report["money"]["refund_due"] == money["received"] - report["money"]["total"] / 10
+    assert report["money"]["refund_due"] == received - report["money"]["total"] / 10
     assert [one["pledge_id"] for one in report["balances"] if one["balance_due"]] == in_line[:5]
     assert [part["shipped"] for part in report["parts"]] == [QUANTITY] * PARTS
     pay_too_late(pool, in_line[-1])
+
+
+ENDINGS = {"cancel": end_by_canceling, "ship": end_by_shipping, "close": end_by_closing}
+
+
+def take_large_run_through(pool):
+    ids, tokens = gather_pledges(pool)
+    token_of, in_line = dict(zip(ids, tokens)), sorted(ids[DROPOUTS:])
+    with busy_with_other_runs():
+        received = start_run(ids[-1])
+        check_last_place(in_line[-1], token_of[in_line[-1]])
+        hand_over_twice_at_once(pool, in_line[0], [token_of[id] for id in in_line[:3]])
+        ENDINGS[ENDING](pool, in_line, received)
 
 
 servers = [
@@ -399,9 +427,7 @@ try:
     for copy in range(2):
         wait_until_up(copy)
     with ThreadPoolExecutor(8) as pool:
-        ids, tokens = gather_pledges(pool)
-        with busy_with_other_runs():
-            start_and_finish(pool, ids, tokens)
+        take_large_run_through(pool)
 finally:
     for server in servers:
         server.terminate()
