@@ -23,104 +23,96 @@ There are none.
 11. No piece is shipped twice, or before it's filled and paid for, or without the rest of its set.
 12. A void or a correction erases no record, and counts only once.
 13. An order has one collector at a time, and only the restorer can change who that is. A handover
-    passes on the whole order, and moves no piece, no place in line and no cent.
+    passes on the whole order, and moves no piece, no place and no cent.
 14. No collector sees or changes another's pledge, address or shipments, even after a handover.
 15. Until a run starts, nothing that a collector is told about it depends on another's top price.
 16. An account has at most one token that works. Only the admin can make a restorer, or a token for
     one.
 
 ## Other rules
+**Runs and pledges**
 - A run's parts, tiers and deposit can't be changed once it's offered.
-- A top price is for one piece of one part. A set is left out if any of its parts costs too much.
-- A new pledge with a top price below its part's cheapest tier gets 400 `below_every_tier`. That's
-  checked after `not_open` and `unknown_part`, and before `already_pledged` and a run's limits.
-- The service says whether a run is viable, and the restorer starts it. There's no deadline.
-- A run is viable if any one of its parts is. Starting it drops the others for good.
+- A run has up to 20 parts of 10 tiers each, and 2,000 waiting pledges. A collector may pledge to it
+  20 times. A line is for up to 1,000 pieces, at up to 100,000.00 each.
+- A collector has one waiting pledge in a run, with one line for each part. To change it, they
+  withdraw and pledge again, at the back of the queue. The restorer may pledge like anyone else.
+- A top price below its part's cheapest tier gets 400 `below_every_tier`. That's checked after
+  `not_open` and `unknown_part`, and before `already_pledged` and a run's limits.
+- A line that's alone in its set is still a set, so a close fills it whole or not at all, and it
+  ships whole. A collector who would take some of its pieces should leave out `set_number`.
+- The writes to one run take turns, so they wait a few seconds while a large run starts or ends.
+  Other runs only wait if so many are in that queue that they hold all of a server's connections.
+
+**Starting**
+- A run is viable if any one of its parts is, and has no deadline. Starting it drops the other parts
+  for good.
+- A line is committed for its whole quantity or not at all, and all of a part's buyers pay one price.
 - A start is refused with the first of these that applies: 400 if its `run_sizes` is empty or isn't
   whole numbers with commas between, `not_open`, `forecast_changed` if that isn't each part's run
   size in the forecast's order, and `not_viable`. Only sizes are compared, and not who the buyers are.
-- Nothing is added to a run to reach a cheaper tier. The restorer may pledge like anyone else.
-- The deposit is the run's percentage of the pledge at its top prices, rounded up to the cent, and
-  is paid in one piece.
-- The restorer takes the money outside the service, and records it here. A pledge only counts toward
-  a run once its deposit has been recorded.
-- A deposit may be partly applied: it goes toward whatever was ordered, and the rest is owed back.
-- A pledge whose deposit hasn't come lapses when the run starts. A late deposit is owed back.
-- A line is committed for its whole quantity or not at all, and all of a part's buyers pay one price.
-- A collector has one waiting pledge in a run, with one line for each part. To change it, they
-  withdraw and pledge again, at the back of the line.
-- A place in line goes by when the pledge was made, and not by its price or when its deposit came.
-  Before the start, it counts everyone ahead who hasn't withdrawn.
-- An order is filled whether or not its balance has been paid, and may be filled over several batches.
-- Each part has its own line, so a set may be filled part by part until a close.
-- A line that's alone in its set is still a set, so a close fills it whole or not at all, and it
-  ships whole. A collector who would take some of its pieces should leave out `set_number`.
-- A balance can be paid in parts, but not overpaid, unless the money may have crossed with a cancel
-  or a close. So a pledge that's `canceled`, or is an order in a closed run, takes a payment if its
-  deposit has come and its `received` would be no more than the whole pledge at its top prices. That
-  counts lines that were left out, and money that was refunded. Any beyond the balance is owed back.
-- A correction is for no more than a pledge's payments less their earlier corrections. If there are
-  none left and the pledge isn't `ordered`, it may be for exactly the deposit. Either way it counts
-  in `corrected`, and `received` leaves it out. It's taken even if it leaves shipped pieces unpaid.
-- A pledge whose deposit is taken back keeps its status and its place, and is like one whose deposit
-  hasn't come. So that can be recorded again, and still needs no `Idempotency-Key`.
-- After a refund, a correction that's more than the `refund_due` gets `already_refunded`.
+- At the start, a pledge whose deposit hasn't come is `lapsed`, and any other with no committed line
+  is `left_out`.
+- A start may hint at top prices, since a collector who moves up can tell that someone was left out.
+
+**Money**
+- All amounts are in one currency, with two decimal places.
+- A deposit is paid in one piece. One that comes after its pledge has ended is taken, and owed back.
+- A balance can be paid in parts, and only a late payment may exceed it. A pledge that's `canceled`,
+  or is an order in a closed run, takes one if its deposit has come and its `received` would be no
+  more than the whole pledge at its top prices. That counts lines that were left out, and money that
+  was refunded.
+- A correction is for no more than the payments that haven't been corrected, or else for exactly the
+  deposit. After a refund, one that's more than the `refund_due` gets `already_refunded`. It counts
+  in `corrected`, which may come to 997 billion, and `received` leaves it out. It's taken even if it
+  leaves shipped pieces unpaid. A pledge whose deposit is taken back keeps its status and its place,
+  and is like one whose deposit hasn't come.
+
+**Filling**
+- Each part has its own queue, so a set may be filled part by part until a close. Before the start,
+  a place counts everyone ahead who hasn't withdrawn, whether or not their deposit has come.
+- An order is filled whether or not its balance has been paid.
 - Each piece that's rejected is a remake, unless it was itself one. Good pieces in a remake batch
   clear those, as do extra good pieces once the rest have come. Any beyond the run's size are spare.
-- A batch that's marked `is_remake` holds at most the remakes that were owed. Its other pieces are
+  A batch that's marked `is_remake` holds at most the remakes that were owed. Its other pieces are
   first tries, so their rejects are new remakes.
-- Until a close, each line has its shipped pieces, and the part's other good pieces fill what's
-  lacking, in pledge order. So voiding a batch or a shipment can move pieces that aren't shipped.
-- A batch of a run that stands as started can be voided, once, unless that would leave fewer good
-  pieces than are shipped (`already_shipped`). It stays in its list. Shipped pieces stay where they
-  are, and all else is as if only the other batches had been recorded, in their order.
-- A run can be canceled, with everything owed back, while it has no good piece and isn't closed.
-- Only a started run can be closed. Each line keeps its shipped pieces, and the other good pieces
-  are dealt out afresh, in pledge order. A line in no set takes what's left, up to its quantity, and
-  a set takes all of its pieces or none.
-- At a close, each order's total becomes its filled pieces at the run's prices, and one with no
-  pieces is canceled. Run sizes and unit prices stay as they were at the start.
+- A batch can only be voided while its run stands as started, and not so as to leave fewer good
+  pieces than are shipped (`already_shipped`). Shipped pieces stay where they are, and all else is as
+  if only the other batches had been recorded, in their order.
+- A void, a correction, a refund or a close can't be taken back, and a second void gets
+  `already_void`. What was voided or corrected may be recorded afresh.
+
+**Closing**
+- As a close deals out the unshipped pieces, a line in no set takes what's left, up to its quantity.
+  An order that gets no pieces is `canceled`. Run sizes and unit prices stay as they were at the start.
 - In a closed run, no line has a place, nothing is to come or to be remade, and the good pieces that
   nobody took are spare. It takes no pledge, start, batch, batch's void or cancel, but money,
-  addresses, shipments and handovers are recorded.
-- A void, a correction, a refund or a close can't be taken back. A voided batch or shipment, or
-  corrected money, can be recorded again. A batch that's found wrong after a close stays as it is.
-- A pledge's address has 1 to 500 characters, not all white space. Its collector or the restorer may
-  set it at any time, and it's kept just as it was sent. Only a handover removes it.
-- A line's `ready` is its filled pieces less those shipped, but 0 while its set isn't filled whole.
+  addresses, shipments and handovers are recorded. A shipment's void then changes no fill and no bill.
+
+**Shipping**
+- An address has 1 to 500 characters, not all white space, and is kept just as it was sent.
 - A pledge's `to_pay` is its shipped and ready pieces at the run's prices, less its `applied` money,
   and never below 0.
 - The packing list has each order with a ready piece, even one that's unpaid or has no address.
 - A shipment is refused with the first of these that applies: `not_ready` if it has more of any part
   than the pledge has ready, `split_set` if it has some of a set's pieces but not all, `no_address`,
   and `not_paid` if `applied` doesn't cover its pieces and those already shipped.
-- A shipment keeps the address as it stood then, and its lines are shown by part id. Its `tracking`
-  has up to 100 characters. Postage stays outside the service.
-- A shipment can be voided, once (`already_void`). It stays in its list, and its pieces no longer
-  count as shipped. After a close, that changes no fill and no bill.
-- The restorer can hand an `ordered` pledge to any account, even one that has another order in the
-  run, and can hand it on or back. It keeps its id, its lines and its money. Whatever is due on it,
-  either way, is the new collector's, and the former one gets 404 for it.
+- A shipment's lines are shown by part id, and its `tracking` has up to 100 characters.
+
+**Handovers**
+- An order can go to any account, even one that has another order in the run, and can be handed on
+  or back. It keeps its id. Whatever is due on it, either way, is the new collector's, and the former
+  one gets 404 for it. Even handing it back removes its address, but a handover to the account that
+  already has it changes nothing.
 - A handover is refused with the first of these that applies: 404 for the pledge, `unknown_account`,
-  and `not_ordered`. Otherwise one to the account that has the order changes nothing, not even its
-  address.
-- Any other handover removes the pledge's address, even if it hands the order back. So nothing is
-  shipped until an address is given again.
-- A shipment stays with the collector who had the order when it was recorded. They see it whenever
-  the order is theirs, and no other collector does. The restorer sees them all, and can void any.
-  For a new collector, only each line's `shipped` counts the earlier parcels.
-- If an address or a shipment is retried under its key once the order has another collector, it gets
-  409 `already_done` in place of its first reply.
-- Only the restorer sees a forecast, since it could give away other collectors' top prices.
-- A start may hint at top prices, since a collector who moves up can tell that someone was left out.
-- Restorers are trusted. Each sees every top price and every account, and can add a collector or
-  take a new token for one. Any but the admin gets 403 for adding a restorer, or for a restorer's
-  token, even their own. Account 1's token gets `token_is_a_setting`, whichever restorer asks.
+  and `not_ordered`.
+- A collector sees the shipments that were recorded under them whenever the order is theirs. Each
+  line's `shipped` counts everyone's, and the restorer can void any. If an address or a shipment is
+  retried under its key once the order has another collector, it gets 409 `already_done` in place of
+  its first reply.
+
+**Accounts**
+- Restorers are trusted, and see every top price. Any but the admin gets 403 for adding a restorer,
+  or for a restorer's token, even their own. Account 1's token gets `token_is_a_setting`, whichever
+  restorer asks.
 - A new account's name has 1 to 100 characters, not all white space. No route closes an account or
   changes its role, so the admin shuts a restorer out by replacing their token.
-- All amounts are in one currency, with two decimal places.
-- A run has up to 20 parts of 10 tiers each, and 2,000 waiting pledges. A collector may pledge to it
-  20 times. A line is for up to 1,000 pieces, at up to 100,000.00 each.
-- A pledge's corrections may come to 997 billion in all, which is about what its record can hold.
-- The writes to one run take turns, so they wait a few seconds while a large run starts or ends.
-  Other runs only wait if so many are in that queue that they hold all of a server's connections.

@@ -1,5 +1,5 @@
 // Preorders for short runs of reproduction pinball parts. Any number of copies can share the
-// database. NOTES.md lists the rules that must always hold, and README.md says what keeps each.
+// database. NOTES.md lists the rules that must always hold, and README.md says what's proved.
 
 import cores
 import keys

@@ -1,6 +1,6 @@
-// A slow, plain model of the service, written from SPEC.md and NOTES.md. It keeps only what has
-// happened, and works out everything else when it's asked. It mustn't call the service's own code,
-// or one slip would be in both.
+// A slow, plain model of the service, written from SPEC.md, README.md and NOTES.md. It keeps only
+// what has happened, and works out everything else when it's asked. It mustn't call the service's
+// own code, or one slip would be in both.
 import json { Json }
 import ./filling { Batch }
 import ./money { Money }
