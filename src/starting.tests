@@ -160,10 +160,14 @@ test "run sizes are whole numbers with commas between, and are compared before v
 }
 
 test "a start and a deposit's correction that race are never both taken" {
+  // Only a few orders are tried, and the start wins nearly all of them unless it's sent later.
+  delay = each(0ms, 1ms, 100ms)
   with_server(() => {
     _ = offer_to_three()
     replies = simulate(only: [], () => tasks.map_index(2, i => {
-      if i == 0 { start_with("4,1") } else { correct(2, 40, key: "a") }
+      if i == 1 { return correct(2, 40, key: "a") }
+      if delay > 0ms { _ = tasks.sleep(delay) }
+      start_with("4,1")
     }))
 
     if replies[0].status() == 200 {
